@@ -1,0 +1,52 @@
+// The routes by which an administrator defines fields.
+import error
+import json { Json }
+import server/http { Request, Response }
+import server/verbs { Verbs }
+import ./access { Administrator }
+import ./fields { Field, FieldKey, Kind, Label, OnMerge, OnSplit }
+import ./state { database }
+
+const max_fields = 500
+
+pub fn add_routes(edit router: http.Router<Text>) { router.write("PUT /fields/:key", define) }
+
+data Definition is Json {
+  label: Label,
+  kind: Kind,
+  on_split: OnSplit,
+  on_merge: OnMerge,
+  follows_land: Bool = false,
+}
+
+data FieldView is Json {
+  key: Text,
+  label: Text,
+  kind: Kind,
+  on_split: OnSplit,
+  on_merge: OnMerge,
+  follows_land: Bool,
+}
+
+fn view(key: Str, field: Field) -> FieldView {
+  Field { label, kind, on_split, on_merge, follows_land } = field
+  FieldView { key, label, kind, on_split, on_merge, follows_land }
+}
+
+fn define(admin: Administrator, request: Request, key: FieldKey, body: Definition) -> Response {
+  Definition { label, kind, on_split, on_merge, follows_land } = body
+  field = Field { label, kind, on_split, on_merge, follows_land }
+  if field.conflict() is some(reason) {
+    fail error.bad_request("{reason}", code: "behaviors_conflict")
+  }
+
+  database.write(request, admin.caller, (state, _) => {
+    is_new = not state.fields.has(key)
+    if is_new and state.fields.size() >= max_fields {
+      fail error.conflict("there can be at most {max_fields} fields", code: "too_many_fields")
+    }
+
+    state.fields.put(key, field)
+    http.json_of(if is_new { 201 } else { 200 }, view(key, field))
+  })
+}

@@ -1,0 +1,29 @@
+// These tests break each rule on purpose. The routes never do, so nothing else would notice if a
+// rule were weakened or removed.
+import ./fields { Field }
+
+// Returns the name of the rule that refuses this edit, or "" if none does.
+fn broken_rule(before: State, role: Role, make_edit: fn(edit State)) -> Text {
+  var after = copy before, tx = saved_state.fake_tx("someone", Moment.epoch(), role.rank)
+  make_edit(edit after)
+  saved_state.run_rules(before, after, edit tx)
+  if tx.broken_rule is some(broken) { "{broken.text()}" } else { "" }
+}
+
+const mortgage = Field {
+  label: "Mortgage",
+  kind: :text,
+  on_split: :every_piece,
+  on_merge: :keep_all,
+  follows_land: true,
+}
+
+test "only an administrator defines fields" {
+  expect broken_rule(State {}, :administrator, state => state.fields.put("mortgage", mortgage))
+    == ""
+  expect broken_rule(
+    State {},
+    each(:notary, :registrar),
+    state => state.fields.put("mortgage", mortgage),
+  ) == "only an administrator defines fields"
+}
