@@ -1,7 +1,5 @@
-// Who may do what. Everyone who has an account may read the whole register.
-import error
-import server/http { SignedIn }
-import server/verbs
+// Who may do what. Everyone who has an account may read the whole register. A route that's for an
+// administrator takes an `http.Staff`.
 
 // `rank` is the number that server/members saves for the role, so it mustn't change.
 pub table Role  | rank: Int {
@@ -10,16 +8,6 @@ pub table Role  | rank: Int {
   administrator | 2
 }
 
-pub check Administrator { pub caller: SignedIn<Text> }
-
-pub Administrator is verbs.Caller<Text> {
-  checks = ["administrator"]
-
-  fn admit(take by: SignedIn<Text>, _given: (), edit _tx: verbs.NoDatabase) -> Administrator {
-    if by.role != Role.administrator.rank {
-      fail error.forbidden("only an administrator may do this")
-    }
-
-    Administrator { caller: by }
-  }
+pub fn Role.of_rank(rank: Int) -> Role {
+  Role.all.first_where(role => role.rank == rank) else panic("members only get these ranks")
 }

@@ -1,15 +1,18 @@
 // The routes by which an administrator defines fields.
 import error
 import json { Json }
-import server/http { Request, Response }
+import server/http { Request, Response, SignedIn, Staff }
 import server/verbs { Verbs }
-import ./access { Administrator }
 import ./fields { Field, FieldKey, Kind, Label, OnMerge, OnSplit }
+import ./paging { Page, Wanted }
 import ./state { database }
 
 const max_fields = 500
 
-pub fn add_routes(edit router: http.Router<Text>) { router.write("PUT /fields/:key", define) }
+pub fn add_routes(edit router: http.Router<Text>) {
+  router.read("GET /fields", list)
+  router.write("PUT /fields/:key", define)
+}
 
 data Definition is Json {
   label: Label,
@@ -33,14 +36,20 @@ fn view(key: Str, field: Field) -> FieldView {
   FieldView { key, label, kind, on_split, on_merge, follows_land }
 }
 
-fn define(admin: Administrator, request: Request, key: FieldKey, body: Definition) -> Response {
+fn list(_: SignedIn<Text>, request: Request, wanted: Wanted) -> Page<FieldView> {
+  database.read(request, state => {
+    Page.of(state.fields.all().page(wanted.from, wanted.limit, (key, field) => view(key, field)))
+  })
+}
+
+fn define(admin: Staff<Text>, request: Request, key: FieldKey, body: Definition) -> Response {
   Definition { label, kind, on_split, on_merge, follows_land } = body
   field = Field { label, kind, on_split, on_merge, follows_land }
   if field.conflict() is some(reason) {
     fail error.bad_request("{reason}", code: "behaviors_conflict")
   }
 
-  database.write(request, admin.caller, (state, _) => {
+  database.write(request, admin, (state, _) => {
     is_new = not state.fields.has(key)
     if is_new and state.fields.size() >= max_fields {
       fail error.conflict("there can be at most {max_fields} fields", code: "too_many_fields")

@@ -9,6 +9,19 @@ pub fn log_in(name: Str) -> TestClient {
   as_user(name).with_login(anonymous().post("/login", login))
 }
 
+pub fn new_member(name: Str, role: Str) -> Text {
+  json.object()
+    .put("name", name)
+    .put("password", "{name}'s long password")
+    .put("role", role)
+    .finish()
+}
+
+pub fn hire(admin: TestClient, name: Str, role: Str) -> TestClient {
+  expect admin.post("/members", new_member(name, role)).status() == 201
+  log_in(name)
+}
+
 // The status and the code of an error, as in "409 retired".
 pub fn refusal(reply: Reply) -> Text { "{reply.status()} {reply.text_at("error")}" }
 
