@@ -1,5 +1,8 @@
 // Who may do what. Everyone who has an account may read the whole register. A route that's for an
 // administrator takes an `http.Staff`.
+import error
+import server/http { SignedIn }
+import server/verbs
 
 // `rank` is the number that server/members saves for the role, so it mustn't change.
 pub table Role  | rank: Int {
@@ -10,4 +13,16 @@ pub table Role  | rank: Int {
 
 pub fn Role.of_rank(rank: Int) -> Role {
   Role.all.first_where(role => role.rank == rank) else panic("members only get these ranks")
+}
+
+// An administrator isn't one, so that whoever sets the fields' rules doesn't also apply them.
+pub check Registrar { pub caller: SignedIn<Text> }
+
+pub Registrar is verbs.Caller<Text> {
+  checks = ["registrar"]
+
+  fn admit(take by: SignedIn<Text>, _given: (), edit _tx: verbs.NoDatabase) -> Registrar {
+    if by.role != Role.registrar.rank { fail error.forbidden("only a registrar may do this") }
+    Registrar { caller: by }
+  }
 }

@@ -12,11 +12,13 @@ import server/saved_state
 import ./access { Role }
 import ./accounts
 import ./field_routes
+import ./parcel_routes
 import ./state { database }
 
 fn add_routes(edit router: http.Router<Text>) {
   accounts.add_routes(edit router)
   field_routes.add_routes(edit router)
+  parcel_routes.add_routes(edit router)
   router.health("/healthz", () => true)
 }
 
@@ -24,11 +26,14 @@ fn sign_in(request: http.SignInRequest) -> auth.SignIn<Text> {
   members.identify_caller(request, database.members())
 }
 
-fn main() {
+pub fn main() {
   system.private_file_modes()  // so that this machine's other users can't read what it saves
   host = settings.host("HOST") else "127.0.0.1"
   port = settings.port("PORT") else 8080
-  http_config = http.Config { logged_params: ["key", "id"], staff_role: Role.administrator.rank }
+  http_config = http.Config {
+    logged_params: ["key", "id", "number"],
+    staff_role: Role.administrator.rank,
+  }
 
   // Check the settings first, since opening the data may upgrade it, and that can't be undone.
   http_config.validate(host)

@@ -1,7 +1,5 @@
 import server/scenarios { anonymous, kill, start }
-import ./office { definition, hire, log_in, money, new_member, refusal, text }
-
-fn with_server(scene: fn()) { scenarios.run(main, settings: office.admin_settings, scene) }
+import ./office { definition, hire, log_in, money, new_member, refusal, text, with_server }
 
 test "an administrator defines a field, and it survives a crash" with scenarios {
   with_server(() => {

@@ -9,3 +9,14 @@ pub fn guard_fields(before: State, after: State, edit tx: Tx) {
   by_administrator = after.fields.all_changes(before.fields, (_, _, _) => is_administrator)
   tx.guard_rule("only an administrator defines fields", by_administrator)
 }
+
+pub fn guard_parcels(before: State, after: State, edit tx: Tx) {
+  is_registrar = tx.role == Role.registrar.rank
+  by_registrar = after.parcels.all_changes(before.parcels, (_, _, _) => is_registrar)
+  tx.guard_rule("only a registrar changes parcels", by_registrar)
+
+  tx.guard_rule(
+    "a parcel is never rewritten",
+    after.parcels.all_old_rows(before.parcels, _ => false),
+  )
+}

@@ -1,6 +1,8 @@
 // These tests break each rule on purpose. The routes never do, so nothing else would notice if a
 // rule were weakened or removed.
 import ./fields { Field }
+import ./land { Area, Owner, Share }
+import ./records { Act, Parcel }
 
 // Returns the name of the rule that refuses this edit, or "" if none does.
 fn broken_rule(before: State, role: Role, make_edit: fn(edit State)) -> Text {
@@ -26,4 +28,28 @@ test "only an administrator defines fields" {
     each(:notary, :registrar),
     state => state.fields.put("mortgage", mortgage),
   ) == "only an administrator defines fields"
+}
+
+const deed = Act { by: "rosa", at: Moment.epoch(), document: "Deed" }
+
+fn parcel_of(area: Area) -> Parcel {
+  share = Share.read("1") else panic("that's a share")
+  Parcel { area, owners: [Owner { id: "1", name: "Ana", share }], created: deed }
+}
+
+test "only a registrar changes parcels" {
+  expect broken_rule(State {}, :registrar, state => state.parcels.put("A", parcel_of(1))) == ""
+  expect broken_rule(
+    State {},
+    each(:notary, :administrator),
+    state => state.parcels.put("A", parcel_of(1)),
+  ) == "only a registrar changes parcels"
+}
+
+test "a parcel is never rewritten" {
+  var before = State {}
+  before.parcels.put("A", parcel_of(1))
+  rule = "a parcel is never rewritten"
+  expect broken_rule(before, :registrar, state => state.parcels.put("A", parcel_of(2))) == rule
+  expect broken_rule(before, :registrar, state => state.parcels.remove("A")) == rule
 }

@@ -1,0 +1,69 @@
+// What a registrar says about a parcel: its number, its area, and its owners' shares.
+import big { Nat }
+import error
+import json { Json }
+import ./fields { Label }
+
+// Lower case is ruled out so that one parcel can't be registered under two spellings.
+pub type ParcelNumber = Text
+  where 1 <= it.size <= 40 and it.bytes.all(b => b is 'A'..='Z' | '0'..='9' | '-'),
+    "must be 1 to 40 capital letters, digits or hyphens"
+
+pub type SquareMeters = Decimal(2)
+
+// This has room for all of Peru, in the 15 digits that any JSON reader keeps.
+pub type Area = SquareMeters where 0.01 <= it <= 9_999_999_999_999.99
+
+// A fraction, since three heirs' shares can't be written as decimals.
+pub type Share { numerator: u64, denominator: u64 } where 1 <= numerator <= denominator
+
+pub Share is Equal
+
+pub Share is Shown {
+  fn text(self) -> Text { "{@numerator}/{@denominator}" }
+}
+
+pub Share is FromText {
+  misfit = "must be a fraction that is over 0 and at most 1, such as 1/3"
+
+  fn read(text: Str) -> Share? {
+    (top, bottom) = text.cut('/')
+    (numerator, denominator) = (try top.to_u64(), try (bottom else "1").to_u64())
+    if 1 <= numerator <= denominator { Share { numerator, denominator } } else { none }
+  }
+}
+
+// `id` is the number of an identity document, such as a DNI or a RUC.
+pub data Owner is Json { id: Label, name: Label, share: Share }
+
+pub type Owners = List<Owner> where 1 <= it.size <= 500
+
+pub data NewParcel is Json { number: ParcelNumber, area: Area, owners: Owners }
+
+fn adds_up_to_one(shares: [Share]) -> Bool {
+  var numerator = Nat.zero(), denominator = Nat.from_u64(1)
+  for share in shares {
+    (top, bottom) = (Nat.from_u64(share.numerator), Nat.from_u64(share.denominator))
+    numerator = numerator.mul(bottom).add(top.mul(denominator))
+    denominator = denominator.mul(bottom)
+  }
+
+  numerator == denominator
+}
+
+// `path` is where the owners are in the request.
+pub fn check_owners(owners: [Owner], path: Str) {
+  if Set.of(owners.map(owner => owner.id)).size != owners.size {
+    fail error.with_field(
+      error.bad_request("an owner is listed twice", code: "repeated_owner"),
+      path,
+    )
+  }
+
+  if not adds_up_to_one(owners.map(owner => owner.share)) {
+    fail error.with_field(
+      error.bad_request("the shares must add up to exactly 1", code: "shares_dont_add_up"),
+      path,
+    )
+  }
+}

@@ -1,0 +1,47 @@
+import server/scenarios
+import ./office { refusal, with_office }
+
+with scenarios
+
+test "a registrar registers a parcel once, and a notary reads it" {
+  with_office(office => {
+    expect office.register("P-1", "1200.50").status() == 201
+    expect refusal(office.register("P-1", "7")) == "409 number_taken"
+
+    parcel = office.notary.get("/parcels/P-1")
+    expect parcel.json_at("area") == "1200.50"
+    expect parcel.text_at("owners.0.share") == "1/1"
+    expect parcel.text_at("created.by") == "rosa"
+    expect office.notary.get("/parcels").int_at("items.size") == 1
+    expect office.notary.get("/parcels/P-2").status() == 404
+  })
+}
+
+test "a bad number or area is refused" {
+  with_office(office => {
+    for area in ["0", "-1", "1.005", "10000000000000"] {
+      expect office.register("P-1", area).status() == 400
+    }
+
+    for number in ["", "p-1", "P/1"] { expect office.register(number, "1").status() == 400 }
+  })
+}
+
+fn owned_by(owners: [(Str, Str)]) -> Text {
+  listed = owners.map(((id, share)) => "\{\"id\":\"{id}\",\"name\":\"Heir\",\"share\":\"{share}\"}")
+  "\{\"number\":\"P-1\",\"area\":9,\"document\":\"Will\",\"owners\":[{listed.join(",")}]}"
+}
+
+test "the owners' shares have to make one whole" {
+  with_office(office => {
+    short = owned_by([("1", "1/3"), ("2", "1/3")])
+    expect refusal(office.registrar.post("/parcels", short)) == "400 shares_dont_add_up"
+    twice = owned_by([("1", "1/2"), ("1", "1/2")])
+    expect refusal(office.registrar.post("/parcels", twice)) == "400 repeated_owner"
+
+    whole = owned_by([("1", "1/3"), ("2", "2/3")])
+    expect office.notary.post("/parcels", whole).status() == 403
+    expect office.admin.post("/parcels", whole).status() == 403
+    expect office.registrar.post("/parcels", whole).status() == 201
+  })
+}

@@ -1,0 +1,15 @@
+// The rows of the register.
+import json { Json }
+import server/saved_state { Tx }
+import ./fields { Label }
+import ./land { Area, Owners }
+
+// Which registrar wrote something in the register, when, and on the strength of which document.
+pub data Act is Json { by: Text, at: Moment, document: Label }
+
+pub fn Act.new(tx: Tx, document: Label) -> Act {
+  member = tx.members.get(tx.user_id) else panic("only a member changes the register")
+  Act { by: member.name, at: tx.now, document }
+}
+
+pub data Parcel { area: Area, owners: Owners, created: Act }
