@@ -12,6 +12,7 @@ const max_fields = 500
 pub fn add_routes(edit router: http.Router<Text>) {
   router.read("GET /fields", list)
   router.write("PUT /fields/:key", define)
+  router.write("DELETE /fields/:key", remove)
 }
 
 data Definition is Json {
@@ -55,7 +56,24 @@ fn define(admin: Staff<Text>, request: Request, key: FieldKey, body: Definition)
       fail error.conflict("there can be at most {max_fields} fields", code: "too_many_fields")
     }
 
+    if state.is_field_in_use(key) and not state.field(key).may_become(field) { fail in_use() }
     state.fields.put(key, field)
     http.json_of(if is_new { 201 } else { 200 }, view(key, field))
   })
+}
+
+fn remove(admin: Staff<Text>, request: Request, key: FieldKey) -> Response {
+  database.write(request, admin, (state, _) => {
+    if not state.fields.has(key) { fail error.not_found() }
+    if state.is_field_in_use(key) { fail in_use() }
+    state.fields.remove(key)
+    http.empty(204)
+  })
+}
+
+fn in_use() -> error.Error {
+  error.conflict(
+    "a field that has entries can only be relabeled or given more choices",
+    code: "field_in_use",
+  )
 }

@@ -48,3 +48,16 @@ pub fn Field.conflict(self) -> Literal? {
     none
   }
 }
+
+// A merger can leave several entries in such a field, so a parcel may be given several too.
+pub fn Field.holds_many(self) -> Bool { @on_merge == :keep_all }
+
+// Whether entries that were made under this definition mean the same under the new one.
+pub fn Field.may_become(self, new: Field) -> Bool {
+  keeps_values = match (@kind, new.kind) {
+    (:choice(before), :choice(after)) => Set.of(after.choices).has_all(Set.of(before.choices))
+    (before, after) => before == after
+  }
+
+  keeps_values and Field { ..self, label: new.label, kind: new.kind } == new
+}

@@ -11,6 +11,7 @@ import server/members
 import server/saved_state
 import ./access { Role }
 import ./accounts
+import ./entry_routes
 import ./field_routes
 import ./parcel_routes
 import ./state { database }
@@ -19,6 +20,7 @@ fn add_routes(edit router: http.Router<Text>) {
   accounts.add_routes(edit router)
   field_routes.add_routes(edit router)
   parcel_routes.add_routes(edit router)
+  entry_routes.add_routes(edit router)
   router.health("/healthz", () => true)
 }
 

@@ -63,3 +63,42 @@ fn parcel_members(number: Str, area: Str) -> Text {
 pub fn Office.register(self, number: Str, area: Str) -> Reply {
   @registrar.post("/parcels", "\{{parcel_members(number, area)},\"document\":\"Title\"}")
 }
+
+pub fn Office.define(self, key: Str, body: Str) {
+  expect @admin.put("/fields/{key}", body).status() == 201
+}
+
+// The fields that the spec speaks of.
+pub fn Office.define_usual_fields(self) {
+  @define("value", definition(money, "by_area", "sum"))
+  @define("mortgage", definition(text, "every_piece", "keep_all", follows_land: true))
+  @define("well", definition(text, "one_piece", "keep_all"))
+  @define("district", definition(text, "every_piece", "must_match"))
+}
+
+pub fn Office.try_record(self, number: Str, field: Str, value: Str) -> Reply {
+  body = json.object().put("field", field).put("value", value).put("document", "Deed of {field}")
+  @registrar.post("/parcels/{number}/entries", body.finish())
+}
+
+// Returns the new entry's id.
+pub fn Office.record(self, number: Str, field: Str, value: Str) -> Text {
+  @try_record(number, field, value).text_at("id")
+}
+
+// One member of each item in a reply's list.
+pub fn column(reply: Reply, list: Str, member: Str) -> List<Text> {
+  List.filled_by(reply.int_at("{list}.size"), i => reply.text_at("{list}.{i}.{member}"))
+}
+
+// One member of each of a parcel's open entries in a field.
+pub fn Office.values(self, number: Str, field: Str, member: Str = "value") -> List<Text> {
+  parcel = @notary.get("/parcels/{number}")
+  (keys, members) = (column(parcel, "entries", "field"), column(parcel, "entries", member))
+  var found = List<Text>()
+  for i, key in keys {
+    if key == field { found.push(members[i]) }
+  }
+
+  found
+}

@@ -4,11 +4,12 @@ import json { Json }
 import server/http { Request, Response, SignedIn }
 import server/verbs { Verbs }
 import ./access { Registrar }
+import ./entries { EntryView }
 import ./fields { Label }
 import ./land { Area, Owner, Owners, ParcelNumber }
 import ./paging { Page, Wanted }
 import ./records { Act, Parcel }
-import ./state { database }
+import ./state { database, State }
 
 pub fn add_routes(edit router: http.Router<Text>) {
   router.write("POST /parcels", register)
@@ -16,11 +17,22 @@ pub fn add_routes(edit router: http.Router<Text>) {
   router.read("GET /parcels/:number", show)
 }
 
-data ParcelView { number: Text, area: Area, owners: List<Owner>, created: Act }
+data ParcelSummary is Json { number: Text, area: Area }
+
+data ParcelView {
+  number: Text,
+  area: Area,
+  owners: List<Owner>,
+  created: Act,
+  entries: List<EntryView>,
+}
+
 ParcelView is Json { writes_null = true }
 
-fn view(number: Str, parcel: Parcel) -> ParcelView {
-  ParcelView { number, area: parcel.area, owners: parcel.owners, created: parcel.created }
+fn view(state: State, number: Str) -> ParcelView {
+  Parcel { area, owners, created } = error.found(state.parcels.get(number))
+  open = state.entries.all_with_key(it => it.open, number).keys()
+  ParcelView { number, area, owners, created, entries: open.map(id => entries.view(state, id)) }
 }
 
 data Registration is Json { number: ParcelNumber, area: Area, owners: Owners, document: Label }
@@ -31,18 +43,19 @@ fn register(registrar: Registrar, request: Request, body: Registration) -> Respo
     state.check_number_is_free(body.number)
     parcel = Parcel { area: body.area, owners: body.owners, created: Act(tx, body.document) }
     state.parcels.insert(body.number, parcel)
-    http.json_of(201, view(body.number, parcel))
+    http.json_of(201, view(state, body.number))
   })
 }
 
-fn list(_: SignedIn<Text>, request: Request, wanted: Wanted) -> Page<ParcelView> {
+fn list(_: SignedIn<Text>, request: Request, wanted: Wanted) -> Page<ParcelSummary> {
   database.read(request, state => {
-    Page.of(
-      state.parcels.all().page(wanted.from, wanted.limit, (number, parcel) => view(number, parcel))
-    )
+    Page.of(state.parcels.all().page(wanted.from, wanted.limit, (number, parcel) => ParcelSummary {
+      number,
+      area: parcel.area,
+    }))
   })
 }
 
 fn show(_: SignedIn<Text>, request: Request, number: ParcelNumber) -> ParcelView {
-  database.read(request, state => view(number, error.found(state.parcels.get(number))))
+  database.read(request, state => view(state, number))
 }

@@ -4,12 +4,31 @@ import error
 import server/saved_state { Tx }
 import server/store
 import ./fields { Field }
-import ./records { Parcel }
+import ./records { Entry, Parcel }
 import ./state_rules
+
+pub data EntryIndexes {
+  parcel: store.Index<Text>,
+  field: store.Index<Text>,
+  open: store.Index<Text>,                   // by parcel, for the entries that haven't ended
+  open_in_field: store.Index<(Text, Text)>,  // the same, by parcel and field
+}
+
+pub EntryIndexes is store.Indexes<Text, Entry> {
+  fn add_keys(edit self, _id: Text, entry: Entry) {
+    @parcel.add(entry.parcel)
+    @field.add(entry.field)
+    if entry.ending is none {
+      @open.add(entry.parcel)
+      @open_in_field.add((entry.parcel, entry.field))
+    }
+  }
+}
 
 pub type State {
   pub fields: store.Table<Text, Field> = store.Table(),    // by key
   pub parcels: store.Table<Text, Parcel> = store.Table(),  // by number
+  pub entries: store.Table<Text, Entry, store.InMemory, EntryIndexes> = store.Table(),
 }
 
 pub State is store.Tables
@@ -20,9 +39,11 @@ pub State is saved_state.Stored {
   keeps_members = true
 
   fn rules(before: State, after: State, edit tx: Tx) {
-    State { fields: _, parcels: _ } = after  // A new table won't compile until it's listed here.
+    // A new table won't compile until it's listed here.
+    State { fields: _, parcels: _, entries: _ } = after
     state_rules.guard_fields(before, after, edit tx)
     state_rules.guard_parcels(before, after, edit tx)
+    state_rules.guard_entries(before, after, edit tx)
   }
 }
 
@@ -30,4 +51,14 @@ pub fn State.check_number_is_free(self, number: Str) {
   if @parcels.has(number) {
     fail error.with_field(error.conflict("this number is taken", code: "number_taken"), number)
   }
+}
+
+pub fn State.entry(self, id: Str) -> Entry {
+  @entries.get(id) else panic("entries are never removed")
+}
+
+pub fn State.is_field_in_use(self, key: Str) -> Bool { @entries.count_by(it => it.field, key) > 0 }
+
+pub fn State.field(self, key: Str) -> Field {
+  @fields.get(key) else panic("a field that's in use is never removed")
 }

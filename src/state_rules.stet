@@ -2,12 +2,20 @@
 // Routes refuse bad requests themselves, so these only fire if a route has a bug.
 import server/saved_state { Tx }
 import ./access { Role }
+import ./records { Entry }
 import ./state { State }
 
 pub fn guard_fields(before: State, after: State, edit tx: Tx) {
   is_administrator = tx.role == Role.administrator.rank
   by_administrator = after.fields.all_changes(before.fields, (_, _, _) => is_administrator)
   tx.guard_rule("only an administrator defines fields", by_administrator)
+
+  keeps_meaning = after.fields.all_changes(before.fields, (key, old_field, new_field) => {
+    not before.is_field_in_use(key)
+      or (old_field is some(was) and new_field is some(now) and was.may_become(now))
+  })
+
+  tx.guard_rule("a field that's in use keeps its meaning", keeps_meaning)
 }
 
 pub fn guard_parcels(before: State, after: State, edit tx: Tx) {
@@ -19,4 +27,17 @@ pub fn guard_parcels(before: State, after: State, edit tx: Tx) {
     "a parcel is never rewritten",
     after.parcels.all_old_rows(before.parcels, _ => false),
   )
+}
+
+pub fn guard_entries(before: State, after: State, edit tx: Tx) {
+  is_registrar = tx.role == Role.registrar.rank
+  by_registrar = after.entries.all_changes(before.entries, (_, _, _) => is_registrar)
+  tx.guard_rule("only a registrar changes entries", by_registrar)
+
+  only_ends = after.entries.all_changes(before.entries, (_, old_entry, new_entry) => {
+    was = old_entry else return true
+    new_entry is some(now) and was == Entry { ..now, ending: none }
+  })
+
+  tx.guard_rule("an entry can end, but is never rewritten", only_ends)
 }
