@@ -45,11 +45,11 @@ fn list(_: SignedIn<Text>, request: Request, wanted: Wanted) -> Page<FieldView> 
 
 fn define(admin: Staff<Text>, request: Request, key: FieldKey, body: Definition) -> Response {
   Definition { label, kind, on_split, on_merge, follows_land } = body
-  field = Field { label, kind, on_split, on_merge, follows_land }
-  if field.conflict() is some(reason) {
+  if fields.conflict(kind, on_split, on_merge, follows_land) is some(reason) {
     fail error.bad_request("{reason}", code: "behaviors_conflict")
   }
 
+  field = Field { label, kind, on_split, on_merge, follows_land }
   database.write(request, admin, (state, _) => {
     is_new = not state.fields.has(key)
     if is_new and state.fields.size() >= max_fields {

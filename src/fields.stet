@@ -27,7 +27,7 @@ pub data Field {
   on_split: OnSplit,
   on_merge: OnMerge,
   follows_land: Bool,
-}
+} where conflict(kind, on_split, on_merge, follows_land) is none
 
 pub table OnSplit.shares_out(self) -> Bool {
   :by_area or :equal_parts or :stated_parts   => true
@@ -35,14 +35,14 @@ pub table OnSplit.shares_out(self) -> Bool {
 }
 
 // Says why a field's behaviors can't go together, or returns none if they can.
-pub fn Field.conflict(self) -> Literal? {
-  if @follows_land and (@on_split != :every_piece or @on_merge != :keep_all) {
+pub fn conflict(kind: Kind, on_split: OnSplit, on_merge: OnMerge, follows_land: Bool) -> Literal? {
+  if follows_land and (on_split != :every_piece or on_merge != :keep_all) {
     "a burden that follows the land needs on_split every_piece and on_merge keep_all"
-  } else if @on_split.shares_out() and @on_merge != :sum {
+  } else if on_split.shares_out() and on_merge != :sum {
     "an amount that is shared out needs on_merge sum"
-  } else if @on_merge == :sum and not @on_split.shares_out() and @on_split != :one_piece {
+  } else if on_merge == :sum and not on_split.shares_out() and on_split != :one_piece {
     "an amount that is summed has to be shared out or given to one piece"
-  } else if @on_merge == :sum and @kind is not :amount(_) {
+  } else if on_merge == :sum and kind is not :amount(_) {
     "only an amount can be shared out or summed"
   } else {
     none
@@ -59,5 +59,6 @@ pub fn Field.may_become(self, new: Field) -> Bool {
     (before, after) => before == after
   }
 
-  keeps_values and Field { ..self, label: new.label, kind: new.kind } == new
+  keeps_values
+    and (@on_split, @on_merge, @follows_land) == (new.on_split, new.on_merge, new.follows_land)
 }

@@ -4,7 +4,7 @@ fn is_allowed(
   on_merge: OnMerge,
   follows_land: Bool = false,
 ) -> Bool {
-  Field { label: "A field", kind, on_split, on_merge, follows_land }.conflict() is none
+  conflict(kind, on_split, on_merge, follows_land) is none
 }
 
 const money: Kind = :amount(AmountKind { places: 2 })

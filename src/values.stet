@@ -46,6 +46,11 @@ pub fn Value.units(self) -> Units {
   units
 }
 
+// How much of an amount a parcel has, for claims.
+pub spec fn units_in(value: Value?) -> Int {
+  if value is some(:amount(units)) { units } else { 0 }
+}
+
 pub fn Value.format(self, kind: Kind) -> Text {
   match self {
     :text(text) => text
