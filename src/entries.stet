@@ -17,7 +17,7 @@ pub fn too_many() -> error.Error {
 
 // Returns the new entry's id. It replaces the parcel's last one, unless the field holds many.
 pub fn record(edit state: State, edit tx: Tx, number: Str, key: Str, text: Str, act: Act) -> Text {
-  if not state.parcels.has(number) { fail error.not_found() }
+  _ = state.current_parcel(number)
   field = state.fields.get(key) else fail error.with_field(
     error.bad_request("there's no such field", code: "unknown_field"),
     "field",
@@ -35,7 +35,15 @@ pub fn record(edit state: State, edit tx: Tx, number: Str, key: Str, text: Str, 
 
   if state.entries.count_by(it => it.open, number) >= max_per_parcel { fail too_many() }
   id = tx.new_id()
-  state.entries.insert(id, Entry { parcel: number, field: key, value, how: :recorded, act })
+  state.entries.insert(id, Entry {
+    parcel: number,
+    field: key,
+    value,
+    how: :recorded,
+    act,
+    original: id,
+  })
+
   id
 }
 
@@ -51,14 +59,16 @@ pub data EntryView {
   value: Text,
   how: How,
   act: Act,
+  original: Text,
+  from: List<Text>,
   ending: Ending?,
 }
 
 pub EntryView is Json { writes_null = true }
 
 pub fn view(state: State, id: Str) -> EntryView {
-  Entry { parcel, field, value, how, act, ending } = state.entry(id)
+  Entry { parcel, field, value, how, act, original, from, ending } = state.entry(id)
   text = state.fields.read(field, definition => value.format(definition.kind))
     else panic("a field that's in use is never removed")
-  EntryView { id, parcel, field, value: text, how, act, ending }
+  EntryView { id, parcel, field, value: text, how, act, original, from, ending }
 }

@@ -13,6 +13,7 @@ import ./access { Role }
 import ./accounts
 import ./entry_routes
 import ./field_routes
+import ./operation_routes
 import ./parcel_routes
 import ./state { database }
 
@@ -21,6 +22,7 @@ fn add_routes(edit router: http.Router<Text>) {
   field_routes.add_routes(edit router)
   parcel_routes.add_routes(edit router)
   entry_routes.add_routes(edit router)
+  operation_routes.add_routes(edit router)
   router.health("/healthz", () => true)
 }
 

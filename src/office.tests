@@ -102,3 +102,13 @@ pub fn Office.values(self, number: Str, field: Str, member: Str = "value") -> Li
 
   found
 }
+
+// Each piece is a number and an area.
+pub fn division(number: Str, pieces: [(Str, Str)]) -> Text {
+  listed = pieces.map(((piece, area)) => "\{{parcel_members(piece, area)}}").join(",")
+  "\{\"parcel\":\"{number}\",\"pieces\":[{listed}],\"document\":\"Deed of division\"}"
+}
+
+pub fn Office.divide(self, number: Str, pieces: [(Str, Str)]) -> Reply {
+  @registrar.post("/divisions", division(number, pieces))
+}

@@ -17,22 +17,24 @@ pub fn add_routes(edit router: http.Router<Text>) {
   router.read("GET /parcels/:number", show)
 }
 
-data ParcelSummary is Json { number: Text, area: Area }
+data ParcelSummary is Json { number: Text, area: Area, is_current: Bool }
 
 data ParcelView {
   number: Text,
   area: Area,
   owners: List<Owner>,
   created: Act,
+  made_by: Text?,
+  retired_by: Text?,
   entries: List<EntryView>,
 }
 
 ParcelView is Json { writes_null = true }
 
 fn view(state: State, number: Str) -> ParcelView {
-  Parcel { area, owners, created } = error.found(state.parcels.get(number))
-  open = state.entries.all_with_key(it => it.open, number).keys()
-  ParcelView { number, area, owners, created, entries: open.map(id => entries.view(state, id)) }
+  Parcel { area, owners, created, made_by, retired_by } = error.found(state.parcels.get(number))
+  open = state.open_entry_ids(number).map(id => entries.view(state, id))
+  ParcelView { number, area, owners, created, made_by, retired_by, entries: open }
 }
 
 data Registration is Json { number: ParcelNumber, area: Area, owners: Owners, document: Label }
@@ -52,6 +54,7 @@ fn list(_: SignedIn<Text>, request: Request, wanted: Wanted) -> Page<ParcelSumma
     Page.of(state.parcels.all().page(wanted.from, wanted.limit, (number, parcel) => ParcelSummary {
       number,
       area: parcel.area,
+      is_current: parcel.retired_by is none,
     }))
   })
 }

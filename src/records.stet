@@ -2,7 +2,7 @@
 import json { Json }
 import server/saved_state { Tx }
 import ./fields { Label }
-import ./land { Area, Owners }
+import ./land { Area, NewParcel, Owners }
 import ./values { Value }
 
 // Which registrar wrote something in the register, when, and on the strength of which document.
@@ -13,10 +13,18 @@ pub fn Act.new(tx: Tx, document: Label) -> Act {
   Act { by: member.name, at: tx.now, document }
 }
 
-pub data Parcel { area: Area, owners: Owners, created: Act }
+// `made_by` and `retired_by` are operations' ids. A parcel is current until it's retired, and from
+// then on it's only history.
+pub data Parcel {
+  area: Area,
+  owners: Owners,
+  created: Act,
+  made_by: Text? = none,
+  retired_by: Text? = none,
+}
 
 // How an entry came to be written.
-pub type How = recorded
+pub type How = recorded | carried | shared_out | answered
 
 pub type Reason = replaced
 pub data Ending is Json { reason: Reason, act: Act }
@@ -28,5 +36,17 @@ pub data Entry {
   value: Value,
   how: How,
   act: Act,
+  original: Text,         // the id of the entry that this one is a copy of, or else its own
+  from: List<Text> = [],  // the ids of the old parcels' entries that it was worked out from
   ending: Ending? = none,
+}
+
+pub type OperationKind = division
+
+// It retires the parcels whose numbers are in `sources`, and makes those in `results`.
+pub data Operation {
+  kind: OperationKind,
+  sources: List<Text>,
+  results: List<NewParcel>,
+  submitted: Act,
 }

@@ -4,7 +4,7 @@ import error
 import server/saved_state { Tx }
 import server/store
 import ./fields { Field }
-import ./records { Entry, Parcel }
+import ./records { Entry, Operation, Parcel }
 import ./state_rules
 
 pub data EntryIndexes {
@@ -29,6 +29,7 @@ pub type State {
   pub fields: store.Table<Text, Field> = store.Table(),    // by key
   pub parcels: store.Table<Text, Parcel> = store.Table(),  // by number
   pub entries: store.Table<Text, Entry, store.InMemory, EntryIndexes> = store.Table(),
+  pub operations: store.Table<Text, Operation> = store.Table(),
 }
 
 pub State is store.Tables
@@ -40,7 +41,7 @@ pub State is saved_state.Stored {
 
   fn rules(before: State, after: State, edit tx: Tx) {
     // A new table won't compile until it's listed here.
-    State { fields: _, parcels: _, entries: _ } = after
+    State { fields: _, parcels: _, entries: _, operations: _ } = after
     state_rules.guard_fields(before, after, edit tx)
     state_rules.guard_parcels(before, after, edit tx)
     state_rules.guard_entries(before, after, edit tx)
@@ -61,4 +62,21 @@ pub fn State.is_field_in_use(self, key: Str) -> Bool { @entries.count_by(it => i
 
 pub fn State.field(self, key: Str) -> Field {
   @fields.get(key) else panic("a field that's in use is never removed")
+}
+
+pub fn State.current_parcel(self, number: Str) -> Parcel {
+  parcel = @parcels.get(number)
+    else fail error.with_field(error.not_found("there's no such parcel"), number)
+  if parcel.retired_by is not none {
+    fail error.with_field(
+      error.conflict("this parcel has been divided or joined", code: "retired"),
+      number,
+    )
+  }
+
+  parcel
+}
+
+pub fn State.open_entry_ids(self, number: Str) -> List<Text> {
+  @entries.all_with_key(it => it.open, number).keys()
 }

@@ -2,7 +2,7 @@
 // Routes refuse bad requests themselves, so these only fire if a route has a bug.
 import server/saved_state { Tx }
 import ./access { Role }
-import ./records { Entry }
+import ./records { Entry, Parcel }
 import ./state { State }
 
 pub fn guard_fields(before: State, after: State, edit tx: Tx) {
@@ -23,10 +23,12 @@ pub fn guard_parcels(before: State, after: State, edit tx: Tx) {
   by_registrar = after.parcels.all_changes(before.parcels, (_, _, _) => is_registrar)
   tx.guard_rule("only a registrar changes parcels", by_registrar)
 
-  tx.guard_rule(
-    "a parcel is never rewritten",
-    after.parcels.all_old_rows(before.parcels, _ => false),
-  )
+  only_retires = after.parcels.all_changes(before.parcels, (_, old_parcel, new_parcel) => {
+    was = old_parcel else return true
+    new_parcel is some(now) and was == Parcel { ..now, retired_by: none }
+  })
+
+  tx.guard_rule("a parcel is never rewritten", only_retires)
 }
 
 pub fn guard_entries(before: State, after: State, edit tx: Tx) {

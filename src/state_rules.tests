@@ -60,6 +60,7 @@ const loan = Entry {
   value: :text("Agrobanco"),
   how: :recorded,
   act: deed,
+  original: "loan",
 }
 
 // Parcel A has a mortgage, whose id is "loan".

@@ -1,0 +1,49 @@
+import server/scenarios
+import ./office { refusal, with_office }
+
+with scenarios
+
+test "a division shares out the value, and notes the mortgage on every piece" {
+  with_office(office => {
+    office.define_usual_fields()
+    _ = office.register("A", "300")
+    _ = office.record("A", "value", "1000")
+    _ = office.record("A", "mortgage", "Agrobanco")
+
+    id = office.divide("A", [("B", "100"), ("C", "200")]).text_at("id")
+    expect office.values("B", "value") == ["333.33"] and office.values("C", "value") == ["666.67"]
+    for piece in ["B", "C"] {
+      expect office.values(piece, "mortgage") == ["Agrobanco"]
+      expect office.notary.get("/parcels/{piece}").text_at("made_by") == id
+    }
+
+    expect office.notary.get("/parcels/A").text_at("retired_by") == id
+    expect office.notary.get("/operations/{id}").text_at("results.1.number") == "C"
+  })
+}
+
+test "a division has to account for all of the land, under new numbers" {
+  with_office(office => {
+    for number in ["A", "Z"] { _ = office.register(number, "300") }
+    for area in ["199.99", "200.01"] {
+      expect refusal(office.divide("A", [("B", "100"), ("C", area)])) == "409 areas_dont_add_up"
+    }
+
+    expect refusal(office.divide("A", [("B", "100"), ("B", "200")])) == "400 repeated_parcel"
+    expect refusal(office.divide("A", [("B", "100"), ("Z", "200")])) == "409 number_taken"
+    expect office.divide("A", [("B", "300")]).status() == 400
+    expect office.divide("X", [("B", "100"), ("C", "200")]).status() == 404
+    expect office.notary.get("/parcels").int_at("items.size") == 2
+  })
+}
+
+test "a parcel that has been divided can't be changed again" {
+  with_office(office => {
+    office.define_usual_fields()
+    _ = office.register("A", "2")
+    expect office.divide("A", [("B", "1"), ("C", "1")]).status() == 201
+    expect refusal(office.divide("A", [("D", "1"), ("E", "1")])) == "409 retired"
+    expect refusal(office.try_record("A", "mortgage", "Agrobanco")) == "409 retired"
+    expect refusal(office.register("A", "2")) == "409 number_taken"
+  })
+}
