@@ -112,3 +112,14 @@ pub fn division(number: Str, pieces: [(Str, Str)]) -> Text {
 pub fn Office.divide(self, number: Str, pieces: [(Str, Str)]) -> Reply {
   @registrar.post("/divisions", division(number, pieces))
 }
+
+// The answers are JSON, in the order of the operation's questions.
+pub fn Office.answer(self, operation: Reply, answers: [Str]) -> Reply {
+  ids = column(operation, "questions", "id")
+  listed = List.filled_by(answers.size, i => "\"{ids[i]}\":{answers[i]}").join(",")
+  @registrar.post("/operations/{operation.text_at("id")}/answers", "\{\"answers\":\{{listed}}}")
+}
+
+pub fn Office.withdraw(self, operation: Reply) -> Reply {
+  @registrar.post("/operations/{operation.text_at("id")}/withdraw", "")
+}

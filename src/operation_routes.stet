@@ -2,18 +2,29 @@
 import error
 import json { Json }
 import server/http { Request, Response, SignedIn }
+import server/saved_state { Tx }
 import server/verbs { Verbs }
 import ./access { Registrar }
+import ./entries { EntryView }
 import ./fields { Label }
 import ./land { NewParcel, ParcelNumber }
 import ./operations
-import ./records { Act, Operation, OperationKind }
+import ./paging { Page, PageSize }
+import ./plan
+import ./questions { Answers }
+import ./records { Act, Operation, OperationKind, Status }
+import ./splitting { Ask }
 import ./state { database, State }
 
 pub fn add_routes(edit router: http.Router<Text>) {
   router.write("POST /divisions", divide)
+  router.write("POST /operations/:id/answers", answer)
+  router.write("POST /operations/:id/withdraw", withdraw)
+  router.read("GET /operations", list)
   router.read("GET /operations/:id", show)
 }
+
+data QuestionView is Json { id: Text, field: Text, ask: Ask, entries: List<EntryView> }
 
 data OperationView {
   id: Text,
@@ -21,13 +32,31 @@ data OperationView {
   sources: List<Text>,
   results: List<NewParcel>,
   submitted: Act,
+  status: Status,
+  closed: Act?,
+  questions: List<QuestionView>,
 }
 
 OperationView is Json { writes_null = true }
 
 fn view(state: State, id: Str) -> OperationView {
-  Operation { kind, sources, results, submitted } = error.found(state.operations.get(id))
-  OperationView { id, kind, sources, results, submitted }
+  operation = error.found(state.operations.get(id))
+  Operation { kind, sources, results, submitted, status, closed } = operation
+  open = if status == :pending { plan.open_questions(state, operation) } else { [] }
+  asked = open.map(question => QuestionView {
+    id: questions.id_for(question.entries),
+    field: question.field,
+    ask: question.ask,
+    entries: question.entries.map(entry_id => entries.view(state, entry_id)),
+  })
+
+  OperationView { id, kind, sources, results, submitted, status, closed, questions: asked }
+}
+
+fn submit(edit state: State, edit tx: Tx, operation: Operation) -> Response {
+  id = operations.submit(edit state, edit tx, operation)
+  reply = view(state, id)
+  http.json_of(if reply.status == :pending { 202 } else { 201 }, reply)
 }
 
 type Pieces = List<NewParcel> where 2 <= it.size <= 500
@@ -43,8 +72,52 @@ fn divide(registrar: Registrar, request: Request, body: Division) -> Response {
       submitted: Act(tx, body.document),
     }
 
-    id = operations.submit(edit state, edit tx, operation)
-    http.json_of(201, view(state, id))
+    submit(edit state, edit tx, operation)
+  })
+}
+
+data Answered is Json { answers: Answers }
+
+fn answer(registrar: Registrar, request: Request, id: Str, body: Answered) -> Response {
+  database.write(request, registrar.caller, (state, tx) => {
+    operations.answer(edit state, edit tx, id, body.answers)
+    http.json_of(200, view(state, id))
+  })
+}
+
+fn withdraw(registrar: Registrar, request: Request, id: Str) -> Response {
+  database.write(request, registrar.caller, (state, tx) => {
+    operations.withdraw(edit state, tx, id)
+    http.json_of(200, view(state, id))
+  })
+}
+
+data Search is http.Query { status: Status?, from: Text = "", limit: PageSize = 50 }
+
+data Summary is Json {
+  id: Text,
+  kind: OperationKind,
+  status: Status,
+  sources: List<Text>,
+  submitted: Act,
+}
+
+fn summary(id: Str, operation: Operation) -> Summary {
+  Operation { kind, status, sources, submitted, .. } = operation
+  Summary { id, kind, status, sources, submitted }
+}
+
+fn list(_: SignedIn<Text>, request: Request, search: Search) -> Page<Summary> {
+  database.read(request, state => {
+    if search.status is some(status) {
+      rows = state.operations.all_with_key(it => it.status, status.name)
+      Page.of(rows.page(search.from, search.limit, (id, operation) => summary(id, operation)))
+    } else {
+      Page.of(
+        state.operations.all()
+          .page(search.from, search.limit, (id, operation) => summary(id, operation))
+      )
+    }
   })
 }
 

@@ -1,22 +1,60 @@
-// Carrying out a division.
+// The life of a division. It's completed at once if there's nothing to ask, and otherwise is
+// pending until it's answered or withdrawn.
+//
+// A pending operation saves no plan. Entries may be written while it waits, as a court's embargo
+// has to be, so the plan is made in the change that completes it.
 import error
 import server/saved_state { Tx }
 import ./plan
-import ./records { Entry, Operation, Parcel }
+import ./questions { Answers }
+import ./records { Act, Entry, Operation, Parcel }
 import ./state { State }
 
 // Returns the operation's id.
 pub fn submit(edit state: State, edit tx: Tx, operation: Operation) -> Text {
   check_parcels(state, operation)
   id = tx.new_id()
-  complete(edit state, edit tx, id, operation)
+  if plan.open_questions(state, operation).is_empty() {
+    complete(edit state, edit tx, id, operation, Map())
+  } else {
+    state.operations.insert(id, operation)
+  }
+
   id
+}
+
+pub fn answer(edit state: State, edit tx: Tx, id: Str, answers: Answers) {
+  complete(edit state, edit tx, id, pending(state, id), answers)
+}
+
+pub fn withdraw(edit state: State, tx: Tx, id: Str) {
+  operation = pending(state, id)
+  closed = Act(tx, operation.submitted.document)
+  state.operations.put(id, Operation { ..operation, status: :withdrawn, closed })
+}
+
+fn pending(state: State, id: Str) -> Operation {
+  operation = error.found(state.operations.get(id))
+  if operation.status != :pending {
+    fail error.conflict("this operation is already {operation.status}", code: "not_pending")
+  }
+
+  operation
 }
 
 fn check_parcels(state: State, operation: Operation) {
   numbers = operation.sources + operation.results.map(parcel => parcel.number)
   if Set.of(numbers).size != numbers.size {
     fail error.bad_request("a parcel's number is given twice", code: "repeated_parcel")
+  }
+
+  for number in operation.sources {
+    if state.parcels.has(number) and state.held_by(number) is not none {
+      fail error.with_field(
+        error.conflict("a pending operation holds this parcel", code: "held"),
+        number,
+      )
+    }
   }
 
   before = operation.sources.sum(number => state.current_parcel(number).area)
@@ -31,9 +69,9 @@ fn check_parcels(state: State, operation: Operation) {
   for parcel in operation.results { state.check_number_is_free(parcel.number) }
 }
 
-fn complete(edit state: State, edit tx: Tx, id: Str, operation: Operation) {
-  act = operation.submitted
-  for draft in plan.drafts(state, operation) {
+fn complete(edit state: State, edit tx: Tx, id: Str, operation: Operation, answers: Answers) {
+  act = Act(tx, operation.submitted.document)
+  for draft in plan.drafts(state, operation, answers) {
     plan.Draft { parcel, field, value, how, original, from } = draft
     entry_id = tx.new_id()
     state.entries.insert(entry_id, Entry {
@@ -60,5 +98,5 @@ fn complete(edit state: State, edit tx: Tx, id: Str, operation: Operation) {
     })
   }
 
-  state.operations.put(id, operation)
+  state.operations.put(id, Operation { ..operation, status: :completed, closed: act })
 }

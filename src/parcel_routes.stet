@@ -26,6 +26,7 @@ data ParcelView {
   created: Act,
   made_by: Text?,
   retired_by: Text?,
+  held_by: Text?,
   entries: List<EntryView>,
 }
 
@@ -34,7 +35,16 @@ ParcelView is Json { writes_null = true }
 fn view(state: State, number: Str) -> ParcelView {
   Parcel { area, owners, created, made_by, retired_by } = error.found(state.parcels.get(number))
   open = state.open_entry_ids(number).map(id => entries.view(state, id))
-  ParcelView { number, area, owners, created, made_by, retired_by, entries: open }
+  ParcelView {
+    number,
+    area,
+    owners,
+    created,
+    made_by,
+    retired_by,
+    held_by: state.held_by(number),
+    entries: open,
+  }
 }
 
 data Registration is Json { number: ParcelNumber, area: Area, owners: Owners, document: Label }

@@ -1,7 +1,9 @@
 // Works out the new parcels' entries from those that the old parcels have now. It changes nothing.
 import error
 import ./fields { Field, OnSplit }
-import ./records { How, Operation }
+import ./land { NewParcel }
+import ./questions { Answers, Question }
+import ./records { Entry, How, Operation }
 import ./splitting
 import ./state { State }
 import ./values { Value }
@@ -25,19 +27,22 @@ table how_split(on_split: OnSplit) -> How {
   :ask                                      => :answered
 }
 
-pub fn drafts(state: State, operation: Operation) -> List<Draft> {
-  areas = operation.results.map(piece => piece.area)
+pub fn open_questions(state: State, operation: Operation) -> List<Question> {
+  state.open_entry_ids(operation.sources[0]).filter_map(id => {
+    field = state.entry(id).field
+    Question { field, ask: try splitting.ask_for(state.field(field).on_split), entries: [id] }
+  })
+}
+
+pub fn drafts(state: State, operation: Operation, answers: Answers) -> List<Draft> {
+  questions.check_answered(open_questions(state, operation), answers)
   var all = List<Draft>()
   for id in state.open_entry_ids(operation.sources[0]) {
     entry = state.entry(id)
     field = state.field(entry.field)
-    parts = splitting.split(field, entry.value, areas, none) catch _ {
-      fail error.conflict("this parcel has a value that can't be settled", code: "unanswered")
-    }
-
     how = how_split(field.on_split)
     original = if how == :carried { some(entry.original) } else { none }
-    for i, part in parts {
+    for i, part in split_entry(id, entry, field, operation.results, answers) {
       value = part else continue
       all.push(Draft {
         parcel: operation.results[i].number,
@@ -58,4 +63,27 @@ pub fn drafts(state: State, operation: Operation) -> List<Draft> {
   }
 
   all
+}
+
+fn split_entry(
+  id: Str,
+  entry: Entry,
+  field: Field,
+  pieces: [NewParcel],
+  answers: Answers,
+) -> List<Value?> {
+  question_id = questions.id_for([id])
+  answer: List<Value?>? = match splitting.ask_for(field.on_split) {
+    none => none
+    some(:which_piece) => questions.read_piece(answers, question_id, pieces, entry.value)
+    some(:parts | :values) => questions.read_values(answers, question_id, pieces, field.kind)
+  }
+
+  splitting.split(field, entry.value, pieces.map(piece => piece.area), answer) catch problem {
+    fail match problem {
+      :not_one_piece => questions.bad_answer(question_id, "must name one of the pieces")
+      :parts_dont_add_up => questions.bad_answer(question_id, "the parts must add up to the amount")
+      :missing => panic("every question has been answered")
+    }
+  }
 }

@@ -42,6 +42,7 @@ pub data Entry {
 }
 
 pub type OperationKind = division
+pub type Status = pending | completed | withdrawn
 
 // It retires the parcels whose numbers are in `sources`, and makes those in `results`.
 pub data Operation {
@@ -49,4 +50,6 @@ pub data Operation {
   sources: List<Text>,
   results: List<NewParcel>,
   submitted: Act,
+  status: Status = :pending,
+  closed: Act? = none,  // who completed it or withdrew it
 }

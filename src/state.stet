@@ -25,11 +25,25 @@ pub EntryIndexes is store.Indexes<Text, Entry> {
   }
 }
 
+pub data OperationIndexes {
+  status: store.Index<Text>,
+  holds: store.Index<Text>,  // the numbers of a pending operation's parcels, both old and new
+}
+
+pub OperationIndexes is store.Indexes<Text, Operation> {
+  fn add_keys(edit self, _id: Text, operation: Operation) {
+    @status.add(operation.status.name)
+    if operation.status != :pending { return }
+    for number in operation.sources { @holds.add_unique(number) }
+    for parcel in operation.results { @holds.add_unique(parcel.number) }
+  }
+}
+
 pub type State {
   pub fields: store.Table<Text, Field> = store.Table(),    // by key
   pub parcels: store.Table<Text, Parcel> = store.Table(),  // by number
   pub entries: store.Table<Text, Entry, store.InMemory, EntryIndexes> = store.Table(),
-  pub operations: store.Table<Text, Operation> = store.Table(),
+  pub operations: store.Table<Text, Operation, store.InMemory, OperationIndexes> = store.Table(),
 }
 
 pub State is store.Tables
@@ -49,7 +63,7 @@ pub State is saved_state.Stored {
 }
 
 pub fn State.check_number_is_free(self, number: Str) {
-  if @parcels.has(number) {
+  if @parcels.has(number) or @held_by(number) is not none {
     fail error.with_field(error.conflict("this number is taken", code: "number_taken"), number)
   }
 }
@@ -79,4 +93,9 @@ pub fn State.current_parcel(self, number: Str) -> Parcel {
 
 pub fn State.open_entry_ids(self, number: Str) -> List<Text> {
   @entries.all_with_key(it => it.open, number).keys()
+}
+
+// Returns the id of the pending operation that would retire this parcel, or make it.
+pub fn State.held_by(self, number: Str) -> Text? {
+  @operations.all_with_key(it => it.holds, number).keys().pop()
 }

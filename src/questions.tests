@@ -1,0 +1,95 @@
+import server/scenarios { Reply }
+import ./office { Office, definition, money, refusal, text, with_office }
+
+with scenarios
+
+// Parcel A has a well, and is being divided into B and C.
+fn divide_with_well(office: Office) -> Reply {
+  office.define_usual_fields()
+  _ = office.register("A", "2")
+  _ = office.record("A", "well", "North well")
+  office.divide("A", [("B", "1"), ("C", "1")])
+}
+
+test "a division waits until the registrar says which piece gets the well" {
+  with_office(office => {
+    pending = divide_with_well(office)
+    expect pending.status() == 202 and pending.text_at("status") == "pending"
+    expect pending.text_at("questions.0.ask") == "which_piece"
+    expect pending.text_at("questions.0.entries.0.value") == "North well"
+    expect office.notary.get("/parcels/B").status() == 404
+    expect office.notary.get("/operations?status=pending").int_at("items.size") == 1
+
+    expect refusal(office.answer(pending, [])) == "409 unanswered"
+    for bad in [`{"piece":"A"}`, `{"values":{"B":"North well","C":null}}`] {
+      expect refusal(office.answer(pending, [bad])) == "400 bad_answer"
+    }
+
+    expect office.answer(pending, [`{"piece":"C"}`]).text_at("status") == "completed"
+    expect office.values("B", "well").is_empty() and office.values("C", "well") == ["North well"]
+    expect refusal(office.answer(pending, [`{"piece":"B"}`])) == "409 not_pending"
+    expect office.notary.get("/operations?status=pending").int_at("items.size") == 0
+    expect office.notary.get("/operations").int_at("items.size") == 1
+  })
+}
+
+test "a pending division holds its parcel and its numbers until it's withdrawn" {
+  with_office(office => {
+    pending = divide_with_well(office)
+    expect office.notary.get("/parcels/A").text_at("held_by") == pending.text_at("id")
+    expect refusal(office.divide("A", [("D", "1"), ("E", "1")])) == "409 held"
+    expect refusal(office.register("B", "5")) == "409 number_taken"
+
+    expect office.withdraw(pending).text_at("status") == "withdrawn"
+    expect refusal(office.answer(pending, [`{"piece":"C"}`])) == "409 not_pending"
+    expect refusal(office.withdraw(pending)) == "409 not_pending"
+    expect office.divide("A", [("B", "1"), ("C", "1")]).status() == 202
+  })
+}
+
+test "a mortgage that's recorded while a division waits still reaches every piece" {
+  with_office(office => {
+    pending = divide_with_well(office)
+    _ = office.record("A", "mortgage", "Agrobanco")
+    expect office.answer(pending, [`{"piece":"B"}`]).status() == 200
+    for piece in ["B", "C"] { expect office.values(piece, "mortgage") == ["Agrobanco"] }
+  })
+}
+
+test "stated parts have to add up to the amount as it is now" {
+  with_office(office => {
+    office.define("tax", definition(money, "stated_parts", "sum"))
+    _ = office.register("A", "2")
+    _ = office.record("A", "tax", "10")
+    outdated = office.divide("A", [("B", "1"), ("C", "1")])
+    _ = office.record("A", "tax", "12")
+    expect refusal(office.answer(outdated, [`{"values":{"B":"4","C":"6"}}`]))
+      == "409 unknown_question"
+
+    pending = office.notary.get("/operations/{outdated.text_at("id")}")
+    for bad in [
+      `{"values":{"B":"4","C":"6"}}`,
+      `{"values":{"B":"12"}}`,
+      `{"values":{"B":"12","D":"0"}}`,
+      `{"values":{"B":"13","C":"-1"}}`,
+      `{"piece":"B"}`,
+    ] {
+      expect refusal(office.answer(pending, [bad])) == "400 bad_answer"
+    }
+
+    expect office.answer(pending, [`{"values":{"C":"7.99","B":"4.01"}}`]).status() == 200
+    expect office.values("B", "tax") == ["4.01"] and office.values("C", "tax") == ["7.99"]
+  })
+}
+
+test "a registrar gives each piece a value of its own, or none" {
+  with_office(office => {
+    office.define("address", definition(text, "ask", "ask"))
+    _ = office.register("A", "2")
+    _ = office.record("A", "address", "Av. Sol 100")
+    pending = office.divide("A", [("B", "1"), ("C", "1")])
+    expect office.answer(pending, [`{"values":{"B":"Av. Sol 102","C":null}}`]).status() == 200
+    expect office.values("B", "address") == ["Av. Sol 102"]
+      and office.values("C", "address").is_empty()
+  })
+}
