@@ -24,7 +24,7 @@ pub data Parcel {
 }
 
 // How an entry came to be written.
-pub type How = recorded | carried | shared_out | answered
+pub type How = recorded | carried | shared_out | summed | answered
 
 pub type Reason = replaced
 pub data Ending is Json { reason: Reason, act: Act }
