@@ -33,7 +33,7 @@ pub fn record(edit state: State, edit tx: Tx, number: Str, key: Str, text: Str, 
     }
   }
 
-  if state.entries.count_by(it => it.open, number) >= max_per_parcel { fail too_many() }
+  if state.count_open_entries(number) >= max_per_parcel { fail too_many() }
   id = tx.new_id()
   state.entries.insert(id, Entry {
     parcel: number,

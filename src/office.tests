@@ -113,6 +113,15 @@ pub fn Office.divide(self, number: Str, pieces: [(Str, Str)]) -> Reply {
   @registrar.post("/divisions", division(number, pieces))
 }
 
+pub fn merger(numbers: [Str], into: Str, area: Str) -> Text {
+  listed = numbers.map(number => json.quote(number)).join(",")
+  "\{\"parcels\":[{listed}],\"into\":\{{parcel_members(into, area)}},\"document\":\"Deed of merger\"}"
+}
+
+pub fn Office.merge(self, numbers: [Str], into: Str, area: Str) -> Reply {
+  @registrar.post("/mergers", merger(numbers, into, area))
+}
+
 // The answers are JSON, in the order of the operation's questions.
 pub fn Office.answer(self, operation: Reply, answers: [Str]) -> Reply {
   ids = column(operation, "questions", "id")

@@ -1,4 +1,4 @@
-// The routes for dividing land.
+// The routes for dividing and joining land.
 import error
 import json { Json }
 import server/http { Request, Response, SignedIn }
@@ -18,6 +18,7 @@ import ./state { database, State }
 
 pub fn add_routes(edit router: http.Router<Text>) {
   router.write("POST /divisions", divide)
+  router.write("POST /mergers", merge)
   router.write("POST /operations/:id/answers", answer)
   router.write("POST /operations/:id/withdraw", withdraw)
   router.read("GET /operations", list)
@@ -69,6 +70,23 @@ fn divide(registrar: Registrar, request: Request, body: Division) -> Response {
       kind: :division,
       sources: [body.parcel],
       results: body.pieces,
+      submitted: Act(tx, body.document),
+    }
+
+    submit(edit state, edit tx, operation)
+  })
+}
+
+type Sources = List<ParcelNumber> where 2 <= it.size <= 500
+data Merger is Json { parcels: Sources, into: NewParcel, document: Label }
+
+fn merge(registrar: Registrar, request: Request, body: Merger) -> Response {
+  land.check_owners(body.into.owners, "into.owners")
+  database.write(request, registrar.caller, (state, tx) => {
+    operation = Operation {
+      kind: :merger,
+      sources: body.parcels.map(number => Text(number)),
+      results: [body.into],
       submitted: Act(tx, body.document),
     }
 

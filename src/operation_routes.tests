@@ -47,3 +47,62 @@ test "a parcel that has been divided can't be changed again" {
     expect refusal(office.register("A", "2")) == "409 number_taken"
   })
 }
+
+test "a merger adds up the value, and keeps each mortgage and well once" {
+  with_office(office => {
+    office.define_usual_fields()
+    for number in ["A", "Z"] {
+      _ = office.register(number, "3")
+      _ = office.record(number, "value", "100")
+      _ = office.record(number, "mortgage", "Loan on {number}")
+      _ = office.record(number, "district", "Calca")
+    }
+
+    _ = office.record("Z", "well", "North well")
+    expect office.divide("A", [("B", "1"), ("C", "2")]).status() == 201
+    expect office.merge(["B", "C", "Z"], "M", "6").status() == 201
+
+    expect office.values("M", "value") == ["200.00"]
+    expect office.values("M", "mortgage") == ["Loan on A", "Loan on Z"]
+    expect office.values("M", "well") == ["North well"]
+    expect office.values("M", "district") == ["Calca"]
+  })
+}
+
+test "a merger counts each current parcel's area once" {
+  with_office(office => {
+    for number in ["A", "B", "C"] { _ = office.register(number, "1") }
+    expect refusal(office.merge(["A", "B"], "M", "2.01")) == "409 areas_dont_add_up"
+    expect refusal(office.merge(["A", "A"], "M", "2")) == "400 repeated_parcel"
+    expect office.merge(["A", "B"], "M", "2").status() == 201
+    expect refusal(office.merge(["C", "A"], "N", "2")) == "409 retired"
+  })
+}
+
+test "parcels that disagree on a must-match field aren't joined" {
+  with_office(office => {
+    office.define_usual_fields()
+    for number in ["A", "B"] { _ = office.register(number, "1") }
+    _ = office.record("B", "district", "Calca")
+    expect refusal(office.merge(["A", "B"], "M", "2")) == "409 must_match"
+
+    _ = office.record("A", "district", "Urubamba")
+    refused = office.merge(["A", "B"], "M", "2")
+    expect refusal(refused) == "409 must_match" and refused.text_at("field") == "district"
+
+    _ = office.record("A", "district", "Calca")
+    expect office.merge(["A", "B"], "M", "2").status() == 201
+  })
+}
+
+test "a merger is refused if its sum wouldn't fit" {
+  with_office(office => {
+    office.define_usual_fields()
+    for number in ["A", "B"] {
+      _ = office.register(number, "1")
+      _ = office.record(number, "value", "5000000000000")
+    }
+
+    expect refusal(office.merge(["A", "B"], "M", "2")) == "409 amount_too_large"
+  })
+}

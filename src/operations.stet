@@ -1,5 +1,5 @@
-// The life of a division. It's completed at once if there's nothing to ask, and otherwise is
-// pending until it's answered or withdrawn.
+// The life of a division or a merger. It's completed at once if there's nothing to ask, and
+// otherwise is pending until it's answered or withdrawn.
 //
 // A pending operation saves no plan. Entries may be written while it waits, as a court's embargo
 // has to be, so the plan is made in the change that completes it.
@@ -13,6 +13,7 @@ import ./state { State }
 // Returns the operation's id.
 pub fn submit(edit state: State, edit tx: Tx, operation: Operation) -> Text {
   check_parcels(state, operation)
+  plan.check_possible(state, operation)
   id = tx.new_id()
   if plan.open_questions(state, operation).is_empty() {
     complete(edit state, edit tx, id, operation, Map())

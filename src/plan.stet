@@ -1,6 +1,8 @@
 // Works out the new parcels' entries from those that the old parcels have now. It changes nothing.
 import error
 import ./fields { Field, OnSplit }
+import ./entries
+import ./joining { Held, Joined }
 import ./land { NewParcel }
 import ./questions { Answers, Question }
 import ./records { Entry, How, Operation }
@@ -8,10 +10,10 @@ import ./splitting
 import ./state { State }
 import ./values { Value }
 
-// One change writes all of an operation's entries, and other writers wait for it.
-const max_new_entries = 20_000
+// One change reads and writes all of an operation's entries, and other writers wait for it.
+const max_entries = 10_000
 
-// An entry that's yet to be written. `original` is none if its value is a new one.
+// An entry that's yet to be written. `original` is none unless it's a copy of one entry.
 pub data Draft {
   parcel: Text,
   field: Text,
@@ -21,31 +23,73 @@ pub data Draft {
   from: List<Text>,
 }
 
+pub fn open_questions(state: State, operation: Operation) -> List<Question> {
+  match operation.kind {
+    :division => division_questions(state, operation.sources[0])
+    :merger => merger_questions(state, operation.sources)
+  }
+}
+
+// Fails if no answers could complete the operation, so that nobody is asked in vain.
+pub fn check_possible(state: State, operation: Operation) {
+  if operation.sources.sum(number => state.count_open_entries(number)) > max_entries {
+    fail too_large()
+  }
+
+  if operation.kind == :division { return }
+  for key, parcels in held_by_field(state, operation.sources) {
+    field = state.field(key)
+    if not joining.needs_answer(field, parcels) { _ = join_field(key, field, parcels, none) }
+  }
+}
+
+pub fn drafts(state: State, operation: Operation, answers: Answers) -> List<Draft> {
+  check_possible(state, operation)
+  questions.check_answered(open_questions(state, operation), answers)
+  match operation.kind {
+    :division => division_drafts(state, operation.sources[0], operation.results, answers)
+    :merger => merger_drafts(state, operation.sources, operation.results, answers)
+  }
+}
+
+fn too_large() -> error.Error {
+  error.conflict(
+    "an operation can read or write at most {max_entries} entries, so do this in stages",
+    code: "too_many_entries",
+  )
+}
+
+// ## Divisions
+
+fn division_questions(state: State, number: Str) -> List<Question> {
+  state.open_entry_ids(number).filter_map(id => {
+    field = state.entry(id).field
+    Question { field, ask: try splitting.ask_for(state.field(field).on_split), entries: [id] }
+  })
+}
+
 table how_split(on_split: OnSplit) -> How {
   :by_area or :equal_parts or :stated_parts => :shared_out
   :every_piece or :one_piece or :drop       => :carried
   :ask                                      => :answered
 }
 
-pub fn open_questions(state: State, operation: Operation) -> List<Question> {
-  state.open_entry_ids(operation.sources[0]).filter_map(id => {
-    field = state.entry(id).field
-    Question { field, ask: try splitting.ask_for(state.field(field).on_split), entries: [id] }
-  })
-}
-
-pub fn drafts(state: State, operation: Operation, answers: Answers) -> List<Draft> {
-  questions.check_answered(open_questions(state, operation), answers)
+fn division_drafts(
+  state: State,
+  number: Str,
+  pieces: [NewParcel],
+  answers: Answers,
+) -> List<Draft> {
   var all = List<Draft>()
-  for id in state.open_entry_ids(operation.sources[0]) {
+  for id in state.open_entry_ids(number) {
     entry = state.entry(id)
     field = state.field(entry.field)
     how = how_split(field.on_split)
     original = if how == :carried { some(entry.original) } else { none }
-    for i, part in split_entry(id, entry, field, operation.results, answers) {
+    for i, part in split_entry(id, entry, field, pieces, answers) {
       value = part else continue
       all.push(Draft {
-        parcel: operation.results[i].number,
+        parcel: pieces[i].number,
         field: entry.field,
         value,
         how,
@@ -54,12 +98,7 @@ pub fn drafts(state: State, operation: Operation, answers: Answers) -> List<Draf
       })
     }
 
-    if all.size > max_new_entries {
-      fail error.conflict(
-        "this would write over {max_new_entries} entries, so divide the land in stages",
-        code: "too_many_entries",
-      )
-    }
+    if all.size > max_entries { fail too_large() }
   }
 
   all
@@ -85,5 +124,69 @@ fn split_entry(
       :parts_dont_add_up => questions.bad_answer(question_id, "the parts must add up to the amount")
       :missing => panic("every question has been answered")
     }
+  }
+}
+
+// ## Mergers
+
+// For each field that any of the parcels uses, lists each parcel's open entries.
+fn held_by_field(state: State, numbers: [Text]) -> Map<Text, List<List<Held>>> {
+  var by_field = Map<Text, List<List<Held>>>()
+  for i, number in numbers {
+    for id in state.open_entry_ids(number) {
+      Entry { field, original, value, .. } = state.entry(id)
+      edit parcels = by_field.get_or_insert_by(field, () => List.filled(numbers.size, List<Held>()))
+      parcels[i].push(Held { id, original, value })
+    }
+  }
+
+  by_field
+}
+
+fn ids_of(parcels: [List<Held>]) -> List<Text> {
+  parcels.flat_map(parcel => parcel.map(held => held.id))
+}
+
+fn merger_questions(state: State, numbers: [Text]) -> List<Question> {
+  held_by_field(state, numbers).filter_map((key, parcels) => {
+    if not joining.needs_answer(state.field(key), parcels) { return none }
+    Question { field: key, ask: :values, entries: ids_of(parcels) }
+  })
+}
+
+fn merger_drafts(
+  state: State,
+  numbers: [Text],
+  results: [NewParcel],
+  answers: Answers,
+) -> List<Draft> {
+  var all = List<Draft>()
+  for key, parcels in held_by_field(state, numbers) {
+    field = state.field(key)
+    var answer: Value?? = none
+    if joining.needs_answer(field, parcels) {
+      question_id = questions.id_for(ids_of(parcels))
+      answer = some(questions.read_values(answers, question_id, results, field.kind)[0])
+    }
+
+    for joined in join_field(key, field, parcels, answer) {
+      Joined { value, how, original, from } = joined
+      all.push(Draft { parcel: results[0].number, field: key, value, how, original, from })
+    }
+  }
+
+  if all.size > entries.max_per_parcel { fail entries.too_many() }
+  all
+}
+
+fn join_field(key: Str, field: Field, parcels: [List<Held>], answer: Value??) -> List<Joined> {
+  joining.join(field, parcels, answer) catch refusal {
+    reason = match refusal {
+      :disagree => error.conflict("the parcels must have the same value", code: "must_match")
+      :too_large => error.conflict("the sum would have over 15 digits", code: "amount_too_large")
+      :unanswered => panic("every question has been answered")
+    }
+
+    fail error.with_field(reason, key)
   }
 }

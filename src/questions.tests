@@ -1,5 +1,5 @@
 import server/scenarios { Reply }
-import ./office { Office, definition, money, refusal, text, with_office }
+import ./office { Office, column, definition, money, refusal, text, with_office }
 
 with scenarios
 
@@ -91,5 +91,49 @@ test "a registrar gives each piece a value of its own, or none" {
     expect office.answer(pending, [`{"values":{"B":"Av. Sol 102","C":null}}`]).status() == 200
     expect office.values("B", "address") == ["Av. Sol 102"]
       and office.values("C", "address").is_empty()
+  })
+}
+
+// A and B are in Calca, and have different addresses.
+fn merge_with_addresses(office: Office) -> Reply {
+  office.define_usual_fields()
+  office.define("address", definition(text, "ask", "ask"))
+  for number in ["A", "B"] {
+    _ = office.register(number, "1")
+    _ = office.record(number, "district", "Calca")
+    _ = office.record(number, "address", "Lot {number}")
+  }
+
+  office.merge(["A", "B"], "M", "2")
+}
+
+test "a merger asks for a value where the parcels differ" {
+  with_office(office => {
+    pending = merge_with_addresses(office)
+    expect column(pending, "questions.0.entries", "value") == ["Lot A", "Lot B"]
+    expect office.answer(pending, [`{"values":{"M":"Lots A and B"}}`]).status() == 200
+    expect office.values("M", "address") == ["Lots A and B"]
+  })
+}
+
+test "parcels that come to disagree while a merger waits aren't joined" {
+  with_office(office => {
+    pending = merge_with_addresses(office)
+    _ = office.record("B", "district", "Urubamba")
+    expect refusal(office.answer(pending, [`{"values":{"M":"Lot M"}}`])) == "409 must_match"
+
+    // Nor is a question asked that couldn't help.
+    _ = office.withdraw(pending)
+    expect refusal(office.merge(["A", "B"], "M", "2")) == "409 must_match"
+  })
+}
+
+test "a merger whose question has gone is completed by no answers" {
+  with_office(office => {
+    pending = merge_with_addresses(office)
+    _ = office.record("B", "address", "Lot A")
+    expect refusal(office.answer(pending, [`{"values":{"M":"Lot B"}}`])) == "409 unknown_question"
+    expect office.answer(pending, []).status() == 200
+    expect office.values("M", "address") == ["Lot A"]
   })
 }

@@ -41,7 +41,7 @@ pub data Entry {
   ending: Ending? = none,
 }
 
-pub type OperationKind = division
+pub type OperationKind = division | merger
 pub type Status = pending | completed | withdrawn
 
 // It retires the parcels whose numbers are in `sources`, and makes those in `results`.

@@ -99,3 +99,7 @@ pub fn State.open_entry_ids(self, number: Str) -> List<Text> {
 pub fn State.held_by(self, number: Str) -> Text? {
   @operations.all_with_key(it => it.holds, number).keys().pop()
 }
+
+pub fn State.count_open_entries(self, number: Str) -> Int {
+  @entries.count_by(it => it.open, number)
+}
