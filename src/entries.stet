@@ -47,6 +47,51 @@ pub fn record(edit state: State, edit tx: Tx, number: Str, key: Str, text: Str, 
   id
 }
 
+// Ends an entry that isn't a burden, as when a well is filled in.
+pub fn cancel(edit state: State, id: Str, act: Act) {
+  entry = error.found(state.entries.get(id))
+  if state.field(entry.field).follows_land {
+    fail error.conflict("a burden can only be ended by a release", code: "needs_release")
+  }
+
+  if not state.is_in_force(entry) { fail not_in_force() }
+  end(edit state, id, :canceled, act)
+}
+
+pub type Scope = this_parcel | everywhere
+
+// Returns the numbers of the parcels that the burden has been lifted from. To release it
+// everywhere, `id` may be that of any copy, even one that's no longer in force.
+pub fn release(edit state: State, id: Str, scope: Scope, act: Act) -> List<Text> {
+  entry = error.found(state.entries.get(id))
+  if not state.field(entry.field).follows_land {
+    fail error.conflict("only a burden that follows the land is released", code: "not_a_burden")
+  }
+
+  copy_ids: List<Text> = match scope {
+    :this_parcel => [id]
+    :everywhere => state.entries.all_with_key(it => it.open_copies, entry.original).keys()
+  }
+
+  var freed = List<Text>()
+  for copy_id in copy_ids {
+    burden = state.entry(copy_id)
+    if not state.is_in_force(burden) { continue }
+    end(edit state, copy_id, :released, act)
+    freed.push(burden.parcel)
+  }
+
+  if freed.is_empty() { fail not_in_force() }
+  freed
+}
+
+fn not_in_force() -> error.Error {
+  error.conflict(
+    "this entry has ended, or its parcel has been divided or joined",
+    code: "not_in_force",
+  )
+}
+
 fn end(edit state: State, id: Str, reason: Reason, act: Act) {
   was_found = state.entries.update(id, entry => { entry.ending = Ending { reason, act } })
   if not was_found { panic("the caller has found the entry") }
@@ -62,13 +107,26 @@ pub data EntryView {
   original: Text,
   from: List<Text>,
   ending: Ending?,
+  in_force: Bool,
 }
 
 pub EntryView is Json { writes_null = true }
 
 pub fn view(state: State, id: Str) -> EntryView {
-  Entry { parcel, field, value, how, act, original, from, ending } = state.entry(id)
+  entry = state.entry(id)
+  Entry { parcel, field, value, how, act, original, from, ending } = entry
   text = state.fields.read(field, definition => value.format(definition.kind))
     else panic("a field that's in use is never removed")
-  EntryView { id, parcel, field, value: text, how, act, original, from, ending }
+  EntryView {
+    id,
+    parcel,
+    field,
+    value: text,
+    how,
+    act,
+    original,
+    from,
+    ending,
+    in_force: state.is_in_force(entry),
+  }
 }

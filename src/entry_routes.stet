@@ -4,7 +4,7 @@ import json { Json }
 import server/http { Request, Response, SignedIn }
 import server/verbs { Verbs }
 import ./access { Registrar }
-import ./entries { EntryView }
+import ./entries { EntryView, Scope }
 import ./fields { FieldKey, Label }
 import ./land { ParcelNumber }
 import ./paging { Page, Wanted }
@@ -13,8 +13,11 @@ import ./state { database }
 
 pub fn add_routes(edit router: http.Router<Text>) {
   router.write("POST /parcels/:number/entries", record)
+  router.write("POST /entries/:id/cancel", cancel)
+  router.write("POST /entries/:id/release", release)
   router.read("GET /parcels/:number/entries", history)
   router.read("GET /entries/:id", show)
+  router.read("GET /entries/:id/copies", copies)
 }
 
 data NewEntry is Json { field: FieldKey, value: Text, document: Label }
@@ -28,6 +31,25 @@ fn record(
   database.write(request, registrar.caller, (state, tx) => {
     id = entries.record(edit state, edit tx, number, body.field, body.value, Act(tx, body.document))
     http.json_of(201, entries.view(state, id))
+  })
+}
+
+data Cancellation is Json { document: Label }
+
+fn cancel(registrar: Registrar, request: Request, id: Str, body: Cancellation) -> Response {
+  database.write(request, registrar.caller, (state, tx) => {
+    entries.cancel(edit state, id, Act(tx, body.document))
+    http.json_of(200, entries.view(state, id))
+  })
+}
+
+data Release is Json { scope: Scope, document: Label }
+data Released is Json { parcels: List<Text> }
+
+fn release(registrar: Registrar, request: Request, id: Str, body: Release) -> Response {
+  database.write(request, registrar.caller, (state, tx) => {
+    parcels = entries.release(edit state, id, body.scope, Act(tx, body.document))
+    http.json_of(200, Released { parcels })
   })
 }
 
@@ -49,5 +71,16 @@ fn show(_: SignedIn<Text>, request: Request, id: Str) -> EntryView {
   database.read(request, state => {
     if not state.entries.has(id) { fail error.not_found() }
     entries.view(state, id)
+  })
+}
+
+// Lists where an entry is in force today, such as every parcel that a mortgage has reached.
+fn copies(_: SignedIn<Text>, request: Request, id: Str, wanted: Wanted) -> Page<EntryView> {
+  database.read(request, state => {
+    rows =
+      state.entries.all_with_key(it => it.open_copies, error.found(state.entries.get(id)).original)
+    Page.of(rows.page(wanted.from, wanted.limit, (copy_id, entry) => {
+      if state.is_in_force(entry) { some(entries.view(state, copy_id)) } else { none }
+    }))
   })
 }

@@ -1,5 +1,5 @@
 import server/scenarios
-import ./office { definition, money, refusal, text, with_office }
+import ./office { Office, column, definition, money, refusal, text, with_office }
 
 with scenarios
 
@@ -56,5 +56,59 @@ test "a field that's in use can only be relabeled, or given more choices" {
 
     wider = zone.replace(`"rural"`, `"urban","rural"`).replace("A field", "Zoning")
     expect office.admin.put("/fields/zone", wider).status() == 200
+  })
+}
+
+// Returns the id of a mortgage on A, which has since been divided into B, D and E.
+fn mortgage_and_divide(office: Office) -> Text {
+  office.define_usual_fields()
+  _ = office.register("A", "3")
+  loan = office.record("A", "mortgage", "Agrobanco")
+  expect office.divide("A", [("B", "1"), ("C", "2")]).status() == 201
+  expect office.divide("C", [("D", "1"), ("E", "1")]).status() == 201
+  loan
+}
+
+fn reach(office: Office, id: Str) -> List<Text> {
+  column(office.notary.get("/entries/{id}/copies"), "items", "parcel")
+}
+
+test "a burden that's released from one parcel stays on the others" {
+  with_office(office => {
+    loan = mortgage_and_divide(office)
+    on_b = office.values("B", "mortgage", "id")[0]
+    expect office.release(on_b, "this_parcel").json_at("parcels") == `["B"]`
+    expect reach(office, loan) == ["D", "E"]
+    expect office.notary.get("/entries/{on_b}").text_at("ending.act.document") == "Deed of release"
+    expect refusal(office.release(on_b, "this_parcel")) == "409 not_in_force"
+
+    // B's own pieces are free of it, but not a parcel that takes in land which still has it.
+    _ = office.divide("B", [("F", "0.5"), ("G", "0.5")])
+    _ = office.merge(["G", "D"], "M", "1.5")
+    expect reach(office, loan) == ["E", "M"]
+  })
+}
+
+test "a burden is released everywhere, and another that reads the same isn't" {
+  with_office(office => {
+    loan = mortgage_and_divide(office)
+    second = office.record("D", "mortgage", "Agrobanco")
+    expect refusal(office.release(loan, "this_parcel")) == "409 not_in_force"
+    expect office.release(loan, "everywhere").json_at("parcels") == `["B","D","E"]`
+    expect reach(office, loan).is_empty() and reach(office, second) == ["D"]
+    expect refusal(office.release(loan, "everywhere")) == "409 not_in_force"
+  })
+}
+
+test "a burden can't be canceled, and nothing else can be released" {
+  with_office(office => {
+    _ = mortgage_and_divide(office)
+    expect refusal(office.cancel(office.values("B", "mortgage", "id")[0])) == "409 needs_release"
+
+    well = office.record("B", "well", "North well")
+    expect refusal(office.release(well, "this_parcel")) == "409 not_a_burden"
+    expect office.cancel(well).text_at("ending.reason") == "canceled"
+    expect office.values("B", "well").is_empty()
+    expect refusal(office.cancel(well)) == "409 not_in_force"
   })
 }

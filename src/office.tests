@@ -132,3 +132,14 @@ pub fn Office.answer(self, operation: Reply, answers: [Str]) -> Reply {
 pub fn Office.withdraw(self, operation: Reply) -> Reply {
   @registrar.post("/operations/{operation.text_at("id")}/withdraw", "")
 }
+
+pub fn Office.release(self, id: Str, scope: Str) -> Reply {
+  @registrar.post(
+    "/entries/{id}/release",
+    "\{\"scope\":\"{scope}\",\"document\":\"Deed of release\"}",
+  )
+}
+
+pub fn Office.cancel(self, id: Str) -> Reply {
+  @registrar.post("/entries/{id}/cancel", `{"document":"Inspection"}`)
+}

@@ -26,7 +26,7 @@ pub data Parcel {
 // How an entry came to be written.
 pub type How = recorded | carried | shared_out | summed | answered
 
-pub type Reason = replaced
+pub type Reason = replaced | canceled | released
 pub data Ending is Json { reason: Reason, act: Act }
 
 // One value of one field, on one parcel. It's open until it has an ending.

@@ -12,6 +12,7 @@ pub data EntryIndexes {
   field: store.Index<Text>,
   open: store.Index<Text>,                   // by parcel, for the entries that haven't ended
   open_in_field: store.Index<(Text, Text)>,  // the same, by parcel and field
+  open_copies: store.Index<Text>,            // the same, by original
 }
 
 pub EntryIndexes is store.Indexes<Text, Entry> {
@@ -21,6 +22,7 @@ pub EntryIndexes is store.Indexes<Text, Entry> {
     if entry.ending is none {
       @open.add(entry.parcel)
       @open_in_field.add((entry.parcel, entry.field))
+      @open_copies.add(entry.original)
     }
   }
 }
@@ -102,4 +104,13 @@ pub fn State.held_by(self, number: Str) -> Text? {
 
 pub fn State.count_open_entries(self, number: Str) -> Int {
   @entries.count_by(it => it.open, number)
+}
+
+pub fn State.is_current(self, number: Str) -> Bool {
+  @parcels.read(number, parcel => parcel.retired_by is none) == true
+}
+
+// A retired parcel's entries stay as they were, so an open entry needn't be in force.
+pub fn State.is_in_force(self, entry: Entry) -> Bool {
+  entry.ending is none and @is_current(entry.parcel)
 }
