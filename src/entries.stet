@@ -104,6 +104,7 @@ pub data EntryView {
   value: Text,
   how: How,
   act: Act,
+  operation: Text?,  // the division or merger that wrote it
   original: Text,
   from: List<Text>,
   ending: Ending?,
@@ -117,6 +118,7 @@ pub fn view(state: State, id: Str) -> EntryView {
   Entry { parcel, field, value, how, act, original, from, ending } = entry
   text = state.fields.read(field, definition => value.format(definition.kind))
     else panic("a field that's in use is never removed")
+  operation = if how == :recorded { none } else { state.made_by(parcel) }
   EntryView {
     id,
     parcel,
@@ -124,6 +126,7 @@ pub fn view(state: State, id: Str) -> EntryView {
     value: text,
     how,
     act,
+    operation,
     original,
     from,
     ending,

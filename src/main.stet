@@ -16,6 +16,7 @@ import ./field_routes
 import ./operation_routes
 import ./parcel_routes
 import ./state { database }
+import ./tracing
 
 fn add_routes(edit router: http.Router<Text>) {
   accounts.add_routes(edit router)
@@ -23,6 +24,7 @@ fn add_routes(edit router: http.Router<Text>) {
   parcel_routes.add_routes(edit router)
   entry_routes.add_routes(edit router)
   operation_routes.add_routes(edit router)
+  tracing.add_routes(edit router)
   router.health("/healthz", () => true)
 }
 

@@ -114,3 +114,7 @@ pub fn State.is_current(self, number: Str) -> Bool {
 pub fn State.is_in_force(self, entry: Entry) -> Bool {
   entry.ending is none and @is_current(entry.parcel)
 }
+
+pub fn State.made_by(self, number: Str) -> Text? {
+  @parcels.read(number, parcel => parcel.made_by) else panic("parcels are never removed")
+}
