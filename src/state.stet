@@ -4,6 +4,7 @@ import error
 import server/saved_state { Tx }
 import server/store
 import ./fields { Field }
+import ./operation_rules
 import ./records { Entry, Operation, Parcel }
 import ./state_rules
 
@@ -61,6 +62,7 @@ pub State is saved_state.Stored {
     state_rules.guard_fields(before, after, edit tx)
     state_rules.guard_parcels(before, after, edit tx)
     state_rules.guard_entries(before, after, edit tx)
+    operation_rules.guard(before, after, edit tx)
   }
 }
 

@@ -1,5 +1,6 @@
 // What every change has to obey, whichever route made it. One that breaks a rule saves nothing.
 // Routes refuse bad requests themselves, so these only fire if a route has a bug.
+// operation_rules.stet has the rules for divisions and mergers.
 import server/saved_state { Tx }
 import ./access { Role }
 import ./records { Entry, Parcel }
@@ -42,4 +43,32 @@ pub fn guard_entries(before: State, after: State, edit tx: Tx) {
   })
 
   tx.guard_rule("an entry can end, but is never rewritten", only_ends)
+
+  // A burden that was added to a retired parcel would reach none of its descendants.
+  on_current_parcels = after.entries.all_changes(before.entries, (_, _, new_entry) => {
+    entry = new_entry else return true
+    after.is_current(entry.parcel) and after.fields.has(entry.field)
+  })
+
+  tx.guard_rule("entries are only written on current parcels", on_current_parcels)
+
+  only_released = after.entries.all_changes(before.entries, (_, _, new_entry) => {
+    entry = new_entry else return true
+    ending = entry.ending else return true
+    ending.reason == :released
+      or after.fields.read(entry.field, field => field.follows_land) == false
+  })
+
+  tx.guard_rule("a burden only ends by a release", only_released)
+
+  // Each source was saved by an earlier change, so a trace can't go round in a circle.
+  is_traceable = after.entries.all_new_values(
+    before.entries,
+    entry => (entry.how, entry.from),
+    ((how, from)) => {
+      (how == :recorded) == from.is_empty() and from.all(id => before.entries.has(id))
+    },
+  )
+
+  tx.guard_rule("an entry is either recorded or comes from earlier ones", is_traceable)
 }

@@ -1,0 +1,101 @@
+// The spec's promises about divisions and mergers, checked on the rows that a change is about to
+// save. Nothing here calls the code that worked those rows out, so that one bug can't be in both.
+import server/saved_state { Tx }
+import ./access { Role }
+import ./fields { Field }
+import ./records { Entry, Operation }
+import ./state { State }
+import ./values { Value }
+
+pub fn guard(before: State, after: State, edit tx: Tx) {
+  is_registrar = tx.role == Role.registrar.rank
+  by_registrar = after.operations.all_changes(before.operations, (_, _, _) => is_registrar)
+  tx.guard_rule("only a registrar changes operations", by_registrar)
+
+  only_closes = after.operations.all_changes(
+    before.operations,
+    (_, old_operation, new_operation) => {
+      was = old_operation else return true
+      new_operation is some(now) and was == Operation { ..now, status: :pending, closed: none }
+    },
+  )
+
+  tx.guard_rule("an operation is closed once, and never rewritten", only_closes)
+
+  var completed = Map<Text, Operation>()
+  _ = after.operations.all_changes(before.operations, (id, _, new_operation) => {
+    if new_operation is some(operation) and operation.status == :completed {
+      completed[id] = operation
+    }
+
+    true
+  })
+
+  is_accounted_for = after.parcels.all_changes(before.parcels, (number, _, new_parcel) => {
+    parcel = new_parcel else return true
+    if parcel.retired_by is some(id) { return completed.get(id)?.sources.has(number) == true }
+    id = parcel.made_by else return true
+    completed.get(id)?.results.any(result => result.number == number) == true
+  })
+
+  tx.guard_rule("a parcel is only retired or made by the operation that it names", is_accounted_for)
+  for id, operation in completed { guard_completed(before, after, id, operation, edit tx) }
+}
+
+fn guard_completed(before: State, after: State, id: Str, operation: Operation, edit tx: Tx) {
+  old_numbers = Set.of(operation.sources).keys()
+  new_numbers = Set.of(operation.results.map(result => Text(result.number))).keys()
+  replaces_parcels = old_numbers.all(
+    number => before.is_current(number) and after.parcels.get(number)?.retired_by == id
+  )
+    and new_numbers.all(
+      number => not before.parcels.has(number) and after.parcels.get(number)?.made_by == id
+    )
+  tx.guard_rule("an operation replaces current parcels with new ones", replaces_parcels)
+  if not replaces_parcels { return }
+
+  tx.guard_rule("areas add up", area_of(before, old_numbers) == area_of(after, new_numbers))
+
+  old_entries = old_numbers.map(number => open_entries(before, number))
+  new_entries = new_numbers.map(number => open_entries(after, number))
+  keys = Set.of((old_entries + new_entries).flat_map(by_field => by_field.keys()))
+  for key in keys {
+    had = old_entries.map(by_field => by_field.get(key) else [])
+    has = new_entries.map(by_field => by_field.get(key) else [])
+    guard_field(after.field(key), had, has, edit tx)
+  }
+}
+
+// `had` and `has` list the field's entries on each of the old parcels, and on each of the new.
+fn guard_field(field: Field, had: [[Entry]], has: [[Entry]], edit tx: Tx) {
+  if field.on_merge == :sum {
+    tx.guard_rule("divisible amounts add up", total(had) == total(has))
+  }
+
+  if field.follows_land {
+    burdens = Set.of(had.flat_map(entries => identities(entries)))
+    reaches_all = has.all(entries => Set.of(identities(entries)).has_all(burdens))
+    tx.guard_rule("a burden reaches every descendant", reaches_all)
+  }
+
+  if field.on_merge == :must_match {
+    opinions = Set.of(had.map(entries => entries.map(entry => entry.value)))
+    tx.guard_rule("parcels that are joined agree on must-match fields", opinions.size == 1)
+  }
+}
+
+fn area_of(state: State, numbers: [Text]) -> Int {
+  state.parcels.get_all(numbers).sum(((_, parcel)) => parcel.area.units)
+}
+
+fn open_entries(state: State, number: Str) -> Map<Text, List<Entry>> {
+  state.entries.all_with_key(it => it.open, number).values().group_by(entry => entry.field)
+}
+
+fn total(parcels: [[Entry]]) -> i128 {
+  parcels.sum(entries => entries.sum(entry => i128(entry.value.units())))
+}
+
+fn identities(entries: [Entry]) -> List<(Text, Value)> {
+  entries.map(entry => (entry.original, entry.value))
+}

@@ -1,0 +1,131 @@
+// Each test spoils a fair division or merger in one way, and expects the rule against that.
+import ./fields { AmountKind }
+import ./land { Area, NewParcel, ParcelNumber }
+import ./records { Parcel }
+import ./rows { broken_rule, deed, loan, mortgaged, parcel_of }
+
+const assessment = Entry { ..loan, field: "value", value: :amount(100), original: "assessment" }
+
+// Parcel A has an area of 10, a mortgage, and a value of 100.
+fn assessed() -> State {
+  var state = mortgaged()
+  kind = fields.Kind.amount(AmountKind { places: 0 })
+  state.fields.put("value", Field {
+    label: "Value",
+    kind,
+    on_split: :by_area,
+    on_merge: :sum,
+    follows_land: false,
+  })
+
+  state.entries.put("assessment", assessment)
+  state
+}
+
+fn replace_parcels(edit state: State, sources: [Text], made: [(ParcelNumber, Area)]) {
+  for number in sources {
+    _ = state.parcels.update(number, parcel => { parcel.retired_by = "op" })
+  }
+
+  for (number, area) in made {
+    state.parcels.put(number, Parcel { ..parcel_of(area), made_by: "op" })
+  }
+
+  results = made.map(((number, area)) => NewParcel { number, area, owners: parcel_of(area).owners })
+  kind: records.OperationKind = if sources.size == 1 { :division } else { :merger }
+  state.operations.put("op", Operation {
+    kind,
+    sources,
+    results,
+    submitted: deed,
+    status: :completed,
+  })
+}
+
+fn divide(edit state: State) {
+  replace_parcels(edit state, ["A"], [("B", 5), ("C", 5)])
+  for parcel in ["B", "C"] {
+    state.entries.put("loan {parcel}", Entry { ..loan, parcel, how: :carried, from: ["loan"] })
+    state.entries.put("half {parcel}", Entry {
+      ..assessment,
+      parcel,
+      value: :amount(50),
+      how: :shared_out,
+      from: ["assessment"],
+    })
+  }
+}
+
+fn rule_against(spoil: fn(edit State)) -> Text {
+  broken_rule(assessed(), :registrar, state => {
+    divide(edit state)
+    spoil(edit state)
+  })
+}
+
+test "a fair division breaks no rule" {
+  expect rule_against(_ => {}) == ""
+}
+
+test "areas add up" {
+  expect rule_against(state => {
+    _ = state.parcels.update("B", parcel => { parcel.area = 5.01 })
+  }) == "areas add up"
+}
+
+test "divisible amounts add up" {
+  expect rule_against(state => state.entries.remove("half B")) == "divisible amounts add up"
+}
+
+test "a burden reaches every descendant" {
+  rule = "a burden reaches every descendant"
+  expect rule_against(state => state.entries.remove("loan C")) == rule
+  expect rule_against(state => {
+    _ = state.entries.update("loan C", entry => { entry.original = "other" })
+  }) == rule
+}
+
+test "parcels change just as their operation says" {
+  unaccounted = "a parcel is only retired or made by the operation that it names"
+  expect rule_against(state => state.operations.remove("op")) == unaccounted
+  expect rule_against(state => state.parcels.put("D", Parcel { ..parcel_of(1), made_by: "op" }))
+    == unaccounted
+  expect rule_against(state => state.parcels.put("A", parcel_of(10)))
+    == "an operation replaces current parcels with new ones"
+}
+
+test "parcels that are joined agree on must-match fields" {
+  var before = State {}
+  before.fields.put("district", Field {
+    ..rows.mortgage,
+    on_merge: :must_match,
+    follows_land: false,
+  })
+
+  for number in ["A", "B"] { before.parcels.put(number, parcel_of(1)) }
+  before.entries.put("a", Entry { ..loan, field: "district", value: :text("Calca") })
+  other = each("Calca", "Urubamba", "")
+  if other != "" {
+    before.entries.put("b", Entry { ..loan, parcel: "B", field: "district", value: :text(other) })
+  }
+
+  expect broken_rule(
+    before,
+    :registrar,
+    state => replace_parcels(edit state, ["A", "B"], [("M", 2)]),
+  ) == if other == "Calca" { "" } else { "parcels that are joined agree on must-match fields" }
+}
+
+test "only a registrar submits an operation, and nobody rewrites one" {
+  pending = Operation { kind: :division, sources: ["A"], results: [], submitted: deed }
+  expect broken_rule(
+    assessed(),
+    each(:notary, :administrator),
+    state => state.operations.put("op", pending),
+  ) == "only a registrar changes operations"
+
+  var before = assessed()
+  before.operations.put("op", Operation { ..pending, status: :withdrawn })
+  expect broken_rule(before, :registrar, state => state.operations.put("op", pending))
+    == "an operation is closed once, and never rewritten"
+}

@@ -1,0 +1,48 @@
+// Helpers for the tests that break the store's rules on purpose.
+import server/saved_state
+import ./access { Role }
+import ./fields { Field }
+import ./land { Area, Owner, Share }
+import ./records { Act, Entry, Parcel }
+import ./state { State }
+
+// Returns the name of the rule that refuses this edit, or "" if none does.
+pub fn broken_rule(before: State, role: Role, make_edit: fn(edit State)) -> Text {
+  var after = copy before, tx = saved_state.fake_tx("someone", Moment.epoch(), role.rank)
+  make_edit(edit after)
+  saved_state.run_rules(before, after, edit tx)
+  if tx.broken_rule is some(broken) { "{broken.text()}" } else { "" }
+}
+
+pub const mortgage = Field {
+  label: "Mortgage",
+  kind: :text,
+  on_split: :every_piece,
+  on_merge: :keep_all,
+  follows_land: true,
+}
+
+pub const deed = Act { by: "rosa", at: Moment.epoch(), document: "Deed" }
+
+pub fn parcel_of(area: Area) -> Parcel {
+  share = Share.read("1") else panic("that's a share")
+  Parcel { area, owners: [Owner { id: "1", name: "Ana", share }], created: deed }
+}
+
+pub const loan = Entry {
+  parcel: "A",
+  field: "mortgage",
+  value: :text("Agrobanco"),
+  how: :recorded,
+  act: deed,
+  original: "loan",
+}
+
+// Parcel A has a mortgage, whose id is "loan".
+pub fn mortgaged() -> State {
+  var state = State {}
+  state.fields.put("mortgage", mortgage)
+  state.parcels.put("A", parcel_of(10))
+  state.entries.put("loan", loan)
+  state
+}
