@@ -1,5 +1,12 @@
-import server/scenarios { anonymous, kill, start }
-import ./office { definition, hire, log_in, money, new_member, refusal, text, with_server }
+// These tests run the real server on a simulated network, disk and clock.
+import tasks
+import server/access_test { Customer }
+import server/request_search
+import server/scenarios { Reply, TestClient, anonymous, kill, start }
+import ./office {
+  Office, definition, division, hire, log_in, merger, money, new_member, refusal, text, with_office,
+  with_server,
+}
 
 test "an administrator defines a field, and it survives a crash" with scenarios {
   with_server(() => {
@@ -56,4 +63,122 @@ test "a member replaces the password that the administrator chose" with scenario
     expect anonymous().post("/login", `{"name":"rosa","password":"only rosa knows it"}`).status()
       == 200
   })
+}
+
+// `simulate` runs each of these many times. With `only: []`, just the order of the tasks changes.
+test "when registrars race for one parcel, only one of them gets it" with scenarios {
+  with_office(office => {
+    for number in ["A", "Z"] { _ = office.register(number, "2") }
+    registrars = [office.registrar, hire(office.admin, "raul", "registrar"), office.registrar]
+    calls: List<(Text, Text)> = [
+      ("/divisions", division("A", [("B", "1"), ("C", "1")])),
+      ("/divisions", division("A", [("D", "1"), ("E", "1")])),
+      ("/mergers", merger(["A", "Z"], "M", "4")),
+    ]
+
+    statuses = simulate(
+      only: [],
+      () => tasks.map_index(3, i => registrars[i].post(calls[i].0, calls[i].1).status()),
+    )
+    expect statuses.sorted() == [201, 409, 409]
+  })
+}
+
+test "a mortgage that races with a division is either refused or on every piece" with scenarios {
+  with_office(office => {
+    office.define_usual_fields()
+    _ = office.register("A", "2")
+    _ = office.record("A", "well", "North well")
+    pending = office.divide("A", [("B", "1"), ("C", "1")])
+    statuses = simulate(only: [], () => tasks.map_index(2, i => {
+      reply = if i == 0 {
+        office.try_record("A", "mortgage", "Agrobanco")
+      } else {
+        office.answer(pending, [`{"piece":"B"}`])
+      }
+
+      reply.status()
+    }))
+
+    expect statuses == [201, 200] or statuses == [409, 200]
+    for piece in ["B", "C"] {
+      expect office.values(piece, "mortgage").size == if statuses[0] == 201 { 1 } else { 0 }
+    }
+  })
+}
+
+fn divide_once(registrar: TestClient) -> Reply {
+  registrar.with_header("idempotency-key", "k")
+    .post("/divisions", division("A", [("B", "1"), ("C", "3")]))
+}
+
+// This tries a crash, a power loss, a full disk and a failed sync at each write in turn.
+test "whatever fails, a division is saved whole or not at all, and a retry finishes it"
+    with scenarios {
+  with_office(office => {
+    office.define_usual_fields()
+    _ = office.register("A", "4")
+    _ = office.record("A", "value", "100")
+    _ = office.record("A", "mortgage", "Agrobanco")
+    reply = simulate(() => divide_once(office.registrar))
+
+    is_divided = office.notary.get("/parcels/A").json_at("retired_by") != "null"
+    if reply.end is :status(201) { expect is_divided }
+    expect office.notary.get("/parcels").int_at("items.size") == if is_divided { 3 } else { 1 }
+
+    expect divide_once(office.registrar).status() == 201
+    expect office.notary.get("/operations").int_at("items.size") == 1
+    expect office.values("B", "value") == ["25.00"] and office.values("C", "value") == ["75.00"]
+    for piece in ["B", "C"] { expect office.values(piece, "mortgage") == ["Agrobanco"] }
+  })
+}
+
+fn with_fields(scene: fn()) {
+  with_office(office => {
+    office.define_usual_fields()
+    scene()
+  })
+}
+
+// Sends each route a request that works, for the next two tests to start from. There's only one
+// register, so a "customer" here is just some staff and the parcels that they work on.
+fn set_up_customer(name: Str) -> Customer {
+  admin = log_in("admin")
+  registrar = hire(admin, "{name}_registrar", "registrar")
+  notary = hire(admin, "{name}_notary", "notary")
+  office = Office { admin, registrar, notary }
+  office.define("unused_{name}", definition(money, "stated_parts", "sum"))
+
+  numbers = List.filled_by(7, i => "{name.upper_ascii()}-{i}")
+  _ = office.register(numbers[0], "2")
+  _ = office.record(numbers[0], "value", "3")
+  _ = office.record(numbers[0], "well", "{name}'s well")
+  _ = office.cancel(office.record(numbers[0], "district", "Calca"))
+  _ = office.record(numbers[0], "mortgage", "{name}'s bank")
+  _ = office.release(office.record(numbers[0], "mortgage", "{name}'s old bank"), "everywhere")
+  pieces = [(numbers[1][..], "1"), (numbers[2][..], "1")]
+  _ = office.withdraw(office.divide(numbers[0], pieces))
+  _ = office.answer(office.divide(numbers[0], pieces), ["\{\"piece\":\"{numbers[1]}\"}"])
+  _ = office.merge([numbers[1], numbers[2]], numbers[3], "2")
+  _ = office.divide(numbers[3], [(numbers[4], "1"), (numbers[5], "1")])
+
+  Customer {
+    people: [admin, registrar, notary],
+    refused: [
+      (notary, "POST PUT DELETE /* except /login /logout /password"),
+      (registrar, "POST PUT DELETE /fields/* /members/*"),
+      (admin, "POST /parcels/* /entries/* /divisions /mergers /operations/*"),
+    ],
+  }
+}
+
+test "each route refuses a stranger, and the roles that it isn't for" with scenarios {
+  set_time_limit(5m)
+  access_test.run(with_fields, set_up_customer, [:shared("/*")])
+}
+
+// This fails if a request breaks one of the store's rules, causes a panic or gets a 500.
+test "no sequence of requests breaks a rule" (seed: request_search.Seed) with scenarios {
+  set_time_limit(5m)
+  request_search.run(with_fields, seed, set_up_customer, requests: 250)
 }

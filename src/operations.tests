@@ -151,7 +151,8 @@ fn Model.compare(self, office: Office) {
   }
 }
 
-type History = List<Step> where it.size <= 30
+// A generated list is mostly too short to divide, join and release the same land.
+type History = [Step; 30]
 
 test "any history leaves the parcels as a plain model says" (history: History) with scenarios {
   set_time_limit(5m)
@@ -159,7 +160,8 @@ test "any history leaves the parcels as a plain model says" (history: History) w
     office.define_usual_fields()
     var model = Model {}
     opening: List<Step> = [:register(:calca), :assess(0, 10_001), :mortgage(0), :divide(0, 2, 0)]
-    for step in opening + history { model.take_step(office, step) }
+    for step in opening { model.take_step(office, step) }
+    for step in history { model.take_step(office, step) }
     model.compare(office)
   })
 }
