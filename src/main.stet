@@ -22,8 +22,13 @@ fn add_routes(edit router: http.Router<Text>) {
   accounts.add_routes(edit router)
   field_routes.add_routes(edit router)
   parcel_routes.add_routes(edit router)
-  entry_routes.add_routes(edit router)
-  operation_routes.add_routes(edit router)
+
+  // The largest operations, and releases from many parcels, take longer than the usual 250 ms.
+  router.with(http.Options { cpu: 10s }, group => {
+    entry_routes.add_routes(edit group)
+    operation_routes.add_routes(edit group)
+  })
+
   tracing.add_routes(edit router)
   router.health("/healthz", () => true)
 }

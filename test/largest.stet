@@ -1,0 +1,144 @@
+// Takes the largest division, merger and release through the built server, and then kills it.
+// This runs in an empty folder, with the program's path in PROGRAM and its address in URL.
+import exec
+import json { Json }
+import settings
+import web
+
+data Login is Json { name: Text, password: Text }
+data NewMember is Json { name: Text, password: Text, role: Text }
+data Session is Json { token: Text }
+
+data Owner is Json { id: Text, name: Text, share: Text }
+data NewParcel is Json { number: Text, area: Int, owners: List<Owner> }
+data Registration is Json { number: Text, area: Int, owners: List<Owner>, document: Text }
+data NewEntry is Json { field: Text, value: Text, document: Text }
+data Division is Json { parcel: Text, pieces: List<NewParcel>, document: Text }
+data Merger is Json { parcels: List<Text>, into: NewParcel, document: Text }
+
+data Entry is Json { id: Text, field: Text, value: Text }
+data Entries is Json { items: List<Entry> }
+data Parcel is Json { entries: List<Entry> }
+data Operation is Json { status: Text }
+data Released is Json { parcels: List<Text> }
+
+const password = "a long password"
+const document = "Deed"
+const largest_value = "9999999999999.99"
+
+// With the value, these make the 10,000 entries that one operation may write.
+const piece_count = 500
+const mortgage_count = 19
+
+fn start() -> exec.Child {
+  program = settings.program("PROGRAM") else panic("PROGRAM isn't set")
+  options = exec.Start {
+    output: :pipe,
+    error: :inherit,
+    env: [
+      exec.Variable { name: "ADMIN_NAME", value: "admin" },
+      exec.Variable { name: "ADMIN_PASSWORD", value: password },
+    ],
+    overrides: exec.any_environment(),
+  }
+
+  :started(server) = exec.start(program, options) else panic("the server didn't start")
+  if Exec.stream(server, :output)?.next() is none { panic("the server didn't start") }
+  server
+}
+
+fn log_in(name: Str) -> web.Client {
+  url = settings.url("URL") else panic("URL isn't set")
+  var api = web.Client { site: web.site(url) }
+  token = api.post_json<Session>("/login", json.encode(Login { name, password })).token
+  api.auth = web.bearer_from_secret(copy token, url)
+  api
+}
+
+fn set_up_office() {
+  admin = log_in("admin")
+  value =
+    `{"label":"Value","kind":{"type":"amount","places":2},"on_split":"by_area","on_merge":"sum"}`
+  mortgage = `{"label":"Mortgage","kind":{"type":"text"},"on_split":"every_piece","on_merge":"keep_all","follows_land":true}`
+  _ = admin.request("/fields/value", web.Request { method: "PUT", body: :json(value) })
+  _ = admin.request("/fields/mortgage", web.Request { method: "PUT", body: :json(mortgage) })
+  _ = admin.post("/members", :json(json.encode(NewMember {
+    name: "rosa",
+    password,
+    role: "registrar",
+  })))
+}
+
+fn owners(count: Int) -> List<Owner> {
+  List.filled_by(count, i => Owner { id: "{i}", name: "Heir", share: "1/{count}" })
+}
+
+fn record(api: web.Client, field: Str, value: Str) -> Entry {
+  api.post_json<Entry>("/parcels/A/entries", json.encode(NewEntry { field, value, document }))
+}
+
+fn main() {
+  var server = start()
+  set_up_office()
+  api = log_in("rosa")
+
+  // Their owners bring the division's body close to its limit of 2 MB.
+  pieces =
+    List.filled_by(piece_count, i => NewParcel { number: "A-{i}", area: i + 1, owners: owners(90) })
+  area = pieces.sum(piece => piece.area)
+  _ = api.post("/parcels", :json(json.encode(Registration {
+    number: "A",
+    area,
+    owners: owners(500),
+    document,
+  })))
+
+  value = record(api, "value", largest_value)
+  mortgages = List.filled_by(mortgage_count, _ => record(api, "mortgage", "m".repeat(1_000)))
+
+  division =
+    api.post_json<Operation>("/divisions", json.encode(Division { parcel: "A", pieces, document }))
+  if division.status != "completed" { panic("the division wasn't completed") }
+
+  into = NewParcel { number: "M", area, owners: owners(500) }
+  _ = api.post_json<Operation>("/mergers", json.encode(Merger {
+    parcels: pieces.map(piece => piece.number),
+    into,
+    document,
+  }))
+
+  // One more piece's worth of entries would be too many.
+  _ = api.post("/parcels/M/entries", :json(json.encode(NewEntry {
+    field: "mortgage",
+    value: "Extra",
+    document,
+  })))
+
+  again = Division {
+    parcel: "M",
+    pieces: pieces.map(piece => NewParcel { ..piece, number: "M{piece.number}" }),
+    document,
+  }
+
+  refused = api.send("/divisions", web.Request { method: "POST", body: :json(json.encode(again)) })
+  if refused is not :response(web.Response { status: 409, .. }) {
+    panic("a division of over 10,000 entries wasn't refused")
+  }
+
+  _ = exec.stop(server, :kill, 0s)
+  server = start()
+  merged = api.get_json<Parcel>("/parcels/M").entries
+  if merged.size != mortgage_count + 2 { panic("the merged parcel has the wrong entries") }
+  sum = merged.first_where(entry => entry.field == "value") else panic("the value is lost")
+  if sum.value != largest_value { panic("the value has changed") }
+  if api.get_json<Entries>("/entries/{sum.id}/origins").items != [value] {
+    panic("the value's origin is lost")
+  }
+
+  release = `{"scope":"everywhere","document":"Release"}`
+  if api.post_json<Released>("/entries/{mortgages[0].id}/release", release).parcels != ["M"] {
+    panic("the mortgage wasn't released")
+  }
+
+  if exec.stop(server, :term, 10s) is not :exited(0) { panic("the server didn't stop cleanly") }
+}
