@@ -5,6 +5,7 @@
 // has to be, so the plan is made in the change that completes it.
 import error
 import server/saved_state { Tx }
+import ./land { NewParcel, SquareMeters }
 import ./plan
 import ./questions { Answers }
 import ./records { Act, Entry, Operation, Parcel }
@@ -58,16 +59,18 @@ fn check_parcels(state: State, operation: Operation) {
     }
   }
 
-  before = operation.sources.sum(number => state.current_parcel(number).area)
-  after = operation.results.sum(parcel => parcel.area)
+  check_areas(operation.sources.sum(number => state.current_parcel(number).area), operation.results)
+  for parcel in operation.results { state.check_number_is_free(parcel.number) }
+}
+
+fn check_areas(before: SquareMeters, results: [NewParcel]) {
+  after = results.sum(parcel => parcel.area)
   if before != after {
     fail error.conflict(
       "the area is {before} m² before, but {after} m² after",
       code: "areas_dont_add_up",
     )
   }
-
-  for parcel in operation.results { state.check_number_is_free(parcel.number) }
 }
 
 fn complete(edit state: State, edit tx: Tx, id: Str, operation: Operation, answers: Answers) {
@@ -86,11 +89,32 @@ fn complete(edit state: State, edit tx: Tx, id: Str, operation: Operation, answe
     })
   }
 
-  for number in operation.sources {
-    state.parcels.put(number, Parcel { ..state.current_parcel(number), retired_by: id })
+  replace_parcels(edit state, id, operation, act)
+  state.operations.put(id, Operation { ..operation, status: :completed, closed: act })
+}
+
+fn replace_parcels(edit state: State, id: Str, operation: Operation, act: Act) {
+  // The new parcels have just as much land as was retired.
+  claim if succeeds {
+    state.parcels.sum_change(old state.parcels, parcel => parcel.land_gained()) == 0
   }
 
-  for new in operation.results {
+  var retired_area: SquareMeters = 0
+  for number in operation.sources {
+    invariant state.parcels.sum_change(old state.parcels, parcel => parcel.land_gained())
+      == -retired_area.units
+
+    parcel = state.current_parcel(number)
+    state.parcels.put(number, Parcel { ..parcel, retired_by: id })
+    retired_area += parcel.area
+  }
+
+  // This passed when the operation was submitted, but a proof can't know that of a saved row.
+  check_areas(retired_area, operation.results)
+  for at, new in operation.results {
+    invariant state.parcels.sum_change(old state.parcels, parcel => parcel.land_gained())
+      == (operation.results[..at].sum(parcel => parcel.area) - retired_area).units
+
     state.parcels.insert(new.number, Parcel {
       area: new.area,
       owners: new.owners,
@@ -98,6 +122,4 @@ fn complete(edit state: State, edit tx: Tx, id: Str, operation: Operation, answe
       made_by: id,
     })
   }
-
-  state.operations.put(id, Operation { ..operation, status: :completed, closed: act })
 }

@@ -23,6 +23,14 @@ pub data Parcel {
   retired_by: Text? = none,
 }
 
+// What a parcel adds to the land that's current, less what it added to the land that was
+// registered, in hundredths of a square meter. Over all parcels this has to come to 0.
+pub fn Parcel.land_gained(self) -> Int {
+  current = if @retired_by is none { @area.units } else { 0 }
+  registered = if @made_by is none { @area.units } else { 0 }
+  current - registered
+}
+
 // How an entry came to be written.
 pub type How = recorded | carried | shared_out | summed | answered
 

@@ -63,6 +63,13 @@ pub State is saved_state.Stored {
     state_rules.guard_parcels(before, after, edit tx)
     state_rules.guard_entries(before, after, edit tx)
     operation_rules.guard(before, after, edit tx)
+
+    // This one is also proved for every route, including any that's added later.
+    is_land_conserved =
+      after.parcels.total_change(before.parcels, parcel => parcel.land_gained()) == 0
+    kept_land =
+      tx.keeps_rule("the current parcels add up to the land that was registered", is_land_conserved)
+    proved require kept_land
   }
 }
 
