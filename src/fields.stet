@@ -49,6 +49,11 @@ pub fn conflict(kind: Kind, on_split: OnSplit, on_merge: OnMerge, follows_land: 
   }
 }
 
+// For claims. Either behavior is enough, so they'd notice if `conflict` let a bad pair through.
+pub spec fn Field.is_divisible(self) -> Bool {
+  @on_merge == :sum or @on_split is :by_area | :equal_parts | :stated_parts
+}
+
 // A merger can leave several entries in such a field, so a parcel may be given several too.
 pub fn Field.holds_many(self) -> Bool { @on_merge == :keep_all }
 

@@ -28,9 +28,15 @@ pub fn join(field: Field, parcels: [List<Held>], answer: Value??) -> List<Joined
   require parcels.any(parcel => parcel.size > 0)
 
   // No part of a divisible amount is gained or lost.
-  claim if succeeds and field.on_merge == :sum {
+  claim if succeeds and field.is_divisible() {
     result.sum(joined => units_in(joined.value))
       == parcels.sum(parcel => parcel.sum(held => units_in(held.value)))
+  }
+
+  // An amount is only refused if its sum would have over 15 digits.
+  claim if field.is_divisible() {
+    succeeds
+      == (parcels.sum(parcel => parcel.sum(held => units_in(held.value))) < 1_000_000_000_000_000)
   }
 
   // Every burden on any of the parcels is on the new one, whatever a registrar answers.

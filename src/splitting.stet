@@ -22,7 +22,7 @@ pub fn split(field: Field, value: Value, areas: [Area], answer: List<Value?>?) -
   claim if succeeds { result.size == areas.size }
 
   // Whatever a registrar answers, no part of a divisible amount is gained or lost.
-  claim if succeeds and field.on_merge == :sum {
+  claim if succeeds and field.is_divisible() {
     result.sum(part => units_in(part)) == units_in(value)
   }
 
