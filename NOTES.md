@@ -23,3 +23,32 @@
 5. The same land is never divided or joined twice.
 6. The record is never rewritten, so every entry can be traced to its origin.
 7. Only an administrator defines fields, and only a registrar changes the register.
+
+## Other rules
+
+- A parcel's number is chosen by the registrar, has capital letters, digits and hyphens, and is never
+  used again. A parcel's area and owners only change by a division or a merger.
+- A parcel that has been divided or joined is only history. Nothing can be written or ended on it.
+- A parcel holds one entry in a field, and a new one replaces it, unless the field is `keep_all`.
+- A value that a registrar records is an origin, even if it replaces another.
+- Units that are left over from sharing an amount go to the pieces that lost most by rounding down,
+  and to the earlier piece in a tie.
+- Amounts can't be negative, and one with more places than its field has is refused, not rounded.
+- Must-match texts are compared exactly, so a `choice` suits such a field best.
+- A field in which none of the old parcels has an entry is skipped, and nothing is asked about it.
+- A pending operation holds its old parcels against other operations, and reserves its new numbers.
+  Any registrar may answer it or withdraw it.
+- Entries can still be written on a held parcel. The operation uses them as they are when it's
+  completed, and an answer about an entry that has since changed is refused.
+- All of an operation's questions are answered in one request. If they've all gone, empty `answers`
+  complete it.
+- A parcel that was released from a burden gets it again if it's joined with land that still has it.
+- A field that has ever had an entry can only be relabeled, or given more choices.
+- An administrator chooses a member's first password, so the member should change it. There's no
+  reset. Another administrator is added by starting the server with a new `ADMIN_NAME`.
+- A request has at most 2 MB. There are at most 500 fields, 2,000 choices in a field, 500 owners and
+  1,000 entries in force on a parcel, and 500 pieces or joined parcels in an operation, which may read
+  or write 10,000 entries. An area or an amount has at most 15 digits, a text value 1,000 bytes, and a
+  label, a name or a document 200.
+- A release from everywhere is one change. If the burden is on too many parcels for that, which takes
+  tens of thousands, it's refused whole, and some have to be released one by one first.
