@@ -14,9 +14,9 @@ import ./state { State }
 // Returns the operation's id.
 pub fn submit(edit state: State, edit tx: Tx, operation: Operation) -> Text {
   check_parcels(state, operation)
-  plan.check_possible(state, operation)
+  asked = plan.questions_to_ask(state, operation)
   id = tx.new_id()
-  if plan.open_questions(state, operation).is_empty() {
+  if asked.is_empty() {
     complete(edit state, edit tx, id, operation, Map())
   } else {
     state.operations.insert(id, operation)

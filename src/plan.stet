@@ -4,7 +4,7 @@ import ./fields { Field, OnSplit }
 import ./entries
 import ./joining { Held, Joined }
 import ./land { NewParcel }
-import ./questions { Answers, Question }
+import ./questions { Answer, Answers, Question }
 import ./records { Entry, How, Operation }
 import ./splitting
 import ./state { State }
@@ -30,8 +30,41 @@ pub fn open_questions(state: State, operation: Operation) -> List<Question> {
   }
 }
 
-// Fails if no answers could complete the operation, so that nobody is asked in vain.
-pub fn check_possible(state: State, operation: Operation) {
+// Returns a new operation's questions. It fails if no answers to them could complete the operation,
+// so that nobody is asked in vain.
+pub fn questions_to_ask(state: State, operation: Operation) -> List<Question> {
+  check_old_entries(state, operation)
+  asked = open_questions(state, operation)
+  if not asked.is_empty() {
+    _ = drafts(state, operation, leanest_answers(state, operation.results, asked))
+  }
+
+  asked
+}
+
+// The answers that would write the fewest entries.
+fn leanest_answers(state: State, results: [NewParcel], asked: [Question]) -> Answers {
+  Map.of(
+    asked,
+    question => (questions.id_for(question.entries), leanest_answer(state, results, question)),
+  )
+}
+
+fn leanest_answer(state: State, results: [NewParcel], question: Question) -> Answer {
+  if question.ask == :which_piece { return :piece(results[0].number) }
+  var stated: Map<Text, Text?> = Map.of(results, parcel => (parcel.number, none))
+  if question.ask == :parts {
+    amount = state.entry(question.entries[0]).value
+    if amount.units() > 0 {
+      stated[results[0].number] = amount.format(state.field(question.field).kind)
+    }
+  }
+
+  :values(stated)
+}
+
+// Fails if there are too many entries to read, or if those that need no answer can't be joined.
+fn check_old_entries(state: State, operation: Operation) {
   if operation.sources.sum(number => state.count_open_entries(number)) > max_entries {
     fail too_large()
   }
@@ -44,7 +77,7 @@ pub fn check_possible(state: State, operation: Operation) {
 }
 
 pub fn drafts(state: State, operation: Operation, answers: Answers) -> List<Draft> {
-  check_possible(state, operation)
+  check_old_entries(state, operation)
   questions.check_answered(open_questions(state, operation), answers)
   match operation.kind {
     :division => division_drafts(state, operation.sources[0], operation.results, answers)

@@ -137,3 +137,18 @@ test "a merger whose question has gone is completed by no answers" {
     expect office.values("M", "address") == ["Lot A"]
   })
 }
+
+test "a division that would write too many entries is refused before anything is asked" {
+  with_office(office => {
+    office.define_usual_fields()
+    _ = office.register("A", "500")
+    _ = office.record("A", "value", "1000")
+    _ = office.record("A", "well", "North well")
+    for _ in 0..20 { _ = office.record("A", "mortgage", "Agrobanco") }
+
+    numbers = List.filled_by(500, i => "A-{i}")
+    expect refusal(office.divide("A", numbers.map(number => (number[..], "1"))))
+      == "409 too_many_entries"
+    expect office.notary.get("/parcels/A").json_at("held_by") == "null"
+  })
+}

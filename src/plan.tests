@@ -1,0 +1,96 @@
+// Takes operations to the limits on their size, and one step past each.
+import ./fields { AmountKind, OnMerge }
+import ./land { ParcelNumber }
+import ./rows { deed, loan, mortgaged, parcel_of }
+
+// Adds a field of amounts, whose key is the name of its behavior for a split.
+fn define(edit state: State, on_split: OnSplit, on_merge: OnMerge) {
+  kind = fields.Kind.amount(AmountKind { places: 0 })
+  state.fields.put(on_split.name, Field {
+    label: "A field",
+    kind,
+    on_split,
+    on_merge,
+    follows_land: false,
+  })
+}
+
+fn add_entries(edit state: State, parcel: Str, field: Str, count: Int, units: values.Units = 7) {
+  for _ in 0..count {
+    id = "{state.entries.size()}"
+    state.entries.put(id, Entry { ..loan, parcel, field, value: :amount(units), original: id })
+  }
+}
+
+fn new_parcel(number: Str) -> NewParcel {
+  NewParcel {
+    number: ParcelNumber.of(number) else panic("a bad number"),
+    area: 1,
+    owners: parcel_of(1).owners,
+  }
+}
+
+fn division_of_a(piece_count: Int) -> Operation {
+  results = List.filled_by(piece_count, i => new_parcel("A-{i}"))
+  Operation { kind: :division, sources: ["A"], results, submitted: deed }
+}
+
+fn merger_of(sources: [Text]) -> Operation {
+  Operation { kind: :merger, sources, results: [new_parcel("M")], submitted: deed }
+}
+
+// Returns the code that a new operation is refused with, or "" if it's let through.
+fn refusal(state: State, operation: Operation) -> Text {
+  _ = questions_to_ask(state, operation) catch e { return e.code }
+  ""
+}
+
+test "a division is only asked about if some answers would write at most 10,000 entries" {
+  var state = mortgaged()
+  define(edit state, :every_piece, :keep_all)
+  define(edit state, :one_piece, :keep_all)
+  define(edit state, :stated_parts, :sum)
+  define(edit state, :ask, :keep_all)
+  define(edit state, :drop, :keep_all)
+
+  // With the mortgage, that's 100 entries on each of 99 pieces, and 100 on just one piece each.
+  add_entries(edit state, "A", "every_piece", 99)
+  add_entries(edit state, "A", "one_piece", 100)
+
+  // These needn't leave an entry on any piece.
+  add_entries(edit state, "A", each("ask", "drop", "stated_parts"), 1, units: 0)
+  expect refusal(state, division_of_a(99)) == ""
+
+  add_entries(edit state, "A", each("one_piece", "stated_parts"), 1)
+  expect refusal(state, division_of_a(99)) == "too_many_entries"
+}
+
+test "a merger is only asked about if some answers would leave at most 1,000 entries" {
+  var state = State {}
+  define(edit state, :every_piece, :keep_all)
+  define(edit state, :ask, :ask)
+  for parcel in ["A", "B"] { add_entries(edit state, parcel, "every_piece", 500) }
+  add_entries(edit state, "A", "ask", 1)
+  merger = merger_of(["A", "B"])
+  [question] = questions_to_ask(state, merger) else panic("the parcels differ in one field")
+
+  // The last place has gone, so the question can only be answered with no value.
+  answer = questions.Answer.values(Map.of_pairs([(Text("M"), some(Text("5")))]))
+  answers = Map.of_pairs([(questions.id_for(question.entries), answer)])
+  expect drafts(state, merger, answers) fails error.Error { code: "too_many_entries", .. }
+
+  add_entries(edit state, "B", "every_piece", 1)
+  expect refusal(state, merger) == "too_many_entries"
+}
+
+test "an operation reads at most 10,000 entries, even if it would write none" {
+  var state = State {}
+  define(edit state, :drop, :drop)
+  numbers = List.filled_by(11, i => "P-{i}")
+  for parcel in numbers[..10] { add_entries(edit state, parcel, "drop", 1_000) }
+  expect drafts(state, merger_of(numbers), Map()).is_empty()
+
+  add_entries(edit state, numbers[10], "drop", 1)
+  expect refusal(state, merger_of(numbers)) == "too_many_entries"
+  expect drafts(state, merger_of(numbers), Map()) fails error.Error { code: "too_many_entries", .. }
+}
