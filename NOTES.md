@@ -42,6 +42,8 @@
   completed, and an answer about an entry that has since changed is refused.
 - All of an operation's questions are answered in one request. If they've all gone, empty `answers`
   complete it.
+- A new operation is refused if no answers could complete it: if even those that write least would
+  pass a limit below, or wouldn't fit in one request.
 - A parcel that was released from a burden gets it again if it's joined with land that still has it.
 - A field that has ever had an entry can only be relabeled, or given more choices.
 - An administrator chooses a member's first password, so the member should change it. There's no

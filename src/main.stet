@@ -15,6 +15,7 @@ import ./entry_routes
 import ./field_routes
 import ./operation_routes
 import ./parcel_routes
+import ./questions
 import ./state { database }
 import ./tracing
 
@@ -24,7 +25,7 @@ fn add_routes(edit router: http.Router<Text>) {
   parcel_routes.add_routes(edit router)
 
   // The largest operations, and releases from many parcels, take longer than the usual 250 ms.
-  router.with(http.Options { cpu: 10s }, group => {
+  router.with(http.Options { cpu: 10s, max_body: questions.max_request_bytes }, group => {
     entry_routes.add_routes(edit group)
     operation_routes.add_routes(edit group)
   })

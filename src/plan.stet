@@ -1,5 +1,6 @@
 // Works out the new parcels' entries from those that the old parcels have now. It changes nothing.
 import error
+import json
 import ./fields { Field, OnSplit }
 import ./entries
 import ./joining { Held, Joined }
@@ -42,12 +43,23 @@ pub fn questions_to_ask(state: State, operation: Operation) -> List<Question> {
   asked
 }
 
-// The answers that would write the fewest entries.
+// The answers that would write the fewest entries. It fails if even those don't fit in a request.
 fn leanest_answers(state: State, results: [NewParcel], asked: [Question]) -> Answers {
-  Map.of(
-    asked,
-    question => (questions.id_for(question.entries), leanest_answer(state, results, question)),
-  )
+  var answers = Answers(), bytes = `{"answers":{}}`.size
+  for question in asked {
+    (id, answer) = (questions.id_for(question.entries), leanest_answer(state, results, question))
+    bytes += "\"{id}\":{json.encode(answer)},".size
+    if bytes > questions.max_request_bytes {
+      fail error.conflict(
+        "the answers wouldn't fit in one request, so do this in stages",
+        code: "too_many_questions",
+      )
+    }
+
+    answers[id] = answer
+  }
+
+  answers
 }
 
 fn leanest_answer(state: State, results: [NewParcel], question: Question) -> Answer {

@@ -22,6 +22,9 @@ pub Answer is Json
 // By question id.
 pub type Answers = Map<Text, Answer>
 
+// The most that an operation's routes accept. All of its answers have to come in one request.
+pub const max_request_bytes = 2_000_000
+
 pub fn bad_answer(question_id: Str, reason: error.Sentence) -> error.Error {
   error.with_field(error.bad_request(reason, code: "bad_answer"), "answers.{question_id}")
 }

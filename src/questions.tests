@@ -152,3 +152,22 @@ test "a division that would write too many entries is refused before anything is
     expect office.notary.get("/parcels/A").json_at("held_by") == "null"
   })
 }
+
+test "a division is only asked about if its answers fit in one request" {
+  set_time_limit(2m)
+  with_office(office => {
+    office.define("sign", definition(text, "ask", "keep_all"))
+    _ = office.register("A", "500")
+    numbers = List.filled_by(500, i => i.zero_pad(40))
+    pieces = numbers.map(number => (number[..], "1"))
+
+    // An answer has to name every piece, which takes 24 KB.
+    signs = List.filled_by(84, _ => office.record("A", "sign", "For sale"))
+    expect refusal(office.divide("A", pieces)) == "409 too_many_questions"
+
+    _ = office.cancel(signs[0])
+    nulls = numbers.map(number => "\"{number}\":null").join(",")
+    answer = "\{\"values\":\{{nulls}}}"
+    expect office.answer(office.divide("A", pieces), List.filled(83, answer[..])).status() == 200
+  })
+}
