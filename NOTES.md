@@ -23,6 +23,7 @@
 5. The same land is never divided or joined twice.
 6. The record is never rewritten, so every entry can be traced to its origin.
 7. Only an administrator defines fields, and only a registrar changes the register.
+8. Each of a parcel's owners has one share, and the shares add up to exactly one.
 
 ## Other rules
 

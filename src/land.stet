@@ -40,19 +40,46 @@ pub type Owners = List<Owner> where 1 <= it.size <= 500
 
 pub data NewParcel is Json { number: ParcelNumber, area: Area, owners: Owners }
 
-fn adds_up_to_one(shares: [Share]) -> Bool {
+// For claims: a parcel that's cut into any number of equal slices, however large.
+spec data Slices { count: Int }
+
+spec fn Slices.suit(self, shares: [Share]) -> Bool {
+  @count > 0 and every share in shares { @count % share.denominator == 0 }
+}
+
+spec fn Slices.owned(self, shares: [Share]) -> Int {
+  shares.sum(share => @count / share.denominator * share.numerator)
+}
+
+pub fn adds_up_to_one(shares: [Share]) -> Bool {
+  // Cut so that each share is a whole number of slices, the shares take up just all of them.
+  claim every slices: Slices {
+    if slices.suit(shares) { result == (slices.owned(shares) == slices.count) }
+  }
+
   var numerator = Nat.zero(), denominator = Nat.from_u64(1)
-  for share in shares {
+  for at, share in shares {
+    invariant denominator.value() > 0
+    invariant every slices: Slices {
+      if slices.suit(shares) {
+        numerator.value() * slices.count == slices.owned(shares[..at]) * denominator.value()
+      }
+    }
+
     (top, bottom) = (Nat.from_u64(share.numerator), Nat.from_u64(share.denominator))
     numerator = numerator.mul(bottom).add(top.mul(denominator))
     denominator = denominator.mul(bottom)
   }
 
+  proof numerator.equals_by_value(denominator)
   numerator == denominator
 }
 
 // `path` is where the owners are in the request.
 pub fn check_owners(owners: [Owner], path: Str) {
+  claim succeeds
+    == (owners.all_distinct(owner => owner.id) and adds_up_to_one(owners.map(owner => owner.share)))
+
   if Set.of(owners.map(owner => owner.id)).size != owners.size {
     fail error.with_field(
       error.bad_request("an owner is listed twice", code: "repeated_owner"),

@@ -1,5 +1,5 @@
-import server/scenarios
-import ./office { refusal, with_office }
+import server/scenarios { Reply }
+import ./office { Office, column, refusal, with_office }
 
 with scenarios
 
@@ -104,5 +104,75 @@ test "a merger is refused if its sum wouldn't fit" {
     }
 
     expect refusal(office.merge(["A", "B"], "M", "2")) == "409 amount_too_large"
+  })
+}
+
+// Each owner is an id and a share.
+fn owned(number: Str, area: Int, owners: [(Str, Str)]) -> Text {
+  listed =
+    owners.map(((id, share)) => "\{\"id\":\"{id}\",\"name\":\"Heir {id}\",\"share\":\"{share}\"}")
+  "\{\"number\":\"{number}\",\"area\":{area},\"owners\":[{listed.join(",")}]}"
+}
+
+fn divide_a(office: Office, pieces: [Text]) -> Reply {
+  body = "\{\"parcel\":\"A\",\"pieces\":[{pieces.join(",")}],\"document\":\"Will\"}"
+  office.registrar.post("/divisions", body)
+}
+
+fn merge_b_and_c(office: Office, into: Str) -> Reply {
+  office.registrar.post(
+    "/mergers",
+    "\{\"parcels\":[\"B\",\"C\"],\"into\":{into},\"document\":\"Sale\"}",
+  )
+}
+
+fn owners_of(office: Office, number: Str) -> List<Text> {
+  parcel = office.notary.get("/parcels/{number}")
+  (ids, names, shares) = (
+    column(parcel, "owners", "id"),
+    column(parcel, "owners", "name"),
+    column(parcel, "owners", "share"),
+  )
+  List.filled_by(ids.size, i => "{ids[i]}, {names[i]}, {shares[i]}")
+}
+
+test "the shares of every piece, and of a joined parcel, have to make one whole" {
+  with_office(office => {
+    for number in ["A", "B", "C"] { _ = office.register(number, "2") }
+    for (second_id, second_share, code) in [
+      ("2", "1/3", "400 shares_dont_add_up"),
+      ("2", "2/3", "400 shares_dont_add_up"),
+      ("1", "1/2", "400 repeated_owner"),
+    ] {
+      bad = [("1", "1/2"), (second_id, second_share)]
+      for at in 0..2 {
+        var pieces = ["D", "E"].map(number => owned(number, 1, [("1", "1")]))
+        pieces[at] = owned("F", 1, bad)
+        division = divide_a(office, pieces)
+        expect refusal(division) == code and division.text_at("field") == "pieces[{at}].owners"
+      }
+
+      merger = merge_b_and_c(office, owned("M", 4, bad))
+      expect refusal(merger) == code and merger.text_at("field") == "into.owners"
+    }
+
+    expect office.notary.get("/operations").int_at("items.size") == 0
+  })
+}
+
+test "each new parcel has the owners that were submitted for it" {
+  with_office(office => {
+    office.define_usual_fields()
+    _ = office.register("A", "3")
+    _ = office.record("A", "well", "North well")
+    pending =
+      divide_a(office, [owned("B", 1, [("1", "1/3"), ("2", "2/3")]), owned("C", 2, [("3", "1")])])
+    expect office.answer(pending, [`{"piece":"B"}`]).status() == 200
+    expect merge_b_and_c(office, owned("M", 3, [("3", "3/4"), ("1", "1/4")])).status() == 201
+
+    expect owners_of(office, "A") == ["40123456, Ana Quispe, 1/1"]
+    expect owners_of(office, "B") == ["1, Heir 1, 1/3", "2, Heir 2, 2/3"]
+    expect owners_of(office, "C") == ["3, Heir 3, 1/1"]
+    expect owners_of(office, "M") == ["3, Heir 3, 3/4", "1, Heir 1, 1/4"]
   })
 }

@@ -56,6 +56,15 @@ fn guard_completed(before: State, after: State, id: Str, operation: Operation, e
 
   tx.guard_rule("areas add up", area_of(before, old_numbers) == area_of(after, new_numbers))
 
+  is_as_submitted = operation.results.all(new => {
+    after.parcels.read(
+      new.number,
+      parcel => parcel.area == new.area and parcel.owners == new.owners,
+    ) == true
+  })
+
+  tx.guard_rule("a new parcel has the area and owners that were submitted", is_as_submitted)
+
   old_entries = old_numbers.map(number => open_entries(before, number))
   new_entries = new_numbers.map(number => open_entries(after, number))
   keys = Set.of((old_entries + new_entries).flat_map(by_field => by_field.keys()))

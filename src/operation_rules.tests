@@ -73,6 +73,18 @@ test "areas add up" {
   }) == "areas add up"
 }
 
+test "a new parcel has the area and owners that were submitted" {
+  rule = "a new parcel has the area and owners that were submitted"
+  expect rule_against(state => {
+    _ = state.parcels.update("B", parcel => { parcel.owners = [rows.owner("2", "1")] })
+  }) == rule
+
+  expect rule_against(state => {
+    _ = state.parcels.update("B", parcel => { parcel.area = 4 })
+    _ = state.parcels.update("C", parcel => { parcel.area = 6 })
+  }) == rule
+}
+
 test "divisible amounts add up" {
   expect rule_against(state => state.entries.remove("half B")) == "divisible amounts add up"
 }

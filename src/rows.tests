@@ -1,7 +1,7 @@
 // Helpers for the tests that break the store's rules on purpose.
 import server/saved_state
 import ./access { Role }
-import ./fields { Field }
+import ./fields { Field, Label }
 import ./land { Area, Owner, Share }
 import ./records { Act, Entry, Parcel }
 import ./state { State }
@@ -24,10 +24,11 @@ pub const mortgage = Field {
 
 pub const deed = Act { by: "rosa", at: Moment.epoch(), document: "Deed" }
 
-pub fn parcel_of(area: Area) -> Parcel {
-  share = Share.read("1") else panic("that's a share")
-  Parcel { area, owners: [Owner { id: "1", name: "Ana", share }], created: deed }
+pub fn owner(id: Label, share: Str) -> Owner {
+  Owner { id, name: "Ana", share: Share.read(share) else panic("that's a share") }
 }
+
+pub fn parcel_of(area: Area) -> Parcel { Parcel { area, owners: [owner("1", "1")], created: deed } }
 
 pub const loan = Entry {
   parcel: "A",

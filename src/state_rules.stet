@@ -3,6 +3,7 @@
 // operation_rules.stet has the rules for divisions and mergers.
 import server/saved_state { Tx }
 import ./access { Role }
+import ./land
 import ./records { Entry, Parcel }
 import ./state { State }
 
@@ -30,6 +31,17 @@ pub fn guard_parcels(before: State, after: State, edit tx: Tx) {
   })
 
   tx.guard_rule("a parcel is never rewritten", only_retires)
+
+  is_wholly_owned = after.parcels.all_new_values(
+    before.parcels,
+    parcel => parcel.owners,
+    owners => {
+      Set.of(owners.map(owner => owner.id)).size == owners.size
+        and land.adds_up_to_one(owners.map(owner => owner.share))
+    },
+  )
+
+  tx.guard_rule("each owner has one share, and the shares add up to one", is_wholly_owned)
 }
 
 pub fn guard_entries(before: State, after: State, edit tx: Tx) {

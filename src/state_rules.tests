@@ -2,7 +2,7 @@
 // rule were weakened or removed.
 import ./fields { Field }
 import ./records { Ending }
-import ./rows { broken_rule, deed, loan, mortgage, mortgaged, parcel_of }
+import ./rows { broken_rule, deed, loan, mortgage, mortgaged, owner, parcel_of }
 
 test "only an administrator defines fields" {
   expect broken_rule(State {}, :administrator, state => state.fields.put("mortgage", mortgage))
@@ -29,6 +29,20 @@ test "a parcel is never rewritten" {
   rule = "a parcel is never rewritten"
   expect broken_rule(before, :registrar, state => state.parcels.put("A", parcel_of(2))) == rule
   expect broken_rule(before, :registrar, state => state.parcels.remove("A")) == rule
+}
+
+fn rule_against_owners(owners: land.Owners) -> Text {
+  broken_rule(State {}, :registrar, state => state.parcels.put("A", Parcel {
+    ..parcel_of(1),
+    owners,
+  }))
+}
+
+test "each owner has one share, and the shares add up to one" {
+  rule = "each owner has one share, and the shares add up to one"
+  expect rule_against_owners([owner("1", "1/3"), owner("2", "2/3")]) == ""
+  expect rule_against_owners([owner("1", "1/3"), owner("2", each("1/3", "1"))]) == rule
+  expect rule_against_owners([owner("1", "1/3"), owner("1", "2/3")]) == rule
 }
 
 test "a field that's in use keeps its meaning" {
