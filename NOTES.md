@@ -21,7 +21,8 @@
 3. A burden that follows the land is on every descendant until it's formally released.
 4. Parcels that disagree on a must-match field are never joined.
 5. The same land is never divided or joined twice.
-6. The record is never rewritten, so every entry can be traced to its origin.
+6. The record is never rewritten, so every entry can be traced to its origin. An entry's sources
+   are in its own field, and were in force on the parcels that its own parcel replaced.
 7. Only an administrator defines fields, and only a registrar changes the register.
 8. Each of a parcel's owners has one share, and the shares add up to exactly one.
 

@@ -1,8 +1,7 @@
 // Each test spoils a fair division or merger in one way, and expects the rule against that.
 import ./fields { AmountKind }
-import ./land { Area, NewParcel, ParcelNumber }
 import ./records { Parcel }
-import ./rows { broken_rule, deed, loan, mortgaged, parcel_of }
+import ./rows { broken_rule, deed, loan, mortgaged, parcel_of, replace_parcels }
 
 const assessment = Entry { ..loan, field: "value", value: :amount(100), original: "assessment" }
 
@@ -22,26 +21,6 @@ fn assessed() -> State {
   state
 }
 
-fn replace_parcels(edit state: State, sources: [Text], made: [(ParcelNumber, Area)]) {
-  for number in sources {
-    _ = state.parcels.update(number, parcel => { parcel.retired_by = "op" })
-  }
-
-  for (number, area) in made {
-    state.parcels.put(number, Parcel { ..parcel_of(area), made_by: "op" })
-  }
-
-  results = made.map(((number, area)) => NewParcel { number, area, owners: parcel_of(area).owners })
-  kind: records.OperationKind = if sources.size == 1 { :division } else { :merger }
-  state.operations.put("op", Operation {
-    kind,
-    sources,
-    results,
-    submitted: deed,
-    status: :completed,
-  })
-}
-
 fn divide(edit state: State) {
   replace_parcels(edit state, ["A"], [("B", 5), ("C", 5)])
   for parcel in ["B", "C"] {
@@ -51,6 +30,7 @@ fn divide(edit state: State) {
       parcel,
       value: :amount(50),
       how: :shared_out,
+      original: "half {parcel}",
       from: ["assessment"],
     })
   }

@@ -2,8 +2,8 @@
 import server/saved_state
 import ./access { Role }
 import ./fields { Field, Label }
-import ./land { Area, Owner, Share }
-import ./records { Act, Entry, Parcel }
+import ./land { Area, NewParcel, Owner, ParcelNumber, Share }
+import ./records { Act, Entry, Operation, OperationKind, Parcel }
 import ./state { State }
 
 // Returns the name of the rule that refuses this edit, or "" if none does.
@@ -46,4 +46,25 @@ pub fn mortgaged() -> State {
   state.parcels.put("A", parcel_of(10))
   state.entries.put("loan", loan)
   state
+}
+
+// Completes an operation whose id is "op", but writes none of its entries.
+pub fn replace_parcels(edit state: State, sources: [Text], made: [(ParcelNumber, Area)]) {
+  for number in sources {
+    _ = state.parcels.update(number, parcel => { parcel.retired_by = "op" })
+  }
+
+  for (number, area) in made {
+    state.parcels.put(number, Parcel { ..parcel_of(area), made_by: "op" })
+  }
+
+  results = made.map(((number, area)) => NewParcel { number, area, owners: parcel_of(area).owners })
+  kind: OperationKind = if sources.size == 1 { :division } else { :merger }
+  state.operations.put("op", Operation {
+    kind,
+    sources,
+    results,
+    submitted: deed,
+    status: :completed,
+  })
 }

@@ -7,6 +7,7 @@ import ./fields { Field }
 import ./operation_rules
 import ./records { Entry, Operation, Parcel }
 import ./state_rules
+import ./trace_rules
 
 pub data EntryIndexes {
   parcel: store.Index<Text>,
@@ -63,6 +64,7 @@ pub State is saved_state.Stored {
     state_rules.guard_parcels(before, after, edit tx)
     state_rules.guard_entries(before, after, edit tx)
     operation_rules.guard(before, after, edit tx)
+    trace_rules.guard(before, after, edit tx)
 
     // This one is also proved for every route, including any that's added later.
     is_land_conserved =

@@ -54,11 +54,12 @@ test "a field that's in use keeps its meaning" {
 }
 
 test "only a registrar changes entries" {
-  expect broken_rule(mortgaged(), :registrar, state => state.entries.put("second", loan)) == ""
+  second = Entry { ..loan, original: "second" }
+  expect broken_rule(mortgaged(), :registrar, state => state.entries.put("second", second)) == ""
   expect broken_rule(
     mortgaged(),
     each(:notary, :administrator),
-    state => state.entries.put("second", loan),
+    state => state.entries.put("second", second),
   ) == "only a registrar changes entries"
 }
 
