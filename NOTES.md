@@ -18,7 +18,8 @@
 
 1. No land is gained or lost. The areas before and after a division or a merger add up exactly.
 2. No divisible amount is gained or lost, down to its last decimal place.
-3. A burden that follows the land is on every descendant until it's formally released.
+3. A burden that follows the land is on every descendant until it's formally released. A release
+   ends only the burden that it names, and no operation puts one on land that didn't have it.
 4. Parcels that disagree on a must-match field are never joined.
 5. The same land is never divided or joined twice.
 6. The record is never rewritten, so every entry can be traced to its origin. An entry's sources

@@ -63,6 +63,24 @@ pub type Scope = this_parcel | everywhere
 // Returns the numbers of the parcels that the burden has been lifted from. To release it
 // everywhere, `id` may be that of any copy, even one that's no longer in force.
 pub fn release(edit state: State, id: Str, scope: Scope, act: Act) -> List<Text> {
+  // It ends just the copies that were asked for, and every other entry stays as it was.
+  claim if succeeds {
+    every other: Text {
+      if is_to_release(old state, id, scope, other) {
+        is_released(old state, state, other, act)
+      } else {
+        state.entries.row(other) == (old state).entries.row(other)
+      }
+    }
+  }
+
+  // A burden that's in force can always be released.
+  claim if (old state).has_in_force(id)
+      and (old state).entries.row(id) is some(named)
+      and (old state).fields.row(named.field)?.follows_land == true {
+    succeeds
+  }
+
   entry = error.found(state.entries.get(id))
   if not state.field(entry.field).follows_land {
     fail error.conflict("only a burden that follows the land is released", code: "not_a_burden")
@@ -74,7 +92,16 @@ pub fn release(edit state: State, id: Str, scope: Scope, act: Act) -> List<Text>
   }
 
   var freed = List<Text>()
-  for copy_id in copy_ids {
+  for at, copy_id in copy_ids {
+    invariant identical(state.parcels, (old state).parcels)
+    invariant every other: Text {
+      if copy_ids[..at].has(other) and (old state).has_in_force(other) {
+        is_released(old state, state, other, act) and not freed.is_empty()
+      } else {
+        state.entries.row(other) == (old state).entries.row(other)
+      }
+    }
+
     burden = state.entry(copy_id)
     if not state.is_in_force(burden) { continue }
     end(edit state, copy_id, :released, act)
@@ -83,6 +110,18 @@ pub fn release(edit state: State, id: Str, scope: Scope, act: Act) -> List<Text>
 
   if freed.is_empty() { fail not_in_force() }
   freed
+}
+
+spec fn is_to_release(state: State, named: Str, scope: Scope, id: Str) -> Bool {
+  state.has_in_force(id) and match scope {
+    :this_parcel => id == named
+    :everywhere => state.entries.row(id)?.original == state.entries.row(named)?.original
+  }
+}
+
+spec fn is_released(before: State, after: State, id: Str, act: Act) -> Bool {
+  before.entries.row(id) is some(was)
+    and after.entries.row(id) == Entry { ..was, ending: Ending { reason: :released, act } }
 }
 
 fn not_in_force() -> error.Error {

@@ -39,7 +39,16 @@ pub fn guard(before: State, after: State, edit tx: Tx) {
   })
 
   tx.guard_rule("a parcel is only retired or made by the operation that it names", is_accounted_for)
+  if completed.is_empty() { return }
+
   for id, operation in completed { guard_completed(before, after, id, operation, edit tx) }
+
+  leaves_others_alone = after.entries.all_changes(before.entries, (_, _, new_entry) => {
+    entry = new_entry else return true
+    entry.how != :recorded and entry.ending is none and not before.parcels.has(entry.parcel)
+  })
+
+  tx.guard_rule("an operation only hands entries on to its new parcels", leaves_others_alone)
 }
 
 fn guard_completed(before: State, after: State, id: Str, operation: Operation, edit tx: Tx) {
@@ -85,6 +94,10 @@ fn guard_field(field: Field, had: [[Entry]], has: [[Entry]], edit tx: Tx) {
     burdens = Set.of(had.flat_map(entries => identities(entries)))
     reaches_all = has.all(entries => Set.of(identities(entries)).has_all(burdens))
     tx.guard_rule("a burden reaches every descendant", reaches_all)
+
+    // Each new parcel has all of them, so any further entry is a stranger or a double.
+    adds_none = has.all(entries => entries.size == burdens.size)
+    tx.guard_rule("an operation adds no burden", adds_none)
   }
 
   if field.on_merge == :must_match {

@@ -1,6 +1,6 @@
 // Each test spoils a fair division or merger in one way, and expects the rule against that.
 import ./fields { AmountKind }
-import ./records { Parcel }
+import ./records { Ending, Parcel }
 import ./rows { broken_rule, deed, loan, mortgaged, parcel_of, replace_parcels }
 
 const assessment = Entry { ..loan, field: "value", value: :amount(100), original: "assessment" }
@@ -75,6 +75,38 @@ test "a burden reaches every descendant" {
   expect rule_against(state => {
     _ = state.entries.update("loan C", entry => { entry.original = "other" })
   }) == rule
+}
+
+test "an operation adds no burden" {
+  original = each("loan", "another loan")
+  extra = Entry { ..loan, parcel: "B", how: :carried, original, from: ["loan"] }
+  expect rule_against(state => state.entries.put("extra", extra)) == "an operation adds no burden"
+}
+
+test "an operation doesn't bring back a burden that was released" {
+  var before = assessed()
+  before.entries.put("loan", Entry { ..loan, ending: Ending { reason: :released, act: deed } })
+  expect broken_rule(before, :registrar, state => divide(edit state))
+    == "an operation adds no burden"
+}
+
+test "an operation only hands entries on to its new parcels" {
+  var before = assessed()
+  before.parcels.put("Z", parcel_of(1))
+  before.entries.put("on Z", Entry { ..assessment, parcel: "Z", original: "on Z" })
+  ending = Ending { reason: :canceled, act: deed }
+  for (id, entry) in [
+    ("new", Entry { ..loan, parcel: "Z", original: "new" }),
+    ("new", Entry { ..loan, parcel: "Z", how: :carried, from: ["loan"] }),
+    ("new", Entry { ..assessment, parcel: "B", value: :amount(0), original: "new" }),
+    ("new", Entry { ..assessment, parcel: "B", how: :carried, from: ["assessment"], ending }),
+    ("on Z", Entry { ..assessment, parcel: "Z", original: "on Z", ending }),
+  ] {
+    expect broken_rule(before, :registrar, state => {
+      divide(edit state)
+      state.entries.put(id, entry)
+    }) == "an operation only hands entries on to its new parcels"
+  }
 }
 
 test "parcels change just as their operation says" {

@@ -63,6 +63,7 @@ pub State is saved_state.Stored {
     state_rules.guard_fields(before, after, edit tx)
     state_rules.guard_parcels(before, after, edit tx)
     state_rules.guard_entries(before, after, edit tx)
+    state_rules.guard_releases(before, after, edit tx)
     operation_rules.guard(before, after, edit tx)
     trace_rules.guard(before, after, edit tx)
 
@@ -124,6 +125,14 @@ pub fn State.is_current(self, number: Str) -> Bool {
 // A retired parcel's entries stay as they were, so an open entry needn't be in force.
 pub fn State.is_in_force(self, entry: Entry) -> Bool {
   entry.ending is none and @is_current(entry.parcel)
+}
+
+// For claims.
+pub spec fn State.has_in_force(self, id: Str) -> Bool {
+  @entries.row(id) is some(entry)
+    and entry.ending is none
+    and @parcels.row(entry.parcel) is some(parcel)
+    and parcel.retired_by is none
 }
 
 pub fn State.made_by(self, number: Str) -> Text? {

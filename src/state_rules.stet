@@ -85,3 +85,40 @@ pub fn guard_entries(before: State, after: State, edit tx: Tx) {
 
   tx.guard_rule("an entry is either recorded or comes from earlier ones", is_traceable)
 }
+
+// A rule can't see which burden the request named. `entries.release` is proved to end just that
+// one.
+pub fn guard_releases(before: State, after: State, edit tx: Tx) {
+  var originals = List<Text>()
+  _ = after.entries.all_changes(before.entries, (_, _, new_entry) => {
+    if new_entry is some(entry) and entry.ending?.reason == :released {
+      originals.push(entry.original)
+    }
+
+    true
+  })
+
+  original = originals.first() else return
+
+  // So a burden can't be dropped as a side effect of a division, or of writing another entry.
+  does_nothing_else = after.entries.all_changes(before.entries, (_, old_entry, new_entry) => {
+    old_entry is some(was)
+      and new_entry?.ending?.reason == :released
+      and after.fields.read(was.field, field => field.follows_land) == true
+  })
+    and after.parcels.all_changes(before.parcels, (_, _, _) => false)
+    and after.operations.all_changes(before.operations, (_, _, _) => false)
+  tx.guard_rule("a release ends burdens, and does nothing else", does_nothing_else)
+
+  is_one_burden = originals.all(other => other == original)
+    and (originals.size == 1 or not is_in_force_anywhere(after, original))
+  tx.guard_rule("a release ends one burden, on one parcel or on all", is_one_burden)
+}
+
+fn is_in_force_anywhere(state: State, original: Str) -> Bool {
+  for row in state.entries.all_with_key(it => it.open_copies, original) {
+    if state.is_current(row.value().parcel) { return true }
+  }
+
+  false
+}

@@ -95,3 +95,52 @@ test "an entry is either recorded or comes from earlier ones" {
       == "an entry is either recorded or comes from earlier ones"
   }
 }
+
+// The loan is on A, B and C, and on X, which is retired. A also has a second loan and a well.
+fn widely_mortgaged() -> State {
+  var state = mortgaged()
+  for parcel in ["B", "C", "X"] {
+    state.parcels.put(parcel, parcel_of(1))
+    state.entries.put("loan {parcel}", Entry { ..loan, parcel })
+  }
+
+  state.parcels.put("X", Parcel { ..parcel_of(1), retired_by: "division" })
+  state.fields.put("well", Field { ..mortgage, follows_land: false })
+  for (id, field) in [("second", "mortgage"), ("well", "well")] {
+    state.entries.put(id, Entry { ..loan, field, original: id })
+  }
+
+  state
+}
+
+fn rule_against_release(ids: [Str], also: fn(edit State)) -> Text {
+  broken_rule(widely_mortgaged(), :registrar, state => {
+    also(edit state)
+    for id in ids {
+      expect state.entries.update(id, entry => {
+        entry.ending = Ending { reason: :released, act: deed }
+      })
+    }
+  })
+}
+
+test "a release ends one burden, on one parcel or on all" {
+  rule = "a release ends one burden, on one parcel or on all"
+  expect rule_against_release(["loan B"], _ => {}) == ""
+  expect rule_against_release(["loan", "loan B", "loan C"], _ => {}) == ""
+  expect rule_against_release(["loan", each("loan B", "second")], _ => {}) == rule
+  expect rule_against_release(["loan", "loan B", "loan C", "second"], _ => {}) == rule
+}
+
+test "a release ends burdens, and does nothing else" {
+  rule = "a release ends burdens, and does nothing else"
+  expect rule_against_release(["well"], _ => {}) == rule
+
+  third = Entry { ..loan, original: "third" }
+  expect rule_against_release([each("loan", "third")], state => state.entries.put("third", third))
+    == rule
+  expect rule_against_release(["loan"], state => state.parcels.put("D", parcel_of(1))) == rule
+
+  pending = records.Operation { kind: :division, sources: ["A"], results: [], submitted: deed }
+  expect rule_against_release(["loan"], state => state.operations.put("op", pending)) == rule
+}
