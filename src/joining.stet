@@ -50,11 +50,30 @@ pub fn join(field: Field, parcels: [List<Held>], answer: Value??) -> List<Joined
     }
   }
 
+  // Nothing is kept that none of the parcels had, and copies of one entry are only kept once.
+  claim if field.on_merge == :keep_all {
+    succeeds
+      and result.all_distinct(joined => (joined.original, joined.value))
+      and every joined in result {
+        any parcel in parcels {
+          any held in parcel {
+            joined.original == held.original and joined.value == held.value
+          }
+        }
+      }
+  }
+
   // Parcels are refused just when they disagree, and no answer gets round that.
   claim if field.on_merge == :must_match {
     succeeds == every one in parcels {
       every other in parcels { one.map(held => held.value) == other.map(held => held.value) }
     }
+  }
+
+  // The new parcel has the value that they agree on, so it can't be joined with one that differs.
+  claim if succeeds and field.on_merge == :must_match {
+    result.size == 1
+      and every parcel in parcels { parcel.size > 0 and parcel[0].value == result[0].value }
   }
 
   all = parcels.flat_map(parcel => parcel)
@@ -68,7 +87,7 @@ pub fn join(field: Field, parcels: [List<Held>], answer: Value??) -> List<Joined
       [Joined { value, how: :summed, original: none, from }]
     }
     :must_match | :ask if agree(parcels) => [
-      Joined { value: all[0].value, how: :carried, original: none, from },
+      Joined { value: parcels[0][0].value, how: :carried, original: none, from },
     ]
     :must_match => fail Refusal.disagree
     :ask => {

@@ -48,6 +48,38 @@ pub fn split(field: Field, value: Value, areas: [Area], answer: List<Value?>?) -
     }
   }
 
+  // Equal parts need no answer, and no piece gets over one unit more than another.
+  claim if field.on_split == :equal_parts {
+    succeeds and every one in result {
+      one is some(:amount(units)) and every other in result { units <= units_in(other) + 1 }
+    }
+  }
+
+  // Every good answer is accepted, and no other.
+  claim if field.on_split == :stated_parts {
+    succeeds == (answer is some(stated) and stated.sum(part => units_in(part)) == units_in(value))
+  }
+
+  claim if field.on_split == :one_piece {
+    succeeds
+      == (answer is some(stated)
+        and stated.count(part => part is not none) == 1
+        and stated.has(value))
+  }
+
+  claim if field.on_split == :ask { succeeds == (answer is not none) }
+
+  // Each piece gets what the registrar said that it should.
+  claim if succeeds and field.on_split is :stated_parts | :one_piece | :ask { answer == result }
+
+  claim if field.on_split == :every_piece {
+    succeeds and every part in result { part == value }
+  }
+
+  claim if field.on_split == :drop {
+    succeeds and every part in result { part is none }
+  }
+
   match field.on_split {
     :by_area => share_out(value.units(), areas.map(area => area.units))
     :equal_parts => share_out(value.units(), List.filled(areas.size, 1))
