@@ -5,11 +5,15 @@ import ./fields { Field, OnSplit }
 import ./entries
 import ./joining { Held, Joined }
 import ./land { NewParcel }
+import ./promises {
+  amount_in, invents_nothing, is_divisible, is_handed_on, is_read_by, keeps_amounts, keeps_burdens,
+  units_of,
+}
 import ./questions { Answer, Answers, Question }
 import ./records { Entry, How, Operation }
 import ./splitting
 import ./state { State }
-import ./values { Value }
+import ./values { Value, units_in }
 
 // One change reads and writes all of an operation's entries, and other writers wait for it.
 const max_entries = 10_000
@@ -92,7 +96,7 @@ pub fn drafts(state: State, operation: Operation, answers: Answers) -> List<Draf
   check_old_entries(state, operation)
   questions.check_answered(open_questions(state, operation), answers)
   match operation.kind {
-    :division => division_drafts(state, operation.sources[0], operation.results, answers)
+    :division => division_drafts(state, operation, answers)
     :merger => merger_drafts(state, operation.sources, operation.results, answers)
   }
 }
@@ -119,31 +123,70 @@ table how_split(on_split: OnSplit) -> How {
   :ask                                      => :answered
 }
 
-fn division_drafts(
-  state: State,
-  number: Str,
-  pieces: [NewParcel],
-  answers: Answers,
-) -> List<Draft> {
+fn division_drafts(state: State, operation: Operation, answers: Answers) -> List<Draft> {
+  claim if succeeds {
+    keeps_amounts(state, operation, result)
+      and keeps_burdens(state, operation, result)
+      and invents_nothing(state, operation, result)
+  }
+
+  [number] = operation.sources else panic("a division has one old parcel")
+  ids = state.open_entry_ids(number)
   var all = List<Draft>()
-  for id in state.open_entry_ids(number) {
-    entry = state.entry(id)
-    field = state.field(entry.field)
-    how = how_split(field.on_split)
-    original = if how == :carried { some(entry.original) } else { none }
-    for i, part in split_entry(id, entry, field, pieces, answers) {
-      value = part else continue
-      all.push(Draft {
-        parcel: pieces[i].number,
-        field: entry.field,
-        value,
-        how,
-        original,
-        from: [id],
-      })
+  for at, id in ids {
+    invariant invents_nothing(state, operation, all)
+    invariant every key: Text {
+      if is_divisible(state, key) {
+        amount_in(all, key) == ids[..at].sum(done => units_of(state.entries.row(done), key))
+      }
     }
 
+    invariant every done in ids[..at] {
+      state.entries.row(done) is some(entry) and is_handed_on(state, entry, operation.results, all)
+    }
+
+    all.append(entry_drafts(state, id, operation, answers))
     if all.size > max_entries { fail too_large() }
+  }
+
+  all
+}
+
+// What the pieces get of one entry.
+fn entry_drafts(state: State, id: Str, operation: Operation, answers: Answers) -> List<Draft> {
+  proved require state.entries.row(id) is some(entry) and is_read_by(entry, operation)
+  claim if succeeds and state.entries.row(id) is some(entry) {
+    is_handed_on(state, entry, operation.results, result)
+      and invents_nothing(state, operation, result)
+      and every key: Text {
+        if is_divisible(state, key) { amount_in(result, key) == units_of(entry, key) }
+      }
+  }
+
+  entry = state.entry(id)
+  field = state.field(entry.field)
+  how = how_split(field.on_split)
+  original = if how == :carried { some(entry.original) } else { none }
+  pieces = operation.results
+  parts = split_entry(id, entry, field, pieces, answers)
+  var all = List<Draft>()
+  for i, part in parts {
+    invariant is_handed_on(state, entry, pieces[..i], all)
+    invariant invents_nothing(state, operation, all)
+    invariant every key: Text {
+      amount_in(all, key)
+        == if key == entry.field { parts[..i].sum(done => units_in(done)) } else { 0 }
+    }
+
+    value = part else continue
+    all.push(Draft {
+      parcel: pieces[i].number,
+      field: entry.field,
+      value,
+      how,
+      original,
+      from: [id],
+    })
   }
 
   all

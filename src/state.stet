@@ -5,6 +5,7 @@ import server/saved_state { Tx }
 import server/store
 import ./fields { Field }
 import ./operation_rules
+import ./promises { amount_on, is_open_on, units_of }
 import ./records { Entry, Operation, Parcel }
 import ./state_rules
 import ./trace_rules
@@ -106,6 +107,17 @@ pub fn State.current_parcel(self, number: Str) -> Parcel {
 }
 
 pub fn State.open_entry_ids(self, number: Str) -> List<Text> {
+  claim every id: Text {
+    result.has(id) == (@entries.row(id) is some(entry) and is_open_on(entry, number))
+  }
+
+  // No entry is missed or counted twice.
+  claim every key: Text {
+    result.sum(id => units_of(@entries.row(id), key)) == amount_on(self, number, key)
+  } by {
+    promises.ids_find_amount(self, number, key, result)
+  }
+
   @entries.all_with_key(it => it.open, number).keys()
 }
 

@@ -1,0 +1,135 @@
+// The words in which claims state the spec's promises. None of this runs. It speaks of a table's
+// rows and not of its indexes, so an entry that the code failed to look up still counts.
+import ./land { NewParcel }
+import ./plan { Draft }
+import ./records { Entry, Operation }
+import ./state { State }
+import ./values { units_in }
+
+pub spec fn is_divisible(state: State, key: Str) -> Bool {
+  state.fields.row(key) is some(field) and field.is_divisible()
+}
+
+pub spec fn is_burden(state: State, key: Str) -> Bool {
+  state.fields.row(key) is some(field) and field.follows_land
+}
+
+pub spec fn is_open_on(entry: Entry, number: Str) -> Bool {
+  entry.ending is none and entry.parcel == number
+}
+
+pub spec fn is_read_by(entry: Entry, operation: Operation) -> Bool {
+  entry.ending is none and operation.sources.has(entry.parcel)
+}
+
+// How much an entry adds to the amount in the field `key`.
+pub spec fn units_of(entry: Entry?, key: Str) -> Int {
+  if entry is some(found) and found.field == key { units_in(found.value) } else { 0 }
+}
+
+// A parcel's amount in the field `key`.
+pub spec fn amount_on(state: State, number: Str, key: Str) -> Int {
+  amount_among(state.entries.entries(), number, key)
+}
+
+spec fn amount_among(rows: [(Text, Entry)], number: Str, key: Str) -> Int {
+  rows.sum(row => if is_open_on(row.1, number) { units_of(row.1, key) } else { 0 })
+}
+
+// ## The entries that an operation is about to write
+
+// Each divisible amount is as large in the drafts as it is on the old parcels.
+pub spec fn keeps_amounts(state: State, operation: Operation, drafts: [Draft]) -> Bool {
+  every key: Text {
+    if is_divisible(state, key) {
+      amount_in(drafts, key) == operation.sources.sum(number => amount_on(state, number, key))
+    }
+  }
+}
+
+pub spec fn amount_in(drafts: [Draft], key: Str) -> Int {
+  drafts.sum(draft => if draft.field == key { units_in(draft.value) } else { 0 })
+}
+
+// Each burden on an old parcel has a draft on every new one.
+pub spec fn keeps_burdens(state: State, operation: Operation, drafts: [Draft]) -> Bool {
+  every id: Text {
+    if state.entries.row(id) is some(entry) and is_read_by(entry, operation) {
+      is_handed_on(state, entry, operation.results, drafts)
+    }
+  }
+}
+
+pub spec fn is_handed_on(
+  state: State,
+  entry: Entry,
+  results: [NewParcel],
+  drafts: [Draft],
+) -> Bool {
+  if is_burden(state, entry.field) {
+    every new in results {
+      any draft in drafts { draft.parcel == new.number and is_copy(draft, entry) }
+    }
+  }
+}
+
+pub spec fn is_copy(draft: Draft, entry: Entry) -> Bool {
+  draft.field == entry.field and draft.value == entry.value and draft.original == entry.original
+}
+
+// Each draft is for a new parcel, and comes from entries in its own field on the old ones. If it's
+// a burden, it's a copy of those.
+pub spec fn invents_nothing(state: State, operation: Operation, drafts: [Draft]) -> Bool {
+  every draft in drafts {
+    operation.results.any(new => new.number == draft.parcel)
+      and draft.from.size > 0
+      and every id in draft.from {
+        state.entries.row(id) is some(source)
+          and is_read_by(source, operation)
+          and source.field == draft.field
+          and if is_burden(state, draft.field) { is_copy(draft, source) }
+      }
+  }
+}
+
+// ## Lemmas
+
+// Looking up each of a parcel's open entries once, in any order, finds the whole of its amount.
+pub proof fn ids_find_amount(state: State, number: Str, key: Str, ids: [Text]) {
+  require ids.all_distinct(id => id)
+  require every id: Text {
+    ids.has(id) == (state.entries.row(id) is some(entry) and is_open_on(entry, number))
+  }
+
+  claim ids.sum(id => units_of(state.entries.row(id), key)) == amount_on(state, number, key)
+
+  ids_find_amount_among(state, state.entries.entries(), number, key, ids)
+}
+
+proof fn ids_find_amount_among(
+  state: State,
+  rows: [(Text, Entry)],
+  number: Str,
+  key: Str,
+  ids: [Text],
+) {
+  require ids.all_distinct(id => id), rows.all_distinct(row => row.0)
+  require every row in rows { identical(state.entries.row(row.0), some(row.1)) }
+  require every row in rows { ids.has(row.0) == is_open_on(row.1, number) }
+  require every id in ids {
+    any row in rows { row.0 == id }
+  }
+
+  claim ids.sum(id => units_of(state.entries.row(id), key)) == amount_among(rows, number, key)
+  decreases rows.size
+
+  last = rows.last() else return
+  rest = rows[..rows.size - 1]
+  if ids.find(last.0) is some(at) {
+    distinct_without(ids, at, id => id)
+    sum_without(ids, at, id => units_of(state.entries.row(id), key))
+    ids_find_amount_among(state, rest, number, key, ids.without(at))
+  } else {
+    ids_find_amount_among(state, rest, number, key, ids)
+  }
+}
