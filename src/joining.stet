@@ -63,6 +63,22 @@ pub fn join(field: Field, parcels: [List<Held>], answer: Value??) -> List<Joined
       }
   }
 
+  // Each entry names its sources, and one that's kept is a copy of them.
+  claim if succeeds {
+    every joined in result {
+      joined.from.size > 0 and every id in joined.from {
+        any parcel in parcels {
+          any held in parcel {
+            held.id == id
+              and if field.on_merge == :keep_all {
+                joined.original == held.original and joined.value == held.value
+              }
+          }
+        }
+      }
+    }
+  }
+
   // Parcels are refused just when they disagree, and no answer gets round that.
   claim if field.on_merge == :must_match {
     succeeds == every one in parcels {

@@ -1,4 +1,6 @@
 // Works out the new parcels' entries from those that the old parcels have now. It changes nothing.
+part proofs/plan
+
 import error
 import json
 import ./fields { Field, OnSplit }
@@ -6,8 +8,8 @@ import ./entries
 import ./joining { Held, Joined }
 import ./land { NewParcel }
 import ./promises {
-  amount_in, invents_nothing, is_divisible, is_handed_on, is_read_by, keeps_amounts, keeps_burdens,
-  units_of,
+  amount_in, amount_on, has_value, invents_nothing, is_divisible, is_handed_on, is_open_on,
+  is_read_by, keeps_amounts, keeps_burdens, must_match, parcels_agree, units_of,
 }
 import ./questions { Answer, Answers, Question }
 import ./records { Entry, How, Operation }
@@ -93,11 +95,18 @@ fn check_old_entries(state: State, operation: Operation) {
 }
 
 pub fn drafts(state: State, operation: Operation, answers: Answers) -> List<Draft> {
+  claim if succeeds {
+    keeps_amounts(state, operation, result)
+      and keeps_burdens(state, operation, result)
+      and invents_nothing(state, operation, result)
+      and parcels_agree(state, operation)
+  }
+
   check_old_entries(state, operation)
   questions.check_answered(open_questions(state, operation), answers)
   match operation.kind {
     :division => division_drafts(state, operation, answers)
-    :merger => merger_drafts(state, operation.sources, operation.results, answers)
+    :merger => merger_drafts(state, operation, answers)
   }
 }
 
@@ -128,6 +137,7 @@ fn division_drafts(state: State, operation: Operation, answers: Answers) -> List
     keeps_amounts(state, operation, result)
       and keeps_burdens(state, operation, result)
       and invents_nothing(state, operation, result)
+      and parcels_agree(state, operation)
   }
 
   [number] = operation.sources else panic("a division has one old parcel")
@@ -217,11 +227,36 @@ fn split_entry(
 
 // ## Mergers
 
-// For each field that any of the parcels uses, lists each parcel's open entries.
-fn held_by_field(state: State, numbers: [Text]) -> Map<Text, List<List<Held>>> {
-  var by_field = Map<Text, List<List<Held>>>()
+// For each field that any of the parcels uses, each parcel's open entries.
+type ByField = Map<Text, List<List<Held>>>
+
+fn held_by_field(state: State, numbers: [Text]) -> ByField {
+  claim lists_only_entries(state, numbers, result)
+  claim lists_entries_of(state, numbers, result)
+  claim every key: Text {
+    amount_listed(result, key) == numbers.sum(number => amount_on(state, number, key))
+  }
+
+  var by_field = ByField()
   for i, number in numbers {
-    for id in state.open_entry_ids(number) {
+    invariant lists_only_entries(state, numbers, by_field)
+    invariant lists_entries_of(state, numbers[..i], by_field)
+    invariant every key: Text {
+      amount_listed(by_field, key) == numbers[..i].sum(done => amount_on(state, done, key))
+    }
+
+    ids = state.open_entry_ids(number)
+    spec earlier = by_field
+    for at, id in ids {
+      invariant lists_only_entries(state, numbers, by_field)
+      invariant lists_entries_of(state, numbers[..i], by_field)
+      invariant every done in ids[..at] { is_listed(state, by_field, i, done) }
+      invariant every key: Text {
+        amount_listed(by_field, key)
+          == amount_listed(earlier, key)
+            + ids[..at].sum(done => units_of(state.entries.row(done), key))
+      }
+
       Entry { field, original, value, .. } = state.entry(id)
       edit parcels = by_field.get_or_insert_by(field, () => List.filled(numbers.size, List<Held>()))
       parcels[i].push(Held { id, original, value })
@@ -242,29 +277,64 @@ fn merger_questions(state: State, numbers: [Text]) -> List<Question> {
   })
 }
 
-fn merger_drafts(
-  state: State,
-  numbers: [Text],
-  results: [NewParcel],
-  answers: Answers,
-) -> List<Draft> {
+fn merger_drafts(state: State, operation: Operation, answers: Answers) -> List<Draft> {
+  claim if succeeds { keeps_amounts(state, operation, result) }
+  claim if succeeds { keeps_burdens(state, operation, result) }
+  claim if succeeds { invents_nothing(state, operation, result) }
+  claim if succeeds { parcels_agree(state, operation) }
+
+  if operation.results.size != 1 { panic("a merger has one new parcel") }
+  by_field = held_by_field(state, operation.sources)
   var all = List<Draft>()
-  for key, parcels in held_by_field(state, numbers) {
-    field = state.field(key)
-    var answer: Value?? = none
-    if joining.needs_answer(field, parcels) {
-      question_id = questions.id_for(ids_of(parcels))
-      answer = some(questions.read_values(answers, question_id, results, field.kind)[0])
+  for key, parcels in by_field {
+    invariant invents_nothing(state, operation, all)
+    invariant every done: Text {
+      if is_divisible(state, done) {
+        amount_in(all, done) == if _rest.has(done) { 0 } else { amount_listed(by_field, done) }
+      }
     }
 
-    for joined in join_field(key, field, parcels, answer) {
-      Joined { value, how, original, from } = joined
-      all.push(Draft { parcel: results[0].number, field: key, value, how, original, from })
+    invariant every done, lists in by_field {
+      _rest.has(done) or is_settled(state, operation, done, lists, all)
     }
+
+    all.append(field_drafts(state, operation, key, parcels, answers))
   }
 
   if all.size > entries.max_per_parcel { fail entries.too_many() }
   all
+}
+
+// What the new parcel gets in one field.
+fn field_drafts(
+  state: State,
+  operation: Operation,
+  key: Str,
+  parcels: [List<Held>],
+  answers: Answers,
+) -> List<Draft> {
+  proved require operation.results.size == 1 and are_entries(state, operation.sources, key, parcels)
+  claim if succeeds { is_settled(state, operation, key, parcels, result) }
+  claim if succeeds { invents_nothing(state, operation, result) }
+  claim if succeeds {
+    every other: Text {
+      if is_divisible(state, other) {
+        amount_in(result, other) == if other == key { amount_held(parcels) } else { 0 }
+      }
+    }
+  }
+
+  field = state.field(key)
+  var answer: Value?? = none
+  if joining.needs_answer(field, parcels) {
+    question_id = questions.id_for(ids_of(parcels))
+    answer = some(questions.read_values(answers, question_id, operation.results, field.kind)[0])
+  }
+
+  join_field(key, field, parcels, answer).map(joined => {
+    Joined { value, how, original, from } = joined
+    Draft { parcel: operation.results[0].number, field: key, value, how, original, from }
+  })
 }
 
 fn join_field(key: Str, field: Field, parcels: [List<Held>], answer: Value??) -> List<Joined> {

@@ -4,7 +4,7 @@ import ./land { NewParcel }
 import ./plan { Draft }
 import ./records { Entry, Operation }
 import ./state { State }
-import ./values { units_in }
+import ./values { Value, units_in }
 
 pub spec fn is_divisible(state: State, key: Str) -> Bool {
   state.fields.row(key) is some(field) and field.is_divisible()
@@ -12,6 +12,10 @@ pub spec fn is_divisible(state: State, key: Str) -> Bool {
 
 pub spec fn is_burden(state: State, key: Str) -> Bool {
   state.fields.row(key) is some(field) and field.follows_land
+}
+
+pub spec fn must_match(state: State, key: Str) -> Bool {
+  state.fields.row(key) is some(field) and field.on_merge == :must_match
 }
 
 pub spec fn is_open_on(entry: Entry, number: Str) -> Bool {
@@ -34,6 +38,26 @@ pub spec fn amount_on(state: State, number: Str, key: Str) -> Int {
 
 spec fn amount_among(rows: [(Text, Entry)], number: Str, key: Str) -> Int {
   rows.sum(row => if is_open_on(row.1, number) { units_of(row.1, key) } else { 0 })
+}
+
+pub spec fn has_value(state: State, number: Str, key: Str, value: Value) -> Bool {
+  any id: Text {
+    state.entries.row(id) is some(entry)
+      and is_open_on(entry, number)
+      and entry.field == key
+      and entry.value == value
+  }
+}
+
+// In a must-match field, a value that's on one of the old parcels is on them all.
+pub spec fn parcels_agree(state: State, operation: Operation) -> Bool {
+  every id: Text {
+    if state.entries.row(id) is some(entry)
+        and is_read_by(entry, operation)
+        and must_match(state, entry.field) {
+      every number in operation.sources { has_value(state, number, entry.field, entry.value) }
+    }
+  }
 }
 
 // ## The entries that an operation is about to write
