@@ -6,7 +6,8 @@
 import error
 import server/saved_state { Tx }
 import ./land { NewParcel, SquareMeters }
-import ./plan
+import ./plan { Draft }
+import ./promises
 import ./questions { Answers }
 import ./records { Act, Entry, Operation, Parcel }
 import ./state { State }
@@ -74,9 +75,22 @@ fn check_areas(before: SquareMeters, results: [NewParcel]) {
 }
 
 fn complete(edit state: State, edit tx: Tx, id: Str, operation: Operation, answers: Answers) {
+  claim if succeeds { promises.is_fair(old state, state, operation) }
+
   act = Act(tx, operation.submitted.document)
-  for draft in plan.drafts(state, operation, answers) {
-    plan.Draft { parcel, field, value, how, original, from } = draft
+  write_entries(edit state, edit tx, operation, plan.drafts(state, operation, answers), act)
+  replace_parcels(edit state, id, operation, act)
+  state.operations.put(id, Operation { ..operation, status: :completed, closed: act })
+}
+
+fn write_entries(edit state: State, edit tx: Tx, operation: Operation, drafts: [Draft], act: Act) {
+  proved require every draft in drafts { operation.results.any(new => new.number == draft.parcel) }
+  claim promises.are_saved(old state, state, operation, drafts)
+
+  for at, draft in drafts {
+    invariant promises.are_saved(old state, state, operation, drafts[..at])
+
+    Draft { parcel, field, value, how, original, from } = draft
     entry_id = tx.new_id()
     state.entries.insert(entry_id, Entry {
       parcel,
@@ -88,9 +102,6 @@ fn complete(edit state: State, edit tx: Tx, id: Str, operation: Operation, answe
       from,
     })
   }
-
-  replace_parcels(edit state, id, operation, act)
-  state.operations.put(id, Operation { ..operation, status: :completed, closed: act })
 }
 
 fn replace_parcels(edit state: State, id: Str, operation: Operation, act: Act) {
@@ -99,8 +110,26 @@ fn replace_parcels(edit state: State, id: Str, operation: Operation, act: Act) {
     state.parcels.sum_change(old state.parcels, parcel => parcel.land_gained()) == 0
   }
 
+  claim if succeeds { promises.parcels_are_replaced(old state, state, operation) }
+  claim if succeeds {
+    every number: Text {
+      operation.sources.has(number)
+        or (old state).is_current(number) == false
+        or state.is_current(number)
+    }
+  }
+
   var retired_area: SquareMeters = 0
-  for number in operation.sources {
+  for at, number in operation.sources {
+    invariant operation.sources[..at].all_distinct(done => done)
+    invariant every other: Text {
+      if operation.sources[..at].has(other) {
+        (old state).is_current(other) and state.parcels.row(other)?.retired_by == id
+      } else {
+        state.parcels.row(other) == (old state).parcels.row(other)
+      }
+    }
+
     invariant state.parcels.sum_change(old state.parcels, parcel => parcel.land_gained())
       == -retired_area.units
 
@@ -111,7 +140,18 @@ fn replace_parcels(edit state: State, id: Str, operation: Operation, act: Act) {
 
   // This passed when the operation was submitted, but a proof can't know that of a saved row.
   check_areas(retired_area, operation.results)
+  spec retired = state.parcels
   for at, new in operation.results {
+    invariant every other: Text {
+      retired.row(other) is none or state.parcels.row(other) == retired.row(other)
+    }
+
+    invariant every made in operation.results[..at] {
+      retired.row(made.number) is none
+        and state.parcels.row(made.number)
+          == Parcel { area: made.area, owners: made.owners, created: act, made_by: id }
+    }
+
     invariant state.parcels.sum_change(old state.parcels, parcel => parcel.land_gained())
       == (operation.results[..at].sum(parcel => parcel.area) - retired_area).units
 

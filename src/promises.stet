@@ -26,6 +26,10 @@ pub spec fn is_read_by(entry: Entry, operation: Operation) -> Bool {
   entry.ending is none and operation.sources.has(entry.parcel)
 }
 
+pub spec fn is_written_by(entry: Entry, operation: Operation) -> Bool {
+  entry.ending is none and operation.results.any(new => new.number == entry.parcel)
+}
+
 // How much an entry adds to the amount in the field `key`.
 pub spec fn units_of(entry: Entry?, key: Str) -> Int {
   if entry is some(found) and found.field == key { units_in(found.value) } else { 0 }
@@ -56,6 +60,86 @@ pub spec fn parcels_agree(state: State, operation: Operation) -> Bool {
         and is_read_by(entry, operation)
         and must_match(state, entry.field) {
       every number in operation.sources { has_value(state, number, entry.field, entry.value) }
+    }
+  }
+}
+
+// ## What a completed operation has done to the rows
+
+pub spec fn is_fair(before: State, after: State, operation: Operation) -> Bool {
+  parcels_are_replaced(before, after, operation)
+    and amounts_add_up(before, after, operation)
+    and burdens_follow(before, after, operation)
+    and entries_are_traced(before, after, operation)
+    and parcels_agree(before, operation)
+}
+
+// The old parcels were current, and none is counted twice. The new ones are as they were submitted.
+pub spec fn parcels_are_replaced(before: State, after: State, operation: Operation) -> Bool {
+  operation.sources.all_distinct(number => number)
+    and every number in operation.sources {
+      before.is_current(number) and not after.is_current(number)
+    }
+    and every new in operation.results {
+      before.parcels.row(new.number) is none
+        and after.parcels.row(new.number) is some(parcel)
+        and parcel.retired_by is none
+        and parcel.area == new.area
+        and parcel.owners == new.owners
+    }
+}
+
+// The new parcels have gained just as much of each divisible amount as the old ones had.
+pub spec fn amounts_add_up(before: State, after: State, operation: Operation) -> Bool {
+  every key: Text {
+    if is_divisible(before, key) {
+      amount_on_results(after, operation, key) - amount_on_results(before, operation, key)
+        == operation.sources.sum(number => amount_on(before, number, key))
+    }
+  }
+}
+
+pub spec fn amount_on_results(state: State, operation: Operation, key: Str) -> Int {
+  state.entries.entries()
+    .sum(row => if is_written_by(row.1, operation) { units_of(row.1, key) } else { 0 })
+}
+
+// Every burden on an old parcel is on every new one.
+pub spec fn burdens_follow(before: State, after: State, operation: Operation) -> Bool {
+  every id: Text {
+    if before.entries.row(id) is some(entry)
+        and is_read_by(entry, operation)
+        and is_burden(before, entry.field) {
+      every new in operation.results {
+        any new_id: Text {
+          after.entries.row(new_id) is some(heir)
+            and is_open_on(heir, new.number)
+            and is_same(heir, entry)
+        }
+      }
+    }
+  }
+}
+
+spec fn is_same(one: Entry, other: Entry) -> Bool {
+  one.field == other.field and one.value == other.value and one.original == other.original
+}
+
+// No entry is changed. Each new one is on a new parcel, and comes from its own field on the old
+// ones. If it's a burden, it's one that they had.
+pub spec fn entries_are_traced(before: State, after: State, operation: Operation) -> Bool {
+  every id: Text {
+    if before.entries.row(id) is some(was) {
+      after.entries.row(id) == was
+    } else if after.entries.row(id) is some(entry) {
+      is_written_by(entry, operation) and entry.from.size > 0 and every source_id in entry.from {
+        before.entries.row(source_id) is some(source)
+          and is_read_by(source, operation)
+          and source.field == entry.field
+          and if is_burden(before, entry.field) { is_same(entry, source) }
+      }
+    } else {
+      true
     }
   }
 }
@@ -114,6 +198,36 @@ pub spec fn invents_nothing(state: State, operation: Operation, drafts: [Draft])
           and if is_burden(state, draft.field) { is_copy(draft, source) }
       }
   }
+}
+
+// The entries table has gained a row for each draft, and is otherwise as it was.
+pub spec fn are_saved(before: State, after: State, operation: Operation, drafts: [Draft]) -> Bool {
+  every draft in drafts {
+    any id: Text {
+      after.entries.row(id) is some(entry) and is_saved_as(draft, entry)
+    }
+  }
+    and every id: Text {
+      if before.entries.row(id) is some(was) {
+        after.entries.row(id) == was
+      } else if after.entries.row(id) is some(entry) {
+        any draft in drafts { is_saved_as(draft, entry) }
+      } else {
+        true
+      }
+    }
+    and every key: Text {
+      amount_on_results(after, operation, key)
+        == amount_on_results(before, operation, key) + amount_in(drafts, key)
+    }
+}
+
+spec fn is_saved_as(draft: Draft, entry: Entry) -> Bool {
+  is_open_on(entry, draft.parcel)
+    and entry.field == draft.field
+    and entry.value == draft.value
+    and entry.from == draft.from
+    and if draft.original is some(original) { entry.original == original }
 }
 
 // ## Lemmas
