@@ -14,6 +14,8 @@ import ./state { State }
 
 // Returns the operation's id.
 pub fn submit(edit state: State, edit tx: Tx, operation: Operation) -> Text {
+  claim if succeeds { promises.land_only_changes_fairly(old state, state) }
+
   check_parcels(state, operation)
   asked = plan.questions_to_ask(state, operation)
   id = tx.new_id()
@@ -76,6 +78,7 @@ fn check_areas(before: SquareMeters, results: [NewParcel]) {
 
 fn complete(edit state: State, edit tx: Tx, id: Str, operation: Operation, answers: Answers) {
   claim if succeeds { promises.is_fair(old state, state, operation) }
+  claim if succeeds { promises.land_only_changes_fairly(old state, state) }
 
   act = Act(tx, operation.submitted.document)
   write_entries(edit state, edit tx, operation, plan.drafts(state, operation, answers), act)
@@ -113,9 +116,9 @@ fn replace_parcels(edit state: State, id: Str, operation: Operation, act: Act) {
   claim if succeeds { promises.parcels_are_replaced(old state, state, operation) }
   claim if succeeds {
     every number: Text {
-      operation.sources.has(number)
-        or (old state).is_current(number) == false
-        or state.is_current(number)
+      if promises.changed_by(old state, state, number) is some(named) {
+        named == id and promises.is_party(number, operation)
+      }
     }
   }
 
@@ -142,6 +145,12 @@ fn replace_parcels(edit state: State, id: Str, operation: Operation, act: Act) {
   check_areas(retired_area, operation.results)
   spec retired = state.parcels
   for at, new in operation.results {
+    invariant every other: Text {
+      state.parcels.row(other) == retired.row(other)
+        or (operation.results[..at].any(made => made.number == other)
+          and state.parcels.row(other)?.made_by == id)
+    }
+
     invariant every other: Text {
       retired.row(other) is none or state.parcels.row(other) == retired.row(other)
     }

@@ -66,6 +66,28 @@ pub spec fn parcels_agree(state: State, operation: Operation) -> Bool {
 
 // ## What a completed operation has done to the rows
 
+// A parcel is only retired, or made from others, by an operation that keeps every promise.
+pub spec fn land_only_changes_fairly(before: State, after: State) -> Bool {
+  every number: Text {
+    if changed_by(before, after, number) is some(id) {
+      after.operations.row(id) is some(operation)
+        and is_party(number, operation)
+        and is_fair(before, after, operation)
+    }
+  }
+}
+
+// The id of the operation that this parcel says has just retired it, or made it.
+pub spec fn changed_by(before: State, after: State, number: Text) -> Text? {
+  now = after.parcels.row(number) else return none
+  was = before.parcels.row(number) else return now.made_by
+  if was.retired_by is none { now.retired_by } else { none }
+}
+
+pub spec fn is_party(number: Str, operation: Operation) -> Bool {
+  operation.sources.has(number) or operation.results.any(new => new.number == number)
+}
+
 pub spec fn is_fair(before: State, after: State, operation: Operation) -> Bool {
   parcels_are_replaced(before, after, operation)
     and amounts_add_up(before, after, operation)

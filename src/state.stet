@@ -74,6 +74,12 @@ pub State is saved_state.Stored {
     kept_land =
       tx.keeps_rule("the current parcels add up to the land that was registered", is_land_conserved)
     proved require kept_land
+
+    // So are the promises that operation_rules checks, in the words of promises.stet.
+    // Only a test that breaks a rule on purpose skips the proof.
+    if not tx.skips_proof {
+      proved require promises.land_only_changes_fairly(before, after)
+    }
   }
 }
 
