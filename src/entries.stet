@@ -2,6 +2,7 @@
 import error
 import json { Json }
 import server/saved_state { Tx }
+import ./promises
 import ./records { Act, Ending, Entry, How, Reason }
 import ./state { State }
 import ./values
@@ -17,6 +18,9 @@ pub fn too_many() -> error.Error {
 
 // Returns the new entry's id. It replaces the parcel's last one, unless the field holds many.
 pub fn record(edit state: State, edit tx: Tx, number: Str, key: Str, text: Str, act: Act) -> Text {
+  claim promises.entries_are_kept(old state, state)
+  claim promises.new_entries_are_traced(old state, state)
+
   _ = state.current_parcel(number)
   field = state.fields.get(key) else fail error.with_field(
     error.bad_request("there's no such field", code: "unknown_field"),
@@ -28,7 +32,14 @@ pub fn record(edit state: State, edit tx: Tx, number: Str, key: Str, text: Str, 
   )
 
   if not field.holds_many() {
-    for id in state.entries.all_with_key(it => it.open_in_field, (number, key)).keys() {
+    replaced = state.entries.all_with_key(it => it.open_in_field, (number, key)).keys()
+    for at, id in replaced {
+      invariant promises.entries_are_kept(old state, state)
+      invariant promises.new_entries_are_traced(old state, state)
+      invariant every other in replaced[at..] {
+        state.entries.row(other) == (old state).entries.row(other)
+      }
+
       end(edit state, id, :replaced, act)
     }
   }

@@ -78,6 +78,7 @@ fn check_areas(before: SquareMeters, results: [NewParcel]) {
 
 fn complete(edit state: State, edit tx: Tx, id: Str, operation: Operation, answers: Answers) {
   claim if succeeds { promises.is_fair(old state, state, operation) }
+  claim if succeeds { promises.parcels_are_kept(old state, state) }
   claim if succeeds { promises.land_only_changes_fairly(old state, state) }
 
   act = Act(tx, operation.submitted.document)
@@ -114,6 +115,7 @@ fn replace_parcels(edit state: State, id: Str, operation: Operation, act: Act) {
   }
 
   claim if succeeds { promises.parcels_are_replaced(old state, state, operation) }
+  claim if succeeds { promises.parcels_are_kept(old state, state) }
   claim if succeeds {
     every number: Text {
       if promises.changed_by(old state, state, number) is some(named) {
@@ -124,6 +126,7 @@ fn replace_parcels(edit state: State, id: Str, operation: Operation, act: Act) {
 
   var retired_area: SquareMeters = 0
   for at, number in operation.sources {
+    invariant promises.parcels_are_kept(old state, state)
     invariant operation.sources[..at].all_distinct(done => done)
     invariant every other: Text {
       if operation.sources[..at].has(other) {

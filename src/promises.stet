@@ -2,7 +2,7 @@
 // rows and not of its indexes, so an entry that the code failed to look up still counts.
 import ./land { NewParcel }
 import ./plan { Draft }
-import ./records { Entry, Operation }
+import ./records { Entry, Operation, Parcel }
 import ./state { State }
 import ./values { Value, units_in }
 
@@ -64,6 +64,61 @@ pub spec fn parcels_agree(state: State, operation: Operation) -> Bool {
   }
 }
 
+// ## What any change may do to the rows that were there
+
+// A parcel can be retired, but only once, and is never otherwise changed or removed.
+pub spec fn parcels_are_kept(before: State, after: State) -> Bool {
+  every number: Text {
+    if before.parcels.row(number) is some(was) {
+      after.parcels.row(number) is some(now)
+        and (now == was or was == Parcel { ..now, retired_by: none })
+    }
+  }
+}
+
+// An entry can end, but only once, and is never otherwise changed or removed. A burden only ends by
+// a release.
+pub spec fn entries_are_kept(before: State, after: State) -> Bool {
+  every id: Text {
+    if before.entries.row(id) is some(was) {
+      after.entries.row(id) is some(now) and (now == was or has_ended(before, was, now))
+    }
+  }
+}
+
+spec fn has_ended(before: State, was: Entry, now: Entry) -> Bool {
+  was == Entry { ..now, ending: none }
+    and if is_burden(before, was.field) { now.ending?.reason == :released }
+}
+
+// A new entry is on a current parcel. It's an origin, or else that parcel has just been made, and
+// then `is_fair` says where it comes from.
+pub spec fn new_entries_are_traced(before: State, after: State) -> Bool {
+  every id: Text {
+    if before.entries.row(id) is none and after.entries.row(id) is some(entry) {
+      after.is_current(entry.parcel)
+        and (is_origin(id, entry) or changed_by(before, after, entry.parcel) is not none)
+    }
+  }
+}
+
+spec fn is_origin(id: Str, entry: Entry) -> Bool {
+  entry.how == :recorded and entry.from.is_empty() and entry.original == id
+}
+
+// A field that has entries goes on being a burden, a divisible amount or a must-match field.
+pub spec fn behaviors_are_kept(before: State, after: State) -> Bool {
+  every id: Text {
+    if before.entries.row(id) is some(entry) and before.fields.row(entry.field) is some(was) {
+      after.fields.row(entry.field) is some(now)
+        and now.on_split == was.on_split
+        and now.on_merge == was.on_merge
+        and now.follows_land == was.follows_land
+        and if was.kind is :amount(_) { now.kind == was.kind }
+    }
+  }
+}
+
 // ## What a completed operation has done to the rows
 
 // A parcel is only retired, or made from others, by an operation that keeps every promise.
@@ -105,6 +160,7 @@ pub spec fn parcels_are_replaced(before: State, after: State, operation: Operati
     and every new in operation.results {
       before.parcels.row(new.number) is none
         and after.parcels.row(new.number) is some(parcel)
+        and parcel.made_by is not none
         and parcel.retired_by is none
         and parcel.area == new.area
         and parcel.owners == new.owners

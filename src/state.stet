@@ -75,10 +75,14 @@ pub State is saved_state.Stored {
       tx.keeps_rule("the current parcels add up to the land that was registered", is_land_conserved)
     proved require kept_land
 
-    // So are the promises that operation_rules checks, in the words of promises.stet.
+    // So are these, which the rules above also check as the server runs.
     // Only a test that breaks a rule on purpose skips the proof.
     if not tx.skips_proof {
       proved require promises.land_only_changes_fairly(before, after)
+      proved require promises.parcels_are_kept(before, after)
+      proved require promises.entries_are_kept(before, after)
+      proved require promises.new_entries_are_traced(before, after)
+      proved require promises.behaviors_are_kept(before, after)
     }
   }
 }
@@ -93,7 +97,11 @@ pub fn State.entry(self, id: Str) -> Entry {
   @entries.get(id) else panic("entries are never removed")
 }
 
-pub fn State.is_field_in_use(self, key: Str) -> Bool { @entries.count_by(it => it.field, key) > 0 }
+pub fn State.is_field_in_use(self, key: Str) -> Bool {
+  claim result or every id: Text { @entries.row(id)?.field != key }
+
+  @entries.count_by(it => it.field, key) > 0
+}
 
 pub fn State.field(self, key: Str) -> Field {
   @fields.get(key) else panic("a field that's in use is never removed")
