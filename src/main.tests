@@ -133,11 +133,41 @@ test "whatever fails, a division is saved whole or not at all, and a retry finis
   })
 }
 
-fn with_fields(scene: fn()) {
+// The register starts with some mergers that empty answers will complete.
+fn with_register(scene: fn()) {
   with_office(office => {
     office.define_usual_fields()
+    office.define("address", definition(text, "ask", "ask"))
+    for i in 0..6 { _ = merger_whose_question_has_gone(office, "OLD-{i}-M") }
     scene()
   })
+}
+
+// The search sends the set-up's requests again, but a parcel is only divided or joined once, and
+// the search can't make up a question's id. So these leave operations that it can still complete.
+fn leave_work_open(office: Office, prefix: Str) {
+  // The merger and the division are withdrawn, so their numbers are free. If they're sent again,
+  // the merger is completed at once, and the division waits.
+  _ = office.withdraw(merger_whose_question_has_gone(office, "{prefix}-W"))
+  whole = "{prefix}-D"
+  _ = office.register(whole, "2")
+  _ = office.record(whole, "well", "A well")
+  _ = office.withdraw(office.divide(whole, [("{whole}1", "1"), ("{whole}2", "1")]))
+
+  // This id comes from a list, so when it's sent again it's that of the next merger that's waiting.
+  oldest = office.registrar.get("/operations?status=pending").text_at("items.0.id")
+  expect office.registrar.post("/operations/{oldest}/answers", `{"answers":{}}`).status() == 200
+}
+
+fn merger_whose_question_has_gone(office: Office, into: Str) -> Reply {
+  (one, other) = ("{into}1", "{into}2")
+  for number in [one, other] { _ = office.register(number, "1") }
+  _ = office.record(one, "value", "3")
+  _ = office.record(other, "mortgage", "A bank")
+  address = office.record(one, "address", "Av. Sol 100")
+  pending = office.merge([one, other], into, "2")
+  expect pending.status() == 202 and office.cancel(address).status() == 200
+  pending
 }
 
 // Sends each route a request that works, for the next two tests to start from. There's only one
@@ -148,6 +178,11 @@ fn set_up_customer(name: Str) -> Customer {
   notary = hire(admin, "{name}_notary", "notary")
   office = Office { admin, registrar, notary }
   office.define("unused_{name}", definition(money, "stated_parts", "sum"))
+
+  office.define("gone_{name}", definition(text, "drop", "drop"))
+  _ = admin.delete("/fields/gone_{name}")
+  spare = admin.post("/members", new_member("{name}_spare", "notary")).text_at("id")
+  for action in ["disable", "enable", "disable"] { _ = admin.post("/members/{spare}/{action}", "") }
 
   numbers = List.filled_by(7, i => "{name.upper_ascii()}-{i}")
   _ = office.register(numbers[0], "2")
@@ -161,6 +196,7 @@ fn set_up_customer(name: Str) -> Customer {
   _ = office.answer(office.divide(numbers[0], pieces), ["\{\"piece\":\"{numbers[1]}\"}"])
   _ = office.merge([numbers[1], numbers[2]], numbers[3], "2")
   _ = office.divide(numbers[3], [(numbers[4], "1"), (numbers[5], "1")])
+  leave_work_open(office, name.upper_ascii())
 
   Customer {
     people: [admin, registrar, notary],
@@ -174,11 +210,11 @@ fn set_up_customer(name: Str) -> Customer {
 
 test "each route refuses a stranger, and the roles that it isn't for" with scenarios {
   set_time_limit(5m)
-  access_test.run(with_fields, set_up_customer, [:shared("/*")])
+  access_test.run(with_register, set_up_customer, [:shared("/*")])
 }
 
 // This fails if a request breaks one of the store's rules, causes a panic or gets a 500.
 test "no sequence of requests breaks a rule" (seed: request_search.Seed) with scenarios {
   set_time_limit(5m)
-  request_search.run(with_fields, seed, set_up_customer, requests: 250)
+  request_search.run(with_register, seed, set_up_customer, requests: 1_000)
 }
