@@ -5,8 +5,12 @@ import ./records { Entry }
 import ./state { State }
 
 pub fn guard(before: State, after: State, edit tx: Tx) {
+  turnover = Turnover(before, after)
   has_own_sources = all_added(before, after, (_, entry) => {
-    entry.from.all(source_id => is_source(before, after, source_id, entry))
+    entry.from.all(
+      source_id => before.entries.read(source_id, source => turnover.passes_on(source, entry))
+        == true
+    )
   })
 
   tx.guard_rule(
@@ -27,16 +31,31 @@ fn all_added(before: State, after: State, rule: fn(Text, Entry) -> Bool) -> Bool
   })
 }
 
-// A source was in force until this change, in which one operation retired its parcel and made the
-// entry's.
-fn is_source(before: State, after: State, source_id: Str, entry: Entry) -> Bool {
-  some(some(operation_id)) =
-    after.parcels.read(entry.parcel, parcel => parcel.made_by) else return false
-  before.entries.read(source_id, source => {
-    source.field == entry.field
-      and before.is_in_force(source)
-      and after.parcels.read(source.parcel, parcel => parcel.retired_by == operation_id) == true
-  }) == true
+// The parcels that a change retires and makes, each with the id of the operation that does it.
+data Turnover { retired: Map<Text, Text> = Map(), made: Map<Text, Text> = Map() }
+
+fn Turnover.new(before: State, after: State) -> Turnover {
+  var turnover = Turnover {}
+  _ = after.parcels.all_changes(before.parcels, (number, _, new_parcel) => {
+    parcel = new_parcel else return true
+    if parcel.retired_by is some(id) {
+      turnover.retired[number] = id
+    } else if parcel.made_by is some(id) {
+      turnover.made[number] = id
+    }
+
+    true
+  })
+
+  turnover
+}
+
+// A source was in force until one operation retired its parcel and made the entry's.
+fn Turnover.passes_on(self, source: Entry, entry: Entry) -> Bool {
+  source.field == entry.field
+    and source.ending is none
+    and @retired.get(source.parcel) is some(id)
+    and @made.get(entry.parcel) == id
 }
 
 // A value that the joined parcels only have in common is carried, but as a new original.
