@@ -145,6 +145,9 @@ pub fn State.count_open_entries(self, number: Str) -> Int {
 }
 
 pub fn State.is_current(self, number: Str) -> Bool {
+  // Both the code and its claims ask this, so it has a claim of its own.
+  claim result == (@parcels.row(number) is some(parcel) and parcel.retired_by is none)
+
   @parcels.read(number, parcel => parcel.retired_by is none) == true
 }
 
