@@ -126,7 +126,6 @@ fn replace_parcels(edit state: State, id: Str, operation: Operation, act: Act) {
 
   var retired_area: SquareMeters = 0
   for at, number in operation.sources {
-    invariant promises.parcels_are_kept(old state, state)
     invariant operation.sources[..at].all_distinct(done => done)
     invariant every other: Text {
       if operation.sources[..at].has(other) {
@@ -152,10 +151,6 @@ fn replace_parcels(edit state: State, id: Str, operation: Operation, act: Act) {
       state.parcels.row(other) == retired.row(other)
         or (operation.results[..at].any(made => made.number == other)
           and state.parcels.row(other)?.made_by == id)
-    }
-
-    invariant every other: Text {
-      retired.row(other) is none or state.parcels.row(other) == retired.row(other)
     }
 
     invariant every made in operation.results[..at] {

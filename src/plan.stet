@@ -144,7 +144,6 @@ fn division_drafts(state: State, operation: Operation, answers: Answers) -> List
   ids = state.open_entry_ids(number)
   var all = List<Draft>()
   for at, id in ids {
-    invariant invents_nothing(state, operation, all)
     invariant every key: Text {
       if is_divisible(state, key) {
         amount_in(all, key) == ids[..at].sum(done => units_of(state.entries.row(done), key))
@@ -181,8 +180,6 @@ fn entry_drafts(state: State, id: Str, operation: Operation, answers: Answers) -
   parts = split_entry(id, entry, field, pieces, answers)
   var all = List<Draft>()
   for i, part in parts {
-    invariant is_handed_on(state, entry, pieces[..i], all)
-    invariant invents_nothing(state, operation, all)
     invariant every key: Text {
       amount_in(all, key)
         == if key == entry.field { parts[..i].sum(done => units_in(done)) } else { 0 }

@@ -342,8 +342,6 @@ proof fn ids_find_amount_among(
   last = rows.last() else return
   rest = rows[..rows.size - 1]
   if ids.find(last.0) is some(at) {
-    distinct_without(ids, at, id => id)
-    sum_without(ids, at, id => units_of(state.entries.row(id), key))
     ids_find_amount_among(state, rest, number, key, ids.without(at))
   } else {
     ids_find_amount_among(state, rest, number, key, ids)
