@@ -30,7 +30,8 @@ data Deal { sources: List<Text>, results: List<Plot>, id: Text = "" }
 type Model {
   plots: List<Plot> = [],  // the current parcels, newest first
   pending: List<Deal> = [],
-  sources_of: Map<Text, List<Text>> = Map(),  // for every entry that there has been, by id
+  // by entry id: that id, and those of all that it comes from
+  ancestry: Map<Text, Set<Text>> = Map(),
   numbers_used: Int = 0,
 }
 
@@ -90,7 +91,7 @@ fn Model.record(edit self, office: Office, at: Int, field: Column, cents: Int) {
   id = office.record(plot.number, field.name, value)
   if field.on_merge != "keep_all" { plot.notes.retain(note => note.field != field) }
   plot.notes.push(Note { field, value, original: id, id })
-  @sources_of[id] = []
+  @ancestry[id] = Set.of([id])
 }
 
 fn Model.divide(edit self, office: Office, at: Int, weights: [Int], timing: Timing) {
@@ -170,7 +171,7 @@ fn Model.complete(edit self, office: Office, deal: Deal, take outcome: Outcome) 
       expect ids.size == 1
       note.id = ids[0]
       if note.original == "" { note.original = ids[0] }
-      @sources_of[note.id] = note.from
+      @ancestry[note.id] = Set.of([note.id] + note.from.flat_map(id => @ancestry[id].keys()))
     }
 
     @compare_plot(office, plot)
@@ -189,11 +190,6 @@ fn Model.compare_plot(self, office: Office, plot: Plot) {
   expect notes.sorted_by(note => note.id) == plot.notes.sorted_by(note => note.id)
 }
 
-// An entry's id, and the ids of all that it comes from.
-fn Model.ancestry(self, id: Str) -> Set<Text> {
-  Set.of([Text(id)] + @sources_of[id].flat_map(source => @ancestry(source).keys()))
-}
-
 fn listed(office: Office, path: Str, member: Str) -> List<Text> {
   column(office.notary.get("{path}?limit=200"), "items", member)
 }
@@ -208,13 +204,12 @@ fn Model.compare(self, office: Office) {
 
   for plot in @plots { @compare_plot(office, plot) }
 
-  // The newest parcels have the longest traces.
-  for note in @plots.first_items(3).flat_map(plot => plot.notes) {
-    ancestry = @ancestry(note.id).keys().sorted()
+  for note in @plots.flat_map(plot => plot.notes) {
+    ancestry = @ancestry[note.id].keys().sorted()
     trace = listed(office, "/entries/{note.id}/trace", "id")
     expect trace[0] == note.id and trace.sorted() == ancestry
     expect listed(office, "/entries/{note.id}/origins", "id").sorted()
-      == ancestry.filter(id => @sources_of[id].is_empty())
+      == ancestry.filter(id => @ancestry[id].size == 1)
 
     if note.field != :mortgage { continue }
     burdened = @plots.filter(plot => plot.notes.any(other => other.original == note.original))
