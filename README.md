@@ -110,26 +110,49 @@ finer rules and the limits.
 
 ## What's proved, and what isn't
 
-**Proved for every route,** taking the store library on trust: the areas of the current parcels always
-add up to exactly the land that was registered.
+The proofs take the store library on trust. They're about requests that run to their end, so they
+don't rule out a panic, which saves nothing. src/promises.stet has their exact words.
 
-**Proved of the two functions that split an entry and join a field,** whatever a registrar answers:
-- A divisible amount adds up exactly, before and after. By area, each piece is less than one unit of
-  the last decimal place from its exact share.
-- A burden is put on every piece, and every burden of the joined parcels on the new one.
-- A `one_piece` entry goes to exactly one piece, unchanged.
-- A must-match field refuses a merger just when the parcels differ in it.
+**Proved of the rows that any route saves,** including a route that's added later:
+- The areas of the current parcels add up to exactly the land that was registered.
+- A parcel is only divided or joined once, and only by an operation in which:
+  - the new parcels get exactly as much of each divisible amount as the old ones had;
+  - every burden on an old parcel is put on every new one, and no other burden is;
+  - the old parcels agree on each must-match field;
+  - each new parcel has the area and the owners that the operation lists.
+- A burden only ends by a release, and a field that has entries keeps its behaviors.
+- No parcel or entry is removed or rewritten, except to retire it or to end it.
+- A new entry is on a current parcel. Either it's recorded, and is an origin, or it names its
+  sources, which were in force in the same field on the parcels that its own replaced.
 
-Handing those functions the right entries, and saving their results, isn't proved.
+A server that refused every operation would meet those too. That a good one is accepted is only
+tested, and so is that the rows hold what the request said, and that a reply shows them.
 
-**Checked on the rows of every change,** which saves nothing if it fails:
-- Each operation's areas and divisible amounts add up, its burdens reach every new parcel, and its
-  parcels agree on must-match fields.
-- A burden only ends by a release, and a parcel is only divided or joined once.
-- No parcel, entry or operation is rewritten or removed, and each entry was either recorded or comes
-  from earlier ones.
+**Proved of single functions.** Passing them the request's answers, owners or id is only tested.
+- Splitting an entry: by area, each piece is less than one unit of the last decimal place from its
+  exact share, and equal parts differ by at most one unit. Stated parts are accepted just when they
+  add up, and a `one_piece` answer just when it gives one piece the entry, unchanged. Each piece then
+  gets what the answer said. That the right piece's area is used for its share is only tested.
+- Joining a field: a must-match field is refused just when the parcels differ in it, and otherwise
+  keeps their value. A sum is only refused if it has over 15 digits. Copies of one entry become one.
+- A release ends just the copies of the burden that were asked for, and changes no other entry. A
+  burden that's in force can always be released.
+- A list of owners is accepted just when no id is in it twice and its shares add up to exactly one.
+
+**Checked on the rows of every change,** which saves nothing if it fails. That's all that's proved for
+every route, and also:
+- Each owner of a parcel has one share, and the shares add up to one.
+- A release ends one burden, on one parcel or on all, and does nothing else.
+- An entry only ends while its parcel is current.
+- A copy has the value of its sources, and a sum is the total of those that it names.
+- An operation is closed once, and never rewritten.
 - Only an administrator changes fields, and only a registrar the register.
 
-**Only tested:** owners' shares, the other behaviors, reading answers and values, which copies a
-release ends, traces, accounts, and the replies. The tests include generated histories against a plain
-model, racing registrars, crashes and disk faults, and the largest division and merger.
+**Only tested:** which piece gets a leftover unit, `ask` and `drop` in a merger, reading answers and
+values, what a pending operation holds, the limits, that nobody is asked in vain, following a trace,
+accounts, and the replies. The tests include:
+- generated histories against a plain model, with every behavior, up to five pieces or four joined
+  parcels, late answers, withdrawals, releases and traces;
+- generated requests, which look for a broken rule or a panic. They can't make up a question's id, so
+  they only complete an operation that has nothing left to ask;
+- racing registrars, crashes and disk faults, and the largest division and merger.
