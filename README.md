@@ -134,13 +134,14 @@ tested, and so is that the rows hold what the request said, and that a reply sho
   add up, and a `one_piece` answer just when it gives one piece the entry, unchanged. Each piece then
   gets what the answer said. That the right piece's area is used for its share is only tested.
 - Joining a field: a must-match field is refused just when the parcels differ in it, and otherwise
-  keeps their value. A sum is only refused if it has over 15 digits. Copies of one entry become one.
-- A release ends just the copies of the burden that were asked for, and changes no other entry. A
-  burden that's in force can always be released.
+  keeps their value. A sum is only refused if it has over 15 digits. With `keep_all`, copies of one
+  entry become one.
+- A release ends just the copies of the burden that were asked for, and changes no other entry. It
+  doesn't refuse a burden that's in force, though the store may, if the change is too large.
 - A list of owners is accepted just when no id is in it twice and its shares add up to exactly one.
 
-**Checked on the rows of every change,** which saves nothing if it fails. That's all that's proved for
-every route, and also:
+**Checked on the rows of every change,** which saves nothing if it fails. The checks cover each rule
+that's proved for every route, and these, which aren't:
 - Each owner of a parcel has one share, and the shares add up to one.
 - A release ends one burden, on one parcel or on all, and does nothing else.
 - An entry only ends while its parcel is current.
