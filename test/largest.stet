@@ -1,20 +1,10 @@
 // Takes the largest division, merger and release through the built server, and then kills it.
-// This runs in an empty folder, with the program's path in PROGRAM and its address in URL.
 import exec
 import json { Json }
-import settings
 import web
-
-data Login is Json { name: Text, password: Text }
-data NewMember is Json { name: Text, password: Text, role: Text }
-data Session is Json { token: Text }
-
-data Owner is Json { id: Text, name: Text, share: Text }
-data NewParcel is Json { number: Text, area: Int, owners: List<Owner> }
-data Registration is Json { number: Text, area: Int, owners: List<Owner>, document: Text }
-data NewEntry is Json { field: Text, value: Text, document: Text }
-data Division is Json { parcel: Text, pieces: List<NewParcel>, document: Text }
-data Merger is Json { parcels: List<Text>, into: NewParcel, document: Text }
+import ./client {
+  Division, Merger, NewEntry, NewParcel, Owner, Registration, add_registrar, define, log_in, start,
+}
 
 data Entry is Json { id: Text, field: Text, value: Text }
 data Entries is Json { items: List<Entry> }
@@ -22,7 +12,6 @@ data Parcel is Json { entries: List<Entry> }
 data Operation is Json { status: Text }
 data Released is Json { parcels: List<Text> }
 
-const password = "a long password"
 const document = "Deed"
 const largest_value = "9999999999999.99"
 
@@ -30,43 +19,14 @@ const largest_value = "9999999999999.99"
 const piece_count = 500
 const mortgage_count = 19
 
-fn start() -> exec.Child {
-  program = settings.program("PROGRAM") else panic("PROGRAM isn't set")
-  options = exec.Start {
-    output: :pipe,
-    error: :inherit,
-    env: [
-      exec.Variable { name: "ADMIN_NAME", value: "admin" },
-      exec.Variable { name: "ADMIN_PASSWORD", value: password },
-    ],
-    overrides: exec.any_environment(),
-  }
-
-  :started(server) = exec.start(program, options) else panic("the server didn't start")
-  if Exec.stream(server, :output)?.next() is none { panic("the server didn't start") }
-  server
-}
-
-fn log_in(name: Str) -> web.Client {
-  url = settings.url("URL") else panic("URL isn't set")
-  var api = web.Client { site: web.site(url) }
-  token = api.post_json<Session>("/login", json.encode(Login { name, password })).token
-  api.auth = web.bearer_from_secret(copy token, url)
-  api
-}
-
 fn set_up_office() {
   admin = log_in("admin")
   value =
     `{"label":"Value","kind":{"type":"amount","places":2},"on_split":"by_area","on_merge":"sum"}`
   mortgage = `{"label":"Mortgage","kind":{"type":"text"},"on_split":"every_piece","on_merge":"keep_all","follows_land":true}`
-  _ = admin.request("/fields/value", web.Request { method: "PUT", body: :json(value) })
-  _ = admin.request("/fields/mortgage", web.Request { method: "PUT", body: :json(mortgage) })
-  _ = admin.post("/members", :json(json.encode(NewMember {
-    name: "rosa",
-    password,
-    role: "registrar",
-  })))
+  define(admin, "value", value)
+  define(admin, "mortgage", mortgage)
+  add_registrar(admin, "rosa")
 }
 
 fn owners(count: Int) -> List<Owner> {

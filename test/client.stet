@@ -1,0 +1,52 @@
+// What the scripts here share. Each runs in an empty folder, with the built server's path in
+// PROGRAM and its address in URL.
+import exec
+import json { Json }
+import settings
+import web
+
+data Login is Json { name: Text, password: Text }
+data NewMember is Json { name: Text, password: Text, role: Text }
+data Session is Json { token: Text }
+
+pub data Owner is Json { id: Text, name: Text, share: Text }
+pub data NewParcel is Json { number: Text, area: Int, owners: List<Owner> }
+pub data Registration is Json { number: Text, area: Int, owners: List<Owner>, document: Text }
+pub data NewEntry is Json { field: Text, value: Text, document: Text }
+pub data Division is Json { parcel: Text, pieces: List<NewParcel>, document: Text }
+pub data Merger is Json { parcels: List<Text>, into: NewParcel, document: Text }
+
+const password = "a long password"
+
+pub fn start() -> exec.Child {
+  program = settings.program("PROGRAM") else panic("PROGRAM isn't set")
+  options = exec.Start {
+    output: :pipe,
+    error: :inherit,
+    env: [
+      exec.Variable { name: "ADMIN_NAME", value: "admin" },
+      exec.Variable { name: "ADMIN_PASSWORD", value: password },
+    ],
+    overrides: exec.any_environment(),
+  }
+
+  :started(server) = exec.start(program, options) else panic("the server didn't start")
+  if Exec.stream(server, :output)?.next() is none { panic("the server didn't start") }
+  server
+}
+
+pub fn log_in(name: Str) -> web.Client {
+  url = settings.url("URL") else panic("URL isn't set")
+  var api = web.Client { site: web.site(url) }
+  token = api.post_json<Session>("/login", json.encode(Login { name, password })).token
+  api.auth = web.bearer_from_secret(copy token, url)
+  api
+}
+
+pub fn add_registrar(admin: web.Client, name: Str) {
+  _ = admin.post("/members", :json(json.encode(NewMember { name, password, role: "registrar" })))
+}
+
+pub fn define(admin: web.Client, key: Str, definition: Str) {
+  _ = admin.request("/fields/{key}", web.Request { method: "PUT", body: :json(definition) })
+}
