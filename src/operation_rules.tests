@@ -1,4 +1,5 @@
 // Each test spoils a fair division or merger in one way, and expects the rule against that.
+import tasks
 import ./fields { AmountKind }
 import ./records { Ending, Parcel }
 import ./rows { broken_rule, deed, loan, mortgaged, parcel_of, replace_parcels }
@@ -152,4 +153,23 @@ test "only a registrar submits an operation, and nobody rewrites one" {
   before.operations.put("op", Operation { ..pending, status: :withdrawn })
   expect broken_rule(before, :registrar, state => state.operations.put("op", pending))
     == "an operation is closed once, and never rewritten"
+}
+
+// A request may use 256 MiB. An operation reads up to 10,000 entries, and each of those may have
+// 500 sources of its own. This is a tenth of both.
+test "checking a merger takes no memory for where its old entries came from" {
+  var before = State {}
+  before.fields.put("remark", Field { ..rows.mortgage, on_merge: :drop, follows_land: false })
+  numbers = List.filled_by(1_000, i => "P-{i}")
+  from = List.filled_by(500, i => i.zero_pad(32))
+  for parcel in numbers {
+    before.parcels.put(parcel, parcel_of(1))
+    before.entries.put(parcel, Entry { ..loan, parcel, field: "remark", how: :carried, from })
+  }
+
+  broken = tasks.isolated(limits: tasks.Limits { memory: (256 << 20) / 10 }, () => {
+    broken_rule(before, :registrar, state => replace_parcels(edit state, numbers, [("M", 1_000)]))
+  })
+
+  expect broken == ""
 }

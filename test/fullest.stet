@@ -1,61 +1,115 @@
-// Completes a merger of the largest parcels that can be registered. A change writes the whole of
-// each parcel that it retires, so this is the most that the store is ever asked to save at once.
+// An operation that's within the limits in NOTES.md can be completed, even if it's at all of them
+// at once. So the server's own limits, on a change's size, memory and time, never get in its way.
 import exec
 import json { Json }
+import tasks
 import web
 import ./client {
-  Merger, NewEntry, NewParcel, Owner, Registration, add_registrar, define, log_in, start,
+  Division, Merger, NewEntry, NewParcel, Owner, Registration, add_registrar, define, log_in, start,
 }
 
 data Question is Json { id: Text }
 data Operation is Json { id: Text, status: Text, questions: List<Question> }
+data Entry is Json { id: Text }
+data Parcel is Json { entries: List<Entry> }
 data Answer is Json { values: Map<Text, Text?> }
 data Answered is Json { answers: Map<Text, Answer> }
 
-// The limits are those in NOTES.md.
 const parcel_count = 500
 const owner_count = 500
+const entries_per_parcel = 10_000 / parcel_count
 const document = "d".repeat(200)
 
 fn number(series: Str, i: Int) -> Text { "{series}{i.zero_pad(39)}" }
 
-fn most_owners() -> List<Owner> {
-  List.filled_by(owner_count, i => Owner {
+fn owners(count: Int) -> List<Owner> {
+  List.filled_by(count, i => Owner {
     id: i.zero_pad(200),
     name: "n".repeat(200),
-    share: "1/{owner_count}",
+    share: "1/{count}",
   })
 }
 
-// Gives every question the same answer.
-fn complete(api: web.Client, pending: Operation, answer: Answer) {
+fn longest_text(i: Int) -> Text { i.zero_pad(1_000) }
+
+// Each ask field has a key of its own, since a parcel holds just one entry in it.
+fn sign(i: Int) -> Text { "sign_{i.zero_pad(35)}" }
+
+fn register(api: web.Client, parcel: Str, area: Int) {
+  registration = Registration { number: parcel, area, owners: owners(owner_count), document }
+  _ = api.post("/parcels", :json(json.encode(registration)))
+}
+
+fn record(api: web.Client, parcel: Str, field: Str, value: Str) {
+  _ = api.post("/parcels/{parcel}/entries", :json(json.encode(NewEntry { field, value, document })))
+}
+
+// Answers every question with `value` for each new parcel.
+fn complete(api: web.Client, pending: Operation, results: [NewParcel], value: Text?) {
   if pending.status != "pending" { panic("nothing was asked") }
-  answers = Map.of(pending.questions, question => (question.id, answer))
-  done =
-    api.post_json<Operation>("/operations/{pending.id}/answers", json.encode(Answered { answers }))
+  answer = Answer { values: Map.of(results, new => (new.number, value)) }
+  answers = Answered { answers: Map.of(pending.questions, question => (question.id, answer)) }
+  done = api.post_json<Operation>("/operations/{pending.id}/answers", json.encode(answers))
   if done.status != "completed" { panic("the operation wasn't completed") }
 }
 
-fn main() {
-  server = start()
+// It writes 10,000 entries, and its pieces' owners fill a request.
+fn divide(api: web.Client) {
+  parcel = number("D", 0)
+  register(api, parcel, parcel_count)
+  record(api, parcel, sign(0), longest_text(0))
+  for i in 1..entries_per_parcel { record(api, parcel, "mortgage", longest_text(i)) }
+
+  pieces = List.filled_by(parcel_count, i => NewParcel {
+    number: number("E", i),
+    area: 1,
+    owners: owners(8),
+  })
+
+  pending =
+    api.post_json<Operation>("/divisions", json.encode(Division { parcel, pieces, document }))
+  complete(api, pending, pieces, longest_text(1))
+}
+
+// It reads 10,000 entries, leaves 1,000, and rewrites each parcel that it retires, owners and all.
+fn merge(api: web.Client) {
+  parcels = tasks.map_index(parcel_count, i => {
+    parcel = number("M", i)
+    register(api, parcel, 1)
+    for n in 0..entries_per_parcel {
+      record(api, parcel, if n < 2 { "mortgage" } else { sign(n) }, longest_text(i))
+    }
+
+    parcel
+  })
+
+  into = NewParcel { number: number("N", 0), area: parcel_count, owners: owners(owner_count) }
+  pending = api.post_json<Operation>("/mergers", json.encode(Merger { parcels, into, document }))
+  complete(api, pending, [into], none)
+}
+
+fn set_up_office() {
   admin = log_in("admin")
-  define(admin, "sign", `{"label":"Sign","kind":{"type":"text"},"on_split":"ask","on_merge":"ask"}`)
+  mortgage = `{"label":"Mortgage","kind":{"type":"text"},"on_split":"every_piece","on_merge":"keep_all","follows_land":true}`
+  define(admin, "mortgage", mortgage)
+  asked = `{"label":"Sign","kind":{"type":"text"},"on_split":"ask","on_merge":"ask"}`
+  for i in 0..entries_per_parcel { define(admin, sign(i), asked) }
   add_registrar(admin, "rosa")
+}
+
+fn main() {
+  var server = start()
+  set_up_office()
   api = log_in("rosa")
+  divide(api)
+  merge(api)
 
-  owners = most_owners()
-  parcels = List.filled_by(parcel_count, i => number("P", i))
-  for parcel in parcels {
-    registration = Registration { number: parcel, area: 1, owners, document }
-    _ = api.post("/parcels", :json(json.encode(registration)))
+  // What was saved can be read back.
+  _ = exec.stop(server, :kill, 0s)
+  server = start()
+  if api.get_json<Parcel>("/parcels/{number("N", 0)}").entries.size != 1_000 {
+    panic("the joined parcel has the wrong entries")
   }
-
-  sign = NewEntry { field: "sign", value: "For sale", document }
-  _ = api.post("/parcels/{parcels[0]}/entries", :json(json.encode(sign)))
-
-  into = NewParcel { number: "M", area: parcel_count, owners }
-  merger = api.post_json<Operation>("/mergers", json.encode(Merger { parcels, into, document }))
-  complete(api, merger, Answer { values: Map.of([into], new => (new.number, some(Text("Sold")))) })
 
   if exec.stop(server, :term, 10s) is not :exited(0) { panic("the server didn't stop cleanly") }
 }
