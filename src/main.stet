@@ -19,6 +19,9 @@ import ./questions
 import ./state { database }
 import ./tracing
 
+// A merger rewrites each parcel that it retires, and the 500 largest come to about 110 MB.
+const store_options = saved_state.Options { max_change_bytes: 128 << 20 }
+
 fn add_routes(edit router: http.Router<Text>) {
   accounts.add_routes(edit router)
   field_routes.add_routes(edit router)
@@ -49,7 +52,7 @@ pub fn main() {
 
   // Check the settings first, since opening the data may upgrade it, and that can't be undone.
   http_config.validate(host)
-  with saved_state.Store = database.open() {
+  with saved_state.Store = database.open(store_options) {
     members.add_admin_from_env("ADMIN_NAME", "ADMIN_PASSWORD", database, Role.administrator.rank)
     cores.each(config.core_count(port), _ => {
       http.serve(

@@ -85,14 +85,14 @@ fn guard_completed(before: State, after: State, id: Str, operation: Operation, e
 }
 
 // `had` and `has` list the field's entries on each of the old parcels, and on each of the new.
-fn guard_field(field: Field, had: [[Entry]], has: [[Entry]], edit tx: Tx) {
+fn guard_field(field: Field, had: [[Content]], has: [[Content]], edit tx: Tx) {
   if field.on_merge == :sum {
     tx.guard_rule("divisible amounts add up", total(had) == total(has))
   }
 
   if field.follows_land {
-    burdens = Set.of(had.flat_map(entries => identities(entries)))
-    reaches_all = has.all(entries => Set.of(identities(entries)).has_all(burdens))
+    burdens = Set.of(had.flat_map(entries => entries))
+    reaches_all = has.all(entries => Set.of(entries).has_all(burdens))
     tx.guard_rule("a burden reaches every descendant", reaches_all)
 
     // Each new parcel has all of them, so any further entry is a stranger or a double.
@@ -107,17 +107,25 @@ fn guard_field(field: Field, had: [[Entry]], has: [[Entry]], edit tx: Tx) {
 }
 
 fn area_of(state: State, numbers: [Text]) -> Int {
-  state.parcels.get_all(numbers).sum(((_, parcel)) => parcel.area.units)
+  numbers.sum(number => {
+    state.parcels.read(number, parcel => parcel.area.units) else panic("these were just found")
+  })
 }
 
-fn open_entries(state: State, number: Str) -> Map<Text, List<Entry>> {
-  state.entries.all_with_key(it => it.open, number).values().group_by(entry => entry.field)
+// What the rules compare of an entry. An operation's whole rows might not fit in a request's
+// memory.
+data Content { original: Text, value: Value }
+
+fn open_entries(state: State, number: Str) -> Map<Text, List<Content>> {
+  var by_field = Map<Text, List<Content>>()
+  for row in state.entries.all_with_key(it => it.open, number) {
+    Entry { field, original, value, .. } = row.value()
+    by_field.get_or_insert(field, []).push(Content { original, value })
+  }
+
+  by_field
 }
 
-fn total(parcels: [[Entry]]) -> i128 {
+fn total(parcels: [[Content]]) -> i128 {
   parcels.sum(entries => entries.sum(entry => i128(entry.value.units())))
-}
-
-fn identities(entries: [Entry]) -> List<(Text, Value)> {
-  entries.map(entry => (entry.original, entry.value))
 }

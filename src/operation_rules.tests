@@ -1,5 +1,6 @@
 // Each test spoils a fair division or merger in one way, and expects the rule against that.
 import tasks
+import server/saved_state
 import ./fields { AmountKind }
 import ./records { Ending, Parcel }
 import ./rows { broken_rule, deed, loan, mortgaged, parcel_of, replace_parcels }
@@ -167,9 +168,13 @@ test "checking a merger takes no memory for where its old entries came from" {
     before.entries.put(parcel, Entry { ..loan, parcel, field: "remark", how: :carried, from })
   }
 
-  broken = tasks.isolated(limits: tasks.Limits { memory: (256 << 20) / 10 }, () => {
-    broken_rule(before, :registrar, state => replace_parcels(edit state, numbers, [("M", 1_000)]))
+  var after = copy before
+  replace_parcels(edit after, numbers, [("M", 1_000)])
+  is_allowed = tasks.isolated(limits: tasks.Limits { memory: (256 << 20) / 10 }, () => {
+    var tx = saved_state.fake_tx("rosa", Moment.epoch(), Role.registrar.rank)
+    guard(before, after, edit tx)
+    tx.broken_rule is none
   })
 
-  expect broken == ""
+  expect is_allowed
 }
