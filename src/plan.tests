@@ -94,3 +94,19 @@ test "an operation reads at most 10,000 entries, even if it would write none" {
   expect refusal(state, merger_of(numbers)) == "too_many_entries"
   expect drafts(state, merger_of(numbers), Map()) fails error.Error { code: "too_many_entries", .. }
 }
+
+test "a merger that has outgrown the limit while it waited asks nothing" {
+  var state = State {}
+  define(edit state, :drop, :drop)
+  define(edit state, :ask, :ask)
+  numbers = List.filled_by(11, i => "P-{i}")
+  merger = merger_of(numbers)
+  add_entries(edit state, numbers[10], "ask", 1)
+  for parcel in numbers[..9] { add_entries(edit state, parcel, "drop", 1_000) }
+  add_entries(edit state, numbers[9], "drop", 999)
+  expect open_questions(state, merger).size == 1
+
+  add_entries(edit state, numbers[9], "drop", 1)
+  expect open_questions(state, merger).is_empty()
+  expect drafts(state, merger, Map()) fails error.Error { code: "too_many_entries", .. }
+}
