@@ -81,12 +81,15 @@ fn leanest_answer(state: State, results: [NewParcel], question: Question) -> Ans
   :values(stated)
 }
 
+fn may_read(state: State, numbers: [Text]) -> Bool {
+  numbers.sum(number => state.count_open_entries(number)) <= max_entries
+}
+
 // Fails if there are too many entries to read, or if those that need no answer can't be joined.
 fn check_old_entries(state: State, operation: Operation) {
-  if operation.sources.sum(number => state.count_open_entries(number)) > max_entries {
-    fail too_large()
-  }
+  claim if succeeds { may_read(state, operation.sources) }
 
+  if not may_read(state, operation.sources) { fail too_large() }
   if operation.kind == :division { return }
   for key, parcels in held_by_field(state, operation.sources) {
     field = state.field(key)
@@ -228,6 +231,7 @@ fn split_entry(
 type ByField = Map<Text, List<List<Held>>>
 
 fn held_by_field(state: State, numbers: [Text]) -> ByField {
+  proved require may_read(state, numbers)
   claim lists_only_entries(state, numbers, result)
   claim lists_entries_of(state, numbers, result)
   claim every key: Text {
@@ -275,6 +279,7 @@ fn merger_questions(state: State, numbers: [Text]) -> List<Question> {
 }
 
 fn merger_drafts(state: State, operation: Operation, answers: Answers) -> List<Draft> {
+  proved require may_read(state, operation.sources)
   claim if succeeds { keeps_amounts(state, operation, result) }
   claim if succeeds { keeps_burdens(state, operation, result) }
   claim if succeeds { invents_nothing(state, operation, result) }
