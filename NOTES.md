@@ -43,6 +43,9 @@
   Any registrar may answer it or withdraw it.
 - Entries can still be written on a held parcel. The operation uses them as they are when it's
   completed, and an answer about an entry that has since changed is refused.
+- If such entries take a pending operation past a limit, or make its parcels disagree on a must-match
+  field, answers are refused until that's mended or it's withdrawn. A merger that would have to read
+  too many entries shows no questions meanwhile.
 - All of an operation's questions are answered in one request. If they've all gone, empty `answers`
   complete it.
 - A new operation is refused if no answers could complete it: if even those that write least would

@@ -272,6 +272,8 @@ fn ids_of(parcels: [List<Held>]) -> List<Text> {
 }
 
 fn merger_questions(state: State, numbers: [Text]) -> List<Question> {
+  // Entries may have been written while it waited. No answer helps then, and `drafts` says why.
+  if not may_read(state, numbers) { return [] }
   held_by_field(state, numbers).filter_map((key, parcels) => {
     if not joining.needs_answer(state.field(key), parcels) { return none }
     Question { field: key, ask: :values, entries: ids_of(parcels) }
