@@ -45,3 +45,20 @@ test "the owners' shares have to make one whole" {
     expect office.registrar.post("/parcels", whole).status() == 201
   })
 }
+
+test "an owner doesn't get a second share under another spelling of their id" {
+  with_office(office => {
+    for (one, other) in [
+      ("40123456", "40123456 "),
+      ("40123456", "\u{a0}40123456"),
+      ("CE-001234", "ce-001234"),
+    ] {
+      twice = owned_by([(one, "1/2"), (other, "1/2")])
+      reply = office.registrar.post("/parcels", twice)
+      expect reply.status() == 400 and refusal(reply) == "400 repeated_owner"
+    }
+
+    different = owned_by([("CE-001234", "1/2"), ("001234", "1/2")])
+    expect office.registrar.post("/parcels", different).text_at("owners.0.id") == "CE-001234"
+  })
+}
