@@ -31,6 +31,8 @@
 
 - A parcel's number is chosen by the registrar, has capital letters, digits and hyphens, and is never
   used again. A parcel's area and owners only change by a division or a merger.
+- Owners' ids that differ only in case, in spaces at either end or in how an accent was typed are
+  one owner. They're saved as they were sent.
 - A parcel that has been divided or joined is only history. Nothing can be written or ended on it.
 - A parcel holds one entry in a field, and a new one replaces it, unless the field is `keep_all`.
 - A value that a registrar records is an origin, even if it replaces another.

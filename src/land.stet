@@ -2,6 +2,7 @@
 import big { Nat }
 import error
 import json { Json }
+import unicode
 import ./fields { Label }
 
 // Lower case is ruled out so that one parcel can't be registered under two spellings.
@@ -78,9 +79,10 @@ pub fn adds_up_to_one(shares: [Share]) -> Bool {
 // `path` is where the owners are in the request.
 pub fn check_owners(owners: [Owner], path: Str) {
   claim succeeds
-    == (owners.all_distinct(owner => owner.id) and adds_up_to_one(owners.map(owner => owner.share)))
+    == (owners.all_distinct(owner => unicode.name_key(owner.id))
+      and adds_up_to_one(owners.map(owner => owner.share)))
 
-  if Set.of(owners.map(owner => owner.id)).size != owners.size {
+  if Set.of(owners.map(owner => unicode.name_key(owner.id))).size != owners.size {
     fail error.with_field(
       error.bad_request("an owner is listed twice", code: "repeated_owner"),
       path,

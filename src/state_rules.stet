@@ -33,6 +33,8 @@ pub fn guard_parcels(before: State, after: State, edit tx: Tx) {
 
   tx.guard_rule("a parcel is never rewritten", only_retires)
 
+  // This compares ids exactly, unlike `land.check_owners`, so that it doesn't stop an operation
+  // that an earlier release accepted.
   is_wholly_owned = after.parcels.all_new_values(
     before.parcels,
     parcel => parcel.owners,
