@@ -26,6 +26,8 @@
    are in its own field, and were in force on the parcels that its own parcel replaced.
 7. Only an administrator defines fields, and only a registrar changes the register.
 8. Each of a parcel's owners has one share, and the shares add up to exactly one.
+9. An entry that isn't a burden is handed on as its field says too. A well goes to just one piece,
+   and a joined parcel keeps every well, and the value that its parcels had to match on.
 
 ## Other rules
 

@@ -2,7 +2,7 @@
 // save. Nothing here calls the code that worked those rows out, so that one bug can't be in both.
 import server/saved_state { Tx }
 import ./access { Role }
-import ./fields { Field }
+import ./fields { Field, OnMerge, OnSplit }
 import ./records { Entry, Operation }
 import ./state { State }
 import ./values { Value }
@@ -80,7 +80,14 @@ fn guard_completed(before: State, after: State, id: Str, operation: Operation, e
   for key in keys {
     had = old_entries.map(by_field => by_field.get(key) else [])
     has = new_entries.map(by_field => by_field.get(key) else [])
-    guard_field(after.field(key), had, has, edit tx)
+    field = after.field(key)
+    guard_field(field, had, has, edit tx)
+    is_obeyed = match operation.kind {
+      :division => obeys_on_split(field.on_split, had[0], has)
+      :merger => obeys_on_merge(field.on_merge, had, has[0])
+    }
+
+    tx.guard_rule("entries are handed on as their field says", is_obeyed)
   }
 }
 
@@ -104,6 +111,29 @@ fn guard_field(field: Field, had: [[Content]], has: [[Content]], edit tx: Tx) {
     opinions = Set.of(had.map(entries => entries.map(entry => entry.value)))
     tx.guard_rule("parcels that are joined agree on must-match fields", opinions.size == 1)
   }
+}
+
+fn obeys_on_split(on_split: OnSplit, had: [Content], has: [[Content]]) -> Bool {
+  match on_split {
+    :every_piece => has.all(entries => has_each_once(entries, had))
+    :one_piece => has_each_once(has.flat_map(entries => entries), had)
+    :drop => has.all(entries => entries.is_empty())
+    :by_area | :equal_parts | :stated_parts | :ask => true
+  }
+}
+
+fn obeys_on_merge(on_merge: OnMerge, had: [[Content]], has: [Content]) -> Bool {
+  match on_merge {
+    :keep_all => has_each_once(has, had.flat_map(entries => entries))
+    :must_match => has.map(entry => entry.value) == had[0].map(entry => entry.value)
+    :drop => has.is_empty()
+    :sum | :ask => true
+  }
+}
+
+fn has_each_once(entries: [Content], wanted: [Content]) -> Bool {
+  different = Set.of(wanted)
+  entries.size == different.size and Set.of(entries) == different
 }
 
 fn area_of(state: State, numbers: [Text]) -> Int {

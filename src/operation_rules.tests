@@ -135,11 +135,56 @@ test "parcels that are joined agree on must-match fields" {
     before.entries.put("b", Entry { ..loan, parcel: "B", field: "district", value: :text(other) })
   }
 
-  expect broken_rule(
-    before,
-    :registrar,
-    state => replace_parcels(edit state, ["A", "B"], [("M", 2)]),
-  ) == if other == "Calca" { "" } else { "parcels that are joined agree on must-match fields" }
+  common = Entry { ..loan, parcel: "M", field: "district", value: :text("Calca") }
+  expect broken_rule(before, :registrar, state => {
+    replace_parcels(edit state, ["A", "B"], [("M", 2)])
+    state.entries.put("m", Entry { ..common, how: :carried, from: ["a"] })
+  }) == if other == "Calca" { "" } else { "parcels that are joined agree on must-match fields" }
+}
+
+// A and B each have an entry in a field that isn't a burden. They read the same, and each has its
+// parcel's number as its id.
+fn with_wells(on_split: OnSplit, on_merge: OnMerge) -> State {
+  var state = State {}
+  state.fields.put("well", Field { ..rows.mortgage, on_split, on_merge, follows_land: false })
+  for parcel in ["A", "B"] {
+    state.parcels.put(parcel, parcel_of(2))
+    state.entries.put(parcel, Entry { ..loan, parcel, field: "well", original: parcel })
+  }
+
+  state
+}
+
+fn copy_well(edit state: State, id: Str, parcel: Str) {
+  heir = Entry { ..state.entry(id), parcel, how: :carried, from: [id] }
+  state.entries.put("copy {state.entries.size()}", heir)
+}
+
+const disobeyed = "entries are handed on as their field says"
+
+test "a division gives an entry to one piece, to each or to none, as its field says" {
+  (on_split, right_count) = each((OnSplit.one_piece, 1), (:every_piece, 2), (:drop, 0))
+  count = each(0..4)
+  expect broken_rule(with_wells(on_split, :keep_all), :registrar, state => {
+    replace_parcels(edit state, ["A"], [("C", 1), ("D", 1)])
+    for piece in ["C", "D", "D"][..count] { copy_well(edit state, "A", piece) }
+  }) == if count == right_count { "" } else { disobeyed }
+}
+
+test "a merger keeps each entry, their common value or nothing, as their field says" {
+  (on_merge, right_count) = each((OnMerge.keep_all, 2), (:must_match, 1), (:drop, 0))
+  count = each(0..4)
+  expect broken_rule(with_wells(:every_piece, on_merge), :registrar, state => {
+    replace_parcels(edit state, ["A", "B"], [("M", 4)])
+    for id in ["A", "B", "B"][..count] { copy_well(edit state, id, "M") }
+  }) == if count == right_count { "" } else { disobeyed }
+}
+
+test "a second copy of one entry doesn't make up for losing another" {
+  expect broken_rule(with_wells(:one_piece, :keep_all), :registrar, state => {
+    replace_parcels(edit state, ["A", "B"], [("M", 4)])
+    for _ in 0..2 { copy_well(edit state, "A", "M") }
+  }) == disobeyed
 }
 
 test "only a registrar submits an operation, and nobody rewrites one" {

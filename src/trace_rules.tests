@@ -15,6 +15,7 @@ fn register() -> State {
     ..mortgage,
     kind: :amount(AmountKind { places: 0 }),
     on_split: :one_piece,
+    on_merge: :ask,
     follows_land: false,
   }
 
