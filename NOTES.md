@@ -28,6 +28,7 @@
 8. Each of a parcel's owners has one share, and the shares add up to exactly one.
 9. An entry that isn't a burden is handed on as its field says too. A well goes to just one piece,
    and a joined parcel keeps every well, and the value that its parcels had to match on.
+10. A parcel holds one entry in a field, and a new one replaces it, unless the field is `keep_all`.
 
 ## Other rules
 
@@ -36,7 +37,6 @@
 - Owners' ids that differ only in case, in spaces at either end or in how an accent was typed are
   one owner. They're saved as they were sent.
 - A parcel that has been divided or joined is only history. Nothing can be written or ended on it.
-- A parcel holds one entry in a field, and a new one replaces it, unless the field is `keep_all`.
 - A value that a registrar records is an origin, even if it replaces another.
 - Units that are left over from sharing an amount go to the pieces that lost most by rounding down,
   and to the earlier piece in a tie.

@@ -88,6 +88,20 @@ pub fn guard_entries(before: State, after: State, edit tx: Tx) {
   tx.guard_rule("an entry is either recorded or comes from earlier ones", is_traceable)
 }
 
+// A value that was left beside its replacement would be shared out or summed along with it.
+pub fn guard_single_values(before: State, after: State, edit tx: Tx) {
+  is_alone = after.entries.all_new_values(
+    before.entries,
+    entry => (entry.parcel, entry.field),
+    ((parcel, key)) => {
+      after.fields.read(key, field => field.on_merge) == :keep_all
+        or after.entries.count_by(it => it.open_in_field, (parcel, key)) <= 1
+    },
+  )
+
+  tx.guard_rule("a parcel has one entry in a field, unless the field keeps all", is_alone)
+}
+
 // A rule can't see which burden the request named. `entries.release` is proved to end just that
 // one.
 pub fn guard_releases(before: State, after: State, edit tx: Tx) {

@@ -96,6 +96,22 @@ test "an entry is either recorded or comes from earlier ones" {
   }
 }
 
+test "a parcel has one entry in a field, unless the field keeps all" {
+  on_merge = each(fields.OnMerge.keep_all, :must_match, :ask, :drop)
+  var before = mortgaged()
+  before.fields.put("mortgage", Field { ..mortgage, on_merge, follows_land: false })
+  is_replaced = each(false, true)
+  broken = broken_rule(before, :registrar, state => {
+    state.entries.put("second", Entry { ..loan, original: "second" })
+    if is_replaced {
+      state.entries.put("loan", Entry { ..loan, ending: Ending { reason: :replaced, act: deed } })
+    }
+  })
+
+  rule = "a parcel has one entry in a field, unless the field keeps all"
+  expect broken == if is_replaced or on_merge == :keep_all { "" } else { rule }
+}
+
 // The loan is on A, B and C, and on X, which is retired. A also has a second loan and a well.
 fn widely_mortgaged() -> State {
   var state = mortgaged()
