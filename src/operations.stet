@@ -115,6 +115,7 @@ fn replace_parcels(edit state: State, id: Str, operation: Operation, act: Act) {
   }
 
   claim if succeeds { promises.parcels_are_replaced(old state, state, operation) }
+  claim if succeeds { promises.areas_add_up(old state, operation) }
   claim if succeeds { promises.parcels_are_kept(old state, state) }
   claim if succeeds {
     every number: Text {
@@ -137,6 +138,7 @@ fn replace_parcels(edit state: State, id: Str, operation: Operation, act: Act) {
 
     invariant state.parcels.sum_change(old state.parcels, parcel => parcel.land_gained())
       == -retired_area.units
+    invariant retired_area.units == promises.area_of(old state, operation.sources[..at])
 
     parcel = state.current_parcel(number)
     state.parcels.put(number, Parcel { ..parcel, retired_by: id })

@@ -145,6 +145,7 @@ pub spec fn is_party(number: Str, operation: Operation) -> Bool {
 
 pub spec fn is_fair(before: State, after: State, operation: Operation) -> Bool {
   parcels_are_replaced(before, after, operation)
+    and areas_add_up(before, operation)
     and amounts_add_up(before, after, operation)
     and burdens_follow(before, after, operation)
     and entries_are_traced(before, after, operation)
@@ -165,6 +166,20 @@ pub spec fn parcels_are_replaced(before: State, after: State, operation: Operati
         and parcel.area == new.area
         and parcel.owners == new.owners
     }
+}
+
+// `parcels_are_replaced` says that the new parcels have the areas that were submitted.
+pub spec fn areas_add_up(before: State, operation: Operation) -> Bool {
+  operation.results.sum(new => new.area).units == area_of(before, operation.sources)
+}
+
+// In hundredths of a square meter.
+pub spec fn area_of(state: State, numbers: [Text]) -> Int {
+  numbers.sum(number => if state.parcels.row(number) is some(parcel) {
+    parcel.area.units
+  } else {
+    0
+  })
 }
 
 // The new parcels have gained just as much of each divisible amount as the old ones had.
