@@ -1,3 +1,4 @@
+import json
 import server/scenarios { Reply }
 import ./office { Office, column, definition, money, refusal, text, with_office }
 
@@ -92,6 +93,73 @@ test "a registrar gives each piece a value of its own, or none" {
     expect office.values("B", "address") == ["Av. Sol 102"]
       and office.values("C", "address").is_empty()
   })
+}
+
+// The request search can't make up a question's id, so this tries answers with real ones.
+test "a division takes just the answers that fit its question, and saves what they say" {
+  set_time_limit(2m)
+  on_split = each("one_piece", "stated_parts", "ask")
+  with_office(office => {
+    office.define("tax", definition(money, on_split, if on_split == "ask" { "ask" } else { "sum" }))
+    for n, given in possible_answers() {
+      (whole, left, right) = ("A{n}", "B{n}", "C{n}")
+      _ = office.register(whole, "2")
+      _ = office.record(whole, "tax", "3")
+      pending = office.divide(whole, [(left, "1"), (right, "1")])
+      reply = office.answer(pending, [json.encode(numbered(given, n))])
+      if outcome_of(on_split, given) is some(parts) {
+        expect reply.status() == 200
+        expect (office.values(left, "tax"), office.values(right, "tax")) == parts
+      } else {
+        expect refusal(reply) == "400 bad_answer"
+        expect office.notary.get("/parcels/{whole}").text_at("held_by") == pending.text_at("id")
+      }
+    }
+  })
+}
+
+// Each of A, B and C is named as the piece, or else is left out or given a good or a bad value.
+fn possible_answers() -> List<Answer> {
+  choices: List<Text??> = [none, some(none), "1.00", "2.00", "3.00", "1.001"]
+  var all: List<Answer> = [:piece("A"), :piece("B"), :piece("C")]
+  for for_a in choices[..2] {
+    for for_b in choices {
+      for for_c in choices {
+        var stated = Map<Text, Text?>()
+        for (parcel, choice) in [("C", for_c), ("B", for_b), ("A", for_a)] {
+          if choice is some(value) { stated[parcel] = value }
+        }
+
+        all.push(:values(stated))
+      }
+    }
+  }
+
+  all
+}
+
+fn numbered(given: Answer, n: Int) -> Answer {
+  match given {
+    :piece(parcel) => :piece(ParcelNumber.of("{parcel}{n}") else panic("that's a number"))
+    :values(stated) => :values(Map.of_pairs(stated.map((parcel, value) => ("{parcel}{n}", value))))
+  }
+}
+
+// What B and C get of A's 3.00, or none if the answer has to be refused.
+fn outcome_of(on_split: Str, given: Answer) -> (List<Text>, List<Text>)? {
+  if on_split == "one_piece" {
+    if given == :piece("B") { return (["3.00"], []) }
+    if given == :piece("C") { return ([], ["3.00"]) }
+    return none
+  }
+
+  :values(stated) = given else return none
+  if stated.keys().sorted() != ["B", "C"] { return none }
+  (on_b, on_c) = ([stated["B"]].filter_map(it => it), [stated["C"]].filter_map(it => it))
+  both = (on_b + on_c).sorted()
+  if both.has("1.001") { return none }
+  if on_split == "stated_parts" and both != ["3.00"] and both != ["1.00", "2.00"] { return none }
+  (on_b, on_c)
 }
 
 // A and B are in Calca, and have different addresses.
