@@ -155,6 +155,7 @@ fn replace_parcels(edit state: State, id: Str, operation: Operation, act: Act) {
           and state.parcels.row(other)?.made_by == id)
     }
 
+    // The prover can find this one, but it's the reason that the new parcels are as submitted.
     invariant every made in operation.results[..at] {
       retired.row(made.number) is none
         and state.parcels.row(made.number)
