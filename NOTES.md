@@ -13,6 +13,16 @@
   let a mortgage stop following the land without a release. The administrator defines a new field.
 - **Who may release a burden, and from how much of the land?** A registrar may, by citing a
   document, either from one parcel or from every parcel that it has reached.
+- **Should there be a way to remove an administrator?** There's none. One can't disable another, and
+  there's no password reset, so an administrator who has left or been robbed keeps their access. They
+  can also add a registrar and log in as that. The alternatives are to let administrators disable each
+  other, or to have a higher role that only the server's settings can add.
+- **Should an owner's id, or a document, have a fixed form?** Either is any text that isn't blank. So
+  `40.123.456` and `40123456` are two owners, and a release may cite one invisible character. The
+  alternative is to accept only a DNI, a RUC and other listed kinds.
+- **Should a pending operation say when it can't be completed?** Entries are never refused for its
+  sake, so one may block it, and a registrar only learns that on answering. The alternatives are to
+  show the reason with the operation, or to withdraw it automatically.
 
 ## Rules that must always hold
 
@@ -58,6 +68,8 @@
 - A field that has ever had an entry can only be relabeled, or given more choices.
 - An administrator chooses a member's first password, so the member should change it. There's no
   reset. Another administrator is added by starting the server with a new `ADMIN_NAME`.
+- A repeated `Idempotency-Key` gets the first reply for a day. If that reply was very large, as for a
+  division that fills a request, the repeat gets 409 `already_done`.
 - A request has at most 2 MB. There are at most 500 fields, 2,000 choices in a field, 500 owners and
   1,000 entries in force on a parcel, and 500 pieces or joined parcels in an operation, which may read
   or write 10,000 entries. An area or an amount has at most 15 digits, a text value 1,000 bytes, and a

@@ -116,7 +116,7 @@ don't rule out a panic, which saves nothing. src/promises.stet has their exact w
 **Proved of the rows that any route saves,** including a route that's added later:
 - The areas of the current parcels add up to exactly the land that was registered.
 - A parcel is only divided or joined once, and only by an operation in which:
-  - the new parcels get exactly as much of each divisible amount as the old ones had;
+  - the new parcels get exactly as much land, and as much of each divisible amount, as the old had;
   - every burden on an old parcel is put on every new one, and no other burden is;
   - the old parcels agree on each must-match field;
   - each new parcel has the area and the owners that the operation lists.
@@ -128,7 +128,8 @@ don't rule out a panic, which saves nothing. src/promises.stet has their exact w
 A server that refused every operation would meet those too. That a good one is accepted is only
 tested, and so is that the rows hold what the request said, and that a reply shows them.
 
-**Proved of single functions.** Passing them the request's answers, owners or id is only tested.
+**Proved of single functions.** Passing them the request's answers, owners or id is only tested, and
+that their results are saved is only proved as far as the list above says.
 - Splitting an entry: by area, each piece is less than one unit of the last decimal place from its
   exact share, and equal parts differ by at most one unit. Stated parts are accepted just when they
   add up, and a `one_piece` answer just when it gives one piece the entry, unchanged. Each piece then
@@ -138,22 +139,27 @@ tested, and so is that the rows hold what the request said, and that a reply sho
   entry become one.
 - A release ends just the copies of the burden that were asked for, and changes no other entry. It
   doesn't refuse a burden that's in force, though the store may, if the change is too large.
-- A list of owners is accepted just when no id is in it twice and its shares add up to exactly one.
+- A list of owners is accepted just when its shares add up to exactly one and no id is in it twice,
+  ignoring case and spaces at either end.
 
 **Checked on the rows of every change,** which saves nothing if it fails. The checks cover each rule
 that's proved for every route, and these, which aren't:
-- Each owner of a parcel has one share, and the shares add up to one.
+- No owner's id is on a parcel twice in the same spelling, and the shares add up to one.
+- A `one_piece` entry goes to just one piece, and an `every_piece` entry to each. A merger keeps
+  every `keep_all` entry once, and the value of a must-match field. A `drop` entry goes nowhere.
+- A parcel has one entry in a field, unless the field is `keep_all`.
 - A release ends one burden, on one parcel or on all, and does nothing else.
 - An entry only ends while its parcel is current.
 - A copy has the value of its sources, and a sum is the total of those that it names.
 - An operation is closed once, and never rewritten.
 - Only an administrator changes fields, and only a registrar the register.
 
-**Only tested:** which piece gets a leftover unit, `ask` and `drop` in a merger, reading answers and
-values, what a pending operation holds, the limits, that nobody is asked in vain, following a trace,
+**Only tested:** which piece gets a leftover unit, `ask` in a merger, reading answers and values, what
+a pending operation holds, the limits, that a new operation asks nothing in vain, following a trace,
 accounts, and the replies. The tests include:
 - generated histories against a plain model, with every behavior, up to five pieces or four joined
   parcels, late answers, withdrawals, releases and traces;
 - generated requests, which look for a broken rule or a panic. They can't make up a question's id, so
-  they only complete an operation that has nothing left to ask;
-- racing registrars, crashes and disk faults, and the largest division and merger.
+  they only complete an operation that has nothing left to ask. Another test tries good and bad
+  answers of every shape on a division's questions;
+- racing registrars, crashes and disk faults, and a division and a merger at all the limits at once.
