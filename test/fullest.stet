@@ -73,7 +73,7 @@ fn divide(api: web.Client) {
 
 // It reads 10,000 entries, leaves 1,000, and rewrites each parcel that it retires, owners and all.
 fn merge(api: web.Client) {
-  parcels = tasks.map_index(parcel_count, i => {
+  parcels = tasks.map_index(parcel_count, max_tasks: 16, i => {
     parcel = number("M", i)
     register(api, parcel, 1)
     for n in 0..entries_per_parcel {
