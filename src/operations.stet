@@ -34,7 +34,7 @@ pub fn answer(edit state: State, edit tx: Tx, id: Str, answers: Answers) {
 
 pub fn withdraw(edit state: State, tx: Tx, id: Str) {
   operation = pending(state, id)
-  closed = Act(tx, operation.submitted.document)
+  closed = Act.closing(tx, operation)
   state.operations.put(id, Operation { ..operation, status: :withdrawn, closed })
 }
 
@@ -81,7 +81,7 @@ fn complete(edit state: State, edit tx: Tx, id: Str, operation: Operation, answe
   claim if succeeds { promises.parcels_are_kept(old state, state) }
   claim if succeeds { promises.land_only_changes_fairly(old state, state) }
 
-  act = Act(tx, operation.submitted.document)
+  act = Act.closing(tx, operation)
   write_entries(edit state, edit tx, operation, plan.drafts(state, operation, answers), act)
   replace_parcels(edit state, id, operation, act)
   state.operations.put(id, Operation { ..operation, status: :completed, closed: act })

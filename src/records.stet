@@ -5,12 +5,27 @@ import ./fields { Label }
 import ./land { Area, NewParcel, Owners }
 import ./values { Value }
 
+// What a registrar may cite.
+pub type Document = Label
+  where it.bytes.any(b => b is 'A'..='Z' | 'a'..='z' | '0'..='9'),
+    "must have a letter from A to Z, or a digit"
+
 // Which registrar wrote something in the register, when, and on the strength of which document.
+// One that was saved by an earlier release may cite any Label.
 pub data Act is Json { by: Text, at: Moment, document: Label }
 
-pub fn Act.new(tx: Tx, document: Label) -> Act {
+pub fn Act.new(tx: Tx, document: Document) -> Act {
+  Act { by: member_name(tx), at: tx.now, document }
+}
+
+// An operation is completed or withdrawn under the document that it was submitted with.
+pub fn Act.closing(tx: Tx, operation: Operation) -> Act {
+  Act { by: member_name(tx), at: tx.now, document: operation.submitted.document }
+}
+
+fn member_name(tx: Tx) -> Text {
   member = tx.members.get(tx.user_id) else panic("only a member changes the register")
-  Act { by: member.name, at: tx.now, document }
+  member.name
 }
 
 // `made_by` and `retired_by` are operations' ids. A parcel is current until it's retired, and from

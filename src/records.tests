@@ -1,7 +1,7 @@
 // Which documents the routes accept.
 import json
 import server/scenarios { Reply }
-import ./office { Office, division, refusal, with_office }
+import ./office { Office, division, merger, refusal, with_office }
 
 with scenarios
 
@@ -32,5 +32,61 @@ test "a mortgage isn't released, nor a parcel divided, on a document that says n
     expect is_refused(cite(office, "/divisions", division("A", [("B", "1"), ("C", "1")]), "—"))
     expect office.notary.get("/parcels").int_at("items.size") == 1
     expect office.notary.get("/operations").int_at("items.size") == 0
+  })
+}
+
+type Mark = Int where 0 <= it < marks.size
+
+// The neighbors of the letters and digits in ASCII, some invisible characters, and other alphabets'
+// letters and digits.
+const marks: List<Text> = [
+  "/",
+  ":",
+  "@",
+  "[",
+  "`",
+  "\{",
+  " ",
+  ".",
+  "\u{0}",
+  "\u{a0}",
+  "\u{200b}",
+  "\u{3164}",
+  "º",
+  "Ñ",
+  "٧",
+]
+
+type Sign = Int where 0 <= it < signs.size
+
+const signs: List<Text> = ["A", "Z", "a", "z", "0", "9"]
+
+test "each route takes a document just if it has a letter or a digit" (
+  before: [Mark; 2],
+  sign: Sign?,
+  after: Mark?,
+) {
+  set_time_limit(2m)
+  document = before.map(at => marks[at]).join("")
+    + (sign.map(at => signs[at]) else "")
+    + (after.map(at => marks[at]) else "")
+  with_office(office => {
+    office.define_usual_fields()
+    for number in ["A", "B", "C"] { _ = office.register(number, "2") }
+    (well, loan) = (office.record("A", "well", "A well"), office.record("A", "mortgage", "A bank"))
+    owners = `"owners":[{"id":"1","name":"Ana","share":"1"}]`
+    calls: List<(Text, Text, Int)> = [
+      ("/parcels", "\{\"number\":\"D\",\"area\":1,{owners},", 201),
+      ("/parcels/A/entries", `{"field":"value","value":"1",`, 201),
+      ("/entries/{well}/cancel", "\{", 200),
+      ("/entries/{loan}/release", `{"scope":"everywhere",`, 200),
+      ("/divisions", division("A", [("E", "1"), ("F", "1")]), 201),
+      ("/mergers", merger(["B", "C"], "M", "4"), 201),
+    ]
+
+    for (path, body, status) in calls {
+      reply = cite(office, path, body, document)
+      if sign is none { expect is_refused(reply) } else { expect reply.status() == status }
+    }
   })
 }
