@@ -17,9 +17,8 @@
   there's no password reset, so an administrator who has left or been robbed keeps their access. They
   can also add a registrar and log in as that. The alternatives are to let administrators disable each
   other, or to have a higher role that only the server's settings can add.
-- **Should an owner's id, or a document, have a fixed form?** Either is any text that isn't blank. So
-  `40.123.456` and `40123456` are two owners, and a release may cite one invisible character. The
-  alternative is to accept only a DNI, a RUC and other listed kinds.
+- **Should an owner's id have a fixed form?** It's any text that isn't blank. So `40.123.456` and
+  `40123456` are two owners. The alternative is to accept only a DNI, a RUC and other listed kinds.
 - **Should a pending operation say when it can't be completed?** Entries are never refused for its
   sake, so one may block it, and a registrar only learns that on answering. The alternatives are to
   show the reason with the operation, or to withdraw it automatically.
@@ -44,6 +43,8 @@
 
 - A parcel's number is chosen by the registrar, has capital letters, digits and hyphens, and is never
   used again. A parcel's area and owners only change by a division or a merger.
+- A `document` that's sent needs a letter from A to Z, in either case, or a digit from 0 to 9. Any
+  other characters may stand beside those.
 - Owners' ids that differ only in case, in spaces at either end or in how an accent was typed are
   one owner. They're saved as they were sent.
 - A parcel that has been divided or joined is only history. Nothing can be written or ended on it.

@@ -5,10 +5,10 @@ import server/http { Request, Response, SignedIn }
 import server/verbs { Verbs }
 import ./access { Registrar }
 import ./entries { EntryView, Scope }
-import ./fields { FieldKey, Label }
+import ./fields { FieldKey }
 import ./land { ParcelNumber }
 import ./paging { Page, Wanted }
-import ./records { Act }
+import ./records { Act, Document }
 import ./state { database }
 
 pub fn add_routes(edit router: http.Router<Text>) {
@@ -20,7 +20,7 @@ pub fn add_routes(edit router: http.Router<Text>) {
   router.read("GET /entries/:id/copies", copies)
 }
 
-data NewEntry is Json { field: FieldKey, value: Text, document: Label }
+data NewEntry is Json { field: FieldKey, value: Text, document: Document }
 
 fn record(
   registrar: Registrar,
@@ -34,7 +34,7 @@ fn record(
   })
 }
 
-data Cancellation is Json { document: Label }
+data Cancellation is Json { document: Document }
 
 fn cancel(registrar: Registrar, request: Request, id: Str, body: Cancellation) -> Response {
   database.write(request, registrar.caller, (state, tx) => {
@@ -43,7 +43,7 @@ fn cancel(registrar: Registrar, request: Request, id: Str, body: Cancellation) -
   })
 }
 
-data Release is Json { scope: Scope, document: Label }
+data Release is Json { scope: Scope, document: Document }
 data Released is Json { parcels: List<Text> }
 
 fn release(registrar: Registrar, request: Request, id: Str, body: Release) -> Response {

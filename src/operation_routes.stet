@@ -6,13 +6,12 @@ import server/saved_state { Tx }
 import server/verbs { Verbs }
 import ./access { Registrar }
 import ./entries { EntryView }
-import ./fields { Label }
 import ./land { NewParcel, ParcelNumber }
 import ./operations
 import ./paging { Page, PageSize }
 import ./plan
 import ./questions { Answers }
-import ./records { Act, Operation, OperationKind, Status }
+import ./records { Act, Document, Operation, OperationKind, Status }
 import ./splitting { Ask }
 import ./state { database, State }
 
@@ -61,7 +60,7 @@ fn submit(edit state: State, edit tx: Tx, operation: Operation) -> Response {
 }
 
 type Pieces = List<NewParcel> where 2 <= it.size <= 500
-data Division is Json { parcel: ParcelNumber, pieces: Pieces, document: Label }
+data Division is Json { parcel: ParcelNumber, pieces: Pieces, document: Document }
 
 fn divide(registrar: Registrar, request: Request, body: Division) -> Response {
   for i, piece in body.pieces { land.check_owners(piece.owners, "pieces[{i}].owners") }
@@ -78,7 +77,7 @@ fn divide(registrar: Registrar, request: Request, body: Division) -> Response {
 }
 
 type Sources = List<ParcelNumber> where 2 <= it.size <= 500
-data Merger is Json { parcels: Sources, into: NewParcel, document: Label }
+data Merger is Json { parcels: Sources, into: NewParcel, document: Document }
 
 fn merge(registrar: Registrar, request: Request, body: Merger) -> Response {
   land.check_owners(body.into.owners, "into.owners")

@@ -5,10 +5,9 @@ import server/http { Request, Response, SignedIn }
 import server/verbs { Verbs }
 import ./access { Registrar }
 import ./entries { EntryView }
-import ./fields { Label }
 import ./land { Area, Owner, Owners, ParcelNumber }
 import ./paging { Page, Wanted }
-import ./records { Act, Parcel }
+import ./records { Act, Document, Parcel }
 import ./state { database, State }
 
 pub fn add_routes(edit router: http.Router<Text>) {
@@ -47,7 +46,7 @@ fn view(state: State, number: Str) -> ParcelView {
   }
 }
 
-data Registration is Json { number: ParcelNumber, area: Area, owners: Owners, document: Label }
+data Registration is Json { number: ParcelNumber, area: Area, owners: Owners, document: Document }
 
 fn register(registrar: Registrar, request: Request, body: Registration) -> Response {
   land.check_owners(body.owners, "owners")
