@@ -160,6 +160,17 @@ test "the shares of every piece, and of a joined parcel, have to make one whole"
   })
 }
 
+test "a piece's owner is refused if their id has a stray character, or no letter or digit" {
+  with_office(office => {
+    _ = office.register("A", "2")
+    for id in ["40123456\u{200b}", "...", "40/123"] {
+      reply = divide_a(office, [owned("B", 1, [("1", "1")]), owned("C", 1, [(id, "1")])])
+      expect reply.status() == 400 and refusal(reply) == "400 bad_request"
+      expect reply.text_at("field") == "pieces[1].owners[0].id"
+    }
+  })
+}
+
 test "each new parcel has the owners that were submitted for it" {
   with_office(office => {
     office.define_usual_fields()

@@ -62,3 +62,17 @@ test "an owner doesn't get a second share under another spelling of their id" {
     expect office.registrar.post("/parcels", different).text_at("owners.0.id") == "CE-001234"
   })
 }
+
+test "an id is one owner's however it's punctuated, and its leading zeros count" {
+  with_office(office => {
+    for (one, other) in [("40123456", "40.123.456"), ("ce-001 234", "CE001234")] {
+      reply = office.registrar.post("/parcels", owned_by([(one, "1/2"), (other, "1/2")]))
+      expect reply.status() == 400 and refusal(reply) == "400 repeated_owner"
+    }
+
+    halves: List<(Str, Str)> = [("04012345", "1/2"), ("4012345", "1/2")]
+    owners = each(halves, [("40.123.456", "1")])
+    expect office.registrar.post("/parcels", owned_by(owners)).status() == 201
+    expect office.notary.get("/parcels/P-1").text_at("owners.0.id") == owners[0].0
+  })
+}
