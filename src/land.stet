@@ -34,8 +34,27 @@ pub Share is FromText {
   }
 }
 
-// `id` is the number of an identity document, such as a DNI or a RUC.
+// `id` is the number of an identity document, such as a DNI or a RUC. One that was saved by an
+// earlier release may be any Label.
 pub data Owner is Json { id: Label, name: Label, share: Share }
+
+// Two ids are one owner's if they have the same key.
+fn Owner.key(self) -> List<u8> {
+  @id.bytes.filter(b => b is not ' ' | '.' | '-').map(b => b.lower_ascii())
+}
+
+fn Owner.has_good_id(self) -> Bool {
+  key = @key()
+  not key.is_empty() and key.all(b => b is 'a'..='z' | '0'..='9')
+}
+
+pub fn are_told_apart(owners: [Owner]) -> Bool {
+  claim result
+    == (owners.all(owner => owner.has_good_id()) and owners.all_distinct(owner => owner.key()))
+
+  owners.all(owner => owner.has_good_id())
+    and Set.of(owners.map(owner => owner.key())).size == owners.size
+}
 
 pub type Owners = List<Owner> where 1 <= it.size <= 500
 
@@ -78,9 +97,7 @@ pub fn adds_up_to_one(shares: [Share]) -> Bool {
 
 // `path` is where the owners are in the request.
 pub fn check_owners(owners: [Owner], path: Str) {
-  claim succeeds
-    == (owners.all_distinct(owner => unicode.name_key(owner.id))
-      and adds_up_to_one(owners.map(owner => owner.share)))
+  claim succeeds == (are_told_apart(owners) and adds_up_to_one(owners.map(owner => owner.share)))
 
   if Set.of(owners.map(owner => unicode.name_key(owner.id))).size != owners.size {
     fail error.with_field(

@@ -68,6 +68,7 @@ pub State is saved_state.Stored {
     operation_rules.guard(before, after, edit tx)
     trace_rules.guard(before, after, edit tx)
     state_rules.guard_single_values(before, after, edit tx)
+    state_rules.guard_submitted_owners(before, after, edit tx)
 
     // This one is also proved for every route, including any that's added later.
     is_land_conserved =

@@ -33,8 +33,8 @@ pub fn guard_parcels(before: State, after: State, edit tx: Tx) {
 
   tx.guard_rule("a parcel is never rewritten", only_retires)
 
-  // This compares ids exactly, unlike `land.check_owners`, so that it doesn't stop an operation
-  // that an earlier release accepted.
+  // This compares ids exactly, unlike `guard_submitted_owners`, so that it doesn't stop an
+  // operation that an earlier release accepted.
   is_wholly_owned = after.parcels.all_new_values(
     before.parcels,
     parcel => parcel.owners,
@@ -45,6 +45,23 @@ pub fn guard_parcels(before: State, after: State, edit tx: Tx) {
   )
 
   tx.guard_rule("each owner has one share, and the shares add up to one", is_wholly_owned)
+}
+
+// A parcel that an operation makes has the owners that were submitted with it, so it's the new
+// operation that's checked.
+pub fn guard_submitted_owners(before: State, after: State, edit tx: Tx) {
+  on_parcels = after.parcels.all_changes(before.parcels, (_, old_parcel, new_parcel) => {
+    parcel = new_parcel else return true
+    old_parcel is not none or parcel.made_by is not none or land.are_told_apart(parcel.owners)
+  })
+
+  on_operations = after.operations.all_new_values(
+    before.operations,
+    operation => operation.results,
+    results => results.all(new => land.are_told_apart(new.owners)),
+  )
+
+  tx.guard_rule("nobody is submitted as two owners", on_parcels and on_operations)
 }
 
 pub fn guard_entries(before: State, after: State, edit tx: Tx) {

@@ -45,6 +45,16 @@ test "each owner has one share, and the shares add up to one" {
   expect rule_against_owners([owner("1", "1/3"), owner("1", "2/3")]) == rule
 }
 
+test "nobody is submitted as two owners" {
+  rule = "nobody is submitted as two owners"
+  owners: land.Owners = [owner("ce-1", "1/3"), owner(each("C.E 1", "ce-1\u{200b}", "-"), "2/3")]
+  expect rule_against_owners(owners) == rule
+
+  results = [land.NewParcel { number: "B", area: 10, owners }]
+  pending = records.Operation { kind: :division, sources: ["A"], results, submitted: deed }
+  expect broken_rule(mortgaged(), :registrar, state => state.operations.put("op", pending)) == rule
+}
+
 test "a field that's in use keeps its meaning" {
   rule = "a field that's in use keeps its meaning"
   unmarked = Field { ..mortgage, follows_land: false }
