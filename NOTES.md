@@ -17,8 +17,6 @@
   there's no password reset, so an administrator who has left or been robbed keeps their access. They
   can also add a registrar and log in as that. The alternatives are to let administrators disable each
   other, or to have a higher role that only the server's settings can add.
-- **Should an owner's id have a fixed form?** It's any text that isn't blank. So `40.123.456` and
-  `40123456` are two owners. The alternative is to accept only a DNI, a RUC and other listed kinds.
 - **Should a pending operation say when it can't be completed?** Entries are never refused for its
   sake, so one may block it, and a registrar only learns that on answering. The alternatives are to
   show the reason with the operation, or to withdraw it automatically.
@@ -34,7 +32,9 @@
 6. The record is never rewritten, so every entry can be traced to its origin. An entry's sources
    are in its own field, and were in force on the parcels that its own parcel replaced.
 7. Only an administrator defines fields, and only a registrar changes the register.
-8. Each of a parcel's owners has one share, and the shares add up to exactly one.
+8. Each of a parcel's owners has one share, and the shares add up to exactly one. No new parcel
+   lists one owner twice, however the id is punctuated, unless its operation was already pending
+   under an earlier release that allowed that.
 9. An entry that isn't a burden is handed on as its field says too. A well goes to just one piece,
    and a joined parcel keeps every well, and the value that its parcels had to match on.
 10. A parcel holds one entry in a field, and a new one replaces it, unless the field is `keep_all`.
@@ -45,8 +45,11 @@
   used again. A parcel's area and owners only change by a division or a merger.
 - A `document` that's sent needs a letter from A to Z, in either case, or a digit from 0 to 9. Any
   other characters may stand beside those.
-- Owners' ids that differ only in case, in spaces at either end or in how an accent was typed are
-  one owner. They're saved as they were sent.
+- An owner's id that's sent has only letters from A to Z, digits, spaces, dots and hyphens, and at
+  least one letter or digit. Two are one owner if they're equal without their spaces, dots and
+  hyphens, ignoring case. Leading zeros count. They're saved as they were sent.
+- A document or an id that's already saved stays, even if it would now be refused. Its parcel can
+  be read, divided and joined, and its pending operation completed or withdrawn.
 - A parcel that has been divided or joined is only history. Nothing can be written or ended on it.
 - A value that a registrar records is an origin, even if it replaces another.
 - Units that are left over from sharing an amount go to the pieces that lost most by rounding down,

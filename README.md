@@ -139,12 +139,13 @@ that their results are saved is only proved as far as the list above says.
   entry become one.
 - A release ends just the copies of the burden that were asked for, and changes no other entry. It
   doesn't refuse a burden that's in force, though the store may, if the change is too large.
-- A list of owners is accepted just when its shares add up to exactly one and no id is in it twice,
-  ignoring case and spaces at either end.
+- A list of owners is accepted just when its shares add up to exactly one, each id is well formed,
+  and no two are the same owner's. Which ids are well formed, and which the same, is only tested.
 
 **Checked on the rows of every change,** which saves nothing if it fails. The checks cover each rule
 that's proved for every route, and these, which aren't:
-- No owner's id is on a parcel twice in the same spelling, and the shares add up to one.
+- No owner's id is on a parcel twice in the same spelling, and the shares add up to one. In a new
+  registration or operation, each id is well formed, and none is there twice in any spelling.
 - A `one_piece` entry goes to just one piece, and an `every_piece` entry to each. A merger keeps
   every `keep_all` entry once, and the value of a must-match field. A `drop` entry goes nowhere.
 - A parcel has one entry in a field, unless the field is `keep_all`.

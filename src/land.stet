@@ -2,7 +2,6 @@
 import big { Nat }
 import error
 import json { Json }
-import unicode
 import ./fields { Label }
 
 // Lower case is ruled out so that one parcel can't be registered under two spellings.
@@ -99,7 +98,14 @@ pub fn adds_up_to_one(shares: [Share]) -> Bool {
 pub fn check_owners(owners: [Owner], path: Str) {
   claim succeeds == (are_told_apart(owners) and adds_up_to_one(owners.map(owner => owner.share)))
 
-  if Set.of(owners.map(owner => unicode.name_key(owner.id))).size != owners.size {
+  if owners.find_where(owner => not owner.has_good_id()) is some(at) {
+    bad_id = error.bad_request(
+      "must have a letter from A to Z or a digit, and otherwise only spaces, dots and hyphens"
+    )
+    fail error.with_field(bad_id, "{path}[{at}].id")
+  }
+
+  if not are_told_apart(owners) {
     fail error.with_field(
       error.bad_request("an owner is listed twice", code: "repeated_owner"),
       path,

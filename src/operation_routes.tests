@@ -160,13 +160,15 @@ test "the shares of every piece, and of a joined parcel, have to make one whole"
   })
 }
 
-test "a piece's owner is refused if their id has a stray character, or no letter or digit" {
+test "a new parcel's owner is refused if their id has a stray character, or no letter or digit" {
   with_office(office => {
     _ = office.register("A", "2")
     for id in ["40123456\u{200b}", "...", "40/123"] {
       reply = divide_a(office, [owned("B", 1, [("1", "1")]), owned("C", 1, [(id, "1")])])
       expect reply.status() == 400 and refusal(reply) == "400 bad_request"
       expect reply.text_at("field") == "pieces[1].owners[0].id"
+      expect merge_b_and_c(office, owned("M", 2, [(id, "1")])).text_at("field")
+        == "into.owners[0].id"
     }
   })
 }

@@ -48,14 +48,16 @@ test "the owners' shares have to make one whole" {
 
 test "an owner doesn't get a second share under another spelling of their id" {
   with_office(office => {
-    for (one, other) in [
-      ("40123456", "40123456 "),
-      ("40123456", "\u{a0}40123456"),
-      ("CE-001234", "ce-001234"),
+    for (one, other, code, field) in [
+      ("40123456", "40123456 ", "repeated_owner", "owners"),
+      ("40123456", "\u{a0}40123456", "bad_request", "owners[1].id"),
+      ("40123456", "40123456\u{200b}", "bad_request", "owners[1].id"),
+      ("CE-001234", "ce-001234", "repeated_owner", "owners"),
     ] {
       twice = owned_by([(one, "1/2"), (other, "1/2")])
       reply = office.registrar.post("/parcels", twice)
-      expect reply.status() == 400 and refusal(reply) == "400 repeated_owner"
+      expect reply.status() == 400 and refusal(reply) == "400 {code}"
+      expect reply.text_at("field") == field
     }
 
     different = owned_by([("CE-001234", "1/2"), ("001234", "1/2")])
