@@ -1,0 +1,71 @@
+// Opens a journal that the server wrote when it took any text as a document or an owner's id.
+//
+// It has the administrators ana and berta, and the registrar rosa. X is owned in halves by
+// "40123456" and "40.123.456", and Y by two ids that are malformed. Each has a well, and a pending
+// division into two pieces with the same owners. X's cites the document ".", and Y's "—".
+import exec
+import io
+import json { Json }
+import web
+import ./client { Division, Merger, NewParcel, Owner, log_in, start }
+
+const journal: [u8] = embed "old_data/state.0"
+
+data Act is Json { document: Text }
+data Parcel is Json { owners: List<Owner>, created: Act, held_by: Text? }
+data Question is Json { id: Text }
+data Operation is Json { id: Text, status: Text, questions: List<Question> }
+data Answer is Json { piece: Text }
+data Answered is Json { answers: Map<Text, Answer> }
+
+fn check(holds: Bool, what: Literal) {
+  if not holds { panic(what) }
+}
+
+fn parcel(api: web.Client, number: Str) -> Parcel { api.get_json<Parcel>("/parcels/{number}") }
+
+fn pending_on(api: web.Client, number: Str) -> Operation {
+  id = parcel(api, number).held_by else panic("the parcel isn't held")
+  api.get_json<Operation>("/operations/{id}")
+}
+
+fn give_well(api: web.Client, pending: Operation, piece: Str) {
+  answers = Answered { answers: Map.of(pending.questions, asked => (asked.id, Answer { piece })) }
+  done = api.post_json<Operation>("/operations/{pending.id}/answers", json.encode(answers))
+  check(done.status == "completed", "the division wasn't completed")
+}
+
+fn new_parcel(number: Str, area: Int) -> NewParcel {
+  NewParcel { number, area, owners: [Owner { id: "40123456", name: "Ana Quispe", share: "1" }] }
+}
+
+fn complete_and_join(api: web.Client) {
+  owners = parcel(api, "X").owners
+  check(owners.map(owner => owner.id) == ["40123456", "40.123.456"], "X's owners have changed")
+
+  give_well(api, pending_on(api, "X"), "X1")
+  piece = parcel(api, "X2")
+  check(piece.owners == owners and piece.created.document == ".", "X2 isn't as it was submitted")
+
+  merger = Merger { parcels: ["X1", "X2"], into: new_parcel("M", 2), document: "Deed" }
+  _ = api.post("/mergers", :json(json.encode(merger)))
+}
+
+fn withdraw_and_divide(api: web.Client) {
+  check(parcel(api, "Y").created.document == "\u{3164}", "Y's document has changed")
+  _ = api.post("/operations/{pending_on(api, "Y").id}/withdraw", :json(`{}`))
+
+  pieces = [new_parcel("Y1", 1), new_parcel("Y2", 1)]
+  division = json.encode(Division { parcel: "Y", pieces, document: "Deed" })
+  give_well(api, api.post_json<Operation>("/divisions", division), "Y2")
+}
+
+fn main() {
+  io.make_folders("data")
+  io.save("data/state.0", journal)
+  var server = start()
+  api = log_in("rosa")
+  complete_and_join(api)
+  withdraw_and_divide(api)
+  check(exec.stop(server, :term, 10s) is :exited(0), "the server didn't stop cleanly")
+}
