@@ -2,24 +2,7 @@
 
 ## Open questions about the spec
 
-- **Must the owners of the new parcels be those of the old ones?** The spec only says that
-  registrars submit owners' shares. A deed may divide and sell at once, so any owners are accepted,
-  as long as each parcel's shares add up to exactly one.
-- **Is "no value" a disagreement on a must-match field?** It's taken to be, since that's the safer
-  reading. A parcel that has a district can't be joined with one that has none.
-- **What if only some of the parcels in a merger have a divisible amount?** The new parcel gets the
-  sum of the amounts that there are, so the total is the same before and after.
-- **May a field's behavior change once parcels have entries in it?** It may not, since that would
-  let a mortgage stop following the land without a release. The administrator defines a new field.
-- **Who may release a burden, and from how much of the land?** A registrar may, by citing a
-  document, either from one parcel or from every parcel that it has reached.
-- **Should there be a way to remove an administrator?** There's none. One can't disable another, and
-  there's no password reset, so an administrator who has left or been robbed keeps their access. They
-  can also add a registrar and log in as that. The alternatives are to let administrators disable each
-  other, or to have a higher role that only the server's settings can add.
-- **Should a pending operation say when it can't be completed?** Entries are never refused for its
-  sake, so one may block it, and a registrar only learns that on answering. The alternatives are to
-  show the reason with the operation, or to withdraw it automatically.
+None.
 
 ## Rules that must always hold
 
@@ -38,11 +21,14 @@
 9. An entry that isn't a burden is handed on as its field says too. A well goes to just one piece,
    and a joined parcel keeps every well, and the value that its parcels had to match on.
 10. A parcel holds one entry in a field, and a new one replaces it, unless the field is `keep_all`.
+11. An administrator can never shut out one who was added later, and a disabled one can do nothing.
+12. A pending operation's `blocked` is null just when it can be completed.
 
 ## Other rules
 
 - A parcel's number is chosen by the registrar, has capital letters, digits and hyphens, and is never
   used again. A parcel's area and owners only change by a division or a merger.
+- The new parcels' owners needn't be those of the old ones, since a deed may divide and sell at once.
 - A `document` that's sent needs a letter from A to Z, in either case, or a digit from 0 to 9. Any
   other characters may stand beside those.
 - An owner's id that's sent has only letters from A to Z, digits, spaces, dots and hyphens, and at
@@ -55,7 +41,9 @@
 - Units that are left over from sharing an amount go to the pieces that lost most by rounding down,
   and to the earlier piece in a tie.
 - Amounts can't be negative, and one with more places than its field has is refused, not rounded.
-- Must-match texts are compared exactly, so a `choice` suits such a field best.
+- If only some of a merger's parcels have a divisible amount, the new one gets the sum of those.
+- Must-match texts are compared exactly, so a `choice` suits such a field best. Having no value is a
+  disagreement, so a parcel that has a district can't be joined with one that has none.
 - A field in which none of the old parcels has an entry is skipped, and nothing is asked about it.
 - A pending operation holds its old parcels against other operations, and reserves its new numbers.
   Any registrar may answer it or withdraw it.
@@ -64,14 +52,26 @@
 - If such entries take a pending operation past a limit, or make its parcels disagree on a must-match
   field, answers are refused until that's mended or it's withdrawn. A merger that would have to read
   too many entries shows no questions meanwhile.
+- Such an operation's `blocked` is the error that it would get if it were submitted now, leaving
+  aside its own hold, and its document and owners, which were accepted. It goes back to null once the
+  entries are mended, and is null for a closed operation. Nothing is withdrawn automatically.
 - All of an operation's questions are answered in one request. If they've all gone, empty `answers`
   complete it.
 - A new operation is refused if no answers could complete it: if even those that write least would
   pass a limit below, or wouldn't fit in one request.
+- A registrar releases a burden by citing a document, either from one parcel or from every parcel
+  that it has reached.
 - A parcel that was released from a burden gets it again if it's joined with land that still has it.
-- A field that has ever had an entry can only be relabeled, or given more choices.
+- A field that has ever had an entry can only be relabeled, or given more choices. For
+  another behavior, the administrator defines a new field.
 - An administrator chooses a member's first password, so the member should change it. There's no
-  reset. Another administrator is added by starting the server with a new `ADMIN_NAME`.
+  reset.
+- Only starting the server with a new `ADMIN_NAME` adds an administrator. Starting it with an old one
+  changes nobody's standing, and enables nobody.
+- An administrator may disable and enable any who was added before them. For themselves, or one who
+  was added later, it's 403 `outranked`. Those who were saved before administrators were ranked are
+  each other's equals, and every later one outranks them.
+- Members whom a disabled administrator added are left as they are.
 - A repeated `Idempotency-Key` gets the first reply for a day. If that reply was very large, as for a
   division that fills a request, the repeat gets 409 `already_done`.
 - A request has at most 2 MB. There are at most 500 fields, 2,000 choices in a field, 500 owners and
