@@ -51,6 +51,21 @@ call POST /mergers '{"parcels": ["B", "C"], "document": "Escritura 6",
 call GET "/entries/$(call GET /parcels/D | pick '["entries"][0]["id"]')/trace"
 ```
 
+## If an administrator's password is stolen
+
+The same steps remove an administrator who has left. One who outranks them can begin at step 2.
+
+1. Restart the server with a new `ADMIN_PASSWORD`, and an `ADMIN_NAME` that no member has had. The
+   new administrator outranks all the others. An old name adds nobody, and resets no password.
+2. Log in, find the stolen account's `id` in `GET /members`, and send `POST /members/:id/disable`.
+   Its sessions end at once. Leave it disabled, since enabling it lets the same password in again.
+3. Go through every page of `GET /members`, since the thief may have added members, whose passwords
+   they know, or enabled or disabled others, including earlier administrators. Disable each one whom
+   you can't vouch for, or who still has a first password that the stolen account chose. Enable any
+   who were wrongly shut out.
+4. Look over `GET /fields`, and what those members wrote in the register. Each parcel, entry and
+   operation says who it's `by`.
+
 ## Fields
 
 A field's `kind` has a `type` of `amount` (with 0 to 6 `places`), `text`, `date` or `choice` (with
@@ -101,7 +116,7 @@ a *divisible amount*. A field with `follows_land` is a *burden*, and needs `ever
 | | `POST /operations/:id/withdraw` | Gives up a pending operation |
 | Administrator | `PUT`, `DELETE /fields/:key` | `label`, `kind`, `on_split`, `on_merge`, `follows_land` |
 | | `GET`, `POST /members` | `name`, `password`, `role` (`registrar` or `notary`) |
-| | `POST /members/:id/disable`, `/enable` | Shuts a member out, or lets them back in |
+| | `POST /members/:id/disable`, `/enable` | Shuts out a member or an earlier administrator, or lets them back in |
 
 A list is `{"items": […], "next": …}`, and takes `?limit=` (up to 200) and `?from=` (the last `next`).
 An error is `{"error": CODE, "message": …}`, with a `field` that names the input, parcel or custom
@@ -141,6 +156,8 @@ that their results are saved is only proved as far as the list above says.
   doesn't refuse a burden that's in force, though the store may, if the change is too large.
 - A list of owners is accepted just when its shares add up to exactly one, each id is well formed,
   and no two are the same owner's. Which ids are well formed, and which the same, is only tested.
+- The rank that's worked out for a new administrator is above every one that it's given. That it's
+  given all the members' ranks, and that a lower rank can't disable a higher, is only tested.
 
 **Checked on the rows of every change,** which saves nothing if it fails. The checks cover each rule
 that's proved for every route, and these, which aren't:

@@ -4,7 +4,8 @@ import error
 import server/http { SignedIn }
 import server/verbs
 
-// `rank` is the number that server/members saves for the role, so it mustn't change.
+// `rank` is the number that server/members saves for the role, so it mustn't change. An
+// administrator's may be higher, since that module only lets a member disable those of lower rank.
 pub table Role  | rank: Int {
   notary        | 0
   registrar     | 1
@@ -12,7 +13,16 @@ pub table Role  | rank: Int {
 }
 
 pub fn Role.of_rank(rank: Int) -> Role {
-  Role.all.first_where(role => role.rank == rank) else panic("members only get these ranks")
+  Role.all.last_where(role => role.rank <= rank) else panic("no rank is negative")
+}
+
+// `ranks` has every member's, including those who are disabled.
+pub fn next_administrator_rank(ranks: [Int]) -> Int {
+  claim result >= Role.administrator.rank
+  claim every rank in ranks { rank < result }
+
+  highest = ranks.max() else return Role.administrator.rank
+  max(highest + 1, Role.administrator.rank)
 }
 
 // An administrator isn't one, so that whoever sets the fields' rules doesn't also apply them.

@@ -23,6 +23,13 @@ pub fn add_routes(edit router: http.Router<Text>) {
   })
 }
 
+// Adds the administrator whom the server's settings name, above all the others, unless that name
+// has been used before.
+pub fn add_administrator() {
+  rank = access.next_administrator_rank(database.members().list().items.map(member => member.role))
+  members.add_admin_from_env("ADMIN_NAME", "ADMIN_PASSWORD", database, rank)
+}
+
 // server/members limits the rate of logins itself.
 fn log_in(_: Anyone<NoLimit>, request: Request) -> Response {
   members.log_in_by_name(request, database)
@@ -64,7 +71,7 @@ fn list(_: Staff<Text>, wanted: Wanted) -> Page<MemberView> {
 data NewMember is Json { name: Text, password: Text, role: Role }
 
 fn add(admin: Staff<Text>, request: Request, new: NewMember) -> Response {
-  // One administrator can't disable another, so a stolen session mustn't be able to add one.
+  // A new administrator outranks all the others, so a stolen session mustn't be able to add one.
   if new.role == :administrator {
     fail error.bad_request("an administrator is added by the server's settings", code: "bad_role")
   }

@@ -9,7 +9,7 @@ import ./records { Entry, Parcel }
 import ./state { State }
 
 pub fn guard_fields(before: State, after: State, edit tx: Tx) {
-  is_administrator = tx.role == Role.administrator.rank
+  is_administrator = tx.role >= Role.administrator.rank
   by_administrator = after.fields.all_changes(before.fields, (_, _, _) => is_administrator)
   tx.guard_rule("only an administrator defines fields", by_administrator)
 

@@ -1,4 +1,5 @@
-// Opens a journal that the server wrote when it took any text as a document or an owner's id.
+// Opens a journal that the server wrote when it took any text as a document or an owner's id, and
+// gave all administrators one rank.
 //
 // It has the administrators ana and berta, and the registrar rosa. X is owned in halves by
 // "40123456" and "40.123.456", and Y by two ids that are malformed. Each has a well, and a pending
@@ -17,6 +18,8 @@ data Question is Json { id: Text }
 data Operation is Json { id: Text, status: Text, questions: List<Question> }
 data Answer is Json { piece: Text }
 data Answered is Json { answers: Map<Text, Answer> }
+data Member is Json { id: Text, name: Text, role: Text }
+data Members is Json { items: List<Member> }
 
 fn check(holds: Bool, what: Literal) {
   if not holds { panic(what) }
@@ -60,10 +63,32 @@ fn withdraw_and_divide(api: web.Client) {
   give_well(api, api.post_json<Operation>("/divisions", division), "Y2")
 }
 
+// `start` has added the administrator "admin".
+fn replace_administrator() {
+  (ana, admin) = (log_in("ana"), log_in("admin"))
+  listed = admin.get_json<Members>("/members").items
+  for member in listed.filter(member => member.role == "administrator") {
+    check(try_disable(ana, member) == 403, "an old administrator has disabled another")
+  }
+
+  for member in listed.filter(member => member.name == "ana" or member.name == "berta") {
+    check(try_disable(admin, member) == 204, "the new administrator doesn't outrank an old one")
+  }
+
+  check(try_disable(ana, listed[0]) == 401, "a disabled administrator is still signed in")
+}
+
+fn try_disable(api: web.Client, member: Member) -> u16 {
+  sent = api.send("/members/{member.id}/disable", web.Request { method: "POST" })
+  :response(response) = sent else panic("the server didn't respond")
+  response.status
+}
+
 fn main() {
   io.make_folders("data")
   io.save("data/state.0", journal)
   var server = start()
+  replace_administrator()
   api = log_in("rosa")
   complete_and_join(api)
   withdraw_and_divide(api)
