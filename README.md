@@ -101,7 +101,7 @@ a *divisible amount*. A field with `follows_land` is a *burden*, and needs `ever
 | | `GET /fields`, `/parcels`, `/operations` | Lists. Operations can be narrowed, as by `?status=pending` |
 | | `GET /parcels/:number` | A parcel, its open entries, and the operations that made or retired it |
 | | `GET /parcels/:number/entries` | All of its entries, including those that have ended |
-| | `GET /operations/:id` | A division or a merger, and its open `questions` |
+| | `GET /operations/:id` | A division or a merger, its open `questions`, and whether it's `blocked` |
 | | `GET /entries/:id` | An entry, and who wrote it under which document |
 | | `GET /entries/:id/trace` | It and every entry that it comes from, newest first |
 | | `GET /entries/:id/origins` | Just those of them that a registrar recorded |
@@ -122,6 +122,9 @@ A list is `{"items": […], "next": …}`, and takes `?limit=` (up to 200) and `
 An error is `{"error": CODE, "message": …}`, with a `field` that names the input, parcel or custom
 field at fault. A write that repeats an `Idempotency-Key` header is only done once. NOTES.md has the
 finer rules and the limits.
+
+Entries can be written on a parcel while its operation is pending. If they leave no answers that could
+complete it, its `blocked` is the error that says why, until they're mended. Otherwise that's null.
 
 ## What's proved, and what isn't
 
@@ -173,7 +176,7 @@ that's proved for every route, and these, which aren't:
 - Only an administrator changes fields, and only a registrar the register.
 
 **Only tested:** which piece gets a leftover unit, `ask` in a merger, reading answers and values, what
-a pending operation holds, the limits, that a new operation asks nothing in vain, following a trace,
+a pending operation holds, the limits, that a new operation asks nothing in vain, `blocked`, following a trace,
 accounts, and the replies. The tests include:
 - generated histories against a plain model, with every behavior, up to five pieces or four joined
   parcels, late answers, withdrawals, releases and traces;

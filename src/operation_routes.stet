@@ -26,6 +26,18 @@ pub fn add_routes(edit router: http.Router<Text>) {
 
 data QuestionView is Json { id: Text, field: Text, ask: Ask, entries: List<EntryView> }
 
+// This has the shape of an error's reply.
+data Blocked is Json { error: Text, message: Text, field: Text? }
+
+fn Blocked.of(reason: error.Error) -> Blocked {
+  field = error.field_of(reason)
+  Blocked {
+    error: reason.client_code(),
+    message: reason.public_message(),
+    field: if field.is_empty() { none } else { field },
+  }
+}
+
 data OperationView {
   id: Text,
   kind: OperationKind,
@@ -35,6 +47,7 @@ data OperationView {
   status: Status,
   closed: Act?,
   questions: List<QuestionView>,
+  blocked: Blocked?,
 }
 
 OperationView is Json { writes_null = true }
@@ -50,7 +63,9 @@ fn view(state: State, id: Str) -> OperationView {
     entries: question.entries.map(entry_id => entries.view(state, entry_id)),
   })
 
-  OperationView { id, kind, sources, results, submitted, status, closed, questions: asked }
+  obstacle = if status == :pending { plan.obstacle(state, operation) } else { none }
+  blocked = obstacle.map(reason => Blocked.of(reason))
+  OperationView { id, kind, sources, results, submitted, status, closed, questions: asked, blocked }
 }
 
 fn submit(edit state: State, edit tx: Tx, operation: Operation) -> Response {

@@ -133,6 +133,7 @@ fn Model.follow(edit self, office: Office, deal: Deal, reply: Reply, timing: Tim
   }
 
   expect reply.status() == if outcome.answers.is_empty() { 201 } else { 202 }
+  expect reply.json_at("blocked") == "null"
   if outcome.answers.is_empty() { return @complete(office, deal, outcome) }
   @pending.insert(0, Deal { ..deal, id: reply.text_at("id") })
   if timing is :now(choice) { @answer(office, 0, choice) }
@@ -141,10 +142,12 @@ fn Model.follow(edit self, office: Office, deal: Deal, reply: Reply, timing: Tim
 fn Model.answer(edit self, office: Office, at: Int, choice: Int) {
   operation = office.notary.get("/operations/{@pending[at].id}")
   outcome = @outcome(@pending[at], choice) else {
-    expect refusal(office.answer(operation, [])) == "409 must_match"
+    refused = office.answer(operation, [])
+    expect refusal(refused) == "409 must_match" and operation.json_at("blocked") == refused.body
     return
   }
 
+  expect operation.json_at("blocked") == "null"
   asked = List.filled_by(operation.int_at("questions.size"), i => {
     column(operation, "questions.{i}.entries", "id").sorted()
   })

@@ -49,6 +49,17 @@ pub fn questions_to_ask(state: State, operation: Operation) -> List<Question> {
   asked
 }
 
+// Says why no answers could complete a pending operation now, or returns none if some could. Its
+// parcels and numbers are held for it, so only the entries can have changed since it was submitted.
+pub fn obstacle(state: State, operation: Operation) -> error.Error? {
+  asked = questions_to_ask(state, operation) catch e { return e }
+  if asked.is_empty() {
+    _ = drafts(state, operation, Answers()) catch e { return e }
+  }
+
+  none
+}
+
 // The answers that would write the fewest entries. It fails if even those don't fit in a request.
 fn leanest_answers(state: State, results: [NewParcel], asked: [Question]) -> Answers {
   var answers = Answers(), bytes = `{"answers":{}}`.size

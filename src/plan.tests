@@ -45,6 +45,11 @@ fn refusal(state: State, operation: Operation) -> Text {
   ""
 }
 
+// Returns the code that a pending operation is blocked with, or "" if it isn't.
+fn blocked(state: State, operation: Operation) -> Text {
+  obstacle(state, operation).map(e => Text(e.code)) else ""
+}
+
 test "a division is only asked about if some answers would write at most 10,000 entries" {
   var state = mortgaged()
   define(edit state, :every_piece, :keep_all)
@@ -93,6 +98,31 @@ test "an operation reads at most 10,000 entries, even if it would write none" {
   add_entries(edit state, numbers[10], "drop", 1)
   expect refusal(state, merger_of(numbers)) == "too_many_entries"
   expect drafts(state, merger_of(numbers), Map()) fails error.Error { code: "too_many_entries", .. }
+}
+
+test "a pending merger is blocked just when it's past a limit, whether or not it has a question" {
+  var state = State {}
+  define(edit state, :ask, :ask)
+  add_entries(edit state, "P-0", "ask", each(0, 1))
+  numbers = List.filled_by(11, i => "P-{i}")
+  (key, code) = each(
+    ("every_piece", "too_many_entries"),
+    ("drop", "too_many_entries"),
+    ("by_area", "amount_too_large"),
+  )
+
+  define(edit state, :every_piece, :keep_all)
+  define(edit state, :drop, :drop)
+  define(edit state, :by_area, :sum)
+  match key {
+    "every_piece" => for parcel in numbers[..10] { add_entries(edit state, parcel, key, 100) }
+    "drop" => add_entries(edit state, "P-1", key, 10_000 - state.entries.size())
+    else => add_entries(edit state, "P-1", key, 1, units: 999_999_999_999_999)
+  }
+
+  expect blocked(state, merger_of(numbers)) == ""
+  add_entries(edit state, "P-10", key, 1, units: 1)
+  expect blocked(state, merger_of(numbers)) == code
 }
 
 test "a merger that has outgrown the limit while it waited asks nothing" {

@@ -221,6 +221,64 @@ test "a division that would write too many entries is refused before anything is
   })
 }
 
+fn read_again(office: Office, operation: Reply) -> Reply {
+  office.notary.get("/operations/{operation.text_at("id")}")
+}
+
+test "a merger says that it's blocked for as long as its parcels disagree" {
+  with_office(office => {
+    pending = merge_with_addresses(office)
+    expect pending.status() == 202 and pending.json_at("blocked") == "null"
+
+    _ = office.record("B", "district", "Tarma")
+    blocked = read_again(office, pending)
+    expect blocked.text_at("status") == "pending"
+    expect blocked.json_at("questions") == pending.json_at("questions")
+    expect blocked.text_at("blocked.error") == "must_match"
+    expect blocked.text_at("blocked.field") == "district"
+    expect not office.notary.get("/operations").contains("blocked")
+
+    if each(false, true) {
+      expect office.withdraw(pending).json_at("blocked") == "null"
+      expect office.merge(["A", "B"], "M", "2").body == blocked.json_at("blocked")
+    } else {
+      _ = office.record("B", "district", "Calca")
+      expect read_again(office, pending).json_at("blocked") == "null"
+      done = office.answer(pending, [`{"values":{"M":"Lot M"}}`])
+      expect done.text_at("status") == "completed" and done.json_at("blocked") == "null"
+    }
+  })
+}
+
+test "a division says that it's blocked while it would write too much, even with nothing to ask" {
+  set_time_limit(2m)
+  with_office(office => {
+    office.define_usual_fields()
+    _ = office.register("A", "500")
+    well = office.record("A", "well", "North well")
+    numbers = List.filled_by(500, i => "A-{i}")
+    pieces = numbers.map(number => (number[..], "1"))
+    pending = office.divide("A", pieces)
+    for _ in 0..19 { _ = office.record("A", "mortgage", "Agrobanco") }
+    expect read_again(office, pending).json_at("blocked") == "null"
+
+    _ = office.record("A", "mortgage", "Agrobanco")
+    expect read_again(office, pending).text_at("blocked.error") == "too_many_entries"
+
+    _ = office.cancel(well)
+    unasked = read_again(office, pending)
+    expect unasked.int_at("questions.size") == 0 and unasked.json_at("blocked") == "null"
+
+    last = office.record("A", "mortgage", "Agrobanco")
+    blocked = read_again(office, pending)
+    expect blocked.text_at("blocked.error") == "too_many_entries"
+    expect office.answer(pending, []).body == blocked.json_at("blocked")
+
+    _ = office.release(last, "this_parcel")
+    expect office.answer(pending, []).status() == 200
+  })
+}
+
 test "a division is only asked about if its answers fit in one request" {
   set_time_limit(2m)
   with_office(office => {
@@ -236,6 +294,11 @@ test "a division is only asked about if its answers fit in one request" {
     _ = office.cancel(signs[0])
     nulls = numbers.map(number => "\"{number}\":null").join(",")
     answer = "\{\"values\":\{{nulls}}}"
-    expect office.answer(office.divide("A", pieces), List.filled(83, answer[..])).status() == 200
+    pending = office.divide("A", pieces)
+    extra = office.record("A", "sign", "For sale")
+    expect read_again(office, pending).text_at("blocked.error") == "too_many_questions"
+
+    _ = office.cancel(extra)
+    expect office.answer(pending, List.filled(83, answer[..])).status() == 200
   })
 }

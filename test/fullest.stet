@@ -9,7 +9,7 @@ import ./client {
 }
 
 data Question is Json { id: Text }
-data Operation is Json { id: Text, status: Text, questions: List<Question> }
+data Operation is Json { id: Text, status: Text, questions: List<Question>, blocked: json.RawJson }
 data Entry is Json { id: Text }
 data Parcel is Json { entries: List<Entry> }
 data Answer is Json { values: Map<Text, Text?> }
@@ -47,6 +47,8 @@ fn record(api: web.Client, parcel: Str, field: Str, value: Str) {
 // Answers every question with `value` for each new parcel.
 fn complete(api: web.Client, pending: Operation, results: [NewParcel], value: Text?) {
   if pending.status != "pending" { panic("nothing was asked") }
+  shown = api.get_json<Operation>("/operations/{pending.id}")
+  if shown.blocked.text() != "null" { panic("the operation is blocked") }
   answer = Answer { values: Map.of(results, new => (new.number, value)) }
   answers = Answered { answers: Map.of(pending.questions, question => (question.id, answer)) }
   done = api.post_json<Operation>("/operations/{pending.id}/answers", json.encode(answers))

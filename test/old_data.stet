@@ -15,7 +15,7 @@ const journal: [u8] = embed "old_data/state.0"
 data Act is Json { document: Text }
 data Parcel is Json { owners: List<Owner>, created: Act, held_by: Text? }
 data Question is Json { id: Text }
-data Operation is Json { id: Text, status: Text, questions: List<Question> }
+data Operation is Json { id: Text, status: Text, questions: List<Question>, blocked: json.RawJson }
 data Answer is Json { piece: Text }
 data Answered is Json { answers: Map<Text, Answer> }
 data Member is Json { id: Text, name: Text, role: Text }
@@ -33,6 +33,7 @@ fn pending_on(api: web.Client, number: Str) -> Operation {
 }
 
 fn give_well(api: web.Client, pending: Operation, piece: Str) {
+  check(pending.blocked.text() == "null", "the division is blocked")
   answers = Answered { answers: Map.of(pending.questions, asked => (asked.id, Answer { piece })) }
   done = api.post_json<Operation>("/operations/{pending.id}/answers", json.encode(answers))
   check(done.status == "completed", "the division wasn't completed")
