@@ -302,3 +302,24 @@ test "a division is only asked about if its answers fit in one request" {
     expect office.answer(pending, List.filled(83, answer[..])).status() == 200
   })
 }
+
+test "a division isn't blocked if only its shortest answers fit in a request" {
+  set_time_limit(2m)
+  with_office(office => {
+    office.define_usual_fields()
+    office.define("sign", definition(text, "ask", "keep_all"))
+    _ = office.register("A", "500")
+    numbers = List.filled_by(499, i => i.zero_pad(40)) + ["B"]
+    for _ in 0..83 { _ = office.record("A", "sign", "For sale") }
+    pending = office.divide("A", numbers.map(number => (number[..], "1")))
+
+    // These would overfill the request if they went to any piece but B.
+    for _ in 0..140 { _ = office.record("A", "well", "A well") }
+    nulls = numbers.map(number => "\"{number}\":null").join(",")
+    answer = "\{\"values\":\{{nulls}}}"
+    shown = read_again(office, pending)
+    answers = List.filled(83, answer[..]) + List.filled(140, `{"piece":"B"}`)
+    expect office.answer(shown, answers).status() == 200
+    expect shown.json_at("blocked") == "null"
+  })
+}
