@@ -38,12 +38,16 @@ pub fn open_questions(state: State, operation: Operation) -> List<Question> {
 }
 
 // Returns a new operation's questions. It fails if no answers to them could complete the operation,
-// so that nobody is asked in vain.
-pub fn questions_to_ask(state: State, operation: Operation) -> List<Question> {
+// so that nobody is asked in vain. `max_bytes` is the most that a request may have.
+pub fn questions_to_ask(
+  state: State,
+  operation: Operation,
+  max_bytes: Int = questions.max_request_bytes,
+) -> List<Question> {
   check_old_entries(state, operation)
   asked = open_questions(state, operation)
   if not asked.is_empty() {
-    _ = drafts(state, operation, leanest_answers(state, operation.results, asked))
+    _ = drafts(state, operation, leanest_answers(state, operation.results, asked, max_bytes))
   }
 
   asked
@@ -61,12 +65,17 @@ pub fn obstacle(state: State, operation: Operation) -> error.Error? {
 }
 
 // The answers that would write the fewest entries. It fails if even those don't fit in a request.
-fn leanest_answers(state: State, results: [NewParcel], asked: [Question]) -> Answers {
+fn leanest_answers(
+  state: State,
+  results: [NewParcel],
+  asked: [Question],
+  max_bytes: Int,
+) -> Answers {
   var answers = Answers(), bytes = `{"answers":{}}`.size
   for question in asked {
     (id, answer) = (questions.id_for(question.entries), leanest_answer(state, results, question))
     bytes += "\"{id}\":{json.encode(answer)},".size
-    if bytes > questions.max_request_bytes {
+    if bytes > max_bytes {
       fail error.conflict(
         "the answers wouldn't fit in one request, so do this in stages",
         code: "too_many_questions",

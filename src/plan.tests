@@ -1,5 +1,5 @@
 // Takes operations to the limits on their size, and one step past each.
-import ./fields { AmountKind, OnMerge }
+import ./fields { AmountKind, ChoiceKind, Kind, OnMerge }
 import ./land { ParcelNumber }
 import ./rows { deed, loan, mortgaged, parcel_of }
 
@@ -40,8 +40,12 @@ fn merger_of(sources: [Text]) -> Operation {
 }
 
 // Returns the code that a new operation is refused with, or "" if it's let through.
-fn refusal(state: State, operation: Operation) -> Text {
-  _ = questions_to_ask(state, operation) catch e { return e.code }
+fn refusal(
+  state: State,
+  operation: Operation,
+  max_bytes: Int = questions.max_request_bytes,
+) -> Text {
+  _ = questions_to_ask(state, operation, max_bytes) catch e { return e.code }
   ""
 }
 
@@ -139,4 +143,84 @@ test "a merger that has outgrown the limit while it waited asks nothing" {
   add_entries(edit state, numbers[9], "drop", 1)
   expect open_questions(state, merger).is_empty()
   expect drafts(state, merger, Map()) fails error.Error { code: "too_many_entries", .. }
+}
+
+fn request_bytes(answers: Answers) -> Int { "\{\"answers\":{json.encode(answers)}}".size }
+
+fn choice_of(take choices: fields.Choices) -> Kind { :choice(ChoiceKind { choices }) }
+
+const soles = Kind.amount(AmountKind { places: 2 })
+
+// A field's kind and behavior, and an entry in it.
+const samples: List<(Kind, OnSplit, Value)> = [
+  (:text, :one_piece, :text("Well")),
+  (:text, :ask, :text("Sign")),
+  (:date, :ask, :text("2027-01-31")),
+  (choice_of(["Yes", "N"]), :ask, :text("Yes")),
+  (choice_of(["Yes", "No", "\""]), :ask, :text("Yes")),
+  (soles, :ask, :amount(350)),
+  (soles, :stated_parts, :amount(0)),
+  (soles, :stated_parts, :amount(350)),
+  (soles, :stated_parts, :amount(7_000)),
+]
+
+type Sample = Int where 0 <= it < samples.size
+type Length = Int where 1 <= it <= 3
+
+// Every answer for two pieces that can be made from some short values.
+fn short_answers(one: ParcelNumber, other: ParcelNumber) -> List<Answer> {
+  texts: List<Text?> = [none, "0", "3", "7", "70", "0.5", "3.5", "3.50", "N", "No", "\""]
+  stated = texts.flat_map(first => texts.map(second => {
+    Answer.values(Map.of_pairs([(Text(one), first), (Text(other), second)]))
+  }))
+
+  stated + [:piece(one), :piece(other)]
+}
+
+test "a division is refused just when no answers that complete it fit in a request" (
+  lengths: (Length, Length),
+  picks: [Sample; 3],
+) {
+  results = [new_parcel("B".repeat(lengths.0)), new_parcel("C".repeat(lengths.1))]
+  division = Operation { kind: :division, sources: ["A"], results, submitted: deed }
+  var state = State {}, shortest = Answers()
+  for at, pick in picks {
+    (kind, on_split, value) = samples[pick]
+    key = "{at}"
+    on_merge: OnMerge = if on_split == :stated_parts { :sum } else { :ask }
+    state.fields.put(key, Field { label: "A field", kind, on_split, on_merge, follows_land: false })
+    state.entries.put(key, Entry { ..loan, field: key, value, original: key })
+
+    id = questions.id_for([key])
+    for answer in short_answers(results[0].number, results[1].number) {
+      var tried = copy shortest
+      tried[id] = answer
+      _ = drafts(state, division, tried) catch _ { continue }
+      if not shortest.has(id) or request_bytes(tried) < request_bytes(shortest) { shortest = tried }
+    }
+  }
+
+  expect shortest.size == picks.size
+  expect refusal(state, division, request_bytes(shortest)) == ""
+  expect refusal(state, division, request_bytes(shortest) - 1) == "too_many_questions"
+}
+
+test "a value only stands in for a longer null while there's room to write it" {
+  var state = mortgaged()
+  define(edit state, :every_piece, :keep_all)
+  define(edit state, :ask, :ask)
+  add_entries(edit state, "A", "every_piece", 100)
+  add_entries(edit state, "A", "ask", 1)
+
+  // 101 entries on each of 99 pieces leave room for one more.
+  division = division_of_a(99)
+  var stated: Map<Text, Text?> = Map.of(division.results, piece => (piece.number, none))
+  stated["A-0"] = "0"
+  answers = Map.of(open_questions(state, division), asked => {
+    (questions.id_for(asked.entries), Answer.values(stated))
+  })
+
+  expect drafts(state, division, answers).size == 10_000
+  expect refusal(state, division, request_bytes(answers)) == ""
+  expect refusal(state, division, request_bytes(answers) - 1) == "too_many_questions"
 }
