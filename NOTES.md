@@ -57,8 +57,9 @@ None.
   entries are mended, and is null for a closed operation. Nothing is withdrawn automatically.
 - All of an operation's questions are answered in one request. If they've all gone, empty `answers`
   complete it.
-- A new operation is refused if no answers could complete it: if even those that write least would
-  pass a limit below, or wouldn't fit in one request.
+- A new operation is refused if no answers could complete it: if they'd all pass a limit below, or
+  not fit in one request. For that and for `blocked`, each stated amount is sized as if it went whole
+  to one piece. Answers that only fit by saving a digit, as in "9" and "1" for "10", aren't foreseen.
 - A registrar releases a burden by citing a document, either from one parcel or from every parcel
   that it has reached.
 - A parcel that was released from a burden gets it again if it's joined with land that still has it.

@@ -46,10 +46,7 @@ pub fn questions_to_ask(
 ) -> List<Question> {
   check_old_entries(state, operation)
   asked = open_questions(state, operation)
-  if not asked.is_empty() {
-    _ = drafts(state, operation, leanest_answers(state, operation.results, asked, max_bytes))
-  }
-
+  if not asked.is_empty() { check_answerable(state, operation, asked, max_bytes) }
   asked
 }
 
@@ -64,37 +61,47 @@ pub fn obstacle(state: State, operation: Operation) -> error.Error? {
   none
 }
 
-// The answers that would write the fewest entries. It fails if even those don't fit in a request.
-fn leanest_answers(
-  state: State,
-  results: [NewParcel],
-  asked: [Question],
-  max_bytes: Int,
-) -> Answers {
-  var answers = Answers(), bytes = `{"answers":{}}`.size
+// Tries the answers that would write the fewest entries, and fails if they can't be made to fit in
+// a request. A value such as "0" is a byte shorter than null, but takes up an entry.
+fn check_answerable(state: State, operation: Operation, asked: [Question], max_bytes: Int) {
+  // The last answer has no comma.
+  var answers = Answers(), bytes = `{"answers":{}}`.size - 1, long_nulls = 0
   for question in asked {
-    (id, answer) = (questions.id_for(question.entries), leanest_answer(state, results, question))
+    id = questions.id_for(question.entries)
+    answer = leanest_answer(state, operation.results, question)
     bytes += "\"{id}\":{json.encode(answer)},".size
-    if bytes > max_bytes {
-      fail error.conflict(
-        "the answers wouldn't fit in one request, so do this in stages",
-        code: "too_many_questions",
-      )
+    if bytes - max_entries > max_bytes { fail too_many_questions() }
+    if answer is :values(stated) and values.can_be_one_byte(state.field(question.field).kind) {
+      long_nulls += stated.count((_, value) => value is none)
     }
 
     answers[id] = answer
   }
 
-  answers
+  spare_entries = max_entries - drafts(state, operation, answers).size
+  if bytes - min(long_nulls, spare_entries) > max_bytes { fail too_many_questions() }
 }
 
+fn too_many_questions() -> error.Error {
+  error.conflict(
+    "the answers wouldn't fit in one request, so do this in stages",
+    code: "too_many_questions",
+  )
+}
+
+// Of the answers that write the fewest entries, this is the shortest.
 fn leanest_answer(state: State, results: [NewParcel], question: Question) -> Answer {
-  if question.ask == :which_piece { return :piece(results[0].number) }
+  if question.ask == :which_piece {
+    piece = results.min_by(parcel => parcel.number.size) else panic("a division has pieces")
+    return :piece(piece.number)
+  }
+
   var stated: Map<Text, Text?> = Map.of(results, parcel => (parcel.number, none))
   if question.ask == :parts {
     amount = state.entry(question.entries[0]).value
     if amount.units() > 0 {
-      stated[results[0].number] = amount.format(state.field(question.field).kind)
+      text = amount.format(state.field(question.field).kind)
+      stated[results[0].number] = text.without_trailing_zeros()
     }
   }
 

@@ -1,5 +1,6 @@
 // The values that fields hold. Clients send and get each as text, so that no amount is rounded.
 import error
+import json
 import time
 import ./fields { AmountKind, Kind, Places }
 
@@ -38,6 +39,15 @@ pub fn expected(kind: Kind) -> error.Sentence {
     :text => "must have 1 to {max_text_bytes} bytes, and not be blank"
     :date => "must be a date, such as 2027-01-31"
     :choice(_) => "must be one of the field's choices"
+  }
+}
+
+// Whether a field of this kind has a value that takes one byte between its quotes in JSON.
+pub fn can_be_one_byte(kind: Kind) -> Bool {
+  match kind {
+    :amount(_) | :text => true
+    :date => false
+    :choice(choice) => choice.choices.any(allowed => json.quote(allowed).size == `"x"`.size)
   }
 }
 
