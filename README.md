@@ -175,12 +175,15 @@ that's proved for every route, and these, which aren't:
 - An operation is closed once, and never rewritten.
 - Only an administrator changes fields, and only a registrar the register.
 
-**Only tested:** which piece gets a leftover unit, `ask` in a merger, reading answers and values, what
-a pending operation holds, the limits, that a new operation asks nothing in vain, `blocked`, following a trace,
-accounts, and the replies. The tests include:
+**Only tested:** which piece gets a leftover unit, `ask` in a merger, reading answers, values and
+documents, what a pending operation holds, the limits, that a new operation asks nothing in vain, when
+one is `blocked`, following a trace, accounts, and the replies. The tests include:
 - generated histories against a plain model, with every behavior, up to five pieces or four joined
   parcels, late answers, withdrawals, releases and traces;
 - generated requests, which look for a broken rule or a panic. They can't make up a question's id, so
   they only complete an operation that has nothing left to ask. Another test tries good and bad
   answers of every shape on a division's questions;
+- generated documents on every route, spellings of owners' ids, and histories of restarts and of
+  administrators who disable and enable each other;
+- data that an earlier release wrote, with documents and ids that are now refused;
 - racing registrars, crashes and disk faults, and a division and a merger at all the limits at once.
