@@ -2,7 +2,9 @@
 
 ## Open questions about the spec
 
-None.
+- Should old ids that are only punctuation, such as "-" and "...", be one owner? They're equal without
+  their punctuation, so today they are, and a parcel's next transfer joins them under the first. If
+  registrars used such ids for different people who had no document, those should be kept apart.
 
 ## Rules that must always hold
 
@@ -22,13 +24,39 @@ None.
    and a joined parcel keeps every well, and the value that its parcels had to match on.
 10. A parcel holds one entry in a field, and a new one replaces it, unless the field is `keep_all`.
 11. An administrator can never shut out one who was added later, and a disabled one can do nothing.
-12. A pending operation's `blocked` is null just when it can be completed.
+12. A pending operation's `blocked` is null just when it can be completed, but for the gap at 2 MB
+    that's described below, which the owner has accepted.
+13. Nobody loses land by a new transfer or operation unless it names them as a giver. An owner's land
+    is the exact sum of area times share.
+14. After a transfer the shares add up to exactly one, and no bystander's has changed.
+15. A chain of title is never rewritten, and its first item has the parcel's owners.
 
 ## Other rules
 
 - A parcel's number is chosen by the registrar, has capital letters, digits and hyphens, and is never
-  used again. A parcel's area and owners only change by a division or a merger.
-- The new parcels' owners needn't be those of the old ones, since a deed may divide and sell at once.
+  used again. A parcel's area never changes, and its owners only change by a transfer.
+- A transfer moves exact shares of the whole parcel, and leaves its entries as they are. Owners keep
+  their order, saved id and name. One with nothing left is removed, and new ones go last, as sent.
+- A share that a transfer changes is put in lowest terms, and a bystander's stays as it was written.
+  If a denominator would then pass 18446744073709551615, it's refused, and nothing is rounded.
+- A transfer's lists have equal totals, and nobody is in them twice. It's refused for the first giver
+  who isn't an owner or gives more than they hold, and then for too many owners or too fine a share.
+- Anyone who'd have less land after a division or a merger has to be among its `givers`. Each giver is
+  listed once and owns part of an old parcel, but needn't lose anything. A stranger among them is
+  refused before an owner who's missing from them. That owner's land is given in m² to two places if
+  that's exact, and otherwise as a fraction.
+- An operation that was submitted before there were givers shows `givers` null, and can be completed
+  whoever loses land by it.
+- A giver's id, or one that's searched for, needn't be well formed, though a receiver's does. So an
+  owner whose id is malformed has to be a giver when their parcel is divided or joined.
+- Someone who's listed twice on an old parcel holds the sum, and its next transfer joins those
+  listings in the first one's place, even if they take no part in it.
+- A search by owner lists only current parcels. It shows a share as the parcel does, or the sum of
+  several listings in lowest terms. An empty `owner` doesn't list every parcel.
+- A chain of title has an item for the making of the parcel and of each ancestor, and for each of
+  their transfers. Each comes before those that it rests on, but separate branches aren't sorted by
+  date. A page of very large items ends before its `limit`.
+- A share that's sent as "1" is shown as "1/1", also in a transfer's `from` and `to`.
 - A `document` that's sent needs a letter from A to Z, in either case, or a digit from 0 to 9. Any
   other characters may stand beside those.
 - An owner's id that's sent has only letters from A to Z, digits, spaces, dots and hyphens, and at
@@ -45,16 +73,16 @@ None.
 - Must-match texts are compared exactly, so a `choice` suits such a field best. Having no value is a
   disagreement, so a parcel that has a district can't be joined with one that has none.
 - A field in which none of the old parcels has an entry is skipped, and nothing is asked about it.
-- A pending operation holds its old parcels against other operations, and reserves its new numbers.
-  Any registrar may answer it or withdraw it.
+- A pending operation holds its old parcels against transfers and other operations, and reserves its
+  new numbers. Any registrar may answer it or withdraw it.
 - Entries can still be written on a held parcel. The operation uses them as they are when it's
   completed, and an answer about an entry that has since changed is refused.
 - If such entries take a pending operation past a limit, or make its parcels disagree on a must-match
   field, answers are refused until that's mended or it's withdrawn. A merger that would have to read
   too many entries shows no questions meanwhile.
 - Such an operation's `blocked` is the error that it would get if it were submitted now, leaving
-  aside its own hold, and its document and owners, which were accepted. It goes back to null once the
-  entries are mended, and is null for a closed operation. Nothing is withdrawn automatically.
+  aside its own hold, and its document, owners and givers, which were accepted. It goes back to null
+  once the entries are mended, and is null for a closed operation. Nothing is withdrawn automatically.
 - All of an operation's questions are answered in one request. If they've all gone, empty `answers`
   complete it.
 - A new operation is refused if no answers could complete it: if they'd all pass a limit below, or
@@ -78,6 +106,6 @@ None.
 - A request has at most 2 MB. There are at most 500 fields, 2,000 choices in a field, 500 owners and
   1,000 entries in force on a parcel, and 500 pieces or joined parcels in an operation, which may read
   or write 10,000 entries. An area or an amount has at most 15 digits, a text value 1,000 bytes, and a
-  label, a name or a document 200.
+  label, a name, an id or a document 200. A transfer has 1 to 500 givers, and 1 to 500 receivers.
 - A release from everywhere is one change. If the burden is on too many parcels for that, which takes
   tens of thousands, it's refused whole, and some have to be released one by one first.
