@@ -3,6 +3,7 @@ import big { Nat }
 import error
 import json { Json }
 import ./fields { Label }
+import ./fractions { Fraction }
 
 // Lower case is ruled out so that one parcel can't be registered under two spellings.
 pub type ParcelNumber = Text
@@ -33,18 +34,36 @@ pub Share is FromText {
   }
 }
 
+pub fn Share.fraction(self) -> Fraction { Fraction(@numerator, @denominator) }
+
+// `part` is over 0 and at most 1. This returns none if it's too fine to be a Share.
+pub fn Share.in_lowest_terms(part: Fraction) -> Share? {
+  lowest = part.in_lowest_terms()
+  Share { numerator: try lowest.numerator.to_u64(), denominator: try lowest.denominator.to_u64() }
+}
+
+pub fn total(shares: [Share]) -> Fraction {
+  var sum = Fraction.zero()
+  for share in shares { sum = sum.add(share.fraction()) }
+
+  sum
+}
+
 // `id` is the number of an identity document, such as a DNI or a RUC. One that was saved by an
 // earlier release may be any Label.
 pub data Owner is Json { id: Label, name: Label, share: Share }
 
 // Two ids are one owner's if they have the same key.
-fn Owner.key(self) -> List<u8> {
-  @id.bytes.filter(b => b is not ' ' | '.' | '-').map(b => b.lower_ascii())
+pub fn owner_key(id: Str) -> Text {
+  id.bytes.filter(b => b is not ' ' | '.' | '-').map(b => b.lower_ascii()).into_text()
+    else panic("only whole characters were left out")
 }
+
+pub fn Owner.key(self) -> Text { owner_key(@id) }
 
 fn Owner.has_good_id(self) -> Bool {
   key = @key()
-  not key.is_empty() and key.all(b => b is 'a'..='z' | '0'..='9')
+  not key.is_empty() and key.bytes.all(b => b is 'a'..='z' | '0'..='9')
 }
 
 pub fn are_told_apart(owners: [Owner]) -> Bool {
@@ -55,7 +74,13 @@ pub fn are_told_apart(owners: [Owner]) -> Bool {
     and Set.of(owners.map(owner => owner.key())).size == owners.size
 }
 
-pub type Owners = List<Owner> where 1 <= it.size <= 500
+pub const max_owners = 500
+
+pub type Owners = List<Owner> where 1 <= it.size <= max_owners
+
+// Someone who gives up a share of the whole parcel in a transfer. The id needn't be well formed,
+// since that of an owner from an earlier release may not be.
+pub data Giver is Json { id: Label, share: Share }
 
 pub data NewParcel is Json { number: ParcelNumber, area: Area, owners: Owners }
 
@@ -98,24 +123,33 @@ pub fn adds_up_to_one(shares: [Share]) -> Bool {
 pub fn check_owners(owners: [Owner], path: Str) {
   claim succeeds == (are_told_apart(owners) and adds_up_to_one(owners.map(owner => owner.share)))
 
-  if owners.find_where(owner => not owner.has_good_id()) is some(at) {
-    bad_id = error.bad_request(
-      "must have a letter from A to Z or a digit, and otherwise only spaces, dots and hyphens"
-    )
-    fail error.with_field(bad_id, "{path}[{at}].id")
-  }
-
-  if not are_told_apart(owners) {
-    fail error.with_field(
-      error.bad_request("an owner is listed twice", code: "repeated_owner"),
-      path,
-    )
-  }
-
+  check_ids(owners, path)
+  if not are_told_apart(owners) { fail repeated_owner(path) }
   if not adds_up_to_one(owners.map(owner => owner.share)) {
     fail error.with_field(
       error.bad_request("the shares must add up to exactly 1", code: "shares_dont_add_up"),
       path,
     )
   }
+}
+
+pub fn check_ids(owners: [Owner], path: Str) {
+  if owners.find_where(owner => not owner.has_good_id()) is some(at) {
+    bad_id = error.bad_request(
+      "must have a letter from A to Z or a digit, and otherwise only spaces, dots and hyphens"
+    )
+    fail error.with_field(bad_id, "{path}[{at}].id")
+  }
+}
+
+pub fn check_listed_once(ids: [Label], path: Str) {
+  if Set.of(ids.map(id => owner_key(id))).size != ids.size { fail repeated_owner(path) }
+}
+
+fn repeated_owner(path: Str) -> error.Error {
+  error.with_field(error.bad_request("an owner is listed twice", code: "repeated_owner"), path)
+}
+
+pub fn not_an_owner(id: Str) -> error.Error {
+  error.with_field(error.conflict("this giver owns none of the land", code: "not_an_owner"), id)
 }

@@ -28,6 +28,10 @@ pub fn owner(id: Label, share: Str) -> Owner {
   Owner { id, name: "Ana", share: Share.read(share) else panic("that's a share") }
 }
 
+pub fn giver(id: Label, share: Str) -> land.Giver {
+  land.Giver { id, share: owner(id, share).share }
+}
+
 pub fn parcel_of(area: Area) -> Parcel { Parcel { area, owners: [owner("1", "1")], created: deed } }
 
 pub const loan = Entry {
