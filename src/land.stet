@@ -82,6 +82,8 @@ pub type Owners = List<Owner> where 1 <= it.size <= max_owners
 // since that of an owner from an earlier release may not be.
 pub data Giver is Json { id: Label, share: Share }
 
+pub type Givers = List<Giver> where 1 <= it.size <= max_owners
+
 pub data NewParcel is Json { number: ParcelNumber, area: Area, owners: Owners }
 
 // For claims: a parcel that's cut into any number of equal slices, however large.

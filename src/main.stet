@@ -17,6 +17,7 @@ import ./operation_routes
 import ./parcel_routes
 import ./questions
 import ./state { database }
+import ./title_routes
 import ./tracing
 
 // A merger rewrites each parcel that it retires, and the 500 largest come to about 110 MB.
@@ -26,6 +27,7 @@ fn add_routes(edit router: http.Router<Text>) {
   accounts.add_routes(edit router)
   field_routes.add_routes(edit router)
   parcel_routes.add_routes(edit router)
+  title_routes.add_routes(edit router)
 
   // The largest operations, and releases from many parcels, take longer than the usual 250 ms.
   router.with(http.Options { cpu: 10s, max_body: questions.max_request_bytes }, group => {

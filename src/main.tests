@@ -3,6 +3,7 @@ import tasks
 import server/access_test { Customer }
 import server/request_search
 import server/scenarios { Reply, TestClient, anonymous, kill, start }
+import ./deeds
 import ./office {
   Office, definition, division, hire, log_in, merger, money, new_member, refusal, text, with_office,
   with_server,
@@ -196,6 +197,9 @@ fn set_up_customer(name: Str) -> Customer {
   _ = office.answer(office.divide(numbers[0], pieces), ["\{\"piece\":\"{numbers[1]}\"}"])
   _ = office.merge([numbers[1], numbers[2]], numbers[3], "2")
   _ = office.divide(numbers[3], [(numbers[4], "1"), (numbers[5], "1")])
+  _ = office.register(numbers[6], "2")
+  _ = deeds.transfer(office, numbers[6], "{deeds.ana}=1/4", "{deeds.luis}=1/8 {deeds.eva}=1/8")
+  _ = deeds.transfer(office, numbers[6], "{deeds.ana}=1/9 {deeds.eva}=1/9", "{deeds.luis}=2/9")
   leave_work_open(office, name.upper_ascii())
 
   Customer {

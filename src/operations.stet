@@ -53,14 +53,7 @@ fn check_parcels(state: State, operation: Operation) {
     fail error.bad_request("a parcel's number is given twice", code: "repeated_parcel")
   }
 
-  for number in operation.sources {
-    if state.parcels.has(number) and state.held_by(number) is not none {
-      fail error.with_field(
-        error.conflict("a pending operation holds this parcel", code: "held"),
-        number,
-      )
-    }
-  }
+  for number in operation.sources { state.check_not_held(number) }
 
   check_areas(operation.sources.sum(number => state.current_parcel(number).area), operation.results)
   for parcel in operation.results { state.check_number_is_free(parcel.number) }

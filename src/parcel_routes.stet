@@ -32,7 +32,7 @@ data ParcelView {
 ParcelView is Json { writes_null = true }
 
 fn view(state: State, number: Str) -> ParcelView {
-  Parcel { area, owners, created, made_by, retired_by } = error.found(state.parcels.get(number))
+  Parcel { area, owners, created, made_by, retired_by, .. } = error.found(state.parcels.get(number))
   open = state.open_entry_ids(number).map(id => entries.view(state, id))
   ParcelView {
     number,

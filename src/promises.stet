@@ -66,14 +66,24 @@ pub spec fn parcels_agree(state: State, operation: Operation) -> Bool {
 
 // ## What any change may do to the rows that were there
 
-// A parcel can be retired, but only once, and is never otherwise changed or removed.
+// A current parcel can be transferred or retired, and no parcel is otherwise changed or removed.
 pub spec fn parcels_are_kept(before: State, after: State) -> Bool {
   every number: Text {
     if before.parcels.row(number) is some(was) {
       after.parcels.row(number) is some(now)
-        and (now == was or was == Parcel { ..now, retired_by: none })
+        and (now == was
+          or was == Parcel { ..now, retired_by: none }
+          or is_transferred(after, number, was, now))
     }
   }
+}
+
+// Only its owners have changed, and its next transfer has the ones that it had.
+spec fn is_transferred(after: State, number: Text, was: Parcel, now: Parcel) -> Bool {
+  was.retired_by is none
+    and was == Parcel { ..now, owners: was.owners, transfer_count: was.transfer_count }
+    and now.transfer_count == was.transfer_count + 1
+    and after.transfers.row((number, now.transfer_count))?.owners_before == was.owners
 }
 
 // An entry can end, but only once, and is never otherwise changed or removed. A burden only ends by

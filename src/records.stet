@@ -2,7 +2,7 @@
 import json { Json }
 import server/saved_state { Tx }
 import ./fields { Label }
-import ./land { Area, NewParcel, Owners }
+import ./land { Area, Givers, NewParcel, Owners }
 import ./values { Value }
 
 // What a registrar may cite.
@@ -32,10 +32,11 @@ fn member_name(tx: Tx) -> Text {
 // then on it's only history.
 pub data Parcel {
   area: Area,
-  owners: Owners,
+  owners: Owners,  // as its last transfer left them
   created: Act,
   made_by: Text? = none,
   retired_by: Text? = none,
+  transfer_count: Int = 0,
 }
 
 // What a parcel adds to the land that's current, less what it added to the land that was
@@ -45,6 +46,10 @@ pub fn Parcel.land_gained(self) -> Int {
   registered = if @made_by is none { @area.units } else { 0 }
   current - registered
 }
+
+// `from` and `to` are as they were sent. The owners that a transfer replaced are kept here, and not
+// with the parcel, since a merger has to rewrite 500 parcels in one change.
+pub data Transfer { from: Givers, to: Owners, act: Act, owners_before: Owners }
 
 // How an entry came to be written.
 pub type How = recorded | carried | shared_out | summed | answered

@@ -1,6 +1,7 @@
 // Which documents the routes accept.
 import json
 import server/scenarios { Reply }
+import ./deeds
 import ./office { Office, division, merger, refusal, with_office }
 
 with scenarios
@@ -80,6 +81,7 @@ test "each route takes a document just if it has a letter or a digit" (
       ("/parcels/A/entries", `{"field":"value","value":"1",`, 201),
       ("/entries/{well}/cancel", "\{", 200),
       ("/entries/{loan}/release", `{"scope":"everywhere",`, 200),
+      ("/parcels/D/transfers", deeds.sale("1", "2"), 201),
       ("/divisions", division("A", [("E", "1"), ("F", "1")]), 201),
       ("/mergers", merger(["B", "C"], "M", "4"), 201),
     ]

@@ -6,7 +6,7 @@ import server/store
 import ./fields { Field }
 import ./operation_rules
 import ./promises { amount_on, is_open_on, units_of }
-import ./records { Entry, Operation, Parcel }
+import ./records { Entry, Operation, Parcel, Transfer }
 import ./state_rules
 import ./trace_rules
 
@@ -49,6 +49,8 @@ pub type State {
   pub parcels: store.Table<Text, Parcel> = store.Table(),  // by number
   pub entries: store.Table<Text, Entry, store.InMemory, EntryIndexes> = store.Table(),
   pub operations: store.Table<Text, Operation, store.InMemory, OperationIndexes> = store.Table(),
+  // by parcel, and then counted from 1
+  pub transfers: store.Table<(Text, Int), Transfer> = store.Table(),
 }
 
 pub State is store.Tables
@@ -60,7 +62,7 @@ pub State is saved_state.Stored {
 
   fn rules(before: State, after: State, edit tx: Tx) {
     // A new table won't compile until it's listed here.
-    State { fields: _, parcels: _, entries: _, operations: _ } = after
+    State { fields: _, parcels: _, entries: _, operations: _, transfers: _ } = after
     state_rules.guard_fields(before, after, edit tx)
     state_rules.guard_parcels(before, after, edit tx)
     state_rules.guard_entries(before, after, edit tx)
@@ -92,6 +94,16 @@ pub State is saved_state.Stored {
 pub fn State.check_number_is_free(self, number: Str) {
   if @parcels.has(number) or @held_by(number) is not none {
     fail error.with_field(error.conflict("this number is taken", code: "number_taken"), number)
+  }
+}
+
+// A number that's only reserved is no parcel yet, so this lets it by.
+pub fn State.check_not_held(self, number: Str) {
+  if @parcels.has(number) and @held_by(number) is not none {
+    fail error.with_field(
+      error.conflict("a pending operation holds this parcel", code: "held"),
+      number,
+    )
   }
 }
 

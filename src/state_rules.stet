@@ -26,12 +26,19 @@ pub fn guard_parcels(before: State, after: State, edit tx: Tx) {
   by_registrar = after.parcels.all_changes(before.parcels, (_, _, _) => is_registrar)
   tx.guard_rule("only a registrar changes parcels", by_registrar)
 
-  only_retires = after.parcels.all_changes(before.parcels, (_, old_parcel, new_parcel) => {
+  // It can be retired, or get other owners by a transfer that keeps those that it had.
+  is_kept = after.parcels.all_changes(before.parcels, (number, old_parcel, new_parcel) => {
     was = old_parcel else return true
-    new_parcel is some(now) and was == Parcel { ..now, retired_by: none }
+    now = new_parcel else return false
+    if now.retired_by is not none { return was == Parcel { ..now, retired_by: none } }
+
+    at = was.transfer_count + 1
+    now == Parcel { ..was, owners: now.owners, transfer_count: at }
+      and after.transfers.read((number, at), transfer => transfer.owners_before == was.owners)
+        == true
   })
 
-  tx.guard_rule("a parcel is never rewritten", only_retires)
+  tx.guard_rule("a parcel is never rewritten", is_kept)
 
   // This compares ids exactly, unlike `guard_submitted_owners`, so that it doesn't stop an
   // operation that an earlier release accepted.

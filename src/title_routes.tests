@@ -1,0 +1,94 @@
+import server/scenarios
+import ./deeds {
+  ana, blame, divide, eva, luis, owners_of, plot, register, register_a, sale, shares, transfer,
+}
+import ./office { Office, column, refusal, with_office }
+
+with scenarios
+
+const luis_sells = `{"from":[{"id":"40.654.321","share":"1/2"}],"to":[{"id":"70000001","name":"Eva","share":"1/3"},{"id":"40-123-456","name":"A. Q.","share":"1/6"}],"document":"Escritura 7"}`
+
+test "a sale changes the owners, and leaves the mortgage in force" {
+  with_office(office => {
+    office.define_usual_fields()
+    register_a(office)
+    loan = office.record("A", "mortgage", "Agrobanco")
+    for member in [office.notary, office.admin] {
+      expect member.post("/parcels/A/transfers", luis_sells).status() == 403
+    }
+
+    item = office.registrar.post("/parcels/A/transfers", luis_sells)
+    expect item.status() == 201
+    expect item.text_at("kind") == "transfer" and item.text_at("parcel") == "A"
+    expect item.text_at("act.by") == "rosa" and item.text_at("act.document") == "Escritura 7"
+    expect luis_sells.starts_with("\{\"from\":{item.json_at("from")},\"to\":{item.json_at("to")},")
+
+    parcel = office.notary.get("/parcels/A")
+    expect shares(parcel, "owners") == "{ana}=1/2 {luis}=1/6 {eva}=1/3"
+    expect column(parcel, "owners", "name") == ["Name {ana}", "Name {luis}", "Eva"]
+    expect item.json_at("owners") == parcel.json_at("owners")
+    expect parcel.json_at("area") == "300.00" and parcel.text_at("created.document") == "Title"
+    expect column(office.notary.get("/entries/{loan}/copies"), "items", "id") == [loan]
+  })
+}
+
+test "a transfer that's refused changes nothing, and heirs share what's left" {
+  with_office(office => {
+    register_a(office)
+    _ = office.registrar.post("/parcels/A/transfers", luis_sells)
+    before = office.notary.get("/parcels/A").body
+    expect blame(transfer(office, "A", "{luis}=1/5", "{eva}=1/5")) == "409 share_too_large {luis}"
+    expect blame(transfer(office, "A", "99=1/6", "{eva}=1/6")) == "409 not_an_owner 99"
+    expect refusal(transfer(office, "A", "{luis}=1/6", "{eva}=1/7")) == "400 shares_dont_add_up"
+    expect refusal(transfer(office, "A", "{luis}=1/6", "40.654.321=1/6")) == "400 repeated_owner"
+    expect blame(transfer(office, "A", "{luis}=1/6", "40/1=1/6")) == "400 bad_request to[0].id"
+    expect blame(transfer(office, "A", "", "{eva}=1/6")) == "400 bad_request from"
+    expect blame(transfer(office, "A", "{luis}=1/6", "")) == "400 bad_request to"
+    expect transfer(office, "X", "{luis}=1/6", "{eva}=1/6").status() == 404
+    expect office.notary.get("/parcels/A").body == before
+
+    inherited = transfer(office, "A", "{luis}=1/6", "H1=2/24 H2=2/24")
+    expect shares(inherited, "to") == "H1=2/24 H2=2/24"
+    expect owners_of(office, "A") == "{ana}=1/2 {eva}=1/3 H1=1/12 H2=1/12"
+  })
+}
+
+test "a parcel isn't transferred while it's held, or once it's retired" {
+  with_office(office => {
+    office.define_usual_fields()
+    register_a(office)
+    _ = office.record("A", "well", "North well")
+    pending = divide(office, "A", [plot("B", "100", ana), plot("C", "200", luis)])
+    expect blame(transfer(office, "A", "{luis}=2/3", "{eva}=2/3")) == "409 held A"
+    expect transfer(office, "C", luis, eva).status() == 404
+
+    expect office.withdraw(pending).status() == 200
+    expect transfer(office, "A", "{luis}=2/3", "{eva}=2/3").status() == 201
+    again = divide(office, "A", [plot("B", "100", ana), plot("C", "200", eva)])
+    expect office.answer(again, [`{"piece":"B"}`]).status() == 200
+    expect blame(transfer(office, "A", "{eva}=2/3", "{luis}=2/3")) == "409 retired A"
+  })
+}
+
+test "a share isn't rounded to fit" {
+  with_office(office => {
+    register(office, "Q", "1", ana)
+    expect transfer(office, "Q", "{ana}=1/4294967311", "{eva}=1/4294967311").status() == 201
+    expect refusal(transfer(office, "Q", "{ana}=1/4294967357", "{luis}=1/4294967357"))
+      == "409 share_too_fine"
+  })
+}
+
+fn crowd(series: Str, count: Int) -> Text {
+  List.filled_by(count, i => "{series}{i}=1/{count}").join(" ")
+}
+
+test "a parcel has at most 500 owners, and a transfer's lists as many" {
+  with_office(office => {
+    register(office, "R", "1", crowd("R", 500))
+    expect refusal(transfer(office, "R", "R0=1/1000", "N=1/1000")) == "409 too_many_owners"
+    expect blame(transfer(office, "R", crowd("R", 501), "N")) == "400 bad_request from"
+    expect blame(transfer(office, "R", "R0", crowd("N", 501))) == "400 bad_request to"
+    expect transfer(office, "R", "R0=1/500", "N=1/500").int_at("owners.size") == 500
+  })
+}
