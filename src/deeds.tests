@@ -39,10 +39,25 @@ pub fn transfer(office: Office, number: Str, from: Str, to: Str) -> Reply {
   office.registrar.post("/parcels/{number}/transfers", sale(from, to))
 }
 
+fn words_json(words: Str) -> Text { json.encode(words.words().map(word => Text(word))) }
+
+// `givers` is left out if it's empty.
+fn deed(parcels: Str, givers: Str) -> Text {
+  named = if givers.is_empty() { "" } else { "\"givers\":{words_json(givers)}," }
+  "\{{parcels},{named}\"document\":\"Deed\"}"
+}
+
 // Each piece is a `plot`.
-pub fn divide(office: Office, number: Str, pieces: [Text]) -> Reply {
+pub fn divide(office: Office, number: Str, pieces: [Text], givers: Str = "") -> Reply {
   parcels = "\"parcel\":\"{number}\",\"pieces\":[{pieces.join(",")}]"
-  office.registrar.post("/divisions", "\{{parcels},\"document\":\"Deed of division\"}")
+  office.registrar.post("/divisions", deed(parcels, givers))
+}
+
+pub fn merge(office: Office, numbers: Str, into: Str, givers: Str = "") -> Reply {
+  office.registrar.post(
+    "/mergers",
+    deed("\"parcels\":{words_json(numbers)},\"into\":{into}", givers),
+  )
 }
 
 // The list at this path in a reply.

@@ -35,6 +35,22 @@ pub fn Fraction.checked_sub(self, other: Fraction) -> Fraction? {
   }
 }
 
+pub fn Fraction.times(self, factor: u64) -> Fraction {
+  Fraction { numerator: @numerator.mul(Nat.from_u64(factor)), denominator: @denominator }
+}
+
+pub fn Fraction.divided_by(self, divisor: u64) -> Fraction {
+  require divisor > 0
+
+  Fraction { numerator: @numerator, denominator: @denominator.mul(Nat.from_u64(divisor)) }
+}
+
+// Rounds down, and says whether that lost nothing.
+pub fn Fraction.whole_part(self) -> (Nat, Bool) {
+  division = @numerator.div_rem(@denominator) else panic("a denominator isn't 0")
+  (division.quotient, division.remainder.is_zero())
+}
+
 // Returns -1, 0 or 1, as this is less than, equal to or more than `other`.
 pub fn Fraction.compare(self, other: Fraction) -> Int {
   @numerator.mul(other.denominator).compare(other.numerator.mul(@denominator))

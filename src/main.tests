@@ -185,7 +185,7 @@ fn set_up_customer(name: Str) -> Customer {
   spare = admin.post("/members", new_member("{name}_spare", "notary")).text_at("id")
   for action in ["disable", "enable", "disable"] { _ = admin.post("/members/{spare}/{action}", "") }
 
-  numbers = List.filled_by(7, i => "{name.upper_ascii()}-{i}")
+  numbers = List.filled_by(10, i => "{name.upper_ascii()}-{i}")
   _ = office.register(numbers[0], "2")
   _ = office.record(numbers[0], "value", "3")
   _ = office.record(numbers[0], "well", "{name}'s well")
@@ -200,6 +200,10 @@ fn set_up_customer(name: Str) -> Customer {
   _ = office.register(numbers[6], "2")
   _ = deeds.transfer(office, numbers[6], "{deeds.ana}=1/4", "{deeds.luis}=1/8 {deeds.eva}=1/8")
   _ = deeds.transfer(office, numbers[6], "{deeds.ana}=1/9 {deeds.eva}=1/9", "{deeds.luis}=2/9")
+  halves = [7, 8].map(i => deeds.plot(numbers[i], "0.5", deeds.eva))
+  _ = deeds.divide(office, numbers[4], halves, deeds.ana)
+  both = deeds.plot(numbers[9], "2", deeds.luis)
+  _ = deeds.merge(office, "{numbers[5]} {numbers[7]} {numbers[8]}", both, "{deeds.ana} {deeds.eva}")
   leave_work_open(office, name.upper_ascii())
 
   Customer {

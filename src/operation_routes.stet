@@ -6,6 +6,7 @@ import server/saved_state { Tx }
 import server/verbs { Verbs }
 import ./access { Registrar }
 import ./entries { EntryView }
+import ./fields { Label }
 import ./land { NewParcel, ParcelNumber }
 import ./operations
 import ./paging { Page, PageSize }
@@ -43,6 +44,7 @@ data OperationView {
   kind: OperationKind,
   sources: List<Text>,
   results: List<NewParcel>,
+  givers: List<Label>?,
   submitted: Act,
   status: Status,
   closed: Act?,
@@ -54,7 +56,7 @@ OperationView is Json { writes_null = true }
 
 fn view(state: State, id: Str) -> OperationView {
   operation = error.found(state.operations.get(id))
-  Operation { kind, sources, results, submitted, status, closed } = operation
+  Operation { kind, sources, results, givers, submitted, status, closed } = operation
   open = if status == :pending { plan.open_questions(state, operation) } else { [] }
   asked = open.map(question => QuestionView {
     id: questions.id_for(question.entries),
@@ -65,7 +67,18 @@ fn view(state: State, id: Str) -> OperationView {
 
   obstacle = if status == :pending { plan.obstacle(state, operation) } else { none }
   blocked = obstacle.map(reason => Blocked.of(reason))
-  OperationView { id, kind, sources, results, submitted, status, closed, questions: asked, blocked }
+  OperationView {
+    id,
+    kind,
+    sources,
+    results,
+    givers,
+    submitted,
+    status,
+    closed,
+    questions: asked,
+    blocked,
+  }
 }
 
 fn submit(edit state: State, edit tx: Tx, operation: Operation) -> Response {
@@ -75,15 +88,23 @@ fn submit(edit state: State, edit tx: Tx, operation: Operation) -> Response {
 }
 
 type Pieces = List<NewParcel> where 2 <= it.size <= 500
-data Division is Json { parcel: ParcelNumber, pieces: Pieces, document: Document }
+
+data Division is Json {
+  parcel: ParcelNumber,
+  pieces: Pieces,
+  givers: List<Label> = [],
+  document: Document,
+}
 
 fn divide(registrar: Registrar, request: Request, body: Division) -> Response {
   for i, piece in body.pieces { land.check_owners(piece.owners, "pieces[{i}].owners") }
+  land.check_listed_once(body.givers, "givers")
   database.write(request, registrar.caller, (state, tx) => {
     operation = Operation {
       kind: :division,
       sources: [body.parcel],
       results: body.pieces,
+      givers: body.givers,
       submitted: Act(tx, body.document),
     }
 
@@ -92,15 +113,23 @@ fn divide(registrar: Registrar, request: Request, body: Division) -> Response {
 }
 
 type Sources = List<ParcelNumber> where 2 <= it.size <= 500
-data Merger is Json { parcels: Sources, into: NewParcel, document: Document }
+
+data Merger is Json {
+  parcels: Sources,
+  into: NewParcel,
+  givers: List<Label> = [],
+  document: Document,
+}
 
 fn merge(registrar: Registrar, request: Request, body: Merger) -> Response {
   land.check_owners(body.into.owners, "into.owners")
+  land.check_listed_once(body.givers, "givers")
   database.write(request, registrar.caller, (state, tx) => {
     operation = Operation {
       kind: :merger,
       sources: body.parcels.map(number => Text(number)),
       results: [body.into],
+      givers: body.givers,
       submitted: Act(tx, body.document),
     }
 

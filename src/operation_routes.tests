@@ -1,4 +1,5 @@
 import server/scenarios { Reply }
+import ./deeds
 import ./office { Office, column, refusal, with_office }
 
 with scenarios
@@ -115,15 +116,11 @@ fn owned(number: Str, area: Int, owners: [(Str, Str)]) -> Text {
 }
 
 fn divide_a(office: Office, pieces: [Text]) -> Reply {
-  body = "\{\"parcel\":\"A\",\"pieces\":[{pieces.join(",")}],\"document\":\"Will\"}"
-  office.registrar.post("/divisions", body)
+  deeds.divide(office, "A", pieces, givers: deeds.ana)
 }
 
 fn merge_b_and_c(office: Office, into: Str) -> Reply {
-  office.registrar.post(
-    "/mergers",
-    "\{\"parcels\":[\"B\",\"C\"],\"into\":{into},\"document\":\"Sale\"}",
-  )
+  deeds.merge(office, "B C", into, givers: "2")
 }
 
 fn owners_of(office: Office, number: Str) -> List<Text> {

@@ -5,6 +5,7 @@
 // has to be, so the plan is made in the change that completes it.
 import error
 import server/saved_state { Tx }
+import ./givers
 import ./land { NewParcel, SquareMeters }
 import ./plan { Draft }
 import ./promises
@@ -18,6 +19,7 @@ pub fn submit(edit state: State, edit tx: Tx, operation: Operation) -> Text {
 
   check_parcels(state, operation)
   asked = plan.questions_to_ask(state, operation)
+  givers.check(state, operation)
   id = tx.new_id()
   if asked.is_empty() {
     complete(edit state, edit tx, id, operation, Map())

@@ -80,4 +80,6 @@ pub data Operation {
   submitted: Act,
   status: Status = :pending,
   closed: Act? = none,  // who completed it or withdrew it
+  // The ids of those who may lose land by it, as they were sent. Earlier releases didn't ask.
+  givers: List<Label>? = none,
 }

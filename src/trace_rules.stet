@@ -36,11 +36,11 @@ data Turnover { retired: Map<Text, Text> = Map(), made: Map<Text, Text> = Map() 
 
 fn Turnover.new(before: State, after: State) -> Turnover {
   var turnover = Turnover {}
-  _ = after.parcels.all_changes(before.parcels, (number, _, new_parcel) => {
+  _ = after.parcels.all_changes(before.parcels, (number, old_parcel, new_parcel) => {
     parcel = new_parcel else return true
     if parcel.retired_by is some(id) {
       turnover.retired[number] = id
-    } else if parcel.made_by is some(id) {
+    } else if old_parcel is none and parcel.made_by is some(id) {
       turnover.made[number] = id
     }
 

@@ -13,8 +13,20 @@ pub data Owner is Json { id: Text, name: Text, share: Text }
 pub data NewParcel is Json { number: Text, area: Int, owners: List<Owner> }
 pub data Registration is Json { number: Text, area: Int, owners: List<Owner>, document: Text }
 pub data NewEntry is Json { field: Text, value: Text, document: Text }
-pub data Division is Json { parcel: Text, pieces: List<NewParcel>, document: Text }
-pub data Merger is Json { parcels: List<Text>, into: NewParcel, document: Text }
+
+pub data Division is Json {
+  parcel: Text,
+  pieces: List<NewParcel>,
+  givers: List<Text> = [],
+  document: Text,
+}
+
+pub data Merger is Json {
+  parcels: List<Text>,
+  into: NewParcel,
+  givers: List<Text> = [],
+  document: Text,
+}
 
 const password = "a long password"
 

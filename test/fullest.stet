@@ -68,8 +68,14 @@ fn divide(api: web.Client) {
     owners: owners(8),
   })
 
-  pending =
-    api.post_json<Operation>("/divisions", json.encode(Division { parcel, pieces, document }))
+  division = Division {
+    parcel,
+    pieces,
+    givers: owners(owner_count).map(owner => owner.id),
+    document,
+  }
+
+  pending = api.post_json<Operation>("/divisions", json.encode(division))
   complete(api, pending, pieces, longest_text(1))
 }
 

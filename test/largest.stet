@@ -56,14 +56,21 @@ fn main() {
   value = record(api, "value", largest_value)
   mortgages = List.filled_by(mortgage_count, _ => record(api, "mortgage", "m".repeat(1_000)))
 
-  division =
-    api.post_json<Operation>("/divisions", json.encode(Division { parcel: "A", pieces, document }))
+  givers = owners(500).map(owner => owner.id)
+  division = api.post_json<Operation>("/divisions", json.encode(Division {
+    parcel: "A",
+    pieces,
+    givers,
+    document,
+  }))
+
   if division.status != "completed" { panic("the division wasn't completed") }
 
   into = NewParcel { number: "M", area, owners: owners(500) }
   _ = api.post_json<Operation>("/mergers", json.encode(Merger {
     parcels: pieces.map(piece => piece.number),
     into,
+    givers: givers.first_items(90),
     document,
   }))
 
@@ -77,6 +84,7 @@ fn main() {
   again = Division {
     parcel: "M",
     pieces: pieces.map(piece => NewParcel { ..piece, number: "M{piece.number}" }),
+    givers,
     document,
   }
 

@@ -60,7 +60,8 @@ fn withdraw_and_divide(api: web.Client) {
   _ = api.post("/operations/{pending_on(api, "Y").id}/withdraw", :json(`{}`))
 
   pieces = [new_parcel("Y1", 1), new_parcel("Y2", 1)]
-  division = json.encode(Division { parcel: "Y", pieces, document: "Deed" })
+  givers = parcel(api, "Y").owners.map(owner => owner.id)
+  division = json.encode(Division { parcel: "Y", pieces, givers, document: "Deed" })
   give_well(api, api.post_json<Operation>("/divisions", division), "Y2")
 }
 
