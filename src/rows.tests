@@ -70,5 +70,6 @@ pub fn replace_parcels(edit state: State, sources: [Text], made: [(ParcelNumber,
     results,
     submitted: deed,
     status: :completed,
+    givers: some([]),
   })
 }

@@ -8,6 +8,7 @@ import ./operation_rules
 import ./promises { amount_on, is_open_on, units_of }
 import ./records { Entry, Operation, Parcel, Transfer }
 import ./state_rules
+import ./title_rules
 import ./trace_rules
 
 pub data EntryIndexes {
@@ -71,6 +72,8 @@ pub State is saved_state.Stored {
     trace_rules.guard(before, after, edit tx)
     state_rules.guard_single_values(before, after, edit tx)
     state_rules.guard_submitted_owners(before, after, edit tx)
+    title_rules.guard_transfers(before, after, edit tx)
+    title_rules.guard_operations(before, after, edit tx)
 
     // This one is also proved for every route, including any that's added later.
     is_land_conserved =

@@ -1,0 +1,85 @@
+// What keeps an owner's land theirs, checked on the rows that a change is about to save. Nothing
+// here calls conveying.stet or givers.stet, so that one bug can't be in both.
+import server/saved_state { Tx }
+import ./fractions { Fraction }
+import ./land { Owner, Share, owner_key }
+import ./records { Operation, Transfer }
+import ./state { State }
+
+// state_rules.stet sees to it that a parcel's owners only change with its next transfer.
+pub fn guard_transfers(before: State, after: State, edit tx: Tx) {
+  only_adds = after.transfers.all_old_rows(before.transfers, _ => false)
+  tx.guard_rule("a transfer is never rewritten", only_adds)
+
+  are_counted = after.transfers.all_changes(before.transfers, ((number, at), _, _) => {
+    before.parcels.read(number, parcel => parcel.transfer_count + 1) == at
+      and after.parcels.read(number, parcel => parcel.transfer_count) == at
+  })
+    and after.parcels.all_changes(before.parcels, (_, old_parcel, new_parcel) => {
+      old_parcel is not none or new_parcel?.transfer_count == 0
+    })
+
+  tx.guard_rule("a parcel counts just its own transfers", are_counted)
+
+  // A pending operation was judged by the owners that its parcels had when it was submitted.
+  are_free = after.transfers.all_changes(before.transfers, ((number, _), _, _) => {
+    after.held_by(number) is none
+  })
+
+  tx.guard_rule("a parcel that's held isn't transferred", are_free)
+
+  are_exact = after.transfers.all_changes(before.transfers, ((number, _), _, new_transfer) => {
+    transfer = new_transfer else return true
+    after.parcels.read(number, parcel => is_balanced(transfer, parcel.owners)) == true
+  })
+
+  tx.guard_rule("a transfer moves just the shares that it lists", are_exact)
+}
+
+// What each person had and received is what they have and gave.
+fn is_balanced(transfer: Transfer, owners_after: [Owner]) -> Bool {
+  var came = Tally(), went = Tally()
+  for owner in transfer.owners_before + transfer.to { add(edit came, owner.id, owner.share) }
+  for owner in owners_after { add(edit went, owner.id, owner.share) }
+  for giver in transfer.from { add(edit went, giver.id, giver.share) }
+
+  came.size == went.size and came.all((key, sum) => went.get(key)?.compare(sum) == 0)
+}
+
+// One that was pending under an earlier release isn't new, so it can still be completed.
+pub fn guard_operations(before: State, after: State, edit tx: Tx) {
+  robs_nobody = after.operations.all_changes(
+    before.operations,
+    (_, old_operation, new_operation) => {
+      operation = new_operation else return true
+      old_operation is not none or names_each_loser(after, operation)
+    },
+  )
+
+  tx.guard_rule("nobody loses land by a new operation unless it names them", robs_nobody)
+}
+
+fn names_each_loser(state: State, operation: Operation) -> Bool {
+  givers = Set.of((operation.givers else return false).map(id => owner_key(id)))
+  var had = Tally(), has = Tally()
+  for number in operation.sources {
+    parcel = state.parcels.get(number) else return false
+    for owner in parcel.owners {
+      if not givers.has(owner.key()) { add(edit had, owner.id, owner.share, parcel.area.units) }
+    }
+  }
+
+  for new in operation.results {
+    for owner in new.owners { add(edit has, owner.id, owner.share, new.area.units) }
+  }
+
+  had.all((key, sum) => has.get(key) is some(left) and left.compare(sum) >= 0)
+}
+
+// By owner's key.
+type Tally = Map<Text, Fraction>
+
+fn add(edit tally: Tally, id: Str, share: Share, weight: Int = 1) {
+  edit sum = tally.get_or_insert_by(owner_key(id), () => Fraction.zero())
+  sum = sum.add(share.fraction().times(u64(weight)))
+}

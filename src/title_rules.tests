@@ -1,0 +1,118 @@
+// Each test spoils a fair transfer or operation in one way, and expects the rule against that.
+import ./fields { Label }
+import ./land { NewParcel, Owners }
+import ./records { Parcel }
+import ./rows { broken_rule, deed, giver, owner, parcel_of }
+
+fn with_parcel_a() -> State {
+  var state = State {}
+  state.parcels.put("A", Parcel { ..parcel_of(3), owners: [owner("1", "1/3"), owner("2", "2/3")] })
+  state
+}
+
+// Owner 2 gives a third to owner 3.
+fn sell(edit state: State) {
+  parcel = state.parcels.get("A") else panic("A is registered")
+  (from, to) = (giver("2.", "1/3"), owner("3", "1/3"))
+  state.transfers.put(("A", 1), Transfer {
+    from: [from],
+    to: [to],
+    act: deed,
+    owners_before: parcel.owners,
+  })
+
+  owners: Owners = [owner("1", "1/3"), owner("2", "1/3"), to]
+  state.parcels.put("A", Parcel { ..parcel, owners, transfer_count: 1 })
+}
+
+fn rule_against_sale(spoil: fn(edit State)) -> Text {
+  broken_rule(with_parcel_a(), :registrar, state => {
+    sell(edit state)
+    spoil(edit state)
+  })
+}
+
+test "only a registrar transfers land" {
+  expect rule_against_sale(_ => {}) == ""
+  expect broken_rule(with_parcel_a(), each(:notary, :administrator), state => sell(edit state))
+    == "only a registrar changes parcels"
+}
+
+test "a transfer keeps the owners that it replaced, and changes nothing else of its parcel" {
+  rule = "a parcel is never rewritten"
+  expect rule_against_sale(state => {
+    _ = state.transfers.update(("A", 1), transfer => { transfer.owners_before.reverse() })
+  }) == rule
+
+  expect rule_against_sale(state => {
+    _ = state.parcels.update("A", parcel => { parcel.created.document = "Another" })
+  }) == rule
+
+  var retired = with_parcel_a()
+  _ = retired.parcels.update("A", parcel => { parcel.retired_by = "op" })
+  expect broken_rule(retired, :registrar, state => sell(edit state)) == rule
+}
+
+test "a transfer is never rewritten" {
+  rule = "a transfer is never rewritten"
+  var sold = with_parcel_a()
+  sell(edit sold)
+  expect broken_rule(sold, :registrar, state => state.transfers.remove(("A", 1))) == rule
+  expect broken_rule(sold, :registrar, state => {
+    _ = state.transfers.update(("A", 1), transfer => { transfer.act.by = "raul" })
+  }) == rule
+}
+
+test "a parcel counts just its own transfers" {
+  rule = "a parcel counts just its own transfers"
+  key = each(("A", 0), ("A", 2), ("B", 1))
+  expect rule_against_sale(state => {
+    state.transfers.put(key, state.transfers.get(("A", 1)) else panic("it was just added"))
+  }) == rule
+
+  expect rule_against_sale(state => {
+    state.parcels.put("B", Parcel { ..parcel_of(1), transfer_count: 1 })
+  }) == rule
+}
+
+test "a transfer moves just the shares that it lists" {
+  owners: Owners = each(
+    [owner("1", "1/6"), owner("2", "1/2"), owner("3", "1/3")],
+    [owner("1", "1/3"), owner("2", "1/6"), owner("3", "1/2")],
+    [owner("4", "1/3"), owner("2", "1/3"), owner("3", "1/3")],
+    [owner("1", "1/3"), owner("2", "2/3")],
+  )
+  expect rule_against_sale(state => {
+    _ = state.parcels.update("A", parcel => { parcel.owners = owners })
+  }) == "a transfer moves just the shares that it lists"
+}
+
+// Owner 1 gets the first piece, and owner 2 the rest.
+fn partition(first_area: land.Area, rest: land.Area, givers: List<Label>?) -> Operation {
+  results = [
+    NewParcel { number: "B", area: first_area, owners: [owner("1", "1")] },
+    NewParcel { number: "C", area: rest, owners: [owner("2", "1")] },
+  ]
+
+  Operation { kind: :division, sources: ["A"], results, submitted: deed, givers }
+}
+
+test "a parcel that's held isn't transferred" {
+  var held = with_parcel_a()
+  held.operations.put("op", partition(1, 2, some([])))
+  expect broken_rule(held, :registrar, state => sell(edit state))
+    == "a parcel that's held isn't transferred"
+}
+
+fn rule_against(operation: Operation) -> Text {
+  broken_rule(with_parcel_a(), :registrar, state => state.operations.put("op", operation))
+}
+
+test "nobody loses land by a new operation unless it names them" {
+  rule = "nobody loses land by a new operation unless it names them"
+  expect rule_against(partition(1, 2, some([]))) == ""
+  expect rule_against(partition(1.01, 1.99, some(["2."]))) == ""
+  expect rule_against(partition(1.01, 1.99, some(["1"]))) == rule
+  expect rule_against(partition(0.99, 2.01, some([]))) == rule
+  expect rule_against(partition(1, 2, none)) == rule
+}
