@@ -70,5 +70,10 @@ pub fn owners_of(office: Office, number: Str) -> Text {
   shares(office.notary.get("/parcels/{number}"), "owners")
 }
 
+// The parcels that a search for this id finds, as in "A=1/2 B=1/1".
+pub fn holdings_of(office: Office, id: Str) -> Text {
+  shares(office.notary.get("/parcels?limit=200&owner={id.percent_encode()}"), "items", "number")
+}
+
 // The status, the code and the field of an error, as in "409 not_an_owner 99".
 pub fn blame(reply: Reply) -> Text { "{office.refusal(reply)} {reply.text_at("field")}" }

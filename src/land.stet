@@ -74,6 +74,12 @@ pub fn are_told_apart(owners: [Owner]) -> Bool {
     and Set.of(owners.map(owner => owner.key())).size == owners.size
 }
 
+// One whom an earlier release listed twice holds the sum.
+pub fn share_of(owners: [Owner], key: Str) -> Fraction {
+  shares = owners.filter_map(owner => if owner.key() == key { some(owner.share) } else { none })
+  if shares is [only] { only.fraction() } else { total(shares).in_lowest_terms() }
+}
+
 pub const max_owners = 500
 
 pub type Owners = List<Owner> where 1 <= it.size <= max_owners

@@ -6,7 +6,7 @@ import server/verbs { Verbs }
 import ./access { Registrar }
 import ./entries { EntryView }
 import ./land { Area, Owner, Owners, ParcelNumber }
-import ./paging { Page, Wanted }
+import ./paging { Page, PageSize }
 import ./records { Act, Document, Parcel }
 import ./state { database, State }
 
@@ -16,7 +16,12 @@ pub fn add_routes(edit router: http.Router<Text>) {
   router.read("GET /parcels/:number", show)
 }
 
-data ParcelSummary is Json { number: Text, area: Area, is_current: Bool }
+// Only a search by owner shows a `share`.
+data ParcelSummary is Json { number: Text, area: Area, is_current: Bool, share: Text? = none }
+
+fn summary(number: Str, parcel: Parcel) -> ParcelSummary {
+  ParcelSummary { number, area: parcel.area, is_current: parcel.retired_by is none }
+}
 
 data ParcelView {
   number: Text,
@@ -58,12 +63,23 @@ fn register(registrar: Registrar, request: Request, body: Registration) -> Respo
   })
 }
 
-fn list(_: SignedIn<Text>, request: Request, wanted: Wanted) -> Page<ParcelSummary> {
+data Search { owner: Text?, from: Text = "", limit: PageSize = 50 }
+
+// An empty `owner` is searched for, since a list of every parcel would pass for one person's.
+Search is http.Query { null_is_none = false }
+
+fn list(_: SignedIn<Text>, request: Request, search: Search) -> Page<ParcelSummary> {
   database.read(request, state => {
-    Page.of(state.parcels.all().page(wanted.from, wanted.limit, (number, parcel) => ParcelSummary {
-      number,
-      area: parcel.area,
-      is_current: parcel.retired_by is none,
+    id = search.owner else return Page.of(
+      state.parcels.all()
+        .page(search.from, search.limit, (number, parcel) => summary(number, parcel))
+    )
+
+    key = land.owner_key(id)
+    rows = state.parcels.all_with_key(it => it.owner, key)
+    Page.of(rows.page(search.from, search.limit, (number, parcel) => ParcelSummary {
+      ..summary(number, parcel),
+      share: "{land.share_of(parcel.owners, key)}",
     }))
   })
 }

@@ -1,4 +1,5 @@
 import server/scenarios
+import ./deeds { holdings_of, shares }
 import ./office { refusal, with_office }
 
 with scenarios
@@ -76,5 +77,25 @@ test "an id is one owner's however it's punctuated, and its leading zeros count"
     owners = each(halves, [("40.123.456", "1")])
     expect office.registrar.post("/parcels", owned_by(owners)).status() == 201
     expect office.notary.get("/parcels/P-1").text_at("owners.0.id") == owners[0].0
+  })
+}
+
+test "a search by owner finds just their parcels, in any spelling, a page at a time" {
+  with_office(office => {
+    for (number, owners) in [("A", "ce-1=2/4 9=1/2"), ("B", "ce-10"), ("C", "9=2/3 C.E.1=1/3")] {
+      deeds.register(office, number, "1", owners)
+    }
+
+    expect holdings_of(office, "CE 1") == "A=2/4 C=1/3"
+    first = office.admin.get("/parcels?owner=ce1&limit=1")
+    second = office.registrar.get("/parcels?owner=ce1&limit=1&from={first.text_at("next")}")
+    expect shares(first, "items", "number") == "A=2/4"
+    expect second.body
+      == `{"items":[{"number":"C","area":1.00,"is_current":true,"share":"1/3"}],"next":null}`
+    expect not office.notary.get("/parcels?from=").contains("share")
+
+    for id in ["ce", "0ce1", "ce/1", "Ñ", "", " ", "-", "\u{0}", "1".repeat(30_000)] {
+      expect holdings_of(office, id) == ""
+    }
   })
 }

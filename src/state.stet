@@ -11,6 +11,17 @@ import ./state_rules
 import ./title_rules
 import ./trace_rules
 
+pub data ParcelIndexes {
+  owner: store.Index<Text>,  // by each owner's key, for the parcels that are current
+}
+
+pub ParcelIndexes is store.Indexes<Text, Parcel> {
+  fn add_keys(edit self, _number: Text, parcel: Parcel) {
+    if parcel.retired_by is not none { return }
+    for owner in parcel.owners { @owner.add(owner.key()) }
+  }
+}
+
 pub data EntryIndexes {
   parcel: store.Index<Text>,
   field: store.Index<Text>,
@@ -46,8 +57,9 @@ pub OperationIndexes is store.Indexes<Text, Operation> {
 }
 
 pub type State {
-  pub fields: store.Table<Text, Field> = store.Table(),    // by key
-  pub parcels: store.Table<Text, Parcel> = store.Table(),  // by number
+  pub fields: store.Table<Text, Field> = store.Table(),  // by key
+  // by number
+  pub parcels: store.Table<Text, Parcel, store.InMemory, ParcelIndexes> = store.Table(),
   pub entries: store.Table<Text, Entry, store.InMemory, EntryIndexes> = store.Table(),
   pub operations: store.Table<Text, Operation, store.InMemory, OperationIndexes> = store.Table(),
   // by parcel, and then counted from 1

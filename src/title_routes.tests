@@ -1,6 +1,7 @@
 import server/scenarios
 import ./deeds {
-  ana, blame, divide, eva, luis, owners_of, plot, register, register_a, sale, shares, transfer,
+  ana, blame, divide, eva, holdings_of, luis, owners_of, plot, register, register_a, sale, shares,
+  transfer,
 }
 import ./office { Office, column, refusal, with_office }
 
@@ -50,6 +51,7 @@ test "a transfer that's refused changes nothing, and heirs share what's left" {
     inherited = transfer(office, "A", "{luis}=1/6", "H1=2/24 H2=2/24")
     expect shares(inherited, "to") == "H1=2/24 H2=2/24"
     expect owners_of(office, "A") == "{ana}=1/2 {eva}=1/3 H1=1/12 H2=1/12"
+    expect holdings_of(office, luis) == "" and holdings_of(office, "40.123.456") == "A=1/2"
   })
 }
 
@@ -67,6 +69,7 @@ test "a parcel isn't transferred while it's held, or once it's retired" {
     again = divide(office, "A", [plot("B", "100", ana), plot("C", "200", eva)])
     expect office.answer(again, [`{"piece":"B"}`]).status() == 200
     expect blame(transfer(office, "A", "{eva}=2/3", "{luis}=2/3")) == "409 retired A"
+    expect holdings_of(office, ana) == "B=1/1" and holdings_of(office, eva) == "C=1/1"
   })
 }
 
