@@ -75,5 +75,17 @@ pub fn holdings_of(office: Office, id: Str) -> Text {
   shares(office.notary.get("/parcels?limit=200&owner={id.percent_encode()}"), "items", "number")
 }
 
+// Each item of a chain of title as JSON, from all of its pages.
+pub fn chain_of(office: Office, number: Str, limit: Int = 200) -> List<Text> {
+  var items = List<Text>(), from = ""
+  loop {
+    page = office.notary.get("/parcels/{number}/title?limit={limit}&from={from}")
+    expect page.int_at("items.size") <= limit
+    items.append(List.filled_by(page.int_at("items.size"), i => page.json_at("items.{i}")))
+    if page.json_at("next") == "null" { return items }
+    from = page.text_at("next")
+  }
+}
+
 // The status, the code and the field of an error, as in "409 not_an_owner 99".
 pub fn blame(reply: Reply) -> Text { "{office.refusal(reply)} {reply.text_at("field")}" }

@@ -1,16 +1,22 @@
-// The routes for selling or inheriting land.
+// The routes for selling or inheriting land, and for tracing its owners.
+import bytes
 import json { Json }
-import server/http { Request, Response }
+import server/http { Request, Response, SignedIn }
 import server/verbs { Verbs }
 import ./access { Registrar }
 import ./conveying
 import ./land { Givers, Owners, ParcelNumber }
+import ./paging { Page, Wanted }
 import ./records { Act, Document }
-import ./state { database }
-import ./titles
+import ./state { database, State }
+import ./titles { Item, Step }
+
+// An item may list 1,500 people, so a full page of them mightn't fit in a request's memory.
+const max_page_bytes = 4 << 20
 
 pub fn add_routes(edit router: http.Router<Text>) {
   router.write("POST /parcels/:number/transfers", convey)
+  router.read("GET /parcels/:number/title", title)
 }
 
 data NewTransfer is Json { from: Givers, to: Owners, document: Document }
@@ -26,4 +32,26 @@ fn convey(
     step = titles.transfer(edit state, number, body.from, body.to, Act(tx, body.document))
     http.json_of(201, titles.view(state, step))
   })
+}
+
+fn title(_: SignedIn<Text>, request: Request, number: ParcelNumber, wanted: Wanted) -> Page<Item> {
+  database.read(request, state => page(state, titles.chain(state, number), wanted))
+}
+
+// A chain only grows at its front, so the last step on a page does for a cursor.
+fn cursor(step: Step) -> Text { "{step.parcel}.{step.at}" }
+
+fn page(state: State, steps: [Step], wanted: Wanted) -> Page<Item> {
+  last = steps.find_where(step => cursor(step) == wanted.from)
+  rest = if last is some(at) { steps[at + 1..] } else { steps }
+  var items = List<Item>(), size = 0
+  for step in rest.first_items(wanted.limit) {
+    item = titles.view(state, step)
+    size += bytes.memory_size(item) else panic("an item is plain data")
+    items.push(item)
+    if size >= max_page_bytes { break }
+  }
+
+  next: Text? = if items.size < rest.size { cursor(rest[items.size - 1]) } else { none }
+  Page { items, next }
 }

@@ -1,6 +1,9 @@
-// A parcel's title: the transfers that change its owners, and the items that show them.
+// A parcel's title: the transfers that change its owners, and the chain that leads back from it to
+// the land's registration.
+import error
 import json { Json }
 import ./conveying
+import ./fields { Label }
 import ./land { Giver, Givers, Owner, Owners }
 import ./records { Act, Parcel, Transfer }
 import ./state { State }
@@ -25,19 +28,70 @@ fn owners_after(state: State, step: Step) -> Owners {
     else panic("parcels are never removed")
 }
 
-type ItemKind = transfer
+// Returns the steps of a parcel and of all its ancestors, each before those that it rests on.
+pub fn chain(state: State, number: Str) -> List<Step> {
+  if not state.parcels.has(number) { fail error.not_found() }
 
+  // An operation's old parcels were all made before it was submitted, which is when it got its id.
+  // Ids keep that order even if the clock is set back. Registered parcels have none, and go last.
+  newest_first =
+    lineage(state, number).sorted_by(parcel => (state.made_by(parcel) else "", parcel)).reversed()
+  newest_first.flat_map(parcel => {
+    count =
+      state.parcels.read(parcel, row => row.transfer_count) else panic("parcels are never removed")
+    List.filled_by(count + 1, i => Step { parcel, at: count - i })
+  })
+}
+
+// Land that's divided and rejoined reaches one operation by many paths, so each is visited only
+// once. No two operations retire the same parcel.
+fn lineage(state: State, number: Str) -> List<Text> {
+  var found = List<Text>(), seen = Set<Text>(), waiting: List<Text> = [number]
+  while waiting.pop() is some(next) {
+    if state.made_by(next) is some(id) and not seen.has(id) {
+      seen.add(id)
+      waiting.append(
+        state.operations.read(id, operation => operation.sources)
+          else panic("operations are never removed")
+      )
+    }
+
+    found.push(next)
+  }
+
+  found
+}
+
+type ItemKind = registration | division | merger | transfer
+
+// A field that's none is left out. `givers` is null for an operation from before there were any.
 pub data Item is Json {
   kind: ItemKind,
   parcel: Text,
   act: Act,
   owners: List<Owner>,
-  from: List<Giver>,
-  to: List<Owner>,
+  operation: Text? = none,
+  givers: List<Label>?? = none,
+  from: List<Giver>? = none,
+  to: List<Owner>? = none,
 }
 
 pub fn view(state: State, step: Step) -> Item {
-  Transfer { from, to, act, .. } =
-    state.transfers.get((step.parcel, step.at)) else panic("transfers are never removed")
-  Item { kind: :transfer, parcel: step.parcel, act, owners: owners_after(state, step), from, to }
+  (parcel, owners) = (step.parcel, owners_after(state, step))
+  if step.at > 0 {
+    Transfer { from, to, act, .. } =
+      state.transfers.get((parcel, step.at)) else panic("transfers are never removed")
+    return Item { kind: :transfer, parcel, act, owners, from, to }
+  }
+
+  act = state.parcels.read(parcel, row => row.created) else panic("parcels are never removed")
+  id = state.made_by(parcel) else return Item { kind: :registration, parcel, act, owners }
+  state.operations.read(id, operation => {
+    kind: ItemKind = match operation.kind {
+      :division => :division
+      :merger => :merger
+    }
+
+    Item { kind, parcel, act, owners, operation: id, givers: some(operation.givers) }
+  }) else panic("operations are never removed")
 }

@@ -1,0 +1,79 @@
+import server/scenarios { Reply, kill, start }
+import ./deeds { ana, chain_of, divide, eva, luis, merge, plot, register, shares }
+import ./office { Office, with_office }
+
+with scenarios
+
+fn outline(page: Reply) -> List<Text> {
+  List.filled_by(page.int_at("items.size"), i => {
+    (kind, parcel) = (page.text_at("items.{i}.kind"), page.text_at("items.{i}.parcel"))
+    "{kind} {parcel} {shares(page, "items.{i}.owners")}"
+  })
+}
+
+fn members_of(item: Str) -> Text { json.decode<Map<Text, json.RawJson>>(item).keys().join(" ") }
+
+test "a notary traces a joined parcel's owners back to the registration" {
+  with_office(office => {
+    register(office, "P", "300", ana)
+    sale = deeds.transfer(office, "P", ana, luis)
+    division = divide(office, "P", [plot("B", "100", luis), plot("C", "200", luis)])
+    _ = deeds.transfer(office, "C", luis, eva)
+    merger = merge(office, "B C", plot("D", "300", "{luis}=1/3 {eva}=2/3"), "70.000.001")
+
+    title = office.notary.get("/parcels/D/title")
+    expect outline(title) == [
+      "merger D {luis}=1/3 {eva}=2/3",
+      "transfer C {eva}=1/1",
+      "division C {luis}=1/1",
+      "division B {luis}=1/1",
+      "transfer P {luis}=1/1",
+      "registration P {ana}=1/1",
+    ]
+
+    expect title.text_at("items.0.operation") == merger.text_at("id")
+    expect title.json_at("items.0.givers") == `["70.000.001"]`
+    expect title.json_at("items.0.act") == office.notary.get("/parcels/D").json_at("created")
+    expect title.json_at("items.2.givers") == "[]"
+
+    items = chain_of(office, "D")
+    expect items[4] == sale.body
+    expect members_of(items[0]) == "kind parcel act owners operation givers"
+    expect members_of(items[4]) == "kind parcel act owners from to"
+    expect members_of(items[5]) == "kind parcel act owners"
+    expect chain_of(office, "D", limit: 1) == items
+    expect chain_of(office, "B") == items[3..]
+
+    kill()
+    start([])
+    expect chain_of(office, "D") == items
+    expect shares(office.notary.get("/operations/{division.text_at("id")}"), "results.1.owners")
+      == "{luis}=1/1"
+    expect office.notary.get("/parcels/X/title").status() == 404
+  })
+}
+
+test "a transfer between two pages neither repeats nor skips an item" {
+  with_office(office => {
+    register(office, "P", "1", "0")
+    for i in 0..11 { _ = deeds.transfer(office, "P", "{i}", "{i + 1}") }
+    first = office.notary.get("/parcels/P/title?limit=10")
+    expect deeds.transfer(office, "P", "11", "12").status() == 201
+    second = office.notary.get("/parcels/P/title?from={first.text_at("next")}")
+    expect outline(first) == List.filled_by(10, i => "transfer P {11 - i}=1/1")
+    expect outline(second) == ["transfer P 1=1/1", "registration P 0=1/1"]
+  })
+}
+
+test "a chain has each item once, however many paths lead to it" {
+  with_office(office => {
+    _ = office.register("P0", "2")
+    for i in 0..40 {
+      _ = office.divide("P{i}", [("L{i}", "1"), ("R{i}", "1")])
+      _ = office.merge(["L{i}", "R{i}"], "P{i + 1}", "2")
+    }
+
+    items = chain_of(office, "P40", limit: 50)
+    expect items.size == 121 and Set.of(items).size == 121
+  })
+}
