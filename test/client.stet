@@ -12,6 +12,8 @@ data Session is Json { token: Text }
 pub data Owner is Json { id: Text, name: Text, share: Text }
 pub data NewParcel is Json { number: Text, area: Int, owners: List<Owner> }
 pub data Registration is Json { number: Text, area: Int, owners: List<Owner>, document: Text }
+pub data Giver is Json { id: Text, share: Text }
+pub data Transfer is Json { from: List<Giver>, to: List<Owner>, document: Text }
 pub data NewEntry is Json { field: Text, value: Text, document: Text }
 
 pub data Division is Json {
@@ -29,6 +31,10 @@ pub data Merger is Json {
 }
 
 const password = "a long password"
+
+pub fn check(holds: Bool, what: Literal) {
+  if not holds { panic(what) }
+}
 
 pub fn start() -> exec.Child {
   program = settings.program("PROGRAM") else panic("PROGRAM isn't set")

@@ -8,7 +8,7 @@ import exec
 import io
 import json { Json }
 import web
-import ./client { Division, Merger, NewParcel, Owner, log_in, start }
+import ./client { Division, Merger, NewParcel, Owner, check, log_in, start }
 
 const journal: [u8] = embed "old_data/state.0"
 
@@ -20,10 +20,6 @@ data Answer is Json { piece: Text }
 data Answered is Json { answers: Map<Text, Answer> }
 data Member is Json { id: Text, name: Text, role: Text }
 data Members is Json { items: List<Member> }
-
-fn check(holds: Bool, what: Literal) {
-  if not holds { panic(what) }
-}
 
 fn parcel(api: web.Client, number: Str) -> Parcel { api.get_json<Parcel>("/parcels/{number}") }
 
