@@ -77,9 +77,12 @@ fn list(_: SignedIn<Text>, request: Request, search: Search) -> Page<ParcelSumma
 
     key = land.owner_key(id)
     rows = state.parcels.all_with_key(it => it.owner, key)
-    Page.of(rows.page(search.from, search.limit, (number, parcel) => ParcelSummary {
-      ..summary(number, parcel),
-      share: "{land.share_of(parcel.owners, key)}",
+    Page.of(rows.page(search.from, search.limit, (number, parcel) => {
+      if parcel.retired_by is not none { return none }
+      some(ParcelSummary {
+        ..summary(number, parcel),
+        share: "{land.share_of(parcel.owners, key)}",
+      })
     }))
   })
 }

@@ -11,13 +11,12 @@ import ./state_rules
 import ./title_rules
 import ./trace_rules
 
-pub data ParcelIndexes {
-  owner: store.Index<Text>,  // by each owner's key, for the parcels that are current
-}
+// `owner` has each owner's key. A retired parcel stays in it, since taking out the 250,000 keys of
+// the largest merger would hold up other writers for seconds.
+pub data ParcelIndexes { owner: store.Index<Text> }
 
 pub ParcelIndexes is store.Indexes<Text, Parcel> {
   fn add_keys(edit self, _number: Text, parcel: Parcel) {
-    if parcel.retired_by is not none { return }
     for owner in parcel.owners { @owner.add(owner.key()) }
   }
 }
