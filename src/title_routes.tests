@@ -1,3 +1,4 @@
+import tasks
 import server/scenarios
 import ./deeds {
   ana, blame, divide, eva, holdings_of, luis, owners_of, plot, register, register_a, sale, shares,
@@ -93,5 +94,47 @@ test "a parcel has at most 500 owners, and a transfer's lists as many" {
     expect blame(transfer(office, "R", crowd("R", 501), "N")) == "400 bad_request from"
     expect blame(transfer(office, "R", "R0", crowd("N", 501))) == "400 bad_request to"
     expect transfer(office, "R", "R0=1/500", "N=1/500").int_at("owners.size") == 500
+  })
+}
+
+// `simulate` runs each of these many times. With `only: []`, just the order of the tasks changes.
+test "when a share is sold twice at once, and its parcel divided, only one deed has it" {
+  with_office(office => {
+    office.define_usual_fields()
+    register_a(office)
+    if each(false, true) { _ = office.record("A", "well", "North well") }
+    accepted = simulate(only: [], () => tasks.map_index(3, i => {
+      reply = match i {
+        0 => transfer(office, "A", "{luis}=1/2", "{eva}=1/2")
+        1 => transfer(office, "A", "{luis}=1/2", "H1=1/2")
+        else => divide(office, "A", [plot("B", "100", ana), plot("C", "200", luis)], luis)
+      }
+
+      expect reply.status() is 201 | 202 | 409
+      reply.status() != 409
+    }))
+
+    expect accepted.count(it => it) == 1
+    buyer = if accepted[0] { eva } else { "H1" }
+    expect owners_of(office, "A")
+      == if accepted[2] { "{ana}=1/3 {luis}=2/3" } else { "{ana}=1/3 {luis}=1/6 {buyer}=1/2" }
+  })
+}
+
+// This tries a crash, a power loss, a full disk and a failed sync at each write in turn.
+test "whatever fails, a transfer is saved whole or not at all, and a retry doesn't repeat it" {
+  with_office(office => {
+    register_a(office)
+    registrar = office.registrar.with_header("idempotency-key", "k")
+    body = sale("{luis}=1/6", "{eva}=1/6")
+    reply = simulate(() => registrar.post("/parcels/A/transfers", body))
+
+    is_sold = holdings_of(office, eva) != ""
+    if reply.end is :status(201) { expect is_sold }
+    expect deeds.chain_of(office, "A").size == if is_sold { 2 } else { 1 }
+
+    expect registrar.post("/parcels/A/transfers", body).status() == 201
+    expect owners_of(office, "A") == "{ana}=1/3 {luis}=1/2 {eva}=1/6"
+    expect deeds.chain_of(office, "A").size == 2
   })
 }
