@@ -1,11 +1,13 @@
-// An operation that's within the limits in NOTES.md can be completed, even if it's at all of them
-// at once. So the server's own limits, on a change's size, memory and time, never get in its way.
+// An operation or a transfer that's within the limits in NOTES.md can be completed, even if it's at
+// all of them at once. So the server's own limits, on a change's size, memory and time, never get
+// in its way.
 import exec
 import json { Json }
 import tasks
 import web
 import ./client {
-  Division, Merger, NewEntry, NewParcel, Owner, Registration, add_registrar, define, log_in, start,
+  Division, Giver, Merger, NewEntry, NewParcel, Owner, Registration, Transfer, check, add_registrar,
+  define, log_in, start,
 }
 
 data Question is Json { id: Text }
@@ -14,10 +16,13 @@ data Entry is Json { id: Text }
 data Parcel is Json { entries: List<Entry> }
 data Answer is Json { values: Map<Text, Text?> }
 data Answered is Json { answers: Map<Text, Answer> }
+data Item is Json { kind: Text }
+data Chain is Json { items: List<Item>, next: Text? }
 
 const parcel_count = 500
 const owner_count = 500
 const entries_per_parcel = 10_000 / parcel_count
+const sale_count = 200
 const document = "d".repeat(200)
 
 fn number(series: Str, i: Int) -> Text { "{series}{i.zero_pad(39)}" }
@@ -96,6 +101,37 @@ fn merge(api: web.Client) {
   complete(api, pending, [into], none)
 }
 
+// Each pair of them has 1/250 between them, over a denominator of its own that's near the largest.
+fn finest_owners(series: Int) -> List<Owner> {
+  List.filled_by(owner_count, i => {
+    pair = (1 << 56) - u64(i / 2)
+    Owner {
+      id: (series * owner_count + i).zero_pad(200),
+      name: "n".repeat(200),
+      share: "{if i % 2 == 0 { 1 } else { pair - 1 }}/{pair * 250}",
+    }
+  })
+}
+
+// Each time, 500 owners of the joined parcel sell to 500 others. That fills a page of its chain.
+fn sell(api: web.Client) {
+  for series in 1..=sale_count {
+    sellers = if series == 1 { owners(owner_count) } else { finest_owners(series - 1) }
+    from = sellers.map(owner => Giver { id: owner.id, share: owner.share })
+    transfer = Transfer { from, to: finest_owners(series), document }
+    _ = api.post("/parcels/{number("N", 0)}/transfers", :json(json.encode(transfer)))
+  }
+}
+
+fn count_title_items(api: web.Client) -> Int {
+  var count = 0, from = ""
+  loop {
+    page = api.get_json<Chain>("/parcels/{number("N", 0)}/title?limit=200&from={from}")
+    count += page.items.size
+    from = page.next else return count
+  }
+}
+
 fn set_up_office() {
   admin = log_in("admin")
   mortgage = `{"label":"Mortgage","kind":{"type":"text"},"on_split":"every_piece","on_merge":"keep_all","follows_land":true}`
@@ -111,6 +147,7 @@ fn main() {
   api = log_in("rosa")
   divide(api)
   merge(api)
+  sell(api)
 
   // What was saved can be read back.
   _ = exec.stop(server, :kill, 0s)
@@ -119,5 +156,6 @@ fn main() {
     panic("the joined parcel has the wrong entries")
   }
 
+  check(count_title_items(api) == sale_count + 1 + parcel_count, "the chain has the wrong items")
   if exec.stop(server, :term, 10s) is not :exited(0) { panic("the server didn't stop cleanly") }
 }
