@@ -1,6 +1,6 @@
 // The words in which claims state the spec's promises. None of this runs. It speaks of a table's
 // rows and not of its indexes, so an entry that the code failed to look up still counts.
-import ./land { NewParcel }
+import ./land { NewParcel, Owners }
 import ./plan { Draft }
 import ./records { Entry, Operation, Parcel }
 import ./state { State }
@@ -84,6 +84,27 @@ spec fn is_transferred(after: State, number: Text, was: Parcel, now: Parcel) -> 
     and was == Parcel { ..now, owners: was.owners, transfer_count: was.transfer_count }
     and now.transfer_count == was.transfer_count + 1
     and after.transfers.row((number, now.transfer_count))?.owners_before == was.owners
+}
+
+// No transfer is changed or removed, and each step of a chain of title keeps its owners.
+pub spec fn titles_are_kept(before: State, after: State) -> Bool {
+  every key: (Text, Int) {
+    if before.transfers.row(key) is some(was) { after.transfers.row(key) == was }
+  }
+    and every number: Text {
+      every at: Int {
+        if before.parcels.row(number) is some(was) and 0 <= at <= was.transfer_count {
+          owners_at(after, number, at) == owners_at(before, number, at)
+        }
+      }
+    }
+}
+
+// A parcel's owners once it had been transferred `at` times.
+pub spec fn owners_at(state: State, number: Text, at: Int) -> Owners? {
+  parcel = state.parcels.row(number) else return none
+  if at == parcel.transfer_count { return parcel.owners }
+  state.transfers.row((number, at + 1))?.owners_before
 }
 
 // An entry can end, but only once, and is never otherwise changed or removed. A burden only ends by

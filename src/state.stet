@@ -98,6 +98,7 @@ pub State is saved_state.Stored {
     if not tx.skips_proof {
       proved require promises.land_only_changes_fairly(before, after)
       proved require promises.parcels_are_kept(before, after)
+      proved require promises.titles_are_kept(before, after)
       proved require promises.entries_are_kept(before, after)
       proved require promises.new_entries_are_traced(before, after)
       proved require promises.behaviors_are_kept(before, after)
@@ -194,4 +195,8 @@ pub spec fn State.has_in_force(self, id: Str) -> Bool {
 
 pub fn State.made_by(self, number: Str) -> Text? {
   @parcels.read(number, parcel => parcel.made_by) else panic("parcels are never removed")
+}
+
+pub fn State.transfer_count(self, number: Str) -> Int {
+  @parcels.read(number, parcel => parcel.transfer_count) else panic("parcels are never removed")
 }

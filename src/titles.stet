@@ -5,6 +5,7 @@ import json { Json }
 import ./conveying
 import ./fields { Label }
 import ./land { Giver, Givers, Owner, Owners }
+import ./promises
 import ./records { Act, Parcel, Transfer }
 import ./state { State }
 
@@ -21,11 +22,15 @@ pub fn transfer(edit state: State, number: Str, from: Givers, to: Owners, act: A
   Step { parcel: number, at }
 }
 
-// The owners that a step left are those that the next transfer found, or else the parcel's own.
+// The last step left the parcel's own owners, and any other left those that the next one found.
 fn owners_after(state: State, step: Step) -> Owners {
-  state.transfers.read((step.parcel, step.at + 1), next => next.owners_before)
-    else state.parcels.read(step.parcel, parcel => parcel.owners)
-    else panic("parcels are never removed")
+  owners = if step.at == state.transfer_count(step.parcel) {
+    state.parcels.read(step.parcel, parcel => parcel.owners)
+  } else {
+    state.transfers.read((step.parcel, step.at + 1), next => next.owners_before)
+  }
+
+  owners else panic("no step is ever removed")
 }
 
 // Returns the steps of a parcel and of all its ancestors, each before those that it rests on.
@@ -37,8 +42,7 @@ pub fn chain(state: State, number: Str) -> List<Step> {
   newest_first =
     lineage(state, number).sorted_by(parcel => (state.made_by(parcel) else "", parcel)).reversed()
   newest_first.flat_map(parcel => {
-    count =
-      state.parcels.read(parcel, row => row.transfer_count) else panic("parcels are never removed")
+    count = state.transfer_count(parcel)
     List.filled_by(count + 1, i => Step { parcel, at: count - i })
   })
 }
@@ -77,6 +81,8 @@ pub data Item is Json {
 }
 
 pub fn view(state: State, step: Step) -> Item {
+  claim result.owners == promises.owners_at(state, step.parcel, step.at)
+
   (parcel, owners) = (step.parcel, owners_after(state, step))
   if step.at > 0 {
     Transfer { from, to, act, .. } =
