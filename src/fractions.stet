@@ -10,17 +10,55 @@ pub Fraction is Shown {
   fn text(self) -> Text { "{@numerator}/{@denominator}" }
 }
 
+// For claims: a whole that's cut into any number of equal slices, however large. Some such number
+// fits any given fractions, and then they can be counted in whole numbers.
+pub spec data Slices { count: Int }
+
+pub spec fn Slices.of(self, part: Fraction) -> Int {
+  part.numerator.value() * @count / part.denominator.value()
+}
+
+pub spec fn Slices.fit(self, part: Fraction) -> Bool {
+  @count > 0 and @of(part) * part.denominator.value() == part.numerator.value() * @count
+}
+
+// The fraction is just this many slices.
+pub spec fn Slices.make(self, part: Fraction, count: Int) -> Bool {
+  @fit(part) and @of(part) == count
+}
+
 pub fn Fraction.new(numerator: u64, denominator: u64) -> Fraction {
   require denominator > 0
 
   Fraction { numerator: Nat.from_u64(numerator), denominator: Nat.from_u64(denominator) }
 }
 
-pub fn Fraction.zero() -> Fraction { Fraction(0, 1) }
+pub fn Fraction.zero() -> Fraction {
+  claim every slices: Slices {
+    if slices.count > 0 { slices.make(result, 0) }
+  }
 
-pub fn Fraction.is_zero(self) -> Bool { @numerator.is_zero() }
+  Fraction(0, 1)
+}
+
+pub fn Fraction.is_zero(self) -> Bool {
+  claim every slices: Slices {
+    if slices.fit(self) { result == (slices.of(self) == 0) }
+  }
+
+  @numerator.is_zero()
+}
 
 pub fn Fraction.add(self, other: Fraction) -> Fraction {
+  claim every slices: Slices {
+    if slices.fit(self) and slices.fit(other) {
+      slices.make(result, slices.of(self) + slices.of(other))
+    }
+  } by {
+    cross_products(slices, self, other)
+    slices_are_unique(slices, result, slices.of(self) + slices.of(other))
+  }
+
   Fraction {
     numerator: @numerator.mul(other.denominator).add(other.numerator.mul(@denominator)),
     denominator: @denominator.mul(other.denominator),
@@ -29,6 +67,21 @@ pub fn Fraction.add(self, other: Fraction) -> Fraction {
 
 // Returns none if `other` is larger.
 pub fn Fraction.checked_sub(self, other: Fraction) -> Fraction? {
+  claim every slices: Slices {
+    if slices.fit(self) and slices.fit(other) {
+      if result is some(rest) {
+        slices.make(rest, slices.of(self) - slices.of(other))
+      } else {
+        slices.of(self) < slices.of(other)
+      }
+    }
+  } by {
+    cross_products(slices, self, other)
+    if result is some(rest) {
+      slices_are_unique(slices, rest, slices.of(self) - slices.of(other))
+    }
+  }
+
   Fraction {
     numerator: try @numerator.mul(other.denominator).checked_sub(other.numerator.mul(@denominator)),
     denominator: @denominator.mul(other.denominator),
@@ -36,6 +89,10 @@ pub fn Fraction.checked_sub(self, other: Fraction) -> Fraction? {
 }
 
 pub fn Fraction.times(self, factor: u64) -> Fraction {
+  claim every slices: Slices {
+    if slices.fit(self) { slices.make(result, slices.of(self) * factor) }
+  }
+
   Fraction { numerator: @numerator.mul(Nat.from_u64(factor)), denominator: @denominator }
 }
 
@@ -53,16 +110,95 @@ pub fn Fraction.whole_part(self) -> (Nat, Bool) {
 
 // Returns -1, 0 or 1, as this is less than, equal to or more than `other`.
 pub fn Fraction.compare(self, other: Fraction) -> Int {
+  claim every slices: Slices {
+    if slices.fit(self) and slices.fit(other) {
+      (result < 0) == (slices.of(self) < slices.of(other))
+        and (result > 0) == (slices.of(self) > slices.of(other))
+    }
+  } by {
+    cross_products(slices, self, other)
+  }
+
   @numerator.mul(other.denominator).compare(other.numerator.mul(@denominator))
 }
 
 pub fn Fraction.in_lowest_terms(self) -> Fraction {
+  claim every slices: Slices {
+    if slices.fit(self) { slices.make(result, slices.of(self)) }
+  } by {
+    same_value(slices, self, result)
+  }
+
   common = @numerator.gcd(@denominator)
   Fraction { numerator: divided(@numerator, common), denominator: divided(@denominator, common) }
 }
 
 fn divided(whole: Nat, divisor: Nat) -> Nat {
+  claim divisor.value() > 0 and result.value() * divisor.value() == whole.value()
+
   division = whole.div_rem(divisor) else panic("a divisor isn't 0")
   if not division.remainder.is_zero() { panic("a divisor leaves nothing over") }
   division.quotient
+}
+
+// ## Lemmas
+
+proof fn slices_are_unique(slices: Slices, part: Fraction, count: Int) {
+  claim if slices.count > 0
+      and count * part.denominator.value() == part.numerator.value() * slices.count {
+    slices.make(part, count)
+  }
+}
+
+// Over a common denominator, two fractions' numerators stand as their slices do.
+proof fn cross_products(slices: Slices, one: Fraction, other: Fraction) {
+  spec left = one.numerator.value() * other.denominator.value()
+  spec right = other.numerator.value() * one.denominator.value()
+  spec common = one.denominator.value() * other.denominator.value()
+  claim if slices.fit(one) and slices.fit(other) {
+    slices.of(one) * common == left * slices.count
+      and slices.of(other) * common == right * slices.count
+      and (left < right) == (slices.of(one) < slices.of(other))
+      and (left > right) == (slices.of(one) > slices.of(other))
+  }
+
+  if not slices.fit(one) or not slices.fit(other) { return }
+  big.multiply_both_sides(
+    other.denominator.value(),
+    slices.of(one) * one.denominator.value(),
+    one.numerator.value() * slices.count,
+  )
+  big.multiply_both_sides(
+    one.denominator.value(),
+    slices.of(other) * other.denominator.value(),
+    other.numerator.value() * slices.count,
+  )
+  same_order(slices.of(one), slices.of(other), common, left, right, slices.count)
+}
+
+proof fn same_order(a: Int, b: Int, scale: Int, c: Int, d: Int, other_scale: Int) {
+  require scale > 0, other_scale > 0, a * scale == c * other_scale, b * scale == d * other_scale
+  claim (a < b) == (c < d) and (a > b) == (c > d)
+}
+
+proof fn same_value(slices: Slices, one: Fraction, other: Fraction) {
+  require one.numerator.value() * other.denominator.value()
+    == other.numerator.value() * one.denominator.value()
+  claim if slices.fit(one) { slices.make(other, slices.of(one)) }
+
+  if not slices.fit(one) { return }
+  (count, top, bottom) = (slices.of(one), other.numerator.value(), other.denominator.value())
+  big.multiply_both_sides(
+    bottom,
+    count * one.denominator.value(),
+    one.numerator.value() * slices.count,
+  )
+  big.multiply_both_sides(
+    slices.count,
+    one.numerator.value() * bottom,
+    top * one.denominator.value(),
+  )
+  prove count * bottom * one.denominator.value() == top * slices.count * one.denominator.value()
+  prove count * bottom == top * slices.count
+  slices_are_unique(slices, other, count)
 }
