@@ -1,7 +1,7 @@
 // Nobody loses land by a division or a merger unless it names them as a giver.
 import error { Sentence }
-import ./fractions { Fraction }
-import ./land { Area, Owner, SquareMeters, owner_key }
+import ./fractions { Fraction, Slices }
+import ./land { Area, Owner, SquareMeters, all_fit, owner_key }
 import ./records { Operation }
 import ./state { State }
 
@@ -14,14 +14,44 @@ type Estates = Map<Text, Estate>
 
 // The old parcels can't be transferred while the operation is pending, so this isn't asked again.
 pub fn check(state: State, operation: Operation) {
+  claim if succeeds {
+    every slices: Slices {
+      if fits_operation(slices, state, operation) {
+        every key: Text {
+          is_giver(operation, key)
+            or old_land(slices, state, operation.sources, key)
+              <= new_land(slices, operation.results, key)
+        }
+      }
+    }
+  }
+
   givers = operation.givers else panic("a new operation lists its givers")
   var before = Estates(), after = Estates()
-  for number in operation.sources {
+  for at, number in operation.sources {
+    invariant every slices: Slices {
+      if fits_operation(slices, state, operation) {
+        every key: Text {
+          has_land(slices, before, key, old_land(slices, state, operation.sources[..at], key))
+        }
+      }
+    }
+
     parcel = state.current_parcel(number)
     add_parcel(edit before, parcel.area, parcel.owners)
   }
 
-  for new in operation.results { add_parcel(edit after, new.area, new.owners) }
+  for at, new in operation.results {
+    invariant every slices: Slices {
+      if fits_operation(slices, state, operation) {
+        every key: Text {
+          has_land(slices, after, key, new_land(slices, operation.results[..at], key))
+        }
+      }
+    }
+
+    add_parcel(edit after, new.area, new.owners)
+  }
 
   if givers.first_where(id => not before.has(owner_key(id))) is some(stranger) {
     fail land.not_an_owner(stranger)
@@ -36,7 +66,11 @@ pub fn check(state: State, operation: Operation) {
 }
 
 fn add_parcel(edit estates: Estates, area: Area, owners: [Owner]) {
-  for owner in owners {
+  claim has_added(old estates, estates, area, owners)
+
+  for at, owner in owners {
+    invariant has_added(old estates, estates, area, owners[..at])
+
     edit estate =
       estates.get_or_insert_by(owner.key(), () => Estate { id: owner.id, land: Fraction.zero() })
     estate.land = estate.land.add(owner.share.fraction().times(u64(area.units)))
@@ -63,5 +97,68 @@ fn square_meters(hundredths: Fraction) -> Sentence {
   match (exact.numerator.to_integer().to_i128(), exact.denominator.to_integer().to_i128()) {
     (some(numerator), some(denominator)) => "{numerator}/{denominator}"
     else => "just over {rounded}"
+  }
+}
+
+// ## The words of the claims
+//
+// They count land in slices of a hundredth of a square meter.
+
+spec fn is_giver(operation: Operation, key: Text) -> Bool {
+  operation.givers is some(ids) and any id in ids { owner_key(id) == key }
+}
+
+spec fn fits_operation(slices: Slices, state: State, operation: Operation) -> Bool {
+  slices.count > 0
+    and every new in operation.results { all_fit(slices, new.owners) }
+    and every number in operation.sources {
+      if state.parcels.row(number) is some(parcel) { all_fit(slices, parcel.owners) }
+    }
+}
+
+spec fn land_on(slices: Slices, area: Area, owners: [Owner], key: Text) -> Int {
+  owners.sum(owner => if owner.key() == key {
+    land.slices_in(slices, owner.share) * area.units
+  } else {
+    0
+  })
+}
+
+spec fn old_land(slices: Slices, state: State, numbers: [Text], key: Text) -> Int {
+  numbers.sum(number => if state.parcels.row(number) is some(parcel) {
+    land_on(slices, parcel.area, parcel.owners, key)
+  } else {
+    0
+  })
+}
+
+spec fn new_land(slices: Slices, results: [land.NewParcel], key: Text) -> Int {
+  results.sum(new => land_on(slices, new.area, new.owners, key))
+}
+
+spec fn tallied(slices: Slices, estates: Estates, key: Text) -> Int {
+  if estates.get(key) is some(estate) { slices.of(estate.land) } else { 0 }
+}
+
+spec fn is_countable(slices: Slices, estates: Estates, key: Text) -> Bool {
+  if estates.get(key) is some(estate) { slices.fit(estate.land) }
+}
+
+spec fn has_land(slices: Slices, estates: Estates, key: Text, count: Int) -> Bool {
+  is_countable(slices, estates, key) and tallied(slices, estates, key) == count and count >= 0
+}
+
+spec fn has_added(before: Estates, after: Estates, area: Area, owners: [Owner]) -> Bool {
+  every slices: Slices {
+    every key: Text {
+      if slices.count > 0 and all_fit(slices, owners) and is_countable(slices, before, key) {
+        has_land(
+          slices,
+          after,
+          key,
+          tallied(slices, before, key) + land_on(slices, area, owners, key),
+        )
+      }
+    }
   }
 }

@@ -3,7 +3,7 @@ import big { Nat }
 import error
 import json { Json }
 import ./fields { Label }
-import ./fractions { Fraction }
+import ./fractions { Fraction, Slices }
 
 // Lower case is ruled out so that one parcel can't be registered under two spellings.
 pub type ParcelNumber = Text
@@ -34,7 +34,13 @@ pub Share is FromText {
   }
 }
 
-pub fn Share.fraction(self) -> Fraction { Fraction(@numerator, @denominator) }
+pub fn Share.fraction(self) -> Fraction {
+  claim every slices: Slices {
+    if fits(slices, self) { slices.make(result, slices_in(slices, self)) }
+  }
+
+  Fraction(@numerator, @denominator)
+}
 
 // `part` is over 0 and at most 1. This returns none if it's too fine to be a Share.
 pub fn Share.in_lowest_terms(part: Fraction) -> Share? {
@@ -92,29 +98,44 @@ pub type Givers = List<Giver> where 1 <= it.size <= max_owners
 
 pub data NewParcel is Json { number: ParcelNumber, area: Area, owners: Owners }
 
-// For claims: a parcel that's cut into any number of equal slices, however large.
-spec data Slices { count: Int }
-
-spec fn Slices.suit(self, shares: [Share]) -> Bool {
-  @count > 0 and every share in shares { @count % share.denominator == 0 }
+// For claims, which count a parcel's shares in equal slices.
+pub spec fn fits(slices: Slices, share: Share) -> Bool {
+  slices.count > 0 and slices.count % share.denominator == 0
 }
 
-spec fn Slices.owned(self, shares: [Share]) -> Int {
-  shares.sum(share => @count / share.denominator * share.numerator)
+pub spec fn slices_in(slices: Slices, share: Share) -> Int {
+  slices.count / share.denominator * share.numerator
+}
+
+pub spec fn all_fit(slices: Slices, owners: [Owner]) -> Bool {
+  every owner in owners { fits(slices, owner.share) }
+}
+
+// All that one person holds, under any spelling of their id.
+pub spec fn slices_held(slices: Slices, owners: [Owner], key: Text) -> Int {
+  owners.sum(owner => if owner.key() == key { slices_in(slices, owner.share) } else { 0 })
+}
+
+spec fn suit(slices: Slices, shares: [Share]) -> Bool {
+  slices.count > 0 and every share in shares { slices.count % share.denominator == 0 }
+}
+
+spec fn owned(slices: Slices, shares: [Share]) -> Int {
+  shares.sum(share => slices.count / share.denominator * share.numerator)
 }
 
 pub fn adds_up_to_one(shares: [Share]) -> Bool {
   // Cut so that each share is a whole number of slices, the shares take up just all of them.
   claim every slices: Slices {
-    if slices.suit(shares) { result == (slices.owned(shares) == slices.count) }
+    if suit(slices, shares) { result == (owned(slices, shares) == slices.count) }
   }
 
   var numerator = Nat.zero(), denominator = Nat.from_u64(1)
   for at, share in shares {
     invariant denominator.value() > 0
     invariant every slices: Slices {
-      if slices.suit(shares) {
-        numerator.value() * slices.count == slices.owned(shares[..at]) * denominator.value()
+      if suit(slices, shares) {
+        numerator.value() * slices.count == owned(slices, shares[..at]) * denominator.value()
       }
     }
 
