@@ -44,6 +44,12 @@ pub fn Share.fraction(self) -> Fraction {
 
 // `part` is over 0 and at most 1. This returns none if it's too fine to be a Share.
 pub fn Share.in_lowest_terms(part: Fraction) -> Share? {
+  claim if result is some(share) {
+    every slices: Slices {
+      if slices.fit(part) and fits(slices, share) { slices_in(slices, share) == slices.of(part) }
+    }
+  }
+
   lowest = part.in_lowest_terms()
   Share { numerator: try lowest.numerator.to_u64(), denominator: try lowest.denominator.to_u64() }
 }
