@@ -55,7 +55,6 @@ pub fn Fraction.add(self, other: Fraction) -> Fraction {
       slices.make(result, slices.of(self) + slices.of(other))
     }
   } by {
-    cross_products(slices, self, other)
     slices_are_unique(slices, result, slices.of(self) + slices.of(other))
   }
 
@@ -161,24 +160,6 @@ proof fn cross_products(slices: Slices, one: Fraction, other: Fraction) {
       and (left < right) == (slices.of(one) < slices.of(other))
       and (left > right) == (slices.of(one) > slices.of(other))
   }
-
-  if not slices.fit(one) or not slices.fit(other) { return }
-  big.multiply_both_sides(
-    other.denominator.value(),
-    slices.of(one) * one.denominator.value(),
-    one.numerator.value() * slices.count,
-  )
-  big.multiply_both_sides(
-    one.denominator.value(),
-    slices.of(other) * other.denominator.value(),
-    other.numerator.value() * slices.count,
-  )
-  same_order(slices.of(one), slices.of(other), common, left, right, slices.count)
-}
-
-proof fn same_order(a: Int, b: Int, scale: Int, c: Int, d: Int, other_scale: Int) {
-  require scale > 0, other_scale > 0, a * scale == c * other_scale, b * scale == d * other_scale
-  claim (a < b) == (c < d) and (a > b) == (c > d)
 }
 
 proof fn same_value(slices: Slices, one: Fraction, other: Fraction) {
@@ -188,17 +169,5 @@ proof fn same_value(slices: Slices, one: Fraction, other: Fraction) {
 
   if not slices.fit(one) { return }
   (count, top, bottom) = (slices.of(one), other.numerator.value(), other.denominator.value())
-  big.multiply_both_sides(
-    bottom,
-    count * one.denominator.value(),
-    one.numerator.value() * slices.count,
-  )
-  big.multiply_both_sides(
-    slices.count,
-    one.numerator.value() * bottom,
-    top * one.denominator.value(),
-  )
   prove count * bottom * one.denominator.value() == top * slices.count * one.denominator.value()
-  prove count * bottom == top * slices.count
-  slices_are_unique(slices, other, count)
 }
