@@ -3,7 +3,7 @@
 An HTTP service for a land registry. An administrator defines custom parcel fields, and picks what
 happens to each when land is split or joined. Registrars submit divisions and mergers. The service
 builds the new parcels, asks about the values that it can't settle, and lets notaries trace any entry
-to its origin.
+to its origin. Land can also be sold or inherited, and each parcel has a chain of title.
 
 ## Running it
 
@@ -49,6 +49,12 @@ call GET /parcels/C
 call POST /mergers '{"parcels": ["B", "C"], "document": "Escritura 6",
   "into": {"number": "D", "area": 300, '"$owners"'}}'
 call GET "/entries/$(call GET /parcels/D | pick '["entries"][0]["id"]')/trace"
+
+# Luis sells half of D to Eva, and the chain of title leads back to A's registration.
+call POST /parcels/D/transfers '{"from": [{"id": "40654321", "share": "1/2"}],
+  "to": [{"id": "70000001", "name": "Eva Huamán", "share": "1/2"}], "document": "Escritura 7"}'
+call GET '/parcels?owner=70.000.001'
+call GET /parcels/D/title
 ```
 
 ## If an administrator's password is stolen
@@ -63,8 +69,8 @@ The same steps remove an administrator who has left. One who outranks them can b
    they know, or enabled or disabled others, including earlier administrators. Disable each one whom
    you can't vouch for, or who still has a first password that the stolen account chose. Enable any
    who were wrongly shut out.
-4. Look over `GET /fields`, and what those members wrote in the register. Each parcel, entry and
-   operation says who it's `by`.
+4. Look over `GET /fields`, and what those members wrote in the register. Each parcel, entry,
+   operation and transfer says who it's `by`.
 
 ## Fields
 
@@ -92,6 +98,27 @@ its `choices`). Values are always JSON strings. Areas are numbers, in m² to two
 The first three ways to split need `sum`, and `sum` needs one of those or `one_piece`. Such a field is
 a *divisible amount*. A field with `follows_land` is a *burden*, and needs `every_piece` and `keep_all`.
 
+## Owners
+
+A transfer's `from` lists each giver's `id` and `share`, and its `to` each receiver's `id`, `name` and
+`share`. Shares are fractions of the whole parcel, and nothing is rounded. A division or a merger
+lists in `givers` the id of everyone who'll have less land after it, which is area times share.
+
+| Error | When |
+|-|-|
+| 400 `shares_dont_add_up` | A transfer's lists have different totals |
+| 400 `repeated_owner` | Someone is in a transfer twice, or among the `givers` twice |
+| 409 `not_an_owner` | The giver in `field` owns none of the land |
+| 409 `share_too_large` | The giver in `field` holds less than they'd give |
+| 409 `too_many_owners` | A transfer would leave over 500 |
+| 409 `share_too_fine` | A transfer would leave a denominator over 18446744073709551615 |
+| 409 `held`, `retired` | The parcel has a pending operation, or has been divided or joined |
+| 409 `owner_loses_land` | The owner in `field` would lose land, and isn't among the `givers` |
+
+An item in a chain of title has its `kind` (`registration`, `division`, `merger` or `transfer`),
+`parcel`, `act`, and the `owners` that it left. A division's or a merger's also has `operation` and
+`givers`, and a transfer's has `from` and `to`.
+
 ## Routes
 
 | Who | Route | Body, or what it does |
@@ -99,8 +126,10 @@ a *divisible amount*. A field with `follows_land` is a *burden*, and needs `ever
 | Anyone | `POST /login`, `GET /healthz` | `name`, `password`. Send the reply's `token` as a bearer token |
 | Any member | `POST /logout`, `POST /password` | The second takes `old_password`, `new_password` |
 | | `GET /fields`, `/parcels`, `/operations` | Lists. Operations can be narrowed, as by `?status=pending` |
+| | `GET /parcels?owner=ID` | The current parcels that someone owns, each with their `share` |
 | | `GET /parcels/:number` | A parcel, its open entries, and the operations that made or retired it |
 | | `GET /parcels/:number/entries` | All of its entries, including those that have ended |
+| | `GET /parcels/:number/title` | Its making and transfers, and its ancestors', each before those that it rests on |
 | | `GET /operations/:id` | A division or a merger, its open `questions`, and whether it's `blocked` |
 | | `GET /entries/:id` | An entry, and who wrote it under which document |
 | | `GET /entries/:id/trace` | It and every entry that it comes from, newest first |
@@ -108,10 +137,11 @@ a *divisible amount*. A field with `follows_land` is a *burden*, and needs `ever
 | | `GET /entries/:id/copies` | Where a burden is in force today |
 | Registrar | `POST /parcels` | `number`, `area`, `owners`, `document` |
 | | `POST /parcels/:number/entries` | `field`, `value`, `document` |
+| | `POST /parcels/:number/transfers` | `from`, `to`, `document`. The reply is its item in the chain of title |
 | | `POST /entries/:id/release` | `scope` (`this_parcel` or `everywhere`), `document`. Ends a burden |
 | | `POST /entries/:id/cancel` | `document`. Ends any other entry |
-| | `POST /divisions` | `parcel`, `pieces`, `document`. It's 201 if completed, and 202 if pending |
-| | `POST /mergers` | `parcels`, `into`, `document`. Likewise |
+| | `POST /divisions` | `parcel`, `pieces`, `document`, and any `givers`. It's 201 if completed, and 202 if pending |
+| | `POST /mergers` | `parcels`, `into`, `document`, and any `givers`. Likewise |
 | | `POST /operations/:id/answers` | `answers`, by question id. Completes the operation |
 | | `POST /operations/:id/withdraw` | Gives up a pending operation |
 | Administrator | `PUT`, `DELETE /fields/:key` | `label`, `kind`, `on_split`, `on_merge`, `follows_land` |
@@ -119,9 +149,9 @@ a *divisible amount*. A field with `follows_land` is a *burden*, and needs `ever
 | | `POST /members/:id/disable`, `/enable` | Shuts out a member or an earlier administrator, or lets them back in |
 
 A list is `{"items": […], "next": …}`, and takes `?limit=` (up to 200) and `?from=` (the last `next`).
-An error is `{"error": CODE, "message": …}`, with a `field` that names the input, parcel or custom
-field at fault. A write that repeats an `Idempotency-Key` header is only done once. NOTES.md has the
-finer rules and the limits.
+An error is `{"error": CODE, "message": …}`, with a `field` that names the input, parcel, owner or
+custom field at fault. A write that repeats an `Idempotency-Key` header is only done once. NOTES.md has
+the finer rules and the limits.
 
 Entries can be written on a parcel while its operation is pending. If they leave no answers that could
 complete it, its `blocked` is the error that says why, until they're mended. Otherwise that's null.
@@ -129,7 +159,8 @@ complete it, its `blocked` is the error that says why, until they're mended. Oth
 ## What's proved, and what isn't
 
 The proofs take the store library on trust. They're about requests that run to their end, so they
-don't rule out a panic, which saves nothing. src/promises.stet has their exact words.
+don't rule out a panic, which saves nothing. src/promises.stet and the functions' own claims
+have their exact words.
 
 **Proved of the rows that any route saves,** including a route that's added later:
 - The areas of the current parcels add up to exactly the land that was registered.
@@ -139,7 +170,10 @@ don't rule out a panic, which saves nothing. src/promises.stet has their exact w
   - the old parcels agree on each must-match field;
   - each new parcel has the area and the owners that the operation lists.
 - A burden only ends by a release, and a field that has entries keeps its behaviors.
-- No parcel or entry is removed or rewritten, except to retire it or to end it.
+- No parcel or entry is removed or rewritten, except to retire it or to end it, or to change a current
+  parcel's owners along with a new transfer.
+- No transfer is removed or rewritten, and the owners that a parcel had when it was made, and after
+  each of its transfers, stay on record as they were.
 - A new entry is on a current parcel. Either it's recorded, and is an origin, or it names its
   sources, which were in force in the same field on the parcels that its own replaced.
 
@@ -159,6 +193,13 @@ that their results are saved is only proved as far as the list above says.
   doesn't refuse a burden that's in force, though the store may, if the change is too large.
 - A list of owners is accepted just when its shares add up to exactly one, each id is well formed,
   and no two are the same owner's. Which ids are well formed, and which the same, is only tested.
+- In the owners that are worked out for a transfer, each person has exactly what they had, less what
+  they gave and plus what they received. Their order, names and lowest terms are only tested, and so
+  is that a good transfer is accepted.
+- An operation only passes the check on givers if everyone else has at least as much land after it.
+  That a fair one passes is only tested.
+- A chain's item shows the owners that are on record for its step, which for a parcel's last step are
+  its own. Which steps are in a chain, and their order, is only tested.
 - The rank that's worked out for a new administrator is above every one that it's given. That it's
   given all the members' ranks, and that a lower rank can't disable a higher, is only tested.
 
@@ -166,6 +207,9 @@ that their results are saved is only proved as far as the list above says.
 that's proved for every route, and these, which aren't:
 - No owner's id is on a parcel twice in the same spelling, and the shares add up to one. In a new
   registration or operation, each id is well formed, and none is there twice in any spelling.
+- A transfer changes each person's share by just what it lists for them, and so no bystander's. It's
+  never of a parcel that's held.
+- Nobody loses land by a new operation unless they're among its `givers`.
 - A `one_piece` entry goes to just one piece, and an `every_piece` entry to each. A merger keeps
   every `keep_all` entry once, and the value of a must-match field. A `drop` entry goes nowhere.
 - A parcel has one entry in a field, unless the field is `keep_all`.
@@ -177,13 +221,17 @@ that's proved for every route, and these, which aren't:
 
 **Only tested:** which piece gets a leftover unit, `ask` in a merger, reading answers, values and
 documents, what a pending operation holds, the limits, that a new operation asks nothing in vain, when
-one is `blocked`, following a trace, accounts, and the replies. The tests include:
+one is `blocked`, following a trace, the search by owner, accounts, and the replies. The tests
+include:
 - generated histories against a plain model, with every behavior, up to five pieces or four joined
   parcels, late answers, withdrawals, releases and traces;
+- generated histories of transfers and of operations with givers, against a model that counts whole
+  square meters, with searches, chains of title, and a clock that's set back;
 - generated requests, which look for a broken rule or a panic. They can't make up a question's id, so
   they only complete an operation that has nothing left to ask. Another test tries good and bad
   answers of every shape on a division's questions;
 - generated documents on every route, spellings of owners' ids, and histories of restarts and of
   administrators who disable and enable each other;
-- data that an earlier release wrote, with documents and ids that are now refused;
-- racing registrars, crashes and disk faults, and a division and a merger at all the limits at once.
+- data that earlier releases wrote, with documents, ids and operations that are now refused;
+- racing registrars, crashes and disk faults, and a division, a merger and transfers at all the limits
+  at once.

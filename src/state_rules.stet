@@ -1,7 +1,7 @@
 // What every change has to obey, whichever route made it. One that breaks a rule saves nothing.
 // Routes refuse bad requests themselves, so these only fire if a route has a bug.
-// operation_rules.stet has the rules for divisions and mergers, and trace_rules.stet those for
-// where an entry comes from.
+// operation_rules.stet has the rules for divisions and mergers, trace_rules.stet those for where an
+// entry comes from, and title_rules.stet those for who may lose land.
 import server/saved_state { Tx }
 import ./access { Role }
 import ./land
