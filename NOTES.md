@@ -46,7 +46,7 @@
   refused before an owner who's missing from them. That owner's land is given in m² to two places if
   that's exact, and otherwise as a fraction.
 - An operation that was submitted before there were givers shows `givers` null, and can be completed
-  whoever loses land by it.
+  whoever loses land by it. A new one may leave `givers` out, but can't send null.
 - A giver's id, or one that's searched for, needn't be well formed, though a receiver's does. So an
   owner whose id is malformed has to be a giver when their parcel is divided or joined.
 - Someone who's listed twice on an old parcel holds the sum, and its next transfer joins those
