@@ -2,9 +2,12 @@
 
 ## Open questions about the spec
 
-- Should old ids that are only punctuation, such as "-" and "...", be one owner? They're equal without
-  their punctuation, so today they are, and a parcel's next transfer joins them under the first. If
-  registrars used such ids for different people who had no document, those should be kept apart.
+- Should a pending operation follow a corrected id? It stays as it was submitted, so it still has the
+  mistyped one, and completing it could take land from the corrected id without naming that as a
+  giver. Rule 13 forbids that, so today the correction is saved and the operation is `blocked`, even
+  if the old id is among its `givers`. It has to be withdrawn and submitted again.
+- What if a `new_id` is that of another of the parcel's owners? Joining the two would change their
+  shares, and listing both would break rule 8, so today it's refused, and takes a transfer.
 
 ## Rules that must always hold
 
@@ -19,7 +22,7 @@
 7. Only an administrator defines fields, and only a registrar changes the register.
 8. Each of a parcel's owners has one share, and the shares add up to exactly one. No new parcel
    lists one owner twice, however the id is punctuated, unless its operation was already pending
-   under an earlier release that allowed that.
+   under an earlier release that allowed that. No correction makes one owner of two.
 9. An entry that isn't a burden is handed on as its field says too. A well goes to just one piece,
    and a joined parcel keeps every well, and the value that its parcels had to match on.
 10. A parcel holds one entry in a field, and a new one replaces it, unless the field is `keep_all`.
@@ -27,14 +30,17 @@
 12. A pending operation's `blocked` is null just when it can be completed, but for the gap at 2 MB
     that's described below, which the owner has accepted.
 13. Nobody loses land by a new transfer or operation unless it names them as a giver. An owner's land
-    is the exact sum of area times share.
+    is the exact sum of area times share. That goes by the ids as they are when it's completed.
 14. After a transfer the shares add up to exactly one, and no bystander's has changed.
 15. A chain of title is never rewritten, and its first item has the parcel's owners.
+16. A correction changes no share, and no other owner.
+17. Every correction is in the chain of title of its parcel and of each descendant, and earlier items
+    still show what they showed.
 
 ## Other rules
 
 - A parcel's number is chosen by the registrar, has capital letters, digits and hyphens, and is never
-  used again. A parcel's area never changes, and its owners only change by a transfer.
+  used again. A parcel's area never changes, and its owners only change by a transfer or a correction.
 - A transfer moves exact shares of the whole parcel, and leaves its entries as they are. Owners keep
   their order, saved id and name. One with nothing left is removed, and new ones go last, as sent.
 - A share that a transfer changes is put in lowest terms, and a bystander's stays as it was written.
@@ -51,11 +57,18 @@
   owner whose id is malformed has to be a giver when their parcel is divided or joined.
 - Someone who's listed twice on an old parcel holds the sum, and its next transfer joins those
   listings in the first one's place, even if they take no part in it.
+- Old ids that are only punctuation, such as "-" and "...", are one owner's.
+- A correction changes the id, the name or both of one owner, on one current parcel, which may be
+  held. They keep their place, their share, and whichever value isn't sent or is null. It's recorded
+  even if nothing differs, and leaves the parcel's entries as they are.
+- A correction's `owner` needn't be well formed, and finds that person's first listing, whichever
+  spelling is sent. A `new_id` has to be well formed. It's refused if it's another owner's on that
+  parcel, or is spelled just like another listing of the same person.
 - A search by owner lists only current parcels. It shows a share as the parcel does, or the sum of
   several listings in lowest terms. An empty `owner` doesn't list every parcel.
 - A chain of title has an item for the making of the parcel and of each ancestor, and for each of
-  their transfers. Each comes before those that it rests on, but separate branches aren't sorted by
-  date. A page of very large items ends before its `limit`.
+  their transfers and corrections. Each comes before those that it rests on, but separate branches
+  aren't sorted by date. A page of very large items ends before its `limit`.
 - A share that's sent as "1" is shown as "1/1", also in a transfer's `from` and `to`.
 - A `document` that's sent needs a letter from A to Z, in either case, or a digit from 0 to 9. Any
   other characters may stand beside those.
@@ -81,8 +94,13 @@
   field, answers are refused until that's mended or it's withdrawn. A merger that would have to read
   too many entries shows no questions meanwhile.
 - Such an operation's `blocked` is the error that it would get if it were submitted now, leaving
-  aside its own hold, and its document, owners and givers, which were accepted. It goes back to null
-  once the entries are mended, and is null for a closed operation. Nothing is withdrawn automatically.
+  aside its own hold, and its document and its lists of owners and givers, which were accepted. It goes
+  back to null once the entries are mended, and is null for a closed operation. Nothing is withdrawn
+  automatically.
+- A correction doesn't change a pending operation, whose new parcels get the ids and names that were
+  submitted. If someone who isn't among its `givers` would now lose land by it, answers are refused,
+  and `blocked` is `owner_loses_land` unless entries block it too. That lasts until it's withdrawn or
+  the id is corrected back. A giver who no longer owns any of the land doesn't block it.
 - All of an operation's questions are answered in one request. If they've all gone, empty `answers`
   complete it.
 - A new operation is refused if no answers could complete it: if they'd all pass a limit below, or
