@@ -34,7 +34,7 @@ pub fn guard(before: State, after: State, edit tx: Tx) {
   is_accounted_for = after.parcels.all_changes(before.parcels, (number, old_parcel, new_parcel) => {
     parcel = new_parcel else return true
     if parcel.retired_by is some(id) { return completed.get(id)?.sources.has(number) == true }
-    if old_parcel is not none { return true }  // It has been transferred.
+    if old_parcel is not none { return true }  // Its owners have been revised.
     id = parcel.made_by else return true
     completed.get(id)?.results.any(result => result.number == number) == true
   })

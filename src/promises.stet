@@ -66,45 +66,45 @@ pub spec fn parcels_agree(state: State, operation: Operation) -> Bool {
 
 // ## What any change may do to the rows that were there
 
-// A current parcel can be transferred or retired, and no parcel is otherwise changed or removed.
+// A current parcel can be revised or retired, and no parcel is otherwise changed or removed.
 pub spec fn parcels_are_kept(before: State, after: State) -> Bool {
   every number: Text {
     if before.parcels.row(number) is some(was) {
       after.parcels.row(number) is some(now)
         and (now == was
           or was == Parcel { ..now, retired_by: none }
-          or is_transferred(after, number, was, now))
+          or is_revised(after, number, was, now))
     }
   }
 }
 
-// Only its owners have changed, and its next transfer has the ones that it had.
-spec fn is_transferred(after: State, number: Text, was: Parcel, now: Parcel) -> Bool {
+// Only its owners have changed, and its next revision has the ones that it had.
+spec fn is_revised(after: State, number: Text, was: Parcel, now: Parcel) -> Bool {
   was.retired_by is none
-    and was == Parcel { ..now, owners: was.owners, transfer_count: was.transfer_count }
-    and now.transfer_count == was.transfer_count + 1
-    and after.transfers.row((number, now.transfer_count))?.owners_before == was.owners
+    and was == Parcel { ..now, owners: was.owners, revision_count: was.revision_count }
+    and now.revision_count == was.revision_count + 1
+    and after.revisions.row((number, now.revision_count))?.owners_before == was.owners
 }
 
-// No transfer is changed or removed, and each step of a chain of title keeps its owners.
+// No revision is changed or removed, and each step of a chain of title keeps its owners.
 pub spec fn titles_are_kept(before: State, after: State) -> Bool {
   every key: (Text, Int) {
-    if before.transfers.row(key) is some(was) { after.transfers.row(key) == was }
+    if before.revisions.row(key) is some(was) { after.revisions.row(key) == was }
   }
     and every number: Text {
       every at: Int {
-        if before.parcels.row(number) is some(was) and 0 <= at <= was.transfer_count {
+        if before.parcels.row(number) is some(was) and 0 <= at <= was.revision_count {
           owners_at(after, number, at) == owners_at(before, number, at)
         }
       }
     }
 }
 
-// A parcel's owners once it had been transferred `at` times.
+// A parcel's owners once they had been revised `at` times.
 pub spec fn owners_at(state: State, number: Text, at: Int) -> Owners? {
   parcel = state.parcels.row(number) else return none
-  if at == parcel.transfer_count { return parcel.owners }
-  state.transfers.row((number, at + 1))?.owners_before
+  if at == parcel.revision_count { return parcel.owners }
+  state.revisions.row((number, at + 1))?.owners_before
 }
 
 // An entry can end, but only once, and is never otherwise changed or removed. A burden only ends by

@@ -1,6 +1,7 @@
 // The rows of the register.
 import json { Json }
 import server/saved_state { Tx }
+import server/store
 import ./fields { Label }
 import ./land { Area, Givers, NewParcel, Owners }
 import ./values { Value }
@@ -32,12 +33,14 @@ fn member_name(tx: Tx) -> Text {
 // then on it's only history.
 pub data Parcel {
   area: Area,
-  owners: Owners,  // as its last transfer left them
+  owners: Owners,  // as its last revision left them
   created: Act,
   made_by: Text? = none,
   retired_by: Text? = none,
-  transfer_count: Int = 0,
+  revision_count: Int = 0,
 }
+
+pub Parcel is store.Row { revision_count as "transfer_count" }
 
 // What a parcel adds to the land that's current, less what it added to the land that was
 // registered, in hundredths of a square meter. Over all parcels this has to come to 0.
@@ -47,9 +50,27 @@ pub fn Parcel.land_gained(self) -> Int {
   current - registered
 }
 
-// `from` and `to` are as they were sent. The owners that a transfer replaced are kept here, and not
-// with the parcel, since a merger has to rewrite 500 parcels in one change.
-pub data Transfer { from: Givers, to: Owners, act: Act, owners_before: Owners }
+// `from` and `to` are as they were sent.
+pub data Transfer { from: Givers, to: Owners }
+
+pub type Cause = transfer(Transfer)
+
+// A change to a parcel's owners. Those that it replaced are kept here, and not with the parcel,
+// since a merger has to rewrite 500 parcels in one change.
+pub data Revision { cause: Cause, act: Act, owners_before: Owners }
+
+pub Revision is store.Row {
+  version = 2
+
+  fn upgrade(take old: RevisionV1) -> Revision {
+    cause = Cause.transfer(Transfer { from: old.from, to: old.to })
+    Revision { cause, act: old.act, owners_before: old.owners_before }
+  }
+}
+
+// An earlier release only saved transfers.
+data RevisionV1 { from: Givers, to: Owners, act: Act, owners_before: Owners }
+pub RevisionV1 is store.Row
 
 // How an entry came to be written.
 pub type How = recorded | carried | shared_out | summed | answered

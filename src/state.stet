@@ -6,7 +6,7 @@ import server/store
 import ./fields { Field }
 import ./operation_rules
 import ./promises { amount_on, is_open_on, units_of }
-import ./records { Entry, Operation, Parcel, Transfer }
+import ./records { Entry, Operation, Parcel, Revision }
 import ./state_rules
 import ./title_rules
 import ./trace_rules
@@ -62,10 +62,10 @@ pub type State {
   pub entries: store.Table<Text, Entry, store.InMemory, EntryIndexes> = store.Table(),
   pub operations: store.Table<Text, Operation, store.InMemory, OperationIndexes> = store.Table(),
   // by parcel, and then counted from 1
-  pub transfers: store.Table<(Text, Int), Transfer> = store.Table(),
+  pub revisions: store.Table<(Text, Int), Revision> = store.Table(),
 }
 
-pub State is store.Tables
+pub State is store.Tables { revisions as "transfers" }
 
 pub const database = saved_state.Database<State>.new()
 
@@ -74,7 +74,7 @@ pub State is saved_state.Stored {
 
   fn rules(before: State, after: State, edit tx: Tx) {
     // A new table won't compile until it's listed here.
-    State { fields: _, parcels: _, entries: _, operations: _, transfers: _ } = after
+    State { fields: _, parcels: _, entries: _, operations: _, revisions: _ } = after
     state_rules.guard_fields(before, after, edit tx)
     state_rules.guard_parcels(before, after, edit tx)
     state_rules.guard_entries(before, after, edit tx)
@@ -83,6 +83,7 @@ pub State is saved_state.Stored {
     trace_rules.guard(before, after, edit tx)
     state_rules.guard_single_values(before, after, edit tx)
     state_rules.guard_submitted_owners(before, after, edit tx)
+    title_rules.guard_revisions(before, after, edit tx)
     title_rules.guard_transfers(before, after, edit tx)
     title_rules.guard_operations(before, after, edit tx)
 
@@ -197,6 +198,6 @@ pub fn State.made_by(self, number: Str) -> Text? {
   @parcels.read(number, parcel => parcel.made_by) else panic("parcels are never removed")
 }
 
-pub fn State.transfer_count(self, number: Str) -> Int {
-  @parcels.read(number, parcel => parcel.transfer_count) else panic("parcels are never removed")
+pub fn State.revision_count(self, number: Str) -> Int {
+  @parcels.read(number, parcel => parcel.revision_count) else panic("parcels are never removed")
 }

@@ -26,15 +26,15 @@ pub fn guard_parcels(before: State, after: State, edit tx: Tx) {
   by_registrar = after.parcels.all_changes(before.parcels, (_, _, _) => is_registrar)
   tx.guard_rule("only a registrar changes parcels", by_registrar)
 
-  // It can be retired, or get other owners by a transfer that keeps those that it had.
+  // It can be retired, or get other owners by a revision that keeps those that it had.
   is_kept = after.parcels.all_changes(before.parcels, (number, old_parcel, new_parcel) => {
     was = old_parcel else return true
     now = new_parcel else return false
     if now.retired_by is not none { return was == Parcel { ..now, retired_by: none } }
 
-    at = was.transfer_count + 1
-    now == Parcel { ..was, owners: now.owners, transfer_count: at }
-      and after.transfers.read((number, at), transfer => transfer.owners_before == was.owners)
+    at = was.revision_count + 1
+    now == Parcel { ..was, owners: now.owners, revision_count: at }
+      and after.revisions.read((number, at), revision => revision.owners_before == was.owners)
         == true
   })
 

@@ -30,7 +30,7 @@ test "a parcel is never rewritten" {
   expect broken_rule(before, :registrar, state => state.parcels.put("A", parcel_of(2))) == rule
   expect broken_rule(before, :registrar, state => state.parcels.remove("A")) == rule
 
-  sold = Parcel { ..parcel_of(1), owners: [owner("2", "1")], transfer_count: each(0, 1) }
+  sold = Parcel { ..parcel_of(1), owners: [owner("2", "1")], revision_count: each(0, 1) }
   expect broken_rule(before, :registrar, state => state.parcels.put("A", sold)) == rule
 }
 

@@ -6,40 +6,45 @@ import ./land { Owner, Share, owner_key }
 import ./records { Operation, Transfer }
 import ./state { State }
 
-// state_rules.stet sees to it that a parcel's owners only change with its next transfer.
-pub fn guard_transfers(before: State, after: State, edit tx: Tx) {
-  only_adds = after.transfers.all_old_rows(before.transfers, _ => false)
-  tx.guard_rule("a transfer is never rewritten", only_adds)
+// state_rules.stet sees to it that a parcel's owners only change with its next revision.
+pub fn guard_revisions(before: State, after: State, edit tx: Tx) {
+  only_adds = after.revisions.all_old_rows(before.revisions, _ => false)
+  tx.guard_rule("a revision is never rewritten", only_adds)
 
-  are_counted = after.transfers.all_changes(before.transfers, ((number, at), _, _) => {
-    before.parcels.read(number, parcel => parcel.transfer_count + 1) == at
-      and after.parcels.read(number, parcel => parcel.transfer_count) == at
+  are_counted = after.revisions.all_changes(before.revisions, ((number, at), _, _) => {
+    before.parcels.read(number, parcel => parcel.revision_count + 1) == at
+      and after.parcels.read(number, parcel => parcel.revision_count) == at
   })
     and after.parcels.all_changes(before.parcels, (_, old_parcel, new_parcel) => {
-      old_parcel is not none or new_parcel?.transfer_count == 0
+      old_parcel is not none or new_parcel?.revision_count == 0
     })
 
-  tx.guard_rule("a parcel counts just its own transfers", are_counted)
+  tx.guard_rule("a parcel counts just its own revisions", are_counted)
+}
 
+pub fn guard_transfers(before: State, after: State, edit tx: Tx) {
   // A pending operation was judged by the owners that its parcels had when it was submitted.
-  are_free = after.transfers.all_changes(before.transfers, ((number, _), _, _) => {
+  are_free = after.revisions.all_changes(before.revisions, ((number, _), _, _) => {
     after.held_by(number) is none
   })
 
   tx.guard_rule("a parcel that's held isn't transferred", are_free)
 
-  are_exact = after.transfers.all_changes(before.transfers, ((number, _), _, new_transfer) => {
-    transfer = new_transfer else return true
-    after.parcels.read(number, parcel => is_balanced(transfer, parcel.owners)) == true
+  are_exact = after.revisions.all_changes(before.revisions, ((number, _), _, new_revision) => {
+    revision = new_revision else return true
+    :transfer(transfer) = revision.cause
+    after.parcels.read(number, parcel => {
+      is_balanced(transfer, revision.owners_before, parcel.owners)
+    }) == true
   })
 
   tx.guard_rule("a transfer moves just the shares that it lists", are_exact)
 }
 
 // What each person had and received is what they have and gave.
-fn is_balanced(transfer: Transfer, owners_after: [Owner]) -> Bool {
+fn is_balanced(transfer: Transfer, owners_before: [Owner], owners_after: [Owner]) -> Bool {
   var came = Tally(), went = Tally()
-  for owner in transfer.owners_before + transfer.to { add(edit came, owner.id, owner.share) }
+  for owner in owners_before + transfer.to { add(edit came, owner.id, owner.share) }
   for owner in owners_after { add(edit went, owner.id, owner.share) }
   for giver in transfer.from { add(edit went, giver.id, giver.share) }
 

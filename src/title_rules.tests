@@ -1,7 +1,7 @@
 // Each test spoils a fair transfer or operation in one way, and expects the rule against that.
 import ./fields { Label }
 import ./land { NewParcel, Owners }
-import ./records { Parcel }
+import ./records { Parcel, Revision }
 import ./rows { broken_rule, deed, giver, owner, parcel_of }
 
 fn with_parcel_a() -> State {
@@ -14,15 +14,14 @@ fn with_parcel_a() -> State {
 fn sell(edit state: State) {
   parcel = state.parcels.get("A") else panic("A is registered")
   (from, to) = (giver("2.", "1/3"), owner("3", "1/3"))
-  state.transfers.put(("A", 1), Transfer {
-    from: [from],
-    to: [to],
+  state.revisions.put(("A", 1), Revision {
+    cause: :transfer(Transfer { from: [from], to: [to] }),
     act: deed,
     owners_before: parcel.owners,
   })
 
   owners: Owners = [owner("1", "1/3"), owner("2", "1/3"), to]
-  state.parcels.put("A", Parcel { ..parcel, owners, transfer_count: 1 })
+  state.parcels.put("A", Parcel { ..parcel, owners, revision_count: 1 })
 }
 
 fn rule_against_sale(spoil: fn(edit State)) -> Text {
@@ -41,7 +40,7 @@ test "only a registrar transfers land" {
 test "a transfer keeps the owners that it replaced, and changes nothing else of its parcel" {
   rule = "a parcel is never rewritten"
   expect rule_against_sale(state => {
-    _ = state.transfers.update(("A", 1), transfer => { transfer.owners_before.reverse() })
+    _ = state.revisions.update(("A", 1), transfer => { transfer.owners_before.reverse() })
   }) == rule
 
   expect rule_against_sale(state => {
@@ -54,24 +53,24 @@ test "a transfer keeps the owners that it replaced, and changes nothing else of 
 }
 
 test "a transfer is never rewritten" {
-  rule = "a transfer is never rewritten"
+  rule = "a revision is never rewritten"
   var sold = with_parcel_a()
   sell(edit sold)
-  expect broken_rule(sold, :registrar, state => state.transfers.remove(("A", 1))) == rule
+  expect broken_rule(sold, :registrar, state => state.revisions.remove(("A", 1))) == rule
   expect broken_rule(sold, :registrar, state => {
-    _ = state.transfers.update(("A", 1), transfer => { transfer.act.by = "raul" })
+    _ = state.revisions.update(("A", 1), transfer => { transfer.act.by = "raul" })
   }) == rule
 }
 
-test "a parcel counts just its own transfers" {
-  rule = "a parcel counts just its own transfers"
+test "a parcel counts just its own revisions" {
+  rule = "a parcel counts just its own revisions"
   key = each(("A", 0), ("A", 2), ("B", 1))
   expect rule_against_sale(state => {
-    state.transfers.put(key, state.transfers.get(("A", 1)) else panic("it was just added"))
+    state.revisions.put(key, state.revisions.get(("A", 1)) else panic("it was just added"))
   }) == rule
 
   expect rule_against_sale(state => {
-    state.parcels.put("B", Parcel { ..parcel_of(1), transfer_count: 1 })
+    state.parcels.put("B", Parcel { ..parcel_of(1), revision_count: 1 })
   }) == rule
 }
 

@@ -6,28 +6,33 @@ import ./conveying
 import ./fields { Label }
 import ./land { Giver, Givers, Owner, Owners }
 import ./promises
-import ./records { Act, Parcel, Transfer }
+import ./records { Act, Cause, Parcel, Revision, Transfer }
 import ./state { State }
 
-// A parcel's making is its step 0, and its transfers follow from 1.
+// A parcel's making is its step 0, and its revisions follow from 1.
 pub data Step { parcel: Text, at: Int }
 
 pub fn transfer(edit state: State, number: Str, from: Givers, to: Owners, act: Act) -> Step {
   state.check_not_held(number)
   parcel = state.current_parcel(number)
   owners = conveying.owners_after(parcel.owners, from, to)
-  at = parcel.transfer_count + 1
-  state.transfers.insert((number, at), Transfer { from, to, act, owners_before: parcel.owners })
-  state.parcels.put(number, Parcel { ..parcel, owners, transfer_count: at })
+  revise(edit state, number, owners, :transfer(Transfer { from, to }), act)
+}
+
+fn revise(edit state: State, number: Str, owners: Owners, cause: Cause, act: Act) -> Step {
+  parcel = state.current_parcel(number)
+  at = parcel.revision_count + 1
+  state.revisions.insert((number, at), Revision { cause, act, owners_before: parcel.owners })
+  state.parcels.put(number, Parcel { ..parcel, owners, revision_count: at })
   Step { parcel: number, at }
 }
 
 // The last step left the parcel's own owners, and any other left those that the next one found.
 fn owners_after(state: State, step: Step) -> Owners {
-  owners = if step.at == state.transfer_count(step.parcel) {
+  owners = if step.at == state.revision_count(step.parcel) {
     state.parcels.read(step.parcel, parcel => parcel.owners)
   } else {
-    state.transfers.read((step.parcel, step.at + 1), next => next.owners_before)
+    state.revisions.read((step.parcel, step.at + 1), next => next.owners_before)
   }
 
   owners else panic("no step is ever removed")
@@ -42,7 +47,7 @@ pub fn chain(state: State, number: Str) -> List<Step> {
   newest_first =
     lineage(state, number).sorted_by(parcel => (state.made_by(parcel) else "", parcel)).reversed()
   newest_first.flat_map(parcel => {
-    count = state.transfer_count(parcel)
+    count = state.revision_count(parcel)
     List.filled_by(count + 1, i => Step { parcel, at: count - i })
   })
 }
@@ -85,9 +90,11 @@ pub fn view(state: State, step: Step) -> Item {
 
   (parcel, owners) = (step.parcel, owners_after(state, step))
   if step.at > 0 {
-    Transfer { from, to, act, .. } =
-      state.transfers.get((parcel, step.at)) else panic("transfers are never removed")
-    return Item { kind: :transfer, parcel, act, owners, from, to }
+    Revision { cause, act, .. } =
+      state.revisions.get((parcel, step.at)) else panic("revisions are never removed")
+    return match cause {
+      :transfer(Transfer { from, to }) => Item { kind: :transfer, parcel, act, owners, from, to }
+    }
   }
 
   act = state.parcels.read(parcel, row => row.created) else panic("parcels are never removed")
