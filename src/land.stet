@@ -65,6 +65,10 @@ pub fn total(shares: [Share]) -> Fraction {
 // earlier release may be any Label.
 pub data Owner is Json { id: Label, name: Label, share: Share }
 
+pub data Identity is Json { id: Label, name: Label }
+
+pub fn Owner.identity(self) -> Identity { Identity { id: @id, name: @name } }
+
 // Two ids are one owner's if they have the same key.
 pub fn owner_key(id: Str) -> Text {
   id.bytes.filter(b => b is not ' ' | '.' | '-').map(b => b.lower_ascii()).into_text()
@@ -73,8 +77,10 @@ pub fn owner_key(id: Str) -> Text {
 
 pub fn Owner.key(self) -> Text { owner_key(@id) }
 
-fn Owner.has_good_id(self) -> Bool {
-  key = @key()
+fn Owner.has_good_id(self) -> Bool { is_good_id(@id) }
+
+fn is_good_id(id: Str) -> Bool {
+  key = owner_key(id)
   not key.is_empty() and key.bytes.all(b => b is 'a'..='z' | '0'..='9')
 }
 
@@ -170,11 +176,19 @@ pub fn check_owners(owners: [Owner], path: Str) {
 
 pub fn check_ids(owners: [Owner], path: Str) {
   if owners.find_where(owner => not owner.has_good_id()) is some(at) {
-    bad_id = error.bad_request(
-      "must have a letter from A to Z or a digit, and otherwise only spaces, dots and hyphens"
-    )
-    fail error.with_field(bad_id, "{path}[{at}].id")
+    fail bad_id("{path}[{at}].id")
   }
+}
+
+pub fn check_id(id: Str, path: Str) {
+  if not is_good_id(id) { fail bad_id(path) }
+}
+
+fn bad_id(path: Str) -> error.Error {
+  malformed = error.bad_request(
+    "must have a letter from A to Z or a digit, and otherwise only spaces, dots and hyphens"
+  )
+  error.with_field(malformed, path)
 }
 
 pub fn check_listed_once(ids: [Label], path: Str) {

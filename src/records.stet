@@ -3,7 +3,7 @@ import json { Json }
 import server/saved_state { Tx }
 import server/store
 import ./fields { Label }
-import ./land { Area, Givers, NewParcel, Owners }
+import ./land { Area, Givers, Identity, NewParcel, Owners }
 import ./values { Value }
 
 // What a registrar may cite.
@@ -52,6 +52,8 @@ pub fn Parcel.land_gained(self) -> Int {
 
 // `from` and `to` are as they were sent.
 pub data Transfer { from: Givers, to: Owners }
+
+pub data Correction { was: Identity, now: Identity }
 
 pub type Cause = transfer(Transfer)
 

@@ -1,0 +1,45 @@
+// Works out a parcel's owners after a correction of one's id or name. It changes nothing.
+import error
+import ./fields { Label }
+import ./land { Identity, Owner, Owners, owner_key }
+import ./records { Correction }
+
+// `owner` is the id that the parcel has now, in any spelling. A value that's none is kept.
+pub data Wanted { owner: Label, new_id: Label?, new_name: Label? }
+
+// Checks what can be told from the request alone.
+pub fn check(wanted: Wanted) {
+  if wanted.new_id is some(id) {
+    land.check_id(id, "new_id")
+  } else if wanted.new_name is none {
+    fail error.bad_request("a correction needs a new_id, a new_name or both")
+  }
+}
+
+pub fn correct(owners: Owners, wanted: Wanted) -> (Owners, Correction) {
+  key = owner_key(wanted.owner)
+  at = owners.find_where(owner => owner.key() == key) else fail error.with_field(
+    error.conflict("this person doesn't own the parcel", code: "not_an_owner"),
+    wanted.owner,
+  )
+
+  was = owners[at].identity()
+  now = Identity { id: wanted.new_id else was.id, name: wanted.new_name else was.name }
+  check_id_is_free(owners, at, now.id)
+
+  var corrected = copy owners
+  corrected[at] = Owner { ..owners[at], id: now.id, name: now.name }
+  (corrected, Correction { was, now })
+}
+
+// Another owner's id would give one person the shares of two. Someone whom an earlier release
+// listed twice may stay so, but no two listings are spelled alike.
+fn check_id_is_free(owners: [Owner], at: Size, id: Str) {
+  (key, old_key) = (owner_key(id), owners[at].key())
+  for i, other in owners {
+    if i != at and (other.id == id or (key != old_key and other.key() == key)) {
+      taken = error.conflict("the parcel already lists this owner", code: "repeated_owner")
+      fail error.with_field(taken, id)
+    }
+  }
+}
