@@ -39,6 +39,24 @@ pub fn transfer(office: Office, number: Str, from: Str, to: Str) -> Reply {
   office.registrar.post("/parcels/{number}/transfers", sale(from, to))
 }
 
+// A value that's none is left out.
+pub fn correction(owner: Str, new_id: Str? = none, new_name: Str? = none) -> Text {
+  var body = json.object().put("owner", owner)
+  if new_id is some(id) { body = body.put("new_id", id) }
+  if new_name is some(name) { body = body.put("new_name", name) }
+  body.put("document", "Deed of correction").finish()
+}
+
+pub fn correct(
+  office: Office,
+  number: Str,
+  owner: Str,
+  new_id: Str? = none,
+  new_name: Str? = none,
+) -> Reply {
+  office.registrar.post("/parcels/{number}/corrections", correction(owner, new_id, new_name))
+}
+
 fn words_json(words: Str) -> Text { json.encode(words.words().map(word => Text(word))) }
 
 // `givers` is left out if it's empty.

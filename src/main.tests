@@ -200,6 +200,9 @@ fn set_up_customer(name: Str) -> Customer {
   _ = office.register(numbers[6], "2")
   _ = deeds.transfer(office, numbers[6], "{deeds.ana}=1/4", "{deeds.luis}=1/8 {deeds.eva}=1/8")
   _ = deeds.transfer(office, numbers[6], "{deeds.ana}=1/9 {deeds.eva}=1/9", "{deeds.luis}=2/9")
+  _ = deeds.correct(office, numbers[6], deeds.eva, new_id: "70.000.001")
+  _ = deeds.correct(office, numbers[6], deeds.ana, new_name: "Ana Quispe Rojas")
+  _ = deeds.correct(office, numbers[6], deeds.luis, "40654312", "Luis Mamani")
   halves = [7, 8].map(i => deeds.plot(numbers[i], "0.5", deeds.eva))
   _ = deeds.divide(office, numbers[4], halves, deeds.ana)
   both = deeds.plot(numbers[9], "2", deeds.luis)

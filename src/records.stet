@@ -55,7 +55,7 @@ pub data Transfer { from: Givers, to: Owners }
 
 pub data Correction { was: Identity, now: Identity }
 
-pub type Cause = transfer(Transfer)
+pub type Cause = transfer(Transfer) | correction(Correction)
 
 // A change to a parcel's owners. Those that it replaced are kept here, and not with the parcel,
 // since a merger has to rewrite 500 parcels in one change.

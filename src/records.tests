@@ -82,6 +82,7 @@ test "each route takes a document just if it has a letter or a digit" (
       ("/entries/{well}/cancel", "\{", 200),
       ("/entries/{loan}/release", `{"scope":"everywhere",`, 200),
       ("/parcels/D/transfers", deeds.sale("1", "2"), 201),
+      ("/parcels/D/corrections", deeds.correction("2", "3"), 201),
       ("/divisions", division("A", [("E", "1"), ("F", "1")]), 201),
       ("/mergers", merger(["B", "C"], "M", "4"), 201),
     ]

@@ -1,10 +1,12 @@
-// The routes for selling or inheriting land, and for tracing its owners.
+// The routes for selling or inheriting land, and for correcting and tracing its owners.
 import bytes
 import json { Json }
 import server/http { Request, Response, SignedIn }
 import server/verbs { Verbs }
 import ./access { Registrar }
 import ./conveying
+import ./correcting
+import ./fields { Label }
 import ./land { Givers, Owners, ParcelNumber }
 import ./paging { Page, Wanted }
 import ./records { Act, Document }
@@ -16,6 +18,7 @@ const max_page_bytes = 4 << 20
 
 pub fn add_routes(edit router: http.Router<Text>) {
   router.write("POST /parcels/:number/transfers", convey)
+  router.write("POST /parcels/:number/corrections", correct)
   router.read("GET /parcels/:number/title", title)
 }
 
@@ -30,6 +33,22 @@ fn convey(
   conveying.check_parties(body.from, body.to)
   database.write(request, registrar.caller, (state, tx) => {
     step = titles.transfer(edit state, number, body.from, body.to, Act(tx, body.document))
+    http.json_of(201, titles.view(state, step))
+  })
+}
+
+data NewCorrection is Json { owner: Label, new_id: Label?, new_name: Label?, document: Document }
+
+fn correct(
+  registrar: Registrar,
+  request: Request,
+  number: ParcelNumber,
+  body: NewCorrection,
+) -> Response {
+  wanted = correcting.Wanted { owner: body.owner, new_id: body.new_id, new_name: body.new_name }
+  correcting.check(wanted)
+  database.write(request, registrar.caller, (state, tx) => {
+    step = titles.correct(edit state, number, wanted, Act(tx, body.document))
     http.json_of(201, titles.view(state, step))
   })
 }

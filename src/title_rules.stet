@@ -32,7 +32,7 @@ pub fn guard_transfers(before: State, after: State, edit tx: Tx) {
 
   are_exact = after.revisions.all_changes(before.revisions, ((number, _), _, new_revision) => {
     revision = new_revision else return true
-    :transfer(transfer) = revision.cause
+    :transfer(transfer) = revision.cause else return true
     after.parcels.read(number, parcel => {
       is_balanced(transfer, revision.owners_before, parcel.owners)
     }) == true

@@ -1,12 +1,13 @@
-// A parcel's title: the transfers that change its owners, and the chain that leads back from it to
-// the land's registration.
+// A parcel's title: the transfers and corrections that revise its owners, and the chain that leads
+// back from it to the land's registration.
 import error
 import json { Json }
 import ./conveying
+import ./correcting
 import ./fields { Label }
-import ./land { Giver, Givers, Owner, Owners }
+import ./land { Giver, Givers, Identity, Owner, Owners }
 import ./promises
-import ./records { Act, Cause, Parcel, Revision, Transfer }
+import ./records { Act, Cause, Correction, Parcel, Revision, Transfer }
 import ./state { State }
 
 // A parcel's making is its step 0, and its revisions follow from 1.
@@ -17,6 +18,12 @@ pub fn transfer(edit state: State, number: Str, from: Givers, to: Owners, act: A
   parcel = state.current_parcel(number)
   owners = conveying.owners_after(parcel.owners, from, to)
   revise(edit state, number, owners, :transfer(Transfer { from, to }), act)
+}
+
+pub fn correct(edit state: State, number: Str, wanted: correcting.Wanted, act: Act) -> Step {
+  state.check_not_held(number)
+  (owners, correction) = correcting.correct(state.current_parcel(number).owners, wanted)
+  revise(edit state, number, owners, :correction(correction), act)
 }
 
 fn revise(edit state: State, number: Str, owners: Owners, cause: Cause, act: Act) -> Step {
@@ -71,7 +78,7 @@ fn lineage(state: State, number: Str) -> List<Text> {
   found
 }
 
-type ItemKind = registration | division | merger | transfer
+type ItemKind = registration | division | merger | transfer | correction
 
 // A field that's none is left out. `givers` is null for an operation from before there were any.
 pub data Item is Json {
@@ -83,6 +90,8 @@ pub data Item is Json {
   givers: List<Label>?? = none,
   from: List<Giver>? = none,
   to: List<Owner>? = none,
+  was: Identity? = none,
+  now: Identity? = none,
 }
 
 pub fn view(state: State, step: Step) -> Item {
@@ -94,6 +103,14 @@ pub fn view(state: State, step: Step) -> Item {
       state.revisions.get((parcel, step.at)) else panic("revisions are never removed")
     return match cause {
       :transfer(Transfer { from, to }) => Item { kind: :transfer, parcel, act, owners, from, to }
+      :correction(Correction { was, now }) => Item {
+        kind: :correction,
+        parcel,
+        act,
+        owners,
+        was,
+        now,
+      }
     }
   }
 

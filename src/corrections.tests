@@ -1,0 +1,111 @@
+// Corrections of an owner's id or name, through the server.
+import json
+import server/scenarios { kill, start }
+import ./deeds {
+  ana, blame, chain_of, correct, correction, divide, eva, holdings_of, luis, owners_of, plot,
+  register, shares, transfer,
+}
+import ./office { Office, column, refusal, with_office }
+
+with scenarios
+
+const mistyped = "40654312"
+const first_owners = `[{"id":"40123456","name":"Ana Quispe","share":"1/3"},{"id":"40654312","name":"Luis Mamami","share":"4/6"}]`
+
+// Luis's id and his name both have a slip.
+fn with_parcel_a(scene: fn(Office)) {
+  with_office(office => {
+    office.define_usual_fields()
+    body = "\{\"number\":\"A\",\"area\":300,\"owners\":{first_owners},\"document\":\"Title\"}"
+    expect office.registrar.post("/parcels", body).status() == 201
+    scene(office)
+  })
+}
+
+test "a name is corrected, and the share, the mortgage and the registration stay" {
+  with_parcel_a(office => {
+    _ = office.record("A", "mortgage", "Agrobanco")
+    (before, registration) = (office.notary.get("/parcels/A"), chain_of(office, "A"))
+    item = correct(office, "A", "40.654.312", new_name: "Luis Mamani")
+    expect item.status() == 201
+    expect json.decode<Map<Text, json.RawJson>>(item.body).keys().join(" ")
+      == "kind parcel act owners was now"
+    expect item.text_at("kind") == "correction" and item.text_at("parcel") == "A"
+    expect item.text_at("act.by") == "rosa" and item.text_at("act.document") == "Deed of correction"
+    expect item.json_at("was") == `{"id":"40654312","name":"Luis Mamami"}`
+    expect item.json_at("now") == `{"id":"40654312","name":"Luis Mamani"}`
+    expect item.json_at("owners") == first_owners.replace("Mamami", "Mamani")
+
+    expect office.notary.get("/parcels/A").body == before.body.replace("Mamami", "Mamani")
+    expect chain_of(office, "A") == [item.body, registration[0]]
+    expect registration[0].contains(first_owners)
+  })
+}
+
+test "searches and transfers go by a corrected id, and other parcels keep the old one" {
+  with_parcel_a(office => {
+    register(office, "E", "1", mistyped)
+    item = correct(office, "A", mistyped, new_id: luis)
+    expect item.status() == 201
+    expect item.json_at("now") == `{"id":"40654321","name":"Luis Mamami"}`
+    expect holdings_of(office, "40.654.321") == "A=4/6" and holdings_of(office, mistyped) == "E=1/1"
+    expect blame(transfer(office, "A", "{mistyped}=1/6", "{eva}=1/6"))
+      == "409 not_an_owner {mistyped}"
+    expect transfer(office, "A", "{luis}=1/6", "{eva}=1/6").status() == 201
+  })
+}
+
+test "a correction that's refused changes nothing" {
+  with_parcel_a(office => {
+    (before, chain) = (office.notary.get("/parcels/A").body, chain_of(office, "A"))
+    expect blame(correct(office, "A", "99", luis)) == "409 not_an_owner 99"
+    expect refusal(correct(office, "A", mistyped)) == "400 bad_request"
+    expect blame(correct(office, "A", mistyped, "40/654")) == "400 bad_request new_id"
+    expect blame(correct(office, "A", mistyped, luis, " ")) == "400 bad_request new_name"
+    expect blame(correct(office, "A", mistyped, "40.123.456")) == "409 repeated_owner 40.123.456"
+    expect correct(office, "X", mistyped, luis).status() == 404
+
+    (path, good) = ("/parcels/A/corrections", correction(mistyped, luis))
+    expect blame(office.registrar.post(path, good.replace("Deed of correction", "—")))
+      == "400 bad_request document"
+    expect office.registrar.post(path, good.replace("\"{luis}\"", "null")).status() == 400
+    for member in [office.notary, office.admin] { expect member.post(path, good).status() == 403 }
+
+    expect office.notary.get("/parcels/A").body == before and chain_of(office, "A") == chain
+  })
+}
+
+test "a correction is recorded even if nothing differs" {
+  with_parcel_a(office => {
+    item = correct(office, "A", ana, ana, "Ana Quispe")
+    expect item.json_at("was") == item.json_at("now") and item.json_at("owners") == first_owners
+    expect chain_of(office, "A")[0] == item.body
+  })
+}
+
+test "a correction takes its turn in the chain of each descendant" {
+  with_parcel_a(office => {
+    sale = transfer(office, "A", "{ana}=1/6", "{eva}=1/6")
+    earlier = chain_of(office, "A")
+    item = correct(office, "A", mistyped, luis, "Luis Mamani")
+    halves = plot("B", "100", "{ana}=1/2 {eva}=1/2")
+    expect blame(divide(office, "A", [halves, plot("C", "200", mistyped)]))
+      == "409 owner_loses_land {luis}"
+    expect divide(office, "A", [halves, plot("C", "200", luis)]).status() == 201
+
+    title = office.notary.get("/parcels/C/title")
+    expect column(title, "items", "kind") == ["division", "correction", "transfer", "registration"]
+    expect shares(title, "items.1.owners") == "{ana}=1/6 {luis}=4/6 {eva}=1/6"
+    expect shares(title, "items.2.owners") == "{ana}=1/6 {mistyped}=4/6 {eva}=1/6"
+    expect title.json_at("items.3.owners") == first_owners
+
+    items = chain_of(office, "C")
+    expect items[1] == item.body and items[2] == sale.body and items[2..] == earlier
+    expect chain_of(office, "B")[1..] == items[1..] and chain_of(office, "C", limit: 1) == items
+
+    kill()
+    start([])
+    expect chain_of(office, "C") == items
+    expect blame(correct(office, "A", luis, new_name: "Luis")) == "409 retired A"
+  })
+}
