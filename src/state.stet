@@ -85,6 +85,7 @@ pub State is saved_state.Stored {
     state_rules.guard_submitted_owners(before, after, edit tx)
     title_rules.guard_revisions(before, after, edit tx)
     title_rules.guard_transfers(before, after, edit tx)
+    title_rules.guard_corrections(before, after, edit tx)
     title_rules.guard_operations(before, after, edit tx)
 
     // This one is also proved for every route, including any that's added later.

@@ -1,9 +1,9 @@
 // What keeps an owner's land theirs, checked on the rows that a change is about to save. Nothing
-// here calls conveying.stet or givers.stet, so that one bug can't be in both.
+// here calls conveying.stet, correcting.stet or givers.stet, so that one bug can't be in both.
 import server/saved_state { Tx }
 import ./fractions { Fraction }
 import ./land { Owner, Share, owner_key }
-import ./records { Operation, Transfer }
+import ./records { Correction, Operation, Transfer }
 import ./state { State }
 
 // state_rules.stet sees to it that a parcel's owners only change with its next revision.
@@ -49,6 +49,35 @@ fn is_balanced(transfer: Transfer, owners_before: [Owner], owners_after: [Owner]
   for giver in transfer.from { add(edit went, giver.id, giver.share) }
 
   came.size == went.size and came.all((key, sum) => went.get(key)?.compare(sum) == 0)
+}
+
+pub fn guard_corrections(before: State, after: State, edit tx: Tx) {
+  are_narrow = after.revisions.all_changes(before.revisions, ((number, _), _, new_revision) => {
+    revision = new_revision else return true
+    :correction(correction) = revision.cause else return true
+    after.parcels.read(number, parcel => {
+      is_as_recorded(correction, revision.owners_before, parcel.owners)
+    }) == true
+  })
+
+  tx.guard_rule("a correction changes just the id and name that it records", are_narrow)
+
+  join_nobody = after.revisions.all_changes(before.revisions, (_, _, new_revision) => {
+    revision = new_revision else return true
+    :correction(Correction { was, now }) = revision.cause else return true
+    key = owner_key(now.id)
+    key == owner_key(was.id) or revision.owners_before.all(owner => owner.key() != key)
+  })
+
+  tx.guard_rule("a correction doesn't make one owner of two", join_nobody)
+}
+
+fn is_as_recorded(correction: Correction, owners_before: [Owner], owners_after: [Owner]) -> Bool {
+  Correction { was, now } = correction
+  at = owners_before.find_where(owner => owner.id == was.id and owner.name == was.name)
+    else return false
+  corrected = Owner { id: now.id, name: now.name, share: owners_before[at].share }
+  owners_after == owners_before[..at] + [corrected] + owners_before[at + 1..]
 }
 
 // One that was pending under an earlier release isn't new, so it can still be completed.

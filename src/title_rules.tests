@@ -1,6 +1,6 @@
-// Each test spoils a fair transfer or operation in one way, and expects the rule against that.
+// Each test spoils a fair deed in one way, and expects the rule against that.
 import ./fields { Label }
-import ./land { NewParcel, Owners }
+import ./land { Identity, NewParcel, Owners }
 import ./records { Parcel, Revision }
 import ./rows { broken_rule, deed, giver, owner, parcel_of }
 
@@ -84,6 +84,45 @@ test "a transfer moves just the shares that it lists" {
   expect rule_against_sale(state => {
     _ = state.parcels.update("A", parcel => { parcel.owners = owners })
   }) == "a transfer moves just the shares that it lists"
+}
+
+// Owner 2's id becomes `id`.
+fn correct(edit state: State, id: Label) {
+  parcel = state.parcels.get("A") else panic("A is registered")
+  correction = Correction { was: parcel.owners[1].identity(), now: Identity { id, name: "Ana" } }
+  state.revisions.put(("A", 1), Revision {
+    cause: :correction(correction),
+    act: deed,
+    owners_before: parcel.owners,
+  })
+
+  owners: Owners = [owner("1", "1/3"), owner(id, "2/3")]
+  state.parcels.put("A", Parcel { ..parcel, owners, revision_count: 1 })
+}
+
+fn rule_against_id(id: Label) -> Text {
+  broken_rule(with_parcel_a(), :registrar, state => correct(edit state, id))
+}
+
+test "a correction changes just the id and name that it records" {
+  owners: Owners = each(
+    [owner("1", "2/3"), owner("3", "1/3")],
+    [owner("1", "1/3"), owner("3", "4/6")],
+    [owner("3", "2/3"), owner("1", "1/3")],
+    [owner("1.", "1/3"), owner("3", "2/3")],
+    [Owner { ..owner("1", "1/3"), name: "Eva" }, owner("3", "2/3")],
+    [owner("1", "1/3"), Owner { ..owner("3", "2/3"), name: "Eva" }],
+    [owner("1", "1/3"), owner("2", "2/3")],
+  )
+  expect broken_rule(with_parcel_a(), :registrar, state => {
+    correct(edit state, "3")
+    _ = state.parcels.update("A", parcel => { parcel.owners = owners })
+  }) == "a correction changes just the id and name that it records"
+}
+
+test "a correction doesn't make one owner of two" {
+  expect rule_against_id(each("2", "2.", "3")) == ""
+  expect rule_against_id("1.") == "a correction doesn't make one owner of two"
 }
 
 // Owner 1 gets the first piece, and owner 2 the rest.
