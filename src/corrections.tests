@@ -1,11 +1,11 @@
 // Corrections of an owner's id or name, through the server.
 import json
-import server/scenarios { kill, start }
+import server/scenarios { Reply, kill, start }
 import ./deeds {
-  ana, blame, chain_of, correct, correction, divide, eva, holdings_of, luis, owners_of, plot,
+  ana, blame, chain_of, correct, correction, divide, eva, holdings_of, luis, merge, owners_of, plot,
   register, shares, transfer,
 }
-import ./office { Office, column, refusal, with_office }
+import ./office { Office, column, definition, refusal, text, with_office }
 
 with scenarios
 
@@ -107,5 +107,80 @@ test "a correction takes its turn in the chain of each descendant" {
     start([])
     expect chain_of(office, "C") == items
     expect blame(correct(office, "A", luis, new_name: "Luis")) == "409 retired A"
+  })
+}
+
+const well_to_b: List<Str> = [`{"piece":"B"}`]
+
+// Ana gets B, and `heir` gets C. It waits to be told which has the well.
+fn pending_division(office: Office, heir: Str, givers: Str = "") -> Reply {
+  _ = office.record("A", "well", "North well")
+  piece = plot("C", "200", heir).replace("Name {heir}", "Luis Mamani")
+  pending = divide(office, "A", [plot("B", "100", ana), piece], givers)
+  expect pending.status() == 202
+  pending
+}
+
+fn reread(office: Office, operation: Reply) -> Reply {
+  office.notary.get("/operations/{operation.text_at("id")}")
+}
+
+test "a held parcel is corrected, and its operation stays as it was" {
+  with_parcel_a(office => {
+    pending = pending_division(office, mistyped)
+    respelled: Str? = each(none, some("40.654.312"))
+    expect correct(office, "A", mistyped, respelled, "Luis Mamani").status() == 201
+    expect reread(office, pending).body == pending.body
+    expect correct(office, "C", mistyped, luis).status() == 404
+
+    expect office.answer(pending, well_to_b).status() == 200
+    expect owners_of(office, "C") == "{mistyped}=1/1"
+    expect column(office.notary.get("/parcels/C/title"), "items", "kind")
+      == ["division", "correction", "registration"]
+  })
+}
+
+test "a pending division doesn't give a corrected owner's land to the mistyped id" {
+  with_parcel_a(office => {
+    pending = pending_division(office, mistyped, givers: each("", mistyped))
+    expect correct(office, "A", mistyped, luis).status() == 201
+    expect correct(office, "A", ana, new_name: "Ana Quispe Rojas").status() == 201
+
+    refused = office.answer(pending, well_to_b)
+    expect blame(refused) == "409 owner_loses_land {luis}"
+    expect reread(office, pending).body
+      == pending.body.replace(`"blocked":null`, "\"blocked\":{refused.body}")
+    expect holdings_of(office, luis) == "A=4/6" and holdings_of(office, mistyped) == ""
+
+    if each(true, false) {
+      expect office.withdraw(pending).json_at("blocked") == "null"
+      expect divide(office, "A", [plot("B", "100", ana), plot("C", "200", luis)]).status() == 202
+    } else {
+      expect correct(office, "A", luis, mistyped).status() == 201
+      expect reread(office, pending).body == pending.body
+      expect office.answer(pending, well_to_b).status() == 200
+    }
+  })
+}
+
+test "a pending division that already has the right id isn't blocked by its correction" {
+  with_parcel_a(office => {
+    pending = pending_division(office, luis, givers: mistyped)
+    expect correct(office, "A", mistyped, luis).status() == 201
+    expect reread(office, pending).body == pending.body
+    expect office.answer(pending, well_to_b).status() == 200
+    expect holdings_of(office, luis) == "C=1/1"
+  })
+}
+
+test "a pending merger is blocked by a correction on any of its parcels" {
+  with_parcel_a(office => {
+    office.define("address", definition(text, "ask", "ask"))
+    register(office, "E", "100", mistyped)
+    _ = office.record("A", "address", "Av. Sol 100")
+    pending = merge(office, "A E", plot("D", "400", "{ana}=1/4 {mistyped}=3/4"))
+    expect correct(office, each("A", "E"), mistyped, luis).status() == 201
+    expect reread(office, pending).text_at("blocked.error") == "owner_loses_land"
+    expect blame(office.answer(pending, [`{"values":{"D":null}}`])) == "409 owner_loses_land {luis}"
   })
 }

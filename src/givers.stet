@@ -1,7 +1,8 @@
 // Nobody loses land by a division or a merger unless it names them as a giver.
 import error { Sentence }
+import ./fields { Label }
 import ./fractions { Fraction, Slices }
-import ./land { Area, Owner, SquareMeters, all_fit, owner_key }
+import ./land { Area, NewParcel, Owner, SquareMeters, all_fit, owner_key }
 import ./records { Operation }
 import ./state { State }
 
@@ -12,51 +13,62 @@ data Estate { id: Text, land: Fraction }
 // By owner's key, in the order of the parcels and their owners.
 type Estates = Map<Text, Estate>
 
-// The old parcels can't be transferred while the operation is pending, so this isn't asked again.
 pub fn check(state: State, operation: Operation) {
-  claim if succeeds {
-    every slices: Slices {
-      if fits_operation(slices, state, operation) {
-        every key: Text {
-          is_giver(operation, key)
-            or old_land(slices, state, operation.sources, key)
-              <= new_land(slices, operation.results, key)
-        }
-      }
-    }
-  }
+  claim if succeeds { only_givers_lose(state, operation) }
 
   givers = operation.givers else panic("a new operation lists its givers")
-  var before = Estates(), after = Estates()
+  before = old_estates(state, operation)
+  if givers.first_where(id => not before.has(owner_key(id))) is some(stranger) {
+    fail land.not_an_owner(stranger)
+  }
+
+  check_losses(before, new_estates(operation.results), givers)
+}
+
+// An id can be corrected while an operation is pending, but its new parcels and its givers keep the
+// old one. One from before there were givers is completed whoever loses by it.
+pub fn check_again(state: State, operation: Operation) {
+  givers = operation.givers else return
+  if not operation.sources.any(number => state.was_last_corrected(number)) { return }
+  check_losses(old_estates(state, operation), new_estates(operation.results), givers)
+}
+
+fn old_estates(state: State, operation: Operation) -> Estates {
+  var estates = Estates()
   for at, number in operation.sources {
     invariant every slices: Slices {
       if fits_operation(slices, state, operation) {
         every key: Text {
-          has_land(slices, before, key, old_land(slices, state, operation.sources[..at], key))
+          has_land(slices, estates, key, old_land(slices, state, operation.sources[..at], key))
         }
       }
     }
 
     parcel = state.current_parcel(number)
-    add_parcel(edit before, parcel.area, parcel.owners)
+    add_parcel(edit estates, parcel.area, parcel.owners)
   }
 
-  for at, new in operation.results {
+  estates
+}
+
+fn new_estates(results: [NewParcel]) -> Estates {
+  var estates = Estates()
+  for at, new in results {
     invariant every slices: Slices {
-      if fits_operation(slices, state, operation) {
+      if fits_results(slices, results) {
         every key: Text {
-          has_land(slices, after, key, new_land(slices, operation.results[..at], key))
+          has_land(slices, estates, key, new_land(slices, results[..at], key))
         }
       }
     }
 
-    add_parcel(edit after, new.area, new.owners)
+    add_parcel(edit estates, new.area, new.owners)
   }
 
-  if givers.first_where(id => not before.has(owner_key(id))) is some(stranger) {
-    fail land.not_an_owner(stranger)
-  }
+  estates
+}
 
+fn check_losses(before: Estates, after: Estates, givers: [Label]) {
   named = Set.of(givers.map(id => owner_key(id)))
   for key, estate in before {
     if named.has(key) { continue }
@@ -104,16 +116,30 @@ fn square_meters(hundredths: Fraction) -> Sentence {
 //
 // They count land in slices of a hundredth of a square meter.
 
+spec fn only_givers_lose(state: State, operation: Operation) -> Bool {
+  every slices: Slices {
+    if fits_operation(slices, state, operation) {
+      every key: Text {
+        is_giver(operation, key)
+          or old_land(slices, state, operation.sources, key)
+            <= new_land(slices, operation.results, key)
+      }
+    }
+  }
+}
+
 spec fn is_giver(operation: Operation, key: Text) -> Bool {
   operation.givers is some(ids) and any id in ids { owner_key(id) == key }
 }
 
 spec fn fits_operation(slices: Slices, state: State, operation: Operation) -> Bool {
-  slices.count > 0
-    and every new in operation.results { all_fit(slices, new.owners) }
-    and every number in operation.sources {
-      if state.parcels.row(number) is some(parcel) { all_fit(slices, parcel.owners) }
-    }
+  fits_results(slices, operation.results) and every number in operation.sources {
+    if state.parcels.row(number) is some(parcel) { all_fit(slices, parcel.owners) }
+  }
+}
+
+spec fn fits_results(slices: Slices, results: [NewParcel]) -> Bool {
+  slices.count > 0 and every new in results { all_fit(slices, new.owners) }
 }
 
 spec fn land_on(slices: Slices, area: Area, owners: [Owner], key: Text) -> Int {
@@ -132,7 +158,7 @@ spec fn old_land(slices: Slices, state: State, numbers: [Text], key: Text) -> In
   })
 }
 
-spec fn new_land(slices: Slices, results: [land.NewParcel], key: Text) -> Int {
+spec fn new_land(slices: Slices, results: [NewParcel], key: Text) -> Int {
   results.sum(new => land_on(slices, new.area, new.owners, key))
 }
 

@@ -65,7 +65,7 @@ fn view(state: State, id: Str) -> OperationView {
     entries: question.entries.map(entry_id => entries.view(state, entry_id)),
   })
 
-  obstacle = if status == :pending { plan.obstacle(state, operation) } else { none }
+  obstacle = if status == :pending { operations.obstacle(state, operation) } else { none }
   blocked = obstacle.map(reason => Blocked.of(reason))
   OperationView {
     id,

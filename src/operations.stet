@@ -31,7 +31,16 @@ pub fn submit(edit state: State, edit tx: Tx, operation: Operation) -> Text {
 }
 
 pub fn answer(edit state: State, edit tx: Tx, id: Str, answers: Answers) {
-  complete(edit state, edit tx, id, pending(state, id), answers)
+  operation = pending(state, id)
+  givers.check_again(state, operation)
+  complete(edit state, edit tx, id, operation, answers)
+}
+
+// Says why no answers could complete a pending operation now, or returns none if some could.
+pub fn obstacle(state: State, operation: Operation) -> error.Error? {
+  if plan.obstacle(state, operation) is some(reason) { return reason }
+  givers.check_again(state, operation) catch e { return e }
+  none
 }
 
 pub fn withdraw(edit state: State, tx: Tx, id: Str) {

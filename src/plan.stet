@@ -50,8 +50,8 @@ pub fn questions_to_ask(
   asked
 }
 
-// Says why no answers could complete a pending operation now, or returns none if some could. Its
-// parcels and numbers are held for it, so only the entries can have changed since it was submitted.
+// Says why a pending operation's entries now leave no answers that could complete it, or returns
+// none if some could.
 pub fn obstacle(state: State, operation: Operation) -> error.Error? {
   asked = questions_to_ask(state, operation) catch e { return e }
   if asked.is_empty() {

@@ -202,3 +202,8 @@ pub fn State.made_by(self, number: Str) -> Text? {
 pub fn State.revision_count(self, number: Str) -> Int {
   @parcels.read(number, parcel => parcel.revision_count) else panic("parcels are never removed")
 }
+
+// A held parcel isn't transferred, so unless this is true it has the owners that its operation saw.
+pub fn State.was_last_corrected(self, number: Str) -> Bool {
+  @revisions.read((number, @revision_count(number)), last => last.cause is :correction(_)) == true
+}

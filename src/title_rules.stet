@@ -24,8 +24,8 @@ pub fn guard_revisions(before: State, after: State, edit tx: Tx) {
 
 pub fn guard_transfers(before: State, after: State, edit tx: Tx) {
   // A pending operation was judged by the owners that its parcels had when it was submitted.
-  are_free = after.revisions.all_changes(before.revisions, ((number, _), _, _) => {
-    after.held_by(number) is none
+  are_free = after.revisions.all_changes(before.revisions, ((number, _), _, new_revision) => {
+    new_revision?.cause is some(:correction(_)) or after.held_by(number) is none
   })
 
   tx.guard_rule("a parcel that's held isn't transferred", are_free)
@@ -91,6 +91,15 @@ pub fn guard_operations(before: State, after: State, edit tx: Tx) {
   )
 
   tx.guard_rule("nobody loses land by a new operation unless it names them", robs_nobody)
+
+  heeds_corrections = after.operations.all_changes(before.operations, (_, _, new_operation) => {
+    operation = new_operation else return true
+    if operation.status != :completed or operation.givers is none { return true }
+    not operation.sources.any(number => after.was_last_corrected(number))
+      or names_each_loser(after, operation)
+  })
+
+  tx.guard_rule("no corrected id loses land by an operation unless it's named", heeds_corrections)
 }
 
 fn names_each_loser(state: State, operation: Operation) -> Bool {

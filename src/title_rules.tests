@@ -154,3 +154,29 @@ test "nobody loses land by a new operation unless it names them" {
   expect rule_against(partition(0.99, 2.01, some([]))) == rule
   expect rule_against(partition(1, 2, none)) == rule
 }
+
+// A held parcel's owner 2 is corrected, and then its division is completed.
+fn rule_against_completing(id: Label, givers: List<Label>?) -> Text {
+  var held = with_parcel_a()
+  operation = partition(1, 2, givers)
+  held.operations.put("op", operation)
+  expect broken_rule(held, :registrar, state => correct(edit state, id)) == ""
+
+  correct(edit held, id)
+  broken_rule(held, :registrar, state => {
+    _ = state.parcels.update("A", parcel => { parcel.retired_by = "op" })
+    for NewParcel { number, area, owners } in operation.results {
+      state.parcels.put(number, Parcel { area, owners, created: deed, made_by: "op" })
+    }
+
+    state.operations.put("op", Operation { ..operation, status: :completed, closed: deed })
+  })
+}
+
+test "no corrected id loses land by an operation unless it's named" {
+  rule = "no corrected id loses land by an operation unless it's named"
+  expect rule_against_completing("3", some([])) == rule
+  expect rule_against_completing("3", some(["2"])) == rule
+  expect rule_against_completing("2.", some([])) == ""
+  expect rule_against_completing("3", none) == ""
+}

@@ -21,7 +21,6 @@ pub fn transfer(edit state: State, number: Str, from: Givers, to: Owners, act: A
 }
 
 pub fn correct(edit state: State, number: Str, wanted: correcting.Wanted, act: Act) -> Step {
-  state.check_not_held(number)
   (owners, correction) = correcting.correct(state.current_parcel(number).owners, wanted)
   revise(edit state, number, owners, :correction(correction), act)
 }
