@@ -14,6 +14,7 @@ pub data NewParcel is Json { number: Text, area: Int, owners: List<Owner> }
 pub data Registration is Json { number: Text, area: Int, owners: List<Owner>, document: Text }
 pub data Giver is Json { id: Text, share: Text }
 pub data Transfer is Json { from: List<Giver>, to: List<Owner>, document: Text }
+pub data Correction is Json { owner: Text, new_id: Text?, new_name: Text?, document: Text }
 pub data NewEntry is Json { field: Text, value: Text, document: Text }
 
 pub data Division is Json {

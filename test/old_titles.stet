@@ -7,7 +7,7 @@ import exec
 import io
 import json { Json, RawJson }
 import web
-import ./client { Giver, Owner, Transfer, check, log_in, start }
+import ./client { Correction, Giver, Owner, Transfer, check, log_in, start }
 
 const journal: [u8] = embed "old_titles/state.0"
 const ana = "40123456"
@@ -21,6 +21,11 @@ const items_of_t: List<Text> = [
 ]
 
 data Chain is Json { items: List<RawJson> }
+data Parcel is Json { owners: List<Owner>, held_by: Text? }
+data Question is Json { id: Text }
+data Operation is Json { questions: List<Question>, blocked: RawJson }
+data Answer is Json { piece: Text }
+data Answered is Json { answers: Map<Text, Answer> }
 
 fn chain(api: web.Client, number: Str) -> List<Text> {
   api.get_json<Chain>("/parcels/{number}/title").items.map(item => Text(item.text()))
@@ -32,6 +37,59 @@ fn ana_gives_eva(api: web.Client, number: Str, share: Str) {
   _ = api.post("/parcels/{number}/transfers", :json(json.encode(transfer)))
 }
 
+fn owners(api: web.Client, number: Str) -> Text {
+  listed = api.get_json<Parcel>("/parcels/{number}").owners
+  listed.map(owner => "{owner.id} {owner.name} {owner.share}").join(", ")
+}
+
+// Returns the status.
+fn correct(api: web.Client, number: Str, owner: Str, new_id: Text?, new_name: Text? = none) -> u16 {
+  body = json.encode(Correction { owner, new_id, new_name, document: "Deed" })
+  request = web.Request { method: "POST", body: :json(body) }
+  :response(response) =
+    api.send("/parcels/{number}/corrections", request) else panic("the server didn't respond")
+  response.status
+}
+
+fn tell_owners_apart(api: web.Client) {
+  check(correct(api, "W", "-", "11111111") == 201, "Juan isn't corrected")
+  others = "11111111 Juan Rojas 1/4, ... María Soto 1/4"
+  check(owners(api, "W") == "{others}, {ana} Ana Quispe 1/2", "more than Juan has changed")
+  ana_gives_eva(api, "W", "1/2")
+  check(owners(api, "W") == "{others}, {eva} Eva 1/2", "the transfer has joined two owners")
+
+  // Either id finds the first listing that has no letter or digit.
+  for id in ["1", "2"] {
+    check(correct(api, "V", "...", id) == 201, "V isn't corrected")
+  }
+
+  check(
+    owners(api, "V") == "1 Juan Rojas 1/4, 2 María Soto 1/4, {ana} Ana Quispe 1/2",
+    "V's owners aren't corrected in order",
+  )
+}
+
+fn correct_first_listing(api: web.Client) {
+  check(correct(api, "X", ana, "40.123.456") == 409, "X has one spelling twice")
+  check(correct(api, "X", "40.123.456", none, "Ana Rojas") == 201, "X isn't corrected")
+  check(
+    owners(api, "X") == "{ana} Ana Rojas 1/2, 40.123.456 Ana Quispe 1/2",
+    "X's first listing isn't the one that's corrected",
+  )
+}
+
+// It has no givers, so it's completed whoever loses by it.
+fn complete_after_correction(api: web.Client) {
+  check(correct(api, "Z", "40654312", "40654321") == 201, "Z isn't corrected")
+  id = api.get_json<Parcel>("/parcels/Z").held_by else panic("Z isn't held")
+  pending = api.get_json<Operation>("/operations/{id}")
+  check(pending.blocked.text() == "null", "the division is blocked")
+
+  answers = Map.of(pending.questions, asked => (asked.id, Answer { piece: "Z1" }))
+  _ = api.post("/operations/{id}/answers", :json(json.encode(Answered { answers })))
+  check(owners(api, "Z1") == "40654312 Luis Mamani 1/1", "Z1 isn't as it was submitted")
+}
+
 fn main() {
   io.make_folders("data")
   io.save("data/state.0", journal)
@@ -39,9 +97,13 @@ fn main() {
   api = log_in("rosa")
   check(chain(api, "T") == items_of_t, "T's chain has changed")
   ana_gives_eva(api, "T", "1/4")
+  check(correct(api, "T", "40654312", "40654321") == 201, "T isn't corrected")
+  tell_owners_apart(api)
+  correct_first_listing(api)
+  complete_after_correction(api)
 
   _ = exec.stop(server, :kill, 0s)
   server = start()
-  check(chain(api, "T")[1..] == items_of_t, "T's earlier items have changed")
+  check(chain(api, "T")[2..] == items_of_t, "T's earlier items have changed")
   check(exec.stop(server, :term, 10s) is :exited(0), "the server didn't stop cleanly")
 }
