@@ -1,5 +1,6 @@
 // Corrections of an owner's id or name, through the server.
 import json
+import tasks
 import server/scenarios { Reply, kill, start }
 import ./deeds {
   ana, blame, chain_of, correct, correction, divide, eva, holdings_of, luis, merge, owners_of, plot,
@@ -182,5 +183,51 @@ test "a pending merger is blocked by a correction on any of its parcels" {
     expect correct(office, each("A", "E"), mistyped, luis).status() == 201
     expect reread(office, pending).text_at("blocked.error") == "owner_loses_land"
     expect blame(office.answer(pending, [`{"values":{"D":null}}`])) == "409 owner_loses_land {luis}"
+  })
+}
+
+// `simulate` runs each of these many times. With `only: []`, just the order of the tasks changes.
+test "when a correction races with an answer, only one of them is saved" {
+  with_parcel_a(office => {
+    pending = pending_division(office, mistyped)
+    statuses = simulate(only: [], () => tasks.map_index(2, i => match i {
+      0 => correct(office, "A", mistyped, luis).status()
+      else => office.answer(pending, well_to_b).status()
+    }))
+
+    expect statuses == [201, 409] or statuses == [409, 200]
+    expect (holdings_of(office, luis), holdings_of(office, mistyped))
+      == if statuses[0] == 201 { ("A=4/6", "") } else { ("", "C=1/1") }
+  })
+}
+
+test "when two owners are given one id at once, only one gets it, and a sale isn't lost" {
+  with_parcel_a(office => {
+    register(office, "E", "1", "1=1/4 2=1/4 3=1/2")
+    statuses = simulate(only: [], () => tasks.map_index(3, i => match i {
+      2 => transfer(office, "E", "3=1/2", "4=1/2").status()
+      else => correct(office, "E", "{i + 1}", "9").status()
+    }))
+
+    expect statuses == [201, 409, 201] or statuses == [409, 201, 201]
+    expect owners_of(office, "E")
+      == if statuses[0] == 201 { "9=1/4 2=1/4 4=1/2" } else { "1=1/4 9=1/4 4=1/2" }
+    expect chain_of(office, "E").size == 3
+  })
+}
+
+// This tries a crash, a power loss, a full disk and a failed sync at each write in turn.
+test "whatever fails, a correction is saved whole or not at all, and a retry doesn't repeat it" {
+  with_parcel_a(office => {
+    registrar = office.registrar.with_header("idempotency-key", "k")
+    body = correction(mistyped, luis)
+    reply = simulate(() => registrar.post("/parcels/A/corrections", body))
+
+    is_saved = holdings_of(office, luis) != ""
+    if reply.end is :status(201) { expect is_saved }
+    expect chain_of(office, "A").size == if is_saved { 2 } else { 1 }
+
+    expect registrar.post("/parcels/A/corrections", body).status() == 201
+    expect owners_of(office, "A") == "{ana}=1/3 {luis}=4/6" and chain_of(office, "A").size == 2
   })
 }

@@ -1,6 +1,6 @@
-// Takes generated histories of transfers and operations through the server, and through a plain
-// model. That counts each owner's land in whole square meters, so it needs no fractions, and it
-// calls none of the server's code.
+// Takes generated histories of transfers, corrections and operations through the server, and
+// through a plain model. That counts each owner's land in whole square meters, so it needs no
+// fractions, and it calls none of the server's code.
 import json { Json }
 import server/scenarios { Reply, kill, move_clock, start }
 import ./deeds { blame, chain_of, holdings_of, owners_of, shares }
@@ -17,6 +17,7 @@ type Step =
   | register(Person, Person)
   | transfer(Pick, Pick, Meters, Person, Person?)
   | join_in(Pick, Person, Meters, Person)  // The first owner sells out, and this one gives too.
+  | correct(Pick, Pick, Person?)           // With no person, only the name is sent.
   | divide(Pick, [Meters; 4], Terms)
   | merge(Pick, Terms)
   | answer
@@ -59,7 +60,14 @@ fn land_in(plots: [Plot], person: Int) -> Int {
   plots.sum(plot => plot.stakes.sum(stake => if stake.person == person { stake.land } else { 0 }))
 }
 
-data Deal { sources: List<Plot>, results: List<Plot>, reply: Reply }
+fn first_loser(sources: [Plot], results: [Plot], givers: [Person]) -> Stake? {
+  stakes = sources.flat_map(source => source.stakes)
+  copy stakes.first_where(stake => {
+    not givers.has(stake.person) and land_in(results, stake.person) < land_in(sources, stake.person)
+  })
+}
+
+data Deal { sources: List<Plot>, results: List<Plot>, givers: List<Person>, reply: Reply }
 
 type Model {
   plots: List<Plot> = [],  // the current parcels, newest first
@@ -117,6 +125,7 @@ fn Model.take_step(edit self, office: Office, step: Step) {
         [(buyer, first.land + land)],
       )
     }
+    :correct(pick, which, person) => @correct(office, pick % @plots.size, which, person)
     :divide(pick, cuts, terms) => {
       whole = copy @plots[pick % @plots.size]
       one = whole.stakes.map(stake => (stake.person, cuts[stake.person] % (stake.land + 1)))
@@ -132,9 +141,15 @@ fn Model.take_step(edit self, office: Office, step: Step) {
     :answer => if @pending.pop() is some(deal) {
       answer = "\{\"values\":\{{deal.results.map(new => "\"{new.number}\":null").join(",")}}}"
       asked = office.notary.get("/operations/{deal.reply.text_at("id")}")
-      expect office.answer(asked, List.filled(asked.int_at("questions.size"), answer[..])).status()
-        == 200
-      @complete(deal)
+      reply = office.answer(asked, List.filled(asked.int_at("questions.size"), answer[..]))
+      if first_loser(deal.sources, deal.results, deal.givers) is some(stake) {
+        expect blame(reply) == "409 owner_loses_land {stake.id}"
+        expect asked.json_at("blocked") == reply.body
+        @pending.insert(0, deal)
+      } else {
+        expect reply.status() == 200 and asked.json_at("blocked") == "null"
+        @complete(deal)
+      }
     }
     :withdraw => if @pending.pop() is some(deal) {
       expect office.withdraw(deal.reply).status() == 200
@@ -185,6 +200,32 @@ fn Model.transfer(edit self, office: Office, at: Int, from: [(Int, Int)], to: [(
   }
 }
 
+fn Model.correct(edit self, office: Office, at: Int, which: Int, new_person: Person?) {
+  var plot = copy @plots[at]
+  place = which % plot.stakes.size
+  was = copy plot.stakes[place]
+  person = new_person else was.person
+  id = if new_person is none { was.id } else { @id(person) }
+  new_id: Str? = if new_person is none { none } else { id }
+  reply = deeds.correct(office, plot.number, @id(was.person), new_id, "A new name")
+  if person != was.person and land_in([plot], person) > 0 {
+    expect blame(reply) == "409 repeated_owner {id}"
+    return
+  }
+
+  plot.stakes[place] = Stake { ..was, person, id }
+  expect reply.status() == 201 and shares(reply, "owners") == plot.owners()
+  expect reply.text_at("was.id") == was.id and reply.text_at("now.id") == id
+  plot.add_item("correction", [plot.latest])
+  for edit deal in @pending {
+    for edit source in deal.sources {
+      if source.number == plot.number { source = copy plot }
+    }
+  }
+
+  @plots[at] = plot
+}
+
 fn Model.operate(
   edit self,
   office: Office,
@@ -211,19 +252,15 @@ fn Model.operate(
     deeds.merge(office, sources.map(part => part.number).join(" "), plots[0], ids.join(" "))
   }
 
-  loser = sources.flat_map(source => source.stakes).first_where(stake => {
-    not givers.has(stake.person) and land_in(results, stake.person) < land_in(sources, stake.person)
-  })
-
   if sources.any(source => @is_held(source)) {
     expect refusal(reply) == "409 held"
   } else if givers.find_where(giver => land_in(sources, giver) == 0) is some(at) {
     expect blame(reply) == "409 not_an_owner {ids[at]}"
-  } else if loser is some(stake) {
+  } else if first_loser(sources, results, givers) is some(stake) {
     expect blame(reply) == "409 owner_loses_land {stake.id}"
   } else {
     expect reply.json_at("givers") == json.encode(ids)
-    deal = Deal { sources, results, reply }
+    deal = Deal { sources, results, givers, reply }
     if reply.status() == 202 { @pending.insert(0, deal) } else { @complete(deal) }
   }
 }
