@@ -1,13 +1,13 @@
-// An operation or a transfer that's within the limits in NOTES.md can be completed, even if it's at
-// all of them at once. So the server's own limits, on a change's size, memory and time, never get
-// in its way.
+// An operation, a transfer or a correction that's within the limits in NOTES.md can be completed,
+// even if it's at all of them at once. So the server's own limits, on a change's size, memory and
+// time, never get in its way.
 import exec
 import json { Json }
 import tasks
 import web
 import ./client {
-  Division, Giver, Merger, NewEntry, NewParcel, Owner, Registration, Transfer, check, add_registrar,
-  define, log_in, start,
+  Correction, Division, Giver, Merger, NewEntry, NewParcel, Owner, Registration, Transfer, check,
+  add_registrar, define, log_in, start,
 }
 
 data Question is Json { id: Text }
@@ -23,6 +23,7 @@ const parcel_count = 500
 const owner_count = 500
 const entries_per_parcel = 10_000 / parcel_count
 const sale_count = 200
+const correction_count = 3
 const document = "d".repeat(200)
 
 fn number(series: Str, i: Int) -> Text { "{series}{i.zero_pad(39)}" }
@@ -47,6 +48,11 @@ fn register(api: web.Client, parcel: Str, area: Int) {
 
 fn record(api: web.Client, parcel: Str, field: Str, value: Str) {
   _ = api.post("/parcels/{parcel}/entries", :json(json.encode(NewEntry { field, value, document })))
+}
+
+fn correct(api: web.Client, parcel: Str, owner: Str, new_id: Text) {
+  correction = Correction { owner, new_id, new_name: "m".repeat(200), document }
+  _ = api.post("/parcels/{parcel}/corrections", :json(json.encode(correction)))
 }
 
 // Answers every question with `value` for each new parcel.
@@ -98,6 +104,13 @@ fn merge(api: web.Client) {
 
   into = NewParcel { number: number("N", 0), area: parcel_count, owners: owners(owner_count) }
   pending = api.post_json<Operation>("/mergers", json.encode(Merger { parcels, into, document }))
+
+  // After a correction, everyone's land has to be added up again.
+  (last, owner, stranger) = (parcels[parcel_count - 1], into.owners[0].id, "9".repeat(200))
+  correct(api, last, owner, stranger)
+  blocked = api.get_json<Operation>("/operations/{pending.id}").blocked
+  check(blocked.text().contains("owner_loses_land"), "the merger isn't blocked")
+  correct(api, last, stranger, owner)
   complete(api, pending, [into], none)
 }
 
@@ -148,6 +161,7 @@ fn main() {
   divide(api)
   merge(api)
   sell(api)
+  correct(api, number("N", 0), finest_owners(sale_count)[owner_count - 1].id, "9".repeat(200))
 
   // What was saved can be read back.
   _ = exec.stop(server, :kill, 0s)
@@ -156,6 +170,7 @@ fn main() {
     panic("the joined parcel has the wrong entries")
   }
 
-  check(count_title_items(api) == sale_count + 1 + parcel_count, "the chain has the wrong items")
+  item_count = parcel_count + 1 + sale_count + correction_count
+  check(count_title_items(api) == item_count, "the chain has the wrong items")
   if exec.stop(server, :term, 10s) is not :exited(0) { panic("the server didn't stop cleanly") }
 }
