@@ -2,6 +2,7 @@
 import error
 import ./fields { Label }
 import ./land { Identity, Owner, Owners, owner_key }
+import ./promises
 import ./records { Correction }
 
 // `owner` is the id that the parcel has now, in any spelling. A value that's none is kept.
@@ -17,6 +18,23 @@ pub fn check(wanted: Wanted) {
 }
 
 pub fn correct(owners: Owners, wanted: Wanted) -> (Owners, Correction) {
+  // Only that person's first listing changes, and it gets the values that were sent.
+  claim if succeeds {
+    owners.find_where(owner => owner.key() == owner_key(wanted.owner)) is some(first)
+      and promises.is_corrected(owners, result.0, first, result.1)
+      and result.0[first].id == (wanted.new_id else owners[first].id)
+      and result.0[first].name == (wanted.new_name else owners[first].name)
+  }
+
+  // No two listings that were different people's are one person's now.
+  claim if succeeds {
+    every i in 0..owners.size {
+      every j in 0..owners.size {
+        if result.0[i].key() == result.0[j].key() { owners[i].key() == owners[j].key() }
+      }
+    }
+  }
+
   key = owner_key(wanted.owner)
   at = owners.find_where(owner => owner.key() == key) else fail error.with_field(
     error.conflict("this person doesn't own the parcel", code: "not_an_owner"),

@@ -28,12 +28,27 @@ pub fn check(state: State, operation: Operation) {
 // An id can be corrected while an operation is pending, but its new parcels and its givers keep the
 // old one. One from before there were givers is completed whoever loses by it.
 pub fn check_again(state: State, operation: Operation) {
+  claim if succeeds and operation.givers is not none {
+    only_givers_lose(state, operation)
+      or every number in operation.sources { not state.was_last_corrected(number) }
+  }
+
   givers = operation.givers else return
   if not operation.sources.any(number => state.was_last_corrected(number)) { return }
   check_losses(old_estates(state, operation), new_estates(operation.results), givers)
 }
 
 fn old_estates(state: State, operation: Operation) -> Estates {
+  claim if succeeds {
+    every slices: Slices {
+      if fits_operation(slices, state, operation) {
+        every key: Text {
+          has_land(slices, result, key, old_land(slices, state, operation.sources, key))
+        }
+      }
+    }
+  }
+
   var estates = Estates()
   for at, number in operation.sources {
     invariant every slices: Slices {
@@ -52,6 +67,14 @@ fn old_estates(state: State, operation: Operation) -> Estates {
 }
 
 fn new_estates(results: [NewParcel]) -> Estates {
+  claim every slices: Slices {
+    if fits_results(slices, results) {
+      every key: Text {
+        has_land(slices, result, key, new_land(slices, results, key))
+      }
+    }
+  }
+
   var estates = Estates()
   for at, new in results {
     invariant every slices: Slices {
@@ -69,6 +92,20 @@ fn new_estates(results: [NewParcel]) -> Estates {
 }
 
 fn check_losses(before: Estates, after: Estates, givers: [Label]) {
+  claim if succeeds {
+    every slices: Slices {
+      every key: Text {
+        if slices.count > 0
+            and is_countable(slices, before, key)
+            and is_countable(slices, after, key)
+            and before.has(key)
+            and every id in givers { owner_key(id) != key } {
+          tallied(slices, before, key) <= tallied(slices, after, key)
+        }
+      }
+    }
+  }
+
   named = Set.of(givers.map(id => owner_key(id)))
   for key, estate in before {
     if named.has(key) { continue }

@@ -1,8 +1,8 @@
 // The words in which claims state the spec's promises. None of this runs. It speaks of a table's
 // rows and not of its indexes, so an entry that the code failed to look up still counts.
-import ./land { NewParcel, Owners }
+import ./land { NewParcel, Owner, Owners }
 import ./plan { Draft }
-import ./records { Entry, Operation, Parcel }
+import ./records { Correction, Entry, Operation, Parcel }
 import ./state { State }
 import ./values { Value, units_in }
 
@@ -105,6 +105,31 @@ pub spec fn owners_at(state: State, number: Text, at: Int) -> Owners? {
   parcel = state.parcels.row(number) else return none
   if at == parcel.revision_count { return parcel.owners }
   state.revisions.row((number, at + 1))?.owners_before
+}
+
+// A new correction is its parcel's last step, and is all that has happened to the parcel's owners.
+pub spec fn corrections_are_narrow(before: State, after: State) -> Bool {
+  every key: (Text, Int) {
+    if before.revisions.row(key) is none
+        and after.revisions.row(key) is some(revision)
+        and revision.cause is :correction(correction) {
+      before.parcels.row(key.0) is some(was)
+        and after.parcels.row(key.0) is some(now)
+        and now.revision_count == key.1
+        and any at in 0..was.owners.size { is_corrected(was.owners, now.owners, at, correction) }
+    }
+  }
+}
+
+// Every share is as it was, and so is every listing but the one at `at`.
+pub spec fn is_corrected(before: [Owner], after: [Owner], at: Int, correction: Correction) -> Bool {
+  0 <= at < before.size
+    and after.size == before.size
+    and (before[at].id, before[at].name) == (correction.was.id, correction.was.name)
+    and (after[at].id, after[at].name) == (correction.now.id, correction.now.name)
+    and every i in 0..before.size {
+      after[i].share == before[i].share and (i == at or after[i] == before[i])
+    }
 }
 
 // An entry can end, but only once, and is never otherwise changed or removed. A burden only ends by

@@ -101,6 +101,7 @@ pub State is saved_state.Stored {
       proved require promises.land_only_changes_fairly(before, after)
       proved require promises.parcels_are_kept(before, after)
       proved require promises.titles_are_kept(before, after)
+      proved require promises.corrections_are_narrow(before, after)
       proved require promises.entries_are_kept(before, after)
       proved require promises.new_entries_are_traced(before, after)
       proved require promises.behaviors_are_kept(before, after)
