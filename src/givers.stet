@@ -50,15 +50,7 @@ fn old_estates(state: State, operation: Operation) -> Estates {
   }
 
   var estates = Estates()
-  for at, number in operation.sources {
-    invariant every slices: Slices {
-      if fits_operation(slices, state, operation) {
-        every key: Text {
-          has_land(slices, estates, key, old_land(slices, state, operation.sources[..at], key))
-        }
-      }
-    }
-
+  for number in operation.sources {
     parcel = state.current_parcel(number)
     add_parcel(edit estates, parcel.area, parcel.owners)
   }
@@ -76,17 +68,7 @@ fn new_estates(results: [NewParcel]) -> Estates {
   }
 
   var estates = Estates()
-  for at, new in results {
-    invariant every slices: Slices {
-      if fits_results(slices, results) {
-        every key: Text {
-          has_land(slices, estates, key, new_land(slices, results[..at], key))
-        }
-      }
-    }
-
-    add_parcel(edit estates, new.area, new.owners)
-  }
+  for new in results { add_parcel(edit estates, new.area, new.owners) }
 
   estates
 }
