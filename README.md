@@ -3,7 +3,8 @@
 An HTTP service for a land registry. An administrator defines custom parcel fields, and picks what
 happens to each when land is split or joined. Registrars submit divisions and mergers. The service
 builds the new parcels, asks about the values that it can't settle, and lets notaries trace any entry
-to its origin. Land can also be sold or inherited, and each parcel has a chain of title.
+to its origin. Land can also be sold or inherited, an owner's name or id can be corrected, and each
+parcel has a chain of title.
 
 ## Running it
 
@@ -50,9 +51,11 @@ call POST /mergers '{"parcels": ["B", "C"], "document": "Escritura 6",
   "into": {"number": "D", "area": 300, '"$owners"'}}'
 call GET "/entries/$(call GET /parcels/D | pick '["entries"][0]["id"]')/trace"
 
-# Luis sells half of D to Eva, and the chain of title leads back to A's registration.
+# Luis sells half of D to Eva, her name is corrected, and the chain of title leads back to A.
 call POST /parcels/D/transfers '{"from": [{"id": "40654321", "share": "1/2"}],
   "to": [{"id": "70000001", "name": "Eva Huamán", "share": "1/2"}], "document": "Escritura 7"}'
+call POST /parcels/D/corrections '{"owner": "70000001", "new_name": "Eva Guamán",
+  "document": "Resolución 8"}'
 call GET '/parcels?owner=70.000.001'
 call GET /parcels/D/title
 ```
@@ -70,7 +73,7 @@ The same steps remove an administrator who has left. One who outranks them can b
    you can't vouch for, or who still has a first password that the stolen account chose. Enable any
    who were wrongly shut out.
 4. Look over `GET /fields`, and what those members wrote in the register. Each parcel, entry,
-   operation and transfer says who it's `by`.
+   operation, transfer and correction says who it's `by`.
 
 ## Fields
 
@@ -108,16 +111,33 @@ lists in `givers` the id of everyone who'll have less land after it, which is ar
 |-|-|
 | 400 `shares_dont_add_up` | A transfer's lists have different totals |
 | 400 `repeated_owner` | Someone is in a transfer twice, or among the `givers` twice |
-| 409 `not_an_owner` | The giver in `field` owns none of the land |
+| 409 `repeated_owner` | A correction's `new_id`, which is in `field`, is another owner's on that parcel |
+| 409 `not_an_owner` | The giver, or the correction's `owner`, in `field` owns none of the land |
 | 409 `share_too_large` | The giver in `field` holds less than they'd give |
 | 409 `too_many_owners` | A transfer would leave over 500 |
 | 409 `share_too_fine` | A transfer would leave a denominator over 18446744073709551615 |
-| 409 `held`, `retired` | The parcel has a pending operation, or has been divided or joined |
+| 409 `held` | The parcel has a pending operation, so it can't be transferred, divided or joined |
+| 409 `retired` | The parcel has been divided or joined |
 | 409 `owner_loses_land` | The owner in `field` would lose land, and isn't among the `givers` |
 
-An item in a chain of title has its `kind` (`registration`, `division`, `merger` or `transfer`),
-`parcel`, `act`, and the `owners` that it left. A division's or a merger's also has `operation` and
-`givers`, and a transfer's has `from` and `to`.
+An item in a chain of title has its `kind` (`registration`, `division`, `merger`, `transfer` or
+`correction`), `parcel`, `act`, and the `owners` that it left. A division's or a merger's also has
+`operation` and `givers`, a transfer's has `from` and `to`, and a correction's has `was` and `now`,
+each with an `id` and a `name`.
+
+### Correcting a name or an id
+
+A correction gives one `owner` of one parcel a `new_id`, a `new_name` or both. They keep their place
+and their share. A slip that's on several parcels needs a correction on each.
+
+A held parcel can be corrected too, but its pending operation stays as it was submitted, so the new
+parcels get the names and ids that it lists. If a corrected id would lose land by it, and isn't among
+its `givers`, it's `blocked` with `owner_loses_land`. Withdraw it, and submit it with the right id.
+
+**Old ids that are only punctuation,** such as "-" and "...", count as one owner. If they stand for
+different people, give each their own id by a correction *before the parcel's next transfer*, which
+would join their shares under the first. Any such id as `owner` finds the first of those listings that
+is left, so correct them in the order that the parcel shows them, and check each reply's `was`.
 
 ## Routes
 
@@ -129,7 +149,7 @@ An item in a chain of title has its `kind` (`registration`, `division`, `merger`
 | | `GET /parcels?owner=ID` | The current parcels that someone owns, each with their `share` |
 | | `GET /parcels/:number` | A parcel, its open entries, and the operations that made or retired it |
 | | `GET /parcels/:number/entries` | All of its entries, including those that have ended |
-| | `GET /parcels/:number/title` | Its making and transfers, and its ancestors', each before those that it rests on |
+| | `GET /parcels/:number/title` | Its making, transfers and corrections, and its ancestors', each before those that it rests on |
 | | `GET /operations/:id` | A division or a merger, its open `questions`, and whether it's `blocked` |
 | | `GET /entries/:id` | An entry, and who wrote it under which document |
 | | `GET /entries/:id/trace` | It and every entry that it comes from, newest first |
@@ -138,6 +158,7 @@ An item in a chain of title has its `kind` (`registration`, `division`, `merger`
 | Registrar | `POST /parcels` | `number`, `area`, `owners`, `document` |
 | | `POST /parcels/:number/entries` | `field`, `value`, `document` |
 | | `POST /parcels/:number/transfers` | `from`, `to`, `document`. The reply is its item in the chain of title |
+| | `POST /parcels/:number/corrections` | `owner`, `document`, and `new_id`, `new_name` or both. Likewise |
 | | `POST /entries/:id/release` | `scope` (`this_parcel` or `everywhere`), `document`. Ends a burden |
 | | `POST /entries/:id/cancel` | `document`. Ends any other entry |
 | | `POST /divisions` | `parcel`, `pieces`, `document`, and any `givers`. It's 201 if completed, and 202 if pending |
@@ -154,7 +175,8 @@ custom field at fault. A write that repeats an `Idempotency-Key` header is only 
 the finer rules and the limits.
 
 Entries can be written on a parcel while its operation is pending. If they leave no answers that could
-complete it, its `blocked` is the error that says why, until they're mended. Otherwise that's null.
+complete it, its `blocked` is the error that says why, until they're mended. A corrected id can block
+it too. Otherwise that's null.
 
 ## What's proved, and what isn't
 
@@ -171,9 +193,11 @@ have their exact words.
   - each new parcel has the area and the owners that the operation lists.
 - A burden only ends by a release, and a field that has entries keeps its behaviors.
 - No parcel or entry is removed or rewritten, except to retire it or to end it, or to change a current
-  parcel's owners along with a new transfer.
-- No transfer is removed or rewritten, and the owners that a parcel had when it was made, and after
-  each of its transfers, stay on record as they were.
+  parcel's owners along with a new transfer or correction.
+- No transfer or correction is removed or rewritten, and the owners that a parcel had when it was
+  made, and after each of those, stay on record as they were.
+- A correction changes none of its parcel's shares, and only one of its listings, from the id and
+  name in `was` to those in `now`.
 - A new entry is on a current parcel. Either it's recorded, and is an origin, or it names its
   sources, which were in force in the same field on the parcels that its own replaced.
 
@@ -196,8 +220,11 @@ that their results are saved is only proved as far as the list above says.
 - In the owners that are worked out for a transfer, each person has exactly what they had, less what
   they gave and plus what they received. Their order, names and lowest terms are only tested, and so
   is that a good transfer is accepted.
+- A correction goes to the named person's first listing, which gets the values that were sent and
+  keeps any other. It never makes one owner of two. That a good one is accepted is only tested.
 - An operation only passes the check on givers if everyone else has at least as much land after it.
-  That a fair one passes is only tested.
+  The same goes for the second check, of a pending one that has `givers` and a parcel whose last step
+  is a correction. That no other needs a second check, and that a fair one passes, is only tested.
 - A chain's item shows the owners that are on record for its step, which for a parcel's last step are
   its own. Which steps are in a chain, and their order, is only tested.
 - The rank that's worked out for a new administrator is above every one that it's given. That it's
@@ -209,7 +236,9 @@ that's proved for every route, and these, which aren't:
   registration or operation, each id is well formed, and none is there twice in any spelling.
 - A transfer changes each person's share by just what it lists for them, and so no bystander's. It's
   never of a parcel that's held.
-- Nobody loses land by a new operation unless they're among its `givers`.
+- A correction doesn't give one owner another's id.
+- Nobody loses land by a new operation unless they're among its `givers`. That's checked again when
+  it's completed, if one of its parcels has been corrected.
 - A `one_piece` entry goes to just one piece, and an `every_piece` entry to each. A merger keeps
   every `keep_all` entry once, and the value of a must-match field. A `drop` entry goes nowhere.
 - A parcel has one entry in a field, unless the field is `keep_all`.
@@ -225,13 +254,13 @@ one is `blocked`, following a trace, the search by owner, accounts, and the repl
 include:
 - generated histories against a plain model, with every behavior, up to five pieces or four joined
   parcels, late answers, withdrawals, releases and traces;
-- generated histories of transfers and of operations with givers, against a model that counts whole
-  square meters, with searches, chains of title, and a clock that's set back;
+- generated histories of transfers, corrections and operations with givers, against a model that
+  counts whole square meters, with searches, chains of title, and a clock that's set back;
 - generated requests, which look for a broken rule or a panic. They can't make up a question's id, so
   they only complete an operation that has nothing left to ask. Another test tries good and bad
   answers of every shape on a division's questions;
 - generated documents on every route, spellings of owners' ids, and histories of restarts and of
   administrators who disable and enable each other;
 - data that earlier releases wrote, with documents, ids and operations that are now refused;
-- racing registrars, crashes and disk faults, and a division, a merger and transfers at all the limits
-  at once.
+- racing registrars, crashes and disk faults, and a division, a merger, transfers and corrections at
+  all the limits at once.
