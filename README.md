@@ -184,6 +184,10 @@ The proofs take the store library on trust. They're about requests that run to t
 don't rule out a panic, which saves nothing. src/promises.stet and the functions' own claims
 have their exact words.
 
+The proofs and the checks know an owner only by their id, and never by their name. Which ids are well
+formed, and which spellings are one owner's, is only tested. Two people whose old ids are only
+punctuation count as one owner, so nothing below keeps their shares apart.
+
 **Proved of the rows that any route saves,** including a route that's added later:
 - The areas of the current parcels add up to exactly the land that was registered.
 - A parcel is only divided or joined once, and only by an operation in which:
@@ -192,20 +196,22 @@ have their exact words.
   - the old parcels agree on each must-match field;
   - each new parcel has the area and the owners that the operation lists.
 - A burden only ends by a release, and a field that has entries keeps its behaviors.
-- No parcel or entry is removed or rewritten, except to retire it or to end it, or to change a current
-  parcel's owners along with a new transfer or correction.
+- No parcel or entry is removed. An entry only changes by ending. A parcel only changes by being
+  retired, or by getting other owners through a transfer or a correction while it's current.
 - No transfer or correction is removed or rewritten, and the owners that a parcel had when it was
   made, and after each of those, stay on record as they were.
-- A correction changes none of its parcel's shares, and only one of its listings, from the id and
-  name in `was` to those in `now`.
-- A new entry is on a current parcel. Either it's recorded, and is an origin, or it names its
-  sources, which were in force in the same field on the parcels that its own replaced.
+- A correction changes none of its parcel's shares. It changes just one listed owner, from the id
+  and name in `was` to those in `now`.
+- A new entry is on a current parcel. Unless a registrar recorded it, it names at least one source,
+  and each was in force in the same field on a parcel that its own replaced. That it names all of its
+  sources isn't proved.
 
 A server that refused every operation would meet those too. That a good one is accepted is only
 tested, and so is that the rows hold what the request said, and that a reply shows them.
 
-**Proved of single functions.** Passing them the request's answers, owners or id is only tested, and
-that their results are saved is only proved as far as the list above says.
+**Proved of single functions.** These don't prove that a route calls the function with what the
+request said, or saves its result. That a good transfer, correction or list of givers is accepted is
+only tested.
 - Splitting an entry: by area, each piece is less than one unit of the last decimal place from its
   exact share, and equal parts differ by at most one unit. Stated parts are accepted just when they
   add up, and a `one_piece` answer just when it gives one piece the entry, unchanged. Each piece then
@@ -216,15 +222,15 @@ that their results are saved is only proved as far as the list above says.
 - A release ends just the copies of the burden that were asked for, and changes no other entry. It
   doesn't refuse a burden that's in force, though the store may, if the change is too large.
 - A list of owners is accepted just when its shares add up to exactly one, each id is well formed,
-  and no two are the same owner's. Which ids are well formed, and which the same, is only tested.
-- In the owners that are worked out for a transfer, each person has exactly what they had, less what
-  they gave and plus what they received. Their order, names and lowest terms are only tested, and so
-  is that a good transfer is accepted.
-- A correction goes to the named person's first listing, which gets the values that were sent and
-  keeps any other. It never makes one owner of two. That a good one is accepted is only tested.
-- An operation only passes the check on givers if everyone else has at least as much land after it.
-  The same goes for the second check, of a pending one that has `givers` and a parcel whose last step
-  is a correction. That no other needs a second check, and that a fair one passes, is only tested.
+  and no two are the same owner's.
+- After a transfer, each owner has exactly what they had, less what they gave and plus what they
+  received. The owners' order and names, and that shares are in lowest terms, are only tested.
+- A correction changes the first listing of the owner that it names. That gets the id or the name
+  that was sent, and keeps whichever wasn't. It never makes one owner of two.
+- A division or a merger is refused if someone who isn't among its `givers` would lose land by it.
+  That's proved of the check when it's submitted, and of the second check after a correction.
+  Noticing that a pending one needs the second check is only tested. One that was submitted before
+  there were givers gets neither.
 - A chain's item shows the owners that are on record for its step, which for a parcel's last step are
   its own. Which steps are in a chain, and their order, is only tested.
 - The rank that's worked out for a new administrator is above every one that it's given. That it's
