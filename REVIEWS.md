@@ -53,3 +53,48 @@ Each was seen, and none breaks the spec or a ticket as it's worded. The worst is
    is refused as blank. A mortgage's text can be U+3164 or U+0000 too. Documents were mended for this.
 9. **A misspelled search lists every parcel.** `GET /parcels?ownr=1` gets 200 with all of them, which
    could pass for one person's. A misspelled key in a body is refused.
+
+## 2027-01-07, a second review, at 391bac7
+
+**No bug was found.** Four more cases are listed for the owner. The nine above weren't tried again.
+
+### What was tried
+
+All of it was on the built server, where the first review hadn't looked.
+- Eight random histories, with 8,015 operations and every pair of behaviors defined. Each began on
+  the release at 5e09ad5, went on under 05ab429 and ended on this one, with operations left pending
+  between them. What was saved read the same after each upgrade. Separate code checked each completed
+  operation's entries, down to the leftover unit and every source, and paged through 4,800 entries'
+  traces, origins and copies. Answers were accepted just when `blocked` was null.
+- Full memory, and a full disk by way of a limit on file size. A write that didn't fit was refused
+  whole, and reads, logins, releases and withdrawals went on. With memory full, a new administrator
+  could still be added and disable the old one.
+- Twelve kills among the largest divisions and mergers, and four while the journal was being
+  rewritten. Nothing that got 201 was lost, and no operation was half done.
+- Traces, copies, searches and a release through 110 rounds of dividing land in 500 and rejoining it,
+  a field with 1,874 choices, and 60 long reads at once. No timed request took half a second.
+- Disabling a member whose request was half sent, changing a password, an `ADMIN_NAME` that's a
+  registrar's, one `Idempotency-Key` on two paths, odd answers and encodings, and very long ids.
+- The accepted gap at 2 MB. A division in 500 with 84 stated amounts of "10" is `blocked` with
+  `too_many_questions`, though answers of 1,999,965 bytes complete it. That's as NOTES.md says.
+
+### For the owner to decide
+
+Each was seen, and none breaks the spec or a ticket as it's worded. The worst is first.
+
+1. **A must-match field that's dropped on a split stops protecting the land.** A district with
+   `on_split` `drop` and `on_merge` `must_match` is accepted. J in "Junin" and T in "Tarma" can't be
+   joined, but once each is divided, joining all four pieces gets 201, with no question. The field
+   can't be redefined by then. Should that pair of behaviors be refused?
+2. **A search with a pasted character says that someone owns nothing.** Ana, "40123456", owns A.
+   Searching for her id followed by U+200B or a newline, or with no-break spaces in it, gets 200 and
+   an empty list. Should a malformed id that finds nothing be refused?
+3. **A thief's member can pass for a real one.** Beside "rosa", an administrator can add "rоsa", with
+   a Cyrillic U+043E, and what that member writes is `by` "rоsa". README.md's steps for a stolen
+   password rely on the list of members, which doesn't say who added each, or who still has a first
+   password. Should it?
+4. **An ordinary restart logs that the administrator isn't working.** Start the server twice with
+   README.md's command. The second start logs "WARNING: no working admin has the admin's name", and
+   advises a new name, though that administrator works. The release at 5e09ad5 didn't. It's the same
+   line as when a new `ADMIN_NAME` is a registrar's and nobody is added, so an operator learns to
+   ignore the one warning that matters after a theft. Should it be kept for that case?
