@@ -46,13 +46,20 @@ test "nobody gets another owner's id, in any spelling" {
   expect outcome(three, "b1", id) == "409 repeated_owner {id}"
 }
 
-test "only the first listing is corrected, whichever is named" {
-  twice = "1.0:Ana=1/4 b:Luis=1/2 10:Ana=1/4"
-  expect outcome(twice, "10", new_name: "Eva") == "1.0:Eva=1/4 b:Luis=1/2 10:Ana=1/4"
+const twice = "1.0:Ana=1/4 b:Luis=1/2 10:Ana=1/4"
+
+test "the listing that's spelled as it was sent is corrected" {
+  expect outcome("-:Juan=1/2 ...:Eva=1/2", "...", "7") == "-:Juan=1/2 7:Eva=1/2"
+  expect outcome(twice, "10", new_name: "Eva") == "1.0:Ana=1/4 b:Luis=1/2 10:Eva=1/4"
+  expect outcome(twice, "1.0", "10") == "409 repeated_owner 10"
+  expect outcome(twice, "10", "1.0") == "409 repeated_owner 1.0"
+}
+
+test "any other spelling finds that person's first listing" {
+  expect outcome(twice, "1-0", new_name: "Eva") == "1.0:Eva=1/4 b:Luis=1/2 10:Ana=1/4"
   for id in ["7", "1-0", "1.0"] {
-    expect outcome(twice, "10", label(id)) == "{id}:Ana=1/4 b:Luis=1/2 10:Ana=1/4"
+    expect outcome(twice, "1-0", label(id)) == "{id}:Ana=1/4 b:Luis=1/2 10:Ana=1/4"
   }
 
-  expect outcome(twice, "1.0", "10") == "409 repeated_owner 10"
-  expect outcome("-:Juan=1/2 ...:Eva=1/2", "...", "7") == "7:Juan=1/2 ...:Eva=1/2"
+  expect outcome("-:Juan=1/2 ...:Eva=1/2", "--", "7") == "7:Juan=1/2 ...:Eva=1/2"
 }

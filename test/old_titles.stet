@@ -52,15 +52,17 @@ fn correct(api: web.Client, number: Str, owner: Str, new_id: Text?, new_name: Te
 }
 
 fn tell_owners_apart(api: web.Client) {
-  check(correct(api, "W", "-", "11111111") == 201, "Juan isn't corrected")
-  others = "11111111 Juan Rojas 1/4, ... María Soto 1/4"
-  check(owners(api, "W") == "{others}, {ana} Ana Quispe 1/2", "more than Juan has changed")
+  check(correct(api, "W", "...", "22222222") == 201, "María isn't corrected")
+  was = `"was":{"id":"...","name":"María Soto"}`
+  check(chain(api, "W")[0].contains(was), "the correction isn't recorded as María's")
+  others = "- Juan Rojas 1/4, 22222222 María Soto 1/4"
+  check(owners(api, "W") == "{others}, {ana} Ana Quispe 1/2", "more than María has changed")
   ana_gives_eva(api, "W", "1/2")
   check(owners(api, "W") == "{others}, {eva} Eva 1/2", "the transfer has joined two owners")
 
-  // Either id finds the first listing that has no letter or digit.
+  // Another spelling finds the first of those listings that's left.
   for id in ["1", "2"] {
-    check(correct(api, "V", "...", id) == 201, "V isn't corrected")
+    check(correct(api, "V", "--", id) == 201, "V isn't corrected")
   }
 
   check(
@@ -69,13 +71,22 @@ fn tell_owners_apart(api: web.Client) {
   )
 }
 
-fn correct_first_listing(api: web.Client) {
+fn correct_each_listing(api: web.Client) {
   check(correct(api, "X", ana, "40.123.456") == 409, "X has one spelling twice")
   check(correct(api, "X", "40.123.456", none, "Ana Rojas") == 201, "X isn't corrected")
   check(
-    owners(api, "X") == "{ana} Ana Rojas 1/2, 40.123.456 Ana Quispe 1/2",
+    owners(api, "X") == "{ana} Ana Quispe 1/2, 40.123.456 Ana Rojas 1/2",
+    "X's second listing isn't the one that's corrected",
+  )
+
+  check(correct(api, "X", "40-123-456", none, "Ana Soto") == 201, "X isn't corrected again")
+  check(
+    owners(api, "X") == "{ana} Ana Soto 1/2, 40.123.456 Ana Rojas 1/2",
     "X's first listing isn't the one that's corrected",
   )
+
+  ana_gives_eva(api, "X", "1/4")
+  check(owners(api, "X") == "{ana} Ana Soto 3/4, {eva} Eva 1/4", "Ana isn't left once")
 }
 
 // It has no givers, so it's completed whoever loses by it.
@@ -99,7 +110,7 @@ fn main() {
   ana_gives_eva(api, "T", "1/4")
   check(correct(api, "T", "40654312", "40654321") == 201, "T isn't corrected")
   tell_owners_apart(api)
-  correct_first_listing(api)
+  correct_each_listing(api)
   complete_after_correction(api)
 
   _ = exec.stop(server, :kill, 0s)
