@@ -18,12 +18,19 @@ pub fn check(wanted: Wanted) {
 }
 
 pub fn correct(owners: Owners, wanted: Wanted) -> (Owners, Correction) {
-  // Only that person's first listing changes, and it gets the values that were sent.
+  // One listing changes, and it gets the values that were sent.
   claim if succeeds {
-    owners.find_where(owner => owner.key() == owner_key(wanted.owner)) is some(first)
-      and promises.is_corrected(owners, result.0, first, result.1)
-      and result.0[first].id == (wanted.new_id else owners[first].id)
-      and result.0[first].name == (wanted.new_name else owners[first].name)
+    any at in 0..owners.size {
+      is_meant(owners, wanted.owner, at)
+        and promises.is_corrected(owners, result.0, at, result.1)
+        and result.0[at].id == (wanted.new_id else owners[at].id)
+        and result.0[at].name == (wanted.new_name else owners[at].name)
+    }
+  }
+
+  // Naming an id as the parcel shows it never overwrites someone who's shown with another.
+  claim if succeeds and owners.any(owner => owner.id == wanted.owner) {
+    every i in 0..owners.size { owners[i].id == wanted.owner or result.0[i] == owners[i] }
   }
 
   // No two listings that were different people's are one person's now.
@@ -60,4 +67,11 @@ fn check_id_is_free(owners: [Owner], at: Size, id: Str) {
       fail error.with_field(taken, id)
     }
   }
+}
+
+// The listing is that person's. It's spelled as it was sent, or else it's their first.
+spec fn is_meant(owners: [Owner], id: Str, at: Int) -> Bool {
+  0 <= at < owners.size
+    and owners[at].key() == owner_key(id)
+    and (owners[at].id == id or every i in 0..at { owners[i].key() != owner_key(id) })
 }
