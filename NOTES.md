@@ -61,9 +61,9 @@
 - A correction changes the id, the name or both of one owner, on one current parcel, which may be
   held. They keep their place, their share, and whichever value isn't sent or is null. It's recorded
   even if nothing differs, and leaves the parcel's entries as they are.
-- A correction's `owner` needn't be well formed, and finds that person's first listing, whichever
-  spelling is sent. A `new_id` has to be well formed. It's refused if it's another owner's on that
-  parcel, or is spelled just like another listing of the same person.
+- A correction's `owner` needn't be well formed. It finds the listing that's spelled exactly so, or if
+  there's none, that person's first. A `new_id` has to be well formed. It's refused if it's another
+  owner's on that parcel, or is spelled just like another listing of the same person.
 - A search by owner lists only current parcels. It shows a share as the parcel does, or the sum of
   several listings in lowest terms. An empty `owner` doesn't list every parcel.
 - A chain of title has an item for the making of the parcel and of each ancestor, and for each of

@@ -136,8 +136,7 @@ its `givers`, it's `blocked` with `owner_loses_land`. Withdraw it, and submit it
 
 **Old ids that are only punctuation,** such as "-" and "...", count as one owner. If they stand for
 different people, give each their own id by a correction *before the parcel's next transfer*, which
-would join their shares under the first. Any such id as `owner` finds the first of those listings that
-is left, so correct them in the order that the parcel shows them, and check each reply's `was`.
+would join their shares under the first. Send each as `owner` exactly as the parcel shows it.
 
 ## Routes
 
@@ -225,8 +224,9 @@ only tested.
   and no two are the same owner's.
 - After a transfer, each owner has exactly what they had, less what they gave and plus what they
   received. The owners' order and names, and that shares are in lowest terms, are only tested.
-- A correction changes the first listing of the owner that it names. That gets the id or the name
-  that was sent, and keeps whichever wasn't. It never makes one owner of two.
+- A correction changes the listing that's spelled exactly as its `owner`, or if there's none, that
+  person's first. That gets the id or the name that was sent, and keeps whichever wasn't. It never
+  makes one owner of two.
 - A division or a merger is refused if someone who isn't among its `givers` would lose land by it.
   That's proved of the check when it's submitted, and of the second check after a correction.
   Noticing that a pending one needs the second check is only tested. One that was submitted before

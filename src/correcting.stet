@@ -42,12 +42,7 @@ pub fn correct(owners: Owners, wanted: Wanted) -> (Owners, Correction) {
     }
   }
 
-  key = owner_key(wanted.owner)
-  at = owners.find_where(owner => owner.key() == key) else fail error.with_field(
-    error.conflict("this person doesn't own the parcel", code: "not_an_owner"),
-    wanted.owner,
-  )
-
+  at = find_listing(owners, wanted.owner)
   was = owners[at].identity()
   now = Identity { id: wanted.new_id else was.id, name: wanted.new_name else was.name }
   check_id_is_free(owners, at, now.id)
@@ -55,6 +50,16 @@ pub fn correct(owners: Owners, wanted: Wanted) -> (Owners, Correction) {
   var corrected = copy owners
   corrected[at] = Owner { ..owners[at], id: now.id, name: now.name }
   (corrected, Correction { was, now })
+}
+
+// An earlier release may have listed one id in two spellings, which may even be two people's.
+fn find_listing(owners: [Owner], id: Str) -> Size {
+  if owners.find_where(owner => owner.id == id) is some(at) { return at }
+  key = owner_key(id)
+  owners.find_where(owner => owner.key() == key) else fail error.with_field(
+    error.conflict("this person doesn't own the parcel", code: "not_an_owner"),
+    id,
+  )
 }
 
 // Another owner's id would give one person the shares of two. Someone whom an earlier release
