@@ -8,6 +8,7 @@ import web
 data Login is Json { name: Text, password: Text }
 data NewMember is Json { name: Text, password: Text, role: Text }
 data Session is Json { token: Text }
+data Refusal is Json { error: Text, field: Text = "" }
 
 pub data Owner is Json { id: Text, name: Text, share: Text }
 pub data NewParcel is Json { number: Text, area: Int, owners: List<Owner> }
@@ -68,4 +69,14 @@ pub fn add_registrar(admin: web.Client, name: Str) {
 
 pub fn define(admin: web.Client, key: Str, definition: Str) {
   _ = admin.request("/fields/{key}", web.Request { method: "PUT", body: :json(definition) })
+}
+
+// The status of a reply, and an error's code and field, as in "409 held A".
+pub fn outcome(api: web.Client, method: Literal, path: Url, body: Str? = none) -> Text {
+  var request = web.Request { method }
+  if body is some(text) { request.body = :json(text) }
+  :response(response) = api.send(path, request) else panic("the server didn't respond")
+  if response.ok() { return "{response.status}" }
+  Refusal { error, field } = json.decode<Refusal>(response.body)
+  "{response.status} {error} {field}".trim()
 }

@@ -7,7 +7,10 @@ import exec
 import io
 import json { Json, RawJson }
 import web
-import ./client { Correction, Giver, Owner, Transfer, check, log_in, start }
+import ./client {
+  Correction, Division, Giver, Merger, NewEntry, NewParcel, Owner, Registration, Transfer, check,
+  log_in, outcome, start,
+}
 
 const journal: [u8] = embed "old_titles/state.0"
 const ana = "40123456"
@@ -49,6 +52,47 @@ fn correct(api: web.Client, number: Str, owner: Str, new_id: Text?, new_name: Te
   :response(response) =
     api.send("/parcels/{number}/corrections", request) else panic("the server didn't respond")
   response.status
+}
+
+fn wholly_anas(number: Str, area: Int) -> NewParcel {
+  NewParcel { number, area, owners: [Owner { id: ana, name: "Ana Quispe", share: "1" }] }
+}
+
+fn join(api: web.Client, parcels: List<Text>, givers: List<Text>) -> Text {
+  merger = Merger { parcels, into: wholly_anas("M", 4 * parcels.size), givers, document: "Deed" }
+  outcome(api, "POST", "/mergers", json.encode(merger))
+}
+
+// The last giver of each list is a stranger, who would otherwise be refused first.
+fn keep_marias_land(api: web.Client) {
+  (refused, before) = ("409 owners_unidentified W", api.get_json<RawJson>("/parcels/W"))
+  for id in [ana, "...", "99"] {
+    to = Owner { id: eva, name: "Eva", share: "1/2" }
+    sale = Transfer { from: [Giver { id, share: "1/2" }], to: [to], document: "Deed" }
+    check(outcome(api, "POST", "/parcels/W/transfers", json.encode(sale)) == refused, "W is sold")
+  }
+
+  NewParcel { number, area, owners } = wholly_anas("N", 4)
+  _ = api.post("/parcels", :json(json.encode(Registration {
+    number,
+    area,
+    owners,
+    document: "Title",
+  })))
+
+  for giver in ["-", "99"] {
+    pieces = [wholly_anas("W1", 2), wholly_anas("W2", 2)]
+    division = Division { parcel: "W", pieces, givers: [giver], document: "Deed" }
+    check(outcome(api, "POST", "/divisions", json.encode(division)) == refused, "W is divided")
+    check(join(api, ["N", "W"], [giver]) == refused, "W is joined")
+  }
+
+  check(join(api, ["N", "W", "V"], ["-"]) == refused, "the first such parcel isn't named")
+  check(join(api, ["W", "Z"], ["-"]) == "409 held Z", "a held parcel isn't refused first")
+  check(api.get_json<RawJson>("/parcels/W").text() == before.text(), "W has changed")
+
+  well = NewEntry { field: "well", value: "North well", document: "License" }
+  _ = api.post("/parcels/W/entries", :json(json.encode(well)))
 }
 
 fn tell_owners_apart(api: web.Client) {
@@ -109,6 +153,7 @@ fn main() {
   check(chain(api, "T") == items_of_t, "T's chain has changed")
   ana_gives_eva(api, "T", "1/4")
   check(correct(api, "T", "40654312", "40654321") == 201, "T isn't corrected")
+  keep_marias_land(api)
   tell_owners_apart(api)
   correct_each_listing(api)
   complete_after_correction(api)
