@@ -2,6 +2,7 @@
 import big { Nat }
 import error
 import json { Json }
+import unicode
 import ./fields { Label }
 import ./fractions { Fraction, Slices }
 
@@ -90,6 +91,17 @@ pub fn are_told_apart(owners: [Owner]) -> Bool {
 
   owners.all(owner => owner.has_good_id())
     and Set.of(owners.map(owner => owner.key())).size == owners.size
+}
+
+// An id with no letter or digit says nothing of whose it is. So two of those with one key, such as
+// "-" and "...", may well be two people's, though they'd be counted as one's.
+pub fn are_identified(owners: [Owner]) -> Bool {
+  keys = owners.filter(owner => is_punctuation(owner.id)).map(owner => owner.key())
+  Set.of(keys).size == keys.size
+}
+
+fn is_punctuation(id: Str) -> Bool {
+  not id.chars.any(c => unicode.is_letter(c) or unicode.is_digit(c))
 }
 
 // One whom an earlier release listed twice holds the sum.

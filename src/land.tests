@@ -1,3 +1,5 @@
+import ./rows
+
 fn is_whole(shares: [Str]) -> Bool {
   adds_up_to_one(shares.map(text => Share.read(text) else panic("a test's shares are fractions")))
 }
@@ -84,4 +86,19 @@ test "an id is refused for any other character, wherever it is" (spelling: Spell
     id.insert(at % (id.size + 1), stray)
     expect refusal_of(["1", id]).starts_with("400 owners[1].id")
   }
+}
+
+test "owners are unidentified just if two ids with no letter or digit would count as one" {
+  (one, other, expected): (Label, Label, Bool) = each(
+    ("-", "...", false),
+    (". -", "--", false),
+    ("?", "?.", false),
+    ("—", "-—-", false),
+    ("-", "2", true),
+    ("-", "?", true),
+    ("40/1", "4.0/1", true),
+    ("Ñ", "Ñ.", true),
+    ("٧", "٧.", true),
+  )
+  expect are_identified([one, "1", other].map(id => rows.owner(id, "1/3"))) == expected
 }

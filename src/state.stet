@@ -88,7 +88,13 @@ pub State is saved_state.Stored {
     title_rules.guard_corrections(before, after, edit tx)
     title_rules.guard_operations(before, after, edit tx)
 
-    // This one is also proved for every route, including any that's added later.
+    // These two are also proved for every route, including any that's added later.
+    kept_owners = tx.keeps_rule(
+      "no new transfer or operation takes two unidentified owners for one",
+      title_rules.are_owners_identified(before, after),
+    )
+    proved require kept_owners
+
     is_land_conserved =
       after.parcels.total_change(before.parcels, parcel => parcel.land_gained()) == 0
     kept_land =

@@ -102,6 +102,26 @@ pub fn guard_operations(before: State, after: State, edit tx: Tx) {
   tx.guard_rule("no corrected id loses land by an operation unless it's named", heeds_corrections)
 }
 
+// The rules above add up listings by key, so they'd miss land that passed between two such owners.
+pub fn are_owners_identified(before: State, after: State) -> Bool {
+  in_transfers = after.revisions.all_changes(before.revisions, (_, _, new_revision) => {
+    revision = new_revision else return true
+    revision.cause is :correction(_) or land.are_identified(revision.owners_before)
+  })
+
+  in_operations = after.operations.all_changes(
+    before.operations,
+    (_, old_operation, new_operation) => {
+      operation = new_operation else return true
+      old_operation is not none or operation.sources.all(number => {
+        before.parcels.read(number, parcel => land.are_identified(parcel.owners)) != false
+      })
+    },
+  )
+
+  in_transfers and in_operations
+}
+
 fn names_each_loser(state: State, operation: Operation) -> Bool {
   givers = Set.of((operation.givers else return false).map(id => owner_key(id)))
   var had = Tally(), has = Tally()

@@ -180,3 +180,21 @@ test "no corrected id loses land by an operation unless it's named" {
   expect rule_against_completing("2.", some([])) == ""
   expect rule_against_completing("3", none) == ""
 }
+
+test "no new transfer or operation takes two unidentified owners for one" {
+  rule = "no new transfer or operation takes two unidentified owners for one"
+  var before = State {}
+  owners: Owners = [owner("-", "1/6"), owner("...", "1/6"), owner("2", "2/3")]
+  before.parcels.put("A", Parcel { ..parcel_of(3), owners })
+  expect broken_rule(before, :registrar, state => {
+    sell(edit state)
+    _ = state.parcels.update("A", parcel => { parcel.owners[0].id = "-" })  // He has both sixths.
+  }) == rule
+
+  division = partition(1, 2, some(["-"]))
+  expect broken_rule(before, :registrar, state => state.operations.put("op", division)) == rule
+
+  before.operations.put("op", division)
+  withdrawn = Operation { ..division, status: :withdrawn, closed: deed }
+  expect broken_rule(before, :registrar, state => state.operations.put("op", withdrawn)) == ""
+}
