@@ -2,12 +2,7 @@
 
 ## Open questions about the spec
 
-- Should a pending operation follow a corrected id? It stays as it was submitted, so it still has the
-  mistyped one, and completing it could take land from the corrected id without naming that as a
-  giver. Rule 13 forbids that, so today the correction is saved and the operation is `blocked`, even
-  if the old id is among its `givers`. It has to be withdrawn and submitted again.
-- What if a `new_id` is that of another of the parcel's owners? Joining the two would change their
-  shares, and listing both would break rule 8, so today it's refused, and takes a transfer.
+None.
 
 ## Rules that must always hold
 
@@ -36,6 +31,7 @@
 16. A correction changes no share, and no other owner.
 17. Every correction is in the chain of title of its parcel and of each descendant, and earlier items
     still show what they showed.
+18. No new transfer or operation treats two punctuation-only listings on a parcel as one person's.
 
 ## Other rules
 
@@ -57,13 +53,16 @@
   owner whose id is malformed has to be a giver when their parcel is divided or joined.
 - Someone who's listed twice on an old parcel holds the sum, and its next transfer joins those
   listings in the first one's place, even if they take no part in it.
-- Old ids that are only punctuation, such as "-" and "...", are one owner's.
+- A parcel is `owners_unidentified` if two of its ids have no letter or digit, in any alphabet, and
+  would count as one owner's, as "-" and "..." would, or "?" and "?.". "-" and "?" are two owners.
+  That's refused after `retired` and `held`, and before any other 409 about owners.
 - A correction changes the id, the name or both of one owner, on one current parcel, which may be
   held. They keep their place, their share, and whichever value isn't sent or is null. It's recorded
   even if nothing differs, and leaves the parcel's entries as they are.
 - A correction's `owner` needn't be well formed. It finds the listing that's spelled exactly so, or if
   there's none, that person's first. A `new_id` has to be well formed. It's refused if it's another
-  owner's on that parcel, or is spelled just like another listing of the same person.
+  owner's on that parcel, since joining two owners takes a transfer, or if it's spelled just like
+  another listing of the same person.
 - A search by owner lists only current parcels. It shows a share as the parcel does, or the sum of
   several listings in lowest terms. An empty `owner` doesn't list every parcel.
 - A chain of title has an item for the making of the parcel and of each ancestor, and for each of
@@ -100,7 +99,8 @@
 - A correction doesn't change a pending operation, whose new parcels get the ids and names that were
   submitted. If someone who isn't among its `givers` would now lose land by it, answers are refused,
   and `blocked` is `owner_loses_land` unless entries block it too. That lasts until it's withdrawn or
-  the id is corrected back. A giver who no longer owns any of the land doesn't block it.
+  the id is corrected back. That holds even if the old id is among its `givers`. A giver who no longer
+  owns any of the land doesn't block it.
 - All of an operation's questions are answered in one request. If they've all gone, empty `answers`
   complete it.
 - A new operation is refused if no answers could complete it: if they'd all pass a limit below, or

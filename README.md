@@ -118,6 +118,7 @@ lists in `givers` the id of everyone who'll have less land after it, which is ar
 | 409 `share_too_fine` | A transfer would leave a denominator over 18446744073709551615 |
 | 409 `held` | The parcel has a pending operation, so it can't be transferred, divided or joined |
 | 409 `retired` | The parcel has been divided or joined |
+| 409 `owners_unidentified` | The parcel in `field` lists two or more ids that are only punctuation |
 | 409 `owner_loses_land` | The owner in `field` would lose land, and isn't among the `givers` |
 
 An item in a chain of title has its `kind` (`registration`, `division`, `merger`, `transfer` or
@@ -134,9 +135,14 @@ A held parcel can be corrected too, but its pending operation stays as it was su
 parcels get the names and ids that it lists. If a corrected id would lose land by it, and isn't among
 its `givers`, it's `blocked` with `owner_loses_land`. Withdraw it, and submit it with the right id.
 
-**Old ids that are only punctuation,** such as "-" and "...", count as one owner. If they stand for
-different people, give each their own id by a correction *before the parcel's next transfer*, which
-would join their shares under the first. Send each as `owner` exactly as the parcel shows it.
+**Old ids that are only punctuation,** such as "-" and "...", count as one owner, though they may
+stand for different people. So a parcel that lists two of them can't be transferred, or be in a new
+division or merger, until corrections have left at most one. Send each as `owner` exactly as the
+parcel shows it. Entries can still be written, and an operation that's already pending isn't refused
+for it.
+
+*On different parcels such ids still count as one owner.* A search for one finds them all, and in a
+merger, naming one as a giver lets them all lose land. So correct them before their parcels are joined.
 
 ## Routes
 
@@ -185,7 +191,8 @@ have their exact words.
 
 The proofs and the checks know an owner only by their id, and never by their name. Which ids are well
 formed, and which spellings are one owner's, is only tested. Two people whose old ids are only
-punctuation count as one owner, so nothing below keeps their shares apart.
+punctuation count as one owner if they're on different parcels, or in an operation that was already
+pending, and nothing below keeps their shares apart there.
 
 **Proved of the rows that any route saves,** including a route that's added later:
 - The areas of the current parcels add up to exactly the land that was registered.
@@ -201,6 +208,8 @@ punctuation count as one owner, so nothing below keeps their shares apart.
   made, and after each of those, stay on record as they were.
 - A correction changes none of its parcel's shares. It changes just one listed owner, from the id
   and name in `was` to those in `now`.
+- No new transfer, division or merger is of a parcel that lists two punctuation-only ids that would
+  count as one owner's. Which ids those are is only tested.
 - A new entry is on a current parcel. Unless a registrar recorded it, it names at least one source,
   and each was in force in the same field on a parcel that its own replaced. That it names all of its
   sources isn't proved.

@@ -19,6 +19,7 @@ pub fn submit(edit state: State, edit tx: Tx, operation: Operation) -> Text {
 
   check_parcels(state, operation)
   asked = plan.questions_to_ask(state, operation)
+  for number in operation.sources { state.check_owners_identified(number) }
   givers.check(state, operation)
   id = tx.new_id()
   if asked.is_empty() {

@@ -4,6 +4,7 @@ import error
 import server/saved_state { Tx }
 import server/store
 import ./fields { Field }
+import ./land
 import ./operation_rules
 import ./promises { amount_on, is_open_on, units_of }
 import ./records { Entry, Operation, Parcel, Revision }
@@ -128,6 +129,16 @@ pub fn State.check_not_held(self, number: Str) {
       error.conflict("a pending operation holds this parcel", code: "held"),
       number,
     )
+  }
+}
+
+pub fn State.check_owners_identified(self, number: Str) {
+  if @parcels.read(number, parcel => land.are_identified(parcel.owners)) == false {
+    unidentified = error.conflict(
+      "this parcel lists ids that are only punctuation, so correct those first",
+      code: "owners_unidentified",
+    )
+    fail error.with_field(unidentified, number)
   }
 }
 

@@ -16,6 +16,7 @@ pub data Step { parcel: Text, at: Int }
 pub fn transfer(edit state: State, number: Str, from: Givers, to: Owners, act: Act) -> Step {
   state.check_not_held(number)
   parcel = state.current_parcel(number)
+  state.check_owners_identified(number)
   owners = conveying.owners_after(parcel.owners, from, to)
   revise(edit state, number, owners, :transfer(Transfer { from, to }), act)
 }
