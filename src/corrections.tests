@@ -114,9 +114,14 @@ test "a correction takes its turn in the chain of each descendant" {
 const well_to_b: List<Str> = [`{"piece":"B"}`]
 
 // Ana gets B, and `heir` gets C. It waits to be told which has the well.
-fn pending_division(office: Office, heir: Str, givers: Str = "") -> Reply {
+fn pending_division(
+  office: Office,
+  heir: Str,
+  givers: Str = "",
+  name: Str = "Luis Mamani",
+) -> Reply {
   _ = office.record("A", "well", "North well")
-  piece = plot("C", "200", heir).replace("Name {heir}", "Luis Mamani")
+  piece = plot("C", "200", heir).replace("Name {heir}", name)
   pending = divide(office, "A", [plot("B", "100", ana), piece], givers)
   expect pending.status() == 202
   pending
@@ -186,6 +191,71 @@ test "a pending merger is blocked by a correction on any of its parcels" {
   })
 }
 
+// Checks that `blocked` and the reply to an answer are the same error, which changes nothing.
+fn blocked_by(office: Office, pending: Reply) -> Text {
+  refused = office.answer(pending, well_to_b)
+  expect refused.status() == 409
+  expect reread(office, pending).body
+    == pending.body.replace(`"blocked":null`, "\"blocked\":{refused.body}")
+  blame(refused)
+}
+
+test "a pending division doesn't put Luis's piece under Ana's id once they're swapped" {
+  with_office(office => {
+    office.define_usual_fields()
+    register(office, "A", "300", "2=1/2 1=1/2")
+    _ = office.record("A", "well", "North well")
+    pending = divide(office, "A", [plot("B", "150", eva), plot("C", "150", "1")], givers: "2")
+    for (was, now) in [("2", "9"), ("1", "2"), ("9", "1")] {
+      expect correct(office, "A", was, now).status() == 201
+    }
+
+    expect blocked_by(office, pending) == "409 owner_corrected 1"
+    kill()
+    start([])
+    expect blocked_by(office, pending) == "409 owner_corrected 1"
+    expect holdings_of(office, "2") == "A=1/2"
+
+    expect office.withdraw(pending).status() == 200
+    luis_piece = plot("C", "150", "2").replace("Name 2", "Name 1")
+    again = divide(office, "A", [plot("B", "150", eva), luis_piece], givers: "1")
+    expect again.json_at("blocked") == "null" and office.answer(again, well_to_b).status() == 200
+    expect holdings_of(office, "2") == "C=1/1"
+  })
+}
+
+test "a pending division doesn't bring back a misspelled name" {
+  with_parcel_a(office => {
+    pending = pending_division(office, "40.654.312", name: "Luis Mamami")
+    _ = correct(office, "A", mistyped, new_name: "Luis Mamani")
+    expect blocked_by(office, pending) == "409 owner_corrected 40.654.312"
+    _ = correct(office, "A", mistyped, new_name: "Luis Mamami")
+    expect reread(office, pending).body == pending.body
+
+    _ = correct(office, "A", mistyped, luis)
+    expect blocked_by(office, pending) == "409 owner_loses_land {luis}"
+    _ = correct(office, "A", luis, "40-654-312")
+    expect reread(office, pending).body == pending.body
+    expect office.answer(pending, well_to_b).status() == 200
+  })
+}
+
+test "entries that block a merger come before a corrected name" {
+  with_parcel_a(office => {
+    office.define("address", definition(text, "ask", "ask"))
+    register(office, "E", "100", ana)
+    _ = office.record("A", "address", "Av. Sol 100")
+    pending = merge(office, "A E", plot("D", "400", "{ana}=1/2 {mistyped}=1/2"))
+    _ = correct(office, "E", ana, new_name: "Ana Quispe")
+    district = office.record("A", "district", "Junín")
+    for reason in ["409 must_match district", "409 owner_corrected {ana}"] {
+      refused = office.answer(pending, [`{"values":{"D":null}}`])
+      expect blame(refused) == reason and reread(office, pending).json_at("blocked") == refused.body
+      _ = office.cancel(district)
+    }
+  })
+}
+
 // `simulate` runs each of these many times. With `only: []`, just the order of the tasks changes.
 test "when a correction races with an answer, only one of them is saved" {
   with_parcel_a(office => {
@@ -198,6 +268,18 @@ test "when a correction races with an answer, only one of them is saved" {
     expect statuses == [201, 409] or statuses == [409, 200]
     expect (holdings_of(office, luis), holdings_of(office, mistyped))
       == if statuses[0] == 201 { ("A=4/6", "") } else { ("", "C=1/1") }
+  })
+}
+
+test "when a corrected name races with an answer, it's never undone" {
+  with_parcel_a(office => {
+    pending = pending_division(office, mistyped, name: "Luis Mamami")
+    statuses = simulate(only: [], () => tasks.map_index(2, i => match i {
+      0 => correct(office, "A", mistyped, new_name: "Luis Mamani").status()
+      else => office.answer(pending, well_to_b).status()
+    }))
+
+    expect statuses == [201, 409] or statuses == [409, 200]
   })
 }
 

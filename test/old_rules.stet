@@ -1,12 +1,13 @@
 // Opens old_titles.stet's journal, as it was continued by a release that refused less.
 //
 // V, which lists Juan as "-" and María as "...", has a well and a pending division into two pieces
-// of Ana's, with the giver "-".
+// of Ana's, with the giver "-". P and Q each have a well and a pending division into two pieces of
+// "40654312", "Luis Mamami". His name was corrected on P before that was submitted, and on Q after.
 import exec
 import io
 import json { Json }
 import web
-import ./client { Giver, Owner, Transfer, check, log_in, outcome, start }
+import ./client { Correction, Giver, Owner, Transfer, check, log_in, outcome, start }
 
 const journal: [u8] = embed "old_rules/state.0"
 const ana = "40123456"
@@ -39,11 +40,21 @@ fn complete_despite_punctuation(api: web.Client) {
   check(outcome(api, "POST", "/parcels/V/transfers", sale) == "409 retired V", "V isn't retired")
 }
 
+fn go_by_recorded_times(api: web.Client) {
+  check(answer(api, "P") == "200", "an earlier correction blocks P's division")
+  check(answer(api, "Q") == "409 owner_corrected 40654312", "Q's correction is undone")
+
+  back = Correction { owner: "40654312", new_id: none, new_name: "Luis Mamami", document: "Deed" }
+  _ = api.post("/parcels/Q/corrections", :json(json.encode(back)))
+  check(answer(api, "Q") == "200", "Q's division is still blocked")
+}
+
 fn main() {
   io.make_folders("data")
   io.save("data/state.0", journal)
   var server = start()
   api = log_in("rosa")
   complete_despite_punctuation(api)
+  go_by_recorded_times(api)
   check(exec.stop(server, :term, 10s) is :exited(0), "the server didn't stop cleanly")
 }

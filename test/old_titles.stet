@@ -133,16 +133,19 @@ fn correct_each_listing(api: web.Client) {
   check(owners(api, "X") == "{ana} Ana Soto 3/4, {eva} Eva 1/4", "Ana isn't left once")
 }
 
-// It has no givers, so it's completed whoever loses by it.
-fn complete_after_correction(api: web.Client) {
+// It has no givers, so no loss of land blocks it.
+fn keep_corrected_id(api: web.Client) {
   check(correct(api, "Z", "40654312", "40654321") == 201, "Z isn't corrected")
   id = api.get_json<Parcel>("/parcels/Z").held_by else panic("Z isn't held")
   pending = api.get_json<Operation>("/operations/{id}")
-  check(pending.blocked.text() == "null", "the division is blocked")
+  check(pending.blocked.text().contains(`"owner_corrected"`), "the division isn't blocked")
 
   answers = Map.of(pending.questions, asked => (asked.id, Answer { piece: "Z1" }))
-  _ = api.post("/operations/{id}/answers", :json(json.encode(Answered { answers })))
-  check(owners(api, "Z1") == "40654312 Luis Mamani 1/1", "Z1 isn't as it was submitted")
+  answered = outcome(api, "POST", "/operations/{id}/answers", json.encode(Answered { answers }))
+  check(answered == "409 owner_corrected 40654312", "the answer isn't refused")
+  found = api.get_json<RawJson>("/parcels?owner=40654321")
+  check(found.text().contains(`"number":"Z"`), "Z isn't found under the corrected id")
+  check(outcome(api, "POST", "/operations/{id}/withdraw") == "200", "it isn't withdrawn")
 }
 
 fn main() {
@@ -156,7 +159,7 @@ fn main() {
   keep_marias_land(api)
   tell_owners_apart(api)
   correct_each_listing(api)
-  complete_after_correction(api)
+  keep_corrected_id(api)
 
   _ = exec.stop(server, :kill, 0s)
   server = start()
