@@ -24,8 +24,8 @@ type Step =
   | withdraw
   | set_clock_back_and_restart
 
-// `id` and `share` are as the register shows them.
-data Stake { person: Int, land: Int, id: Text = "", share: Text = "" }
+// `id` and `share` are as the register shows them. So is `name`, which starts as "Name" and the id.
+data Stake { person: Int, land: Int, id: Text = "", name: Text = "", share: Text = "" }
 
 // `title` has each item of the chain, and those that it rests on directly.
 data Plot {
@@ -40,7 +40,7 @@ fn Plot.owners(self) -> Text { @stakes.map(stake => "{stake.id}={stake.share}").
 
 fn Plot.add_land(edit self, person: Int, id: Str, land: Int) {
   if not @stakes.any(stake => stake.person == person) {
-    @stakes.push(Stake { person, land: 0, id })
+    @stakes.push(Stake { person, land: 0, id, name: "Name {id}" })
   }
 
   for edit stake in @stakes {
@@ -67,7 +67,32 @@ fn first_loser(sources: [Plot], results: [Plot], givers: [Person]) -> Stake? {
   })
 }
 
-data Deal { sources: List<Plot>, results: List<Plot>, givers: List<Person>, reply: Reply }
+// `found` is its sources as they were when it was submitted.
+data Deal {
+  found: List<Plot>,
+  sources: List<Plot>,
+  results: List<Plot>,
+  givers: List<Person>,
+  reply: Reply,
+}
+
+fn Deal.refusal(self) -> Text? {
+  if first_loser(@sources, @results, @givers) is some(stake) {
+    return "409 owner_loses_land {stake.id}"
+  }
+
+  (before, after) = (@found.flat_map(plot => plot.stakes), @sources.flat_map(plot => plot.stakes))
+  for new in @results.flat_map(plot => plot.stakes) {
+    for at, was in before {
+      if new.person == was.person
+          and (after[at].person != was.person or (new.name == was.name and after[at].name != was.name)) {
+        return "409 owner_corrected {new.id}"
+      }
+    }
+  }
+
+  none
+}
 
 type Model {
   plots: List<Plot> = [],  // the current parcels, newest first
@@ -142,8 +167,8 @@ fn Model.take_step(edit self, office: Office, step: Step) {
       answer = "\{\"values\":\{{deal.results.map(new => "\"{new.number}\":null").join(",")}}}"
       asked = office.notary.get("/operations/{deal.reply.text_at("id")}")
       reply = office.answer(asked, List.filled(asked.int_at("questions.size"), answer[..]))
-      if first_loser(deal.sources, deal.results, deal.givers) is some(stake) {
-        expect blame(reply) == "409 owner_loses_land {stake.id}"
+      if deal.refusal() is some(expected) {
+        expect blame(reply) == expected
         expect asked.json_at("blocked") == reply.body
         @pending.insert(0, deal)
       } else {
@@ -213,7 +238,7 @@ fn Model.correct(edit self, office: Office, at: Int, which: Int, new_person: Per
     return
   }
 
-  plot.stakes[place] = Stake { ..was, person, id }
+  plot.stakes[place] = Stake { ..was, person, id, name: "A new name" }
   expect reply.status() == 201 and shares(reply, "owners") == plot.owners()
   expect reply.text_at("was.id") == was.id and reply.text_at("now.id") == id
   plot.add_item("correction", [plot.latest])
@@ -260,7 +285,7 @@ fn Model.operate(
     expect blame(reply) == "409 owner_loses_land {stake.id}"
   } else {
     expect reply.json_at("givers") == json.encode(ids)
-    deal = Deal { sources, results, givers, reply }
+    deal = Deal { found: sources, sources, results, givers, reply }
     if reply.status() == 202 { @pending.insert(0, deal) } else { @complete(deal) }
   }
 }
