@@ -32,6 +32,8 @@ None.
 17. Every correction is in the chain of title of its parcel and of each descendant, and earlier items
     still show what they showed.
 18. No new transfer or operation treats two punctuation-only listings on a parcel as one person's.
+19. Completing a pending operation never brings back an id or a name that was corrected while it
+    waited, other than an id's spelling.
 
 ## Other rules
 
@@ -101,6 +103,10 @@ None.
   and `blocked` is `owner_loses_land` unless entries block it too. That lasts until it's withdrawn or
   the id is corrected back. That holds even if the old id is among its `givers`. A giver who no longer
   owns any of the land doesn't block it.
+- `owner_corrected` comes after every other reason for `blocked`. It goes listing by listing, so an
+  owner who's corrected on just one of a merger's parcels blocks it.
+- For an operation that an earlier release left pending, a correction counts as made while it waited
+  if its time, or that of one before it since the parcel's last transfer, isn't before the operation's.
 - All of an operation's questions are answered in one request. If they've all gone, empty `answers`
   complete it.
 - A new operation is refused if no answers could complete it: if they'd all pass a limit below, or

@@ -120,6 +120,7 @@ lists in `givers` the id of everyone who'll have less land after it, which is ar
 | 409 `retired` | The parcel has been divided or joined |
 | 409 `owners_unidentified` | The parcel in `field` lists two or more ids that are only punctuation |
 | 409 `owner_loses_land` | The owner in `field` would lose land, and isn't among the `givers` |
+| 409 `owner_corrected` | A pending operation lists the owner in `field` as they were before a correction |
 
 An item in a chain of title has its `kind` (`registration`, `division`, `merger`, `transfer` or
 `correction`), `parcel`, `act`, and the `owners` that it left. A division's or a merger's also has
@@ -132,8 +133,13 @@ A correction gives one `owner` of one parcel a `new_id`, a `new_name` or both. T
 and their share. A slip that's on several parcels needs a correction on each.
 
 A held parcel can be corrected too, but its pending operation stays as it was submitted, so the new
-parcels get the names and ids that it lists. If a corrected id would lose land by it, and isn't among
-its `givers`, it's `blocked` with `owner_loses_land`. Withdraw it, and submit it with the right id.
+parcels would get the names and ids that it lists. It's `blocked`, and its answers are refused:
+- with `owner_loses_land`, if a corrected id would lose land by it, and isn't among its `givers`;
+- or else with `owner_corrected`, while a new parcel lists an owner as they were when it was submitted
+  and no longer are. That's by their earlier id in any spelling, if the new one isn't just a
+  respelling, or by that id and their exact earlier name, if the name has changed.
+
+Withdraw it and submit it with the right owners, or correct the owner back.
 
 **Old ids that are only punctuation,** such as "-" and "...", count as one owner, though they may
 stand for different people. So a parcel that lists two of them can't be transferred, or be in a new
@@ -180,8 +186,8 @@ custom field at fault. A write that repeats an `Idempotency-Key` header is only 
 the finer rules and the limits.
 
 Entries can be written on a parcel while its operation is pending. If they leave no answers that could
-complete it, its `blocked` is the error that says why, until they're mended. A corrected id can block
-it too. Otherwise that's null.
+complete it, its `blocked` is the error that says why, until they're mended. A corrected id or name can
+block it too. Otherwise that's null.
 
 ## What's proved, and what isn't
 
@@ -265,12 +271,13 @@ that's proved for every route, and these, which aren't:
 
 **Only tested:** which piece gets a leftover unit, `ask` in a merger, reading answers, values and
 documents, what a pending operation holds, the limits, that a new operation asks nothing in vain, when
-one is `blocked`, following a trace, the search by owner, accounts, and the replies. The tests
-include:
+one is `blocked`, that completing it undoes no correction, following a trace, the search by owner,
+accounts, and the replies. The tests include:
 - generated histories against a plain model, with every behavior, up to five pieces or four joined
   parcels, late answers, withdrawals, releases and traces;
 - generated histories of transfers, corrections and operations with givers, against a model that
   counts whole square meters, with searches, chains of title, and a clock that's set back;
+- generated corrections of ids and names, before an operation and while it waits, against a model;
 - generated requests, which look for a broken rule or a panic. They can't make up a question's id, so
   they only complete an operation that has nothing left to ask. Another test tries good and bad
   answers of every shape on a division's questions;

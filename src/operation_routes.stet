@@ -56,7 +56,7 @@ OperationView is Json { writes_null = true }
 
 fn view(state: State, id: Str) -> OperationView {
   operation = error.found(state.operations.get(id))
-  Operation { kind, sources, results, givers, submitted, status, closed } = operation
+  Operation { kind, sources, results, givers, submitted, status, closed, .. } = operation
   open = if status == :pending { plan.open_questions(state, operation) } else { [] }
   asked = open.map(question => QuestionView {
     id: questions.id_for(question.entries),

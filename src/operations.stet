@@ -7,6 +7,7 @@ import error
 import server/saved_state { Tx }
 import ./givers
 import ./land { NewParcel, SquareMeters }
+import ./outdated
 import ./plan { Draft }
 import ./promises
 import ./questions { Answers }
@@ -25,7 +26,8 @@ pub fn submit(edit state: State, edit tx: Tx, operation: Operation) -> Text {
   if asked.is_empty() {
     complete(edit state, edit tx, id, operation, Map())
   } else {
-    state.operations.insert(id, operation)
+    revision_counts = operation.sources.map(number => state.revision_count(number))
+    state.operations.insert(id, Operation { ..operation, revision_counts })
   }
 
   id
@@ -34,6 +36,10 @@ pub fn submit(edit state: State, edit tx: Tx, operation: Operation) -> Text {
 pub fn answer(edit state: State, edit tx: Tx, id: Str, answers: Answers) {
   operation = pending(state, id)
   givers.check_again(state, operation)
+  if outdated.obstacle(state, operation) is some(reason) {
+    fail plan.obstacle(state, operation) else reason
+  }
+
   complete(edit state, edit tx, id, operation, answers)
 }
 
@@ -41,7 +47,7 @@ pub fn answer(edit state: State, edit tx: Tx, id: Str, answers: Answers) {
 pub fn obstacle(state: State, operation: Operation) -> error.Error? {
   if plan.obstacle(state, operation) is some(reason) { return reason }
   givers.check_again(state, operation) catch e { return e }
-  none
+  outdated.obstacle(state, operation)
 }
 
 pub fn withdraw(edit state: State, tx: Tx, id: Str) {

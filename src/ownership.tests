@@ -85,7 +85,8 @@ fn Deal.refusal(self) -> Text? {
   for new in @results.flat_map(plot => plot.stakes) {
     for at, was in before {
       if new.person == was.person
-          and (after[at].person != was.person or (new.name == was.name and after[at].name != was.name)) {
+          and (after[at].person != was.person
+            or (new.name == was.name and after[at].name != was.name)) {
         return "409 owner_corrected {new.id}"
       }
     }

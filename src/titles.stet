@@ -35,7 +35,7 @@ fn revise(edit state: State, number: Str, owners: Owners, cause: Cause, act: Act
 }
 
 // The last step left the parcel's own owners, and any other left those that the next one found.
-fn owners_after(state: State, step: Step) -> Owners {
+pub fn owners_after(state: State, step: Step) -> Owners {
   owners = if step.at == state.revision_count(step.parcel) {
     state.parcels.read(step.parcel, parcel => parcel.owners)
   } else {

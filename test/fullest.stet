@@ -23,7 +23,7 @@ const parcel_count = 500
 const owner_count = 500
 const entries_per_parcel = 10_000 / parcel_count
 const sale_count = 200
-const correction_count = 3
+const correction_count = parcel_count + 3
 const document = "d".repeat(200)
 
 fn number(series: Str, i: Int) -> Text { "{series}{i.zero_pad(39)}" }
@@ -50,9 +50,13 @@ fn record(api: web.Client, parcel: Str, field: Str, value: Str) {
   _ = api.post("/parcels/{parcel}/entries", :json(json.encode(NewEntry { field, value, document })))
 }
 
-fn correct(api: web.Client, parcel: Str, owner: Str, new_id: Text) {
-  correction = Correction { owner, new_id, new_name: "m".repeat(200), document }
+fn correct(api: web.Client, parcel: Str, owner: Str, new_id: Text, initial: Str = "m") {
+  correction = Correction { owner, new_id, new_name: initial.repeat(200), document }
   _ = api.post("/parcels/{parcel}/corrections", :json(json.encode(correction)))
+}
+
+fn is_blocked(api: web.Client, pending: Operation, code: Str) -> Bool {
+  api.get_json<Operation>("/operations/{pending.id}").blocked.text().contains(code)
 }
 
 // Answers every question with `value` for each new parcel.
@@ -108,9 +112,12 @@ fn merge(api: web.Client) {
   // After a correction, everyone's land has to be added up again.
   (last, owner, stranger) = (parcels[parcel_count - 1], into.owners[0].id, "9".repeat(200))
   correct(api, last, owner, stranger)
-  blocked = api.get_json<Operation>("/operations/{pending.id}").blocked
-  check(blocked.text().contains("owner_loses_land"), "the merger isn't blocked")
+  check(is_blocked(api, pending, "owner_loses_land"), "the id doesn't block the merger")
   correct(api, last, stranger, owner)
+  check(is_blocked(api, pending, "owner_corrected"), "the name doesn't block the merger")
+
+  // And each corrected parcel's owners have to be compared with those that it had.
+  for parcel in parcels { correct(api, parcel, owner, owner, initial: "n") }
   complete(api, pending, [into], none)
 }
 
