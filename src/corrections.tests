@@ -240,6 +240,31 @@ test "a pending division doesn't bring back a misspelled name" {
   })
 }
 
+test "a name isn't brought back under a corrected id, or from between two corrections" {
+  with_parcel_a(office => {
+    name = each("Luis Mamami", "Luis Mamani")
+    pending = pending_division(office, luis, givers: mistyped, name)
+    _ = correct(office, "A", mistyped, luis, "Luis Mamani")
+    _ = correct(office, "A", luis, new_name: "Luis Mamani Soto")
+    expect blocked_by(office, pending) == "409 owner_corrected {luis}"
+
+    _ = correct(office, "A", luis, mistyped, "Luis Mamami")
+    expect reread(office, pending).body == pending.body
+  })
+}
+
+test "a spare id that was used for a swap doesn't block a sale to its real holder" {
+  with_office(office => {
+    office.define_usual_fields()
+    register(office, "A", "300", "2=1/2 1=1/2")
+    _ = office.record("A", "well", "North well")
+    pending = divide(office, "A", [plot("B", "150", eva), plot("C", "150", "9")], givers: "1 2")
+    for (was, now) in [("2", "9"), ("1", "2"), ("9", "1")] { _ = correct(office, "A", was, now) }
+
+    expect office.answer(pending, well_to_b).status() == 200
+  })
+}
+
 test "entries that block a merger come before a corrected name" {
   with_parcel_a(office => {
     office.define("address", definition(text, "ask", "ask"))

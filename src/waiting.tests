@@ -80,9 +80,27 @@ fn refusal_for(history: [List<Listing>], listed: [Listing]) -> Text? {
         return "409 owner_corrected CE-{new.person}"
       }
     }
+
+    if brings_back(history, new) { return "409 owner_corrected CE-{new.person}" }
   }
 
   none
+}
+
+// This is the harm. It's some owner as they were at any time while the operation waited, or that
+// with just their id or just their name put right. One who has been corrected back has lost
+// nothing.
+fn brings_back(history: [List<Listing>], new: Listing) -> Bool {
+  for place, now in history[history.size - 1] {
+    if now == history[0][place] or now == new { continue }
+    for was in history.map(owners => owners[place]) {
+      if [was.person, now.person].has(new.person) and [was.name, now.name].has(new.name) {
+        return true
+      }
+    }
+  }
+
+  false
 }
 
 test "a pending operation is blocked just while it would undo a correction" (
