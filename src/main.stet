@@ -26,11 +26,12 @@ const store_options = saved_state.Options { max_change_bytes: 128 << 20 }
 fn add_routes(edit router: http.Router<Text>) {
   accounts.add_routes(edit router)
   field_routes.add_routes(edit router)
-  parcel_routes.add_routes(edit router)
-  title_routes.add_routes(edit router)
 
-  // The largest operations, and releases from many parcels, take longer than the usual 250 ms.
+  // The largest operations, and releases from many parcels, take longer than the usual 250 ms. So
+  // may any write to the register, if the store has it finish rewriting a large journal.
   router.with(http.Options { cpu: 10s, max_body: questions.max_request_bytes }, group => {
+    parcel_routes.add_routes(edit group)
+    title_routes.add_routes(edit group)
     entry_routes.add_routes(edit group)
     operation_routes.add_routes(edit group)
   })
