@@ -2,7 +2,12 @@
 
 ## Open questions about the spec
 
-None.
+- Should an id or a name block a pending operation if it isn't quite how the owner was when that was
+  submitted? The ticket's two cases for `owner_corrected` leave out an earlier name that's listed under
+  the corrected id, and an id or a name that the owner only had between two corrections. Completing it
+  would bring those back, against rule 19, so today they block it too. There are two exceptions. An
+  in-between id only counts with that owner's exact name, since it may be a spare one that's really a
+  buyer's. And an owner who has been corrected back blocks nothing, as the ticket says.
 
 ## Rules that must always hold
 
@@ -33,7 +38,7 @@ None.
     still show what they showed.
 18. No new transfer or operation treats two punctuation-only listings on a parcel as one person's.
 19. Completing a pending operation never brings back an id or a name that was corrected while it
-    waited, other than an id's spelling.
+    waited, other than an id's spelling. The open question above has the two edges of that.
 
 ## Other rules
 

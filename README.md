@@ -137,7 +137,8 @@ parcels would get the names and ids that it lists. It's `blocked`, and its answe
 - with `owner_loses_land`, if a corrected id would lose land by it, and isn't among its `givers`;
 - or else with `owner_corrected`, while a new parcel lists an owner as they were when it was submitted
   and no longer are. That's by their earlier id in any spelling, if the new one isn't just a
-  respelling, or by that id and their exact earlier name, if the name has changed.
+  respelling, or by that id and their exact earlier name, if the name has changed. An earlier name
+  under the corrected id counts too, as do an id and name that they had between two corrections.
 
 Withdraw it and submit it with the right owners, or correct the owner back.
 

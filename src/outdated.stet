@@ -14,9 +14,11 @@ pub fn obstacle(state: State, operation: Operation) -> error.Error? {
     if seen == last { continue }
 
     // A held parcel is only corrected, so each of its owners is still in the same place.
+    submitted = titles.owners_after(state, Step { parcel, at: seen })
     owners = titles.owners_after(state, Step { parcel, at: last })
-    for at, was in titles.owners_after(state, Step { parcel, at: seen }) {
-      if was != owners[at] { former.add(was, owners[at]) }
+    for step in seen + 1..=last {
+      (at, was) = corrected_listing(state, parcel, step)
+      former.add(submitted[at], was, owners[at])
     }
   }
 
@@ -33,16 +35,33 @@ pub fn obstacle(state: State, operation: Operation) -> error.Error? {
   none
 }
 
-// The keys that owners no longer have, and the names that they no longer have, each with its key.
+// The keys that owners had when it was submitted and no longer have, and the names that they've had
+// with each key. A key from between two corrections may be a spare one that's really someone
+// else's, so it only counts together with a name.
 data Former { keys: Set<Text> = Set(), names: Set<(Text, Text)> = Set() }
 
-fn Former.add(edit self, was: Owner, now: Owner) {
-  if was.key() != now.key() { @keys.add(was.key()) }
-  if was.name != now.name { @names.add((was.key(), was.name)) }
+// One owner: when the operation was submitted, before one of their corrections, and now.
+fn Former.add(edit self, submitted: Owner, was: Owner, now: Owner) {
+  present = (now.key(), now.name)
+  if (submitted.key(), submitted.name) == present { return }
+  if submitted.key() != now.key() { @keys.add(submitted.key()) }
+  for pair in [(was.key(), was.name), (now.key(), was.name), (was.key(), now.name)] {
+    if pair != present { @names.add(pair) }
+  }
 }
 
 fn Former.has(self, owner: Owner) -> Bool {
   @keys.has(owner.key()) or @names.has((owner.key(), owner.name))
+}
+
+// The place of the owner that this step corrected, and what they were before it.
+fn corrected_listing(state: State, parcel: Str, step: Int) -> (Size, Owner) {
+  state.revisions.read((parcel, step), revision => {
+    :correction(correction) = revision.cause else panic("a parcel that's held isn't transferred")
+    at = revision.owners_before.find_where(owner => owner.id == correction.was.id)
+      else panic("a correction records one of its parcel's owners")
+    (at, copy revision.owners_before[at])
+  }) else panic("revisions are never removed")
 }
 
 // The step that its `i`th old parcel's title had reached when the operation was submitted.
