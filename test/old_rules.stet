@@ -3,16 +3,21 @@
 // V, which lists Juan as "-" and María as "...", has a well and a pending division into two pieces
 // of Ana's, with the giver "-". P and Q each have a well and a pending division into two pieces of
 // "40654312", "Luis Mamami". His name was corrected on P before that was submitted, and on Q after.
+//
+// There are two must-match fields. The choice `district` is dropped on a split, and is Junín on
+// Ana's J, of 300 m². The text `zone` goes to one piece, and has no entries.
 import exec
 import io
 import json { Json }
 import web
-import ./client { Correction, Giver, Owner, Transfer, check, log_in, outcome, start }
+import ./client {
+  Correction, Division, Giver, NewParcel, Owner, Transfer, check, log_in, outcome, start,
+}
 
 const journal: [u8] = embed "old_rules/state.0"
 const ana = "40123456"
 
-data Parcel is Json { held_by: Text? }
+data Parcel is Json { held_by: Text?, entries: List<json.RawJson> }
 data Question is Json { id: Text }
 data Operation is Json { id: Text, questions: List<Question>, blocked: json.RawJson }
 data Answer is Json { piece: Text }
@@ -49,6 +54,33 @@ fn go_by_recorded_times(api: web.Client) {
   check(answer(api, "Q") == "200", "Q's division is still blocked")
 }
 
+fn redefine(admin: web.Client, key: Str, kind: Str, on_split: Str) -> Text {
+  behaviors = "\"on_split\":\"{on_split}\",\"on_merge\":\"must_match\""
+  outcome(admin, "PUT", "/fields/{key}", "\{\"label\":\"New\",\"kind\":{kind},{behaviors}}")
+}
+
+fn keep_saved_fields(admin: web.Client, api: web.Client) {
+  (text, conflict) = (`{"type":"text"}`, "400 behaviors_conflict")
+  two = `{"type":"choice","choices":["Junín","Tarma"]}`
+  three = `{"type":"choice","choices":["Junín","Tarma","Jauja"]}`
+  check(redefine(admin, "district", two, "drop") == "200", "it isn't relabeled")
+  check(redefine(admin, "district", three, "drop") == "200", "it isn't given more choices")
+  check(redefine(admin, "district", two, "drop") == "409 field_in_use", "it has lost a choice")
+
+  check(redefine(admin, "zone", text, "one_piece") == "200", "an unused one isn't relabeled")
+  check(redefine(admin, "zone", text, "drop") == conflict, "it has other such behaviors")
+  check(redefine(admin, "zone", two, "one_piece") == conflict, "it holds another kind of value")
+  check(redefine(admin, "zone", text, "every_piece") == "200", "it can't be mended")
+
+  owners = [Owner { id: ana, name: "Ana Quispe", share: "1" }]
+  pieces = ["J1", "J2"].map(number => NewParcel { number, area: 150, owners })
+  division = json.encode(Division { parcel: "J", pieces, document: "Deed" })
+  check(outcome(api, "POST", "/divisions", division) == "201", "J isn't divided")
+  for piece in pieces {
+    check(api.get_json<Parcel>("/parcels/{piece.number}").entries.is_empty(), "it isn't dropped")
+  }
+}
+
 fn main() {
   io.make_folders("data")
   io.save("data/state.0", journal)
@@ -56,5 +88,6 @@ fn main() {
   api = log_in("rosa")
   complete_despite_punctuation(api)
   go_by_recorded_times(api)
+  keep_saved_fields(log_in("admin"), api)
   check(exec.stop(server, :term, 10s) is :exited(0), "the server didn't stop cleanly")
 }
