@@ -1,5 +1,6 @@
 import server/scenarios
-import ./office { definition, refusal, text, with_office }
+import ./fields { OnSplit }
+import ./office { definition, money, refusal, text, with_office }
 
 with scenarios
 
@@ -16,5 +17,32 @@ test "a must-match field can't be dropped on a split, or go to just one piece" {
     _ = office.register("A", "300")
     _ = office.record("A", "district", "Junín")
     expect refusal(office.admin.put("/fields/district", losing)) == "400 behaviors_conflict"
+  })
+}
+
+test "however a must-match field is defined, two districts' pieces are never joined unasked" {
+  with_office(office => {
+    field = definition(money, each(OnSplit.all).name, "must_match")
+    defined = office.admin.put("/fields/district", field)
+    if defined.status() != 201 {
+      expect refusal(defined) == "400 behaviors_conflict"
+      return
+    }
+
+    for (number, district) in [("J", "1.00"), ("T", "2.00")] {
+      _ = office.register(number, "2")
+      _ = office.record(number, "district", district)
+      division = office.divide(number, [("{number}1", "1"), ("{number}2", "1")])
+      if division.status() == 202 {
+        kept = "\{\"values\":\{\"{number}1\":\"{district}\",\"{number}2\":\"{district}\"}}"
+        expect office.answer(division, [kept]).status() == 200
+      }
+
+      for i in 1..=2 {
+        expect office.values("{number}{i}", "district") == [district]
+      }
+    }
+
+    expect refusal(office.merge(["J2", "T2"], "M", "2")) == "409 must_match"
   })
 }

@@ -89,7 +89,13 @@ pub State is saved_state.Stored {
     title_rules.guard_corrections(before, after, edit tx)
     title_rules.guard_operations(before, after, edit tx)
 
-    // These two are also proved for every route, including any that's added later.
+    // These three are also proved for every route, including any that's added later.
+    kept_matches = tx.keeps_rule(
+      "a new must-match field reaches every piece, or is asked about",
+      state_rules.new_matches_outlast_splits(before, after),
+    )
+    proved require kept_matches
+
     kept_owners = tx.keeps_rule(
       "no new transfer or operation takes two unidentified owners for one",
       title_rules.are_owners_identified(before, after),

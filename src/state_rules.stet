@@ -21,6 +21,17 @@ pub fn guard_fields(before: State, after: State, edit tx: Tx) {
   tx.guard_rule("a field that's in use keeps its meaning", keeps_meaning)
 }
 
+// A piece with no value could be joined with any other that has none. An earlier release allowed
+// fields that leave such pieces, and those may keep their meaning.
+pub fn new_matches_outlast_splits(before: State, after: State) -> Bool {
+  after.fields.all_changes(before.fields, (_, old_field, new_field) => {
+    field = new_field else return true
+    field.on_merge != :must_match
+      or field.on_split is :every_piece | :ask
+      or (old_field is some(was) and was.may_become(field))
+  })
+}
+
 pub fn guard_parcels(before: State, after: State, edit tx: Tx) {
   is_registrar = tx.role == Role.registrar.rank
   by_registrar = after.parcels.all_changes(before.parcels, (_, _, _) => is_registrar)

@@ -66,6 +66,21 @@ test "a field that's in use keeps its meaning" {
   expect broken_rule(mortgaged(), :administrator, state => state.fields.remove("mortgage")) == rule
 }
 
+test "a new must-match field reaches every piece, or is asked about" {
+  rule = "a new must-match field reaches every piece, or is asked about"
+  on_split = each(fields.OnSplit.every_piece, :ask, :one_piece, :drop)
+  expected = if on_split is :one_piece | :drop { rule } else { "" }
+  district = Field { ..mortgage, on_split, on_merge: :must_match, follows_land: false }
+  var before = State {}
+  before.fields.put("unused", mortgage)
+  key = each("new", "unused")
+  expect broken_rule(before, :administrator, state => state.fields.put(key, district)) == expected
+
+  before.fields.put(key, district)
+  relabeled = Field { ..district, label: "District" }
+  expect broken_rule(before, :administrator, state => state.fields.put(key, relabeled)) == ""
+}
+
 test "only a registrar changes entries" {
   second = Entry { ..loan, original: "second" }
   expect broken_rule(mortgaged(), :registrar, state => state.entries.put("second", second)) == ""
