@@ -39,6 +39,8 @@
 18. No new transfer or operation treats two punctuation-only listings on a parcel as one person's.
 19. Completing a pending operation never brings back an id or a name that was corrected while it
     waited, other than an id's spelling. The open question above has the two edges of that.
+20. A must-match field never loses its value in a division, unless a registrar's answer says so, or
+    an earlier release saved it with `on_split` `drop` or `one_piece`.
 
 ## Other rules
 
@@ -122,6 +124,8 @@
 - A parcel that was released from a burden gets it again if it's joined with land that still has it.
 - A field that has ever had an entry can only be relabeled, or given more choices. For
   another behavior, the administrator defines a new field.
+- That goes for an old must-match field with `drop` or `one_piece` too. While it has no entries, it can
+  also be removed or given behaviors that go together, and any other change is `behaviors_conflict`.
 - An administrator chooses a member's first password, so the member should change it. There's no
   reset.
 - Only starting the server with a new `ADMIN_NAME` adds an administrator. Starting it with an old one

@@ -100,6 +100,12 @@ its `choices`). Values are always JSON strings. Areas are numbers, in m² to two
 
 The first three ways to split need `sum`, and `sum` needs one of those or `one_piece`. Such a field is
 a *divisible amount*. A field with `follows_land` is a *burden*, and needs `every_piece` and `keep_all`.
+`must_match` needs `every_piece` or `ask`. Behaviors that don't go together get 400 `behaviors_conflict`.
+
+**A `must_match` field that an earlier release saved with `drop` or `one_piece` doesn't protect divided
+land.** It keeps working as it did, and can be relabeled or given more choices. But pieces that get no
+value can be joined with any others that have none, even from another district. To protect them,
+define a new field, and record its value on each parcel.
 
 ## Owners
 
@@ -209,6 +215,7 @@ pending, and nothing below keeps their shares apart there.
   - the old parcels agree on each must-match field;
   - each new parcel has the area and the owners that the operation lists.
 - A burden only ends by a release, and a field that has entries keeps its behaviors.
+- A must-match field that's newly defined, or given a new meaning, has `every_piece` or `ask`.
 - No parcel or entry is removed. An entry only changes by ending. A parcel only changes by being
   retired, or by getting other owners through a transfer or a correction while it's current.
 - No transfer or correction is removed or rewritten, and the owners that a parcel had when it was

@@ -5,7 +5,7 @@ import server/http { Request, Response, SignedIn, Staff }
 import server/verbs { Verbs }
 import ./fields { Field, FieldKey, Kind, Label, OnMerge, OnSplit }
 import ./paging { Page, Wanted }
-import ./state { database }
+import ./state { database, State }
 
 const max_fields = 500
 
@@ -51,6 +51,13 @@ fn define(admin: Staff<Text>, request: Request, key: FieldKey, body: Definition)
 
   field = Field { label, kind, on_split, on_merge, follows_land }
   database.write(request, admin, (state, _) => {
+    if field.loses_match() and not is_already_so(state, key, field) {
+      fail error.bad_request(
+        "a must-match field needs on_split every_piece or ask",
+        code: "behaviors_conflict",
+      )
+    }
+
     is_new = not state.fields.has(key)
     if is_new and state.fields.size() >= max_fields {
       fail error.conflict("there can be at most {max_fields} fields", code: "too_many_fields")
@@ -60,6 +67,13 @@ fn define(admin: Staff<Text>, request: Request, key: FieldKey, body: Definition)
     state.fields.put(key, field)
     http.json_of(if is_new { 201 } else { 200 }, view(key, field))
   })
+}
+
+// A saved field that loses its match may be relabeled, or given more choices. If it has entries,
+// anything else is refused as it is for any field that's in use.
+fn is_already_so(state: State, key: Str, field: Field) -> Bool {
+  saved = state.fields.get(key) else return false
+  saved.loses_match() and (saved.may_become(field) or state.is_field_in_use(key))
 }
 
 fn remove(admin: Staff<Text>, request: Request, key: FieldKey) -> Response {

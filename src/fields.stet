@@ -49,6 +49,12 @@ pub fn conflict(kind: Kind, on_split: OnSplit, on_merge: OnMerge, follows_land: 
   }
 }
 
+// Pieces that are left with no value agree with any others that have none, wherever they came from.
+// This isn't one of the conflicts above, since an earlier release may have saved such a field.
+pub fn Field.loses_match(self) -> Bool {
+  @on_merge == :must_match and @on_split is :one_piece | :drop
+}
+
 // For claims. Either behavior is enough, so they'd notice if `conflict` let a bad pair through.
 pub spec fn Field.is_divisible(self) -> Bool {
   @on_merge == :sum or @on_split is :by_area | :equal_parts | :stated_parts
