@@ -1,5 +1,5 @@
 import server/scenarios
-import ./deeds { holdings_of, shares }
+import ./deeds { ana, blame, holdings_of, shares }
 import ./office { refusal, with_office }
 
 with scenarios
@@ -94,8 +94,18 @@ test "a search by owner finds just their parcels, in any spelling, a page at a t
       == `{"items":[{"number":"C","area":1.00,"is_current":true,"share":"1/3"}],"next":null}`
     expect not office.notary.get("/parcels?from=").contains("share")
 
-    for id in ["ce", "0ce1", "ce/1", "Ñ", "", " ", "-", "\u{0}", "1".repeat(30_000)] {
-      expect holdings_of(office, id) == ""
+    for id in ["ce", "0ce1", "1".repeat(30_000)] { expect holdings_of(office, id) == "" }
+  })
+}
+
+test "a search for a malformed id doesn't say that its owner has nothing" {
+  with_office(office => {
+    deeds.register(office, "A", "300", ana)
+    for id in ["{ana}\u{200b}", "{ana}\n", "40,123,456", "", "ce/1", "Ñ", " ", "-", "\u{0}"] {
+      reply = office.notary.get("/parcels?owner={id.percent_encode()}")
+      expect reply.status() == 400 and blame(reply) == "400 bad_request owner"
     }
+
+    expect holdings_of(office, "40.123.456") == "A=1/1" and holdings_of(office, "99") == ""
   })
 }

@@ -7,7 +7,7 @@ import exec
 import io
 import json { Json, RawJson }
 import web
-import ./client { Division, Giver, NewParcel, Owner, Transfer, check, log_in, start }
+import ./client { Division, Giver, NewParcel, Owner, Transfer, check, log_in, outcome, start }
 
 const journal: [u8] = embed "old_owners/state.0"
 const eva = "70000001"
@@ -33,6 +33,10 @@ fn holdings(api: web.Client, id: Str) -> List<Text> {
   api.get_json<Holdings>("/parcels?owner={id}").items.map(found => "{found.number}={found.share}")
 }
 
+fn is_refused(api: web.Client, id: Str) -> Bool {
+  outcome(api, "GET", "/parcels?owner={id}") == "400 bad_request owner"
+}
+
 fn give_eva(api: web.Client, number: Str, id: Str, share: Str) {
   to = Owner { id: eva, name: "Eva", share }
   transfer = Transfer { from: [Giver { id, share }], to: [to], document: "Deed" }
@@ -51,7 +55,7 @@ fn sell(api: web.Client) {
   check(holdings(api, "40123456") == ["X=1/4"], "Ana isn't found with what's left")
   check(holdings(api, "40/123") == ["Y=1/1"], "a malformed id isn't found")
   give_eva(api, "Y", "40/123", "1")
-  check(holdings(api, "40/123").is_empty(), "Y hasn't been given away")
+  check(is_refused(api, "40/123"), "Y hasn't been given away")
 }
 
 // Returns the status of a division of W between its two owners.

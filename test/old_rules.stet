@@ -45,6 +45,20 @@ fn complete_despite_punctuation(api: web.Client) {
   check(outcome(api, "POST", "/parcels/V/transfers", sale) == "409 retired V", "V isn't retired")
 }
 
+// V stays in the index of owners once it's retired, and comes before W, which lists the same ids.
+fn search_past_retired_parcel(api: web.Client) {
+  found = api.get_json<json.RawJson>("/parcels?owner=-&limit=1")
+  check(found.text().contains(`"number":"W"`), "a malformed id isn't found")
+
+  for (owner, new_id) in [("-", "1"), ("...", "2")] {
+    correction = Correction { owner, new_id, new_name: none, document: "Deed" }
+    _ = api.post("/parcels/W/corrections", :json(json.encode(correction)))
+  }
+
+  refusal = outcome(api, "GET", "/parcels?owner=-")
+  check(refusal == "400 bad_request owner", "a retired parcel counts as land")
+}
+
 fn go_by_recorded_times(api: web.Client) {
   check(answer(api, "P") == "200", "an earlier correction blocks P's division")
   check(answer(api, "Q") == "409 owner_corrected 40654312", "Q's correction is undone")
@@ -87,6 +101,7 @@ fn main() {
   var server = start()
   api = log_in("rosa")
   complete_despite_punctuation(api)
+  search_past_retired_parcel(api)
   go_by_recorded_times(api)
   keep_saved_fields(log_in("admin"), api)
   check(exec.stop(server, :term, 10s) is :exited(0), "the server didn't stop cleanly")
