@@ -109,3 +109,23 @@ test "a search for a malformed id doesn't say that its owner has nothing" {
     expect holdings_of(office, "40.123.456") == "A=1/1" and holdings_of(office, "99") == ""
   })
 }
+
+test "whatever is pasted into an id, only a well-formed one is said to own nothing" (
+  pasted: [Char; 20],
+  at: u8,
+) {
+  set_time_limit(2m)
+  with_office(office => {
+    deeds.register(office, "A", "300", ana)
+    for stray in pasted {
+      var id = Text(ana)
+      id.insert(at % (id.size + 1), "{stray}")
+      reply = office.notary.get("/parcels?owner={id.percent_encode()}")
+      match stray {
+        ' ' | '.' | '-' => expect shares(reply, "items", "number") == "A=1/1"
+        'A'..='Z' | 'a'..='z' | '0'..='9' => expect reply.int_at("items.size") == 0
+        else => expect reply.status() == 400 and blame(reply) == "400 bad_request owner"
+      }
+    }
+  })
+}
