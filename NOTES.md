@@ -41,6 +41,7 @@
     waited, other than an id's spelling. The open question above has the two edges of that.
 20. A must-match field never loses its value in a division, unless a registrar's answer says so, or
     an earlier release saved it with `on_split` `drop` or `one_piece`.
+21. A search never says that a malformed id owns nothing.
 
 ## Other rules
 
@@ -58,8 +59,8 @@
   that's exact, and otherwise as a fraction.
 - An operation that was submitted before there were givers shows `givers` null, and can be completed
   whoever loses land by it. A new one may leave `givers` out, but can't send null.
-- A giver's id, or one that's searched for, needn't be well formed, though a receiver's does. So an
-  owner whose id is malformed has to be a giver when their parcel is divided or joined.
+- A giver's id needn't be well formed, though a receiver's does. So an owner whose id is malformed has
+  to be a giver when their parcel is divided or joined.
 - Someone who's listed twice on an old parcel holds the sum, and its next transfer joins those
   listings in the first one's place, even if they take no part in it.
 - A parcel is `owners_unidentified` if two of its ids have no letter or digit, in any alphabet, and
@@ -73,7 +74,8 @@
   owner's on that parcel, since joining two owners takes a transfer, or if it's spelled just like
   another listing of the same person.
 - A search by owner lists only current parcels. It shows a share as the parcel does, or the sum of
-  several listings in lowest terms. An empty `owner` doesn't list every parcel.
+  several listings in lowest terms. An empty `owner` is a malformed id, and counts as a spelling of
+  the old ids that are only spaces, dots and hyphens.
 - A chain of title has an item for the making of the parcel and of each ancestor, and for each of
   their transfers and corrections. Each comes before those that it rests on, but separate branches
   aren't sorted by date. A page of very large items ends before its `limit`.

@@ -117,6 +117,7 @@ lists in `givers` the id of everyone who'll have less land after it, which is ar
 |-|-|
 | 400 `shares_dont_add_up` | A transfer's lists have different totals |
 | 400 `repeated_owner` | Someone is in a transfer twice, or among the `givers` twice |
+| 400 `bad_request` | A search's `owner` isn't well formed, and owns no current parcel. `field` is "owner" |
 | 409 `repeated_owner` | A correction's `new_id`, which is in `field`, is another owner's on that parcel |
 | 409 `not_an_owner` | The giver, or the correction's `owner`, in `field` owns none of the land |
 | 409 `share_too_large` | The giver in `field` holds less than they'd give |
@@ -289,8 +290,8 @@ accounts, and the replies. The tests include:
 - generated requests, which look for a broken rule or a panic. They can't make up a question's id, so
   they only complete an operation that has nothing left to ask. Another test tries good and bad
   answers of every shape on a division's questions;
-- generated documents on every route, spellings of owners' ids, and histories of restarts and of
-  administrators who disable and enable each other;
-- data that earlier releases wrote, with documents, ids and operations that are now refused;
+- generated documents on every route, spellings of owners' ids, characters pasted into a search, and
+  histories of restarts and of administrators who disable and enable each other;
+- data that earlier releases wrote, with documents, ids, fields and operations that are now refused;
 - racing registrars, crashes and disk faults, and a division, a merger, transfers and corrections at
   all the limits at once.

@@ -80,7 +80,7 @@ pub fn Owner.key(self) -> Text { owner_key(@id) }
 
 fn Owner.has_good_id(self) -> Bool { is_good_id(@id) }
 
-fn is_good_id(id: Str) -> Bool {
+pub fn is_good_id(id: Str) -> Bool {
   key = owner_key(id)
   not key.is_empty() and key.bytes.all(b => b is 'a'..='z' | '0'..='9')
 }
@@ -196,7 +196,7 @@ pub fn check_id(id: Str, path: Str) {
   if not is_good_id(id) { fail bad_id(path) }
 }
 
-fn bad_id(path: Str) -> error.Error {
+pub fn bad_id(path: Str) -> error.Error {
   malformed = error.bad_request(
     "must have a letter from A to Z or a digit, and otherwise only spaces, dots and hyphens"
   )

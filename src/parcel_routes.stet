@@ -75,7 +75,10 @@ fn list(_: SignedIn<Text>, request: Request, search: Search) -> Page<ParcelSumma
         .page(search.from, search.limit, (number, parcel) => summary(number, parcel))
     )
 
+    // An empty list would pass for proof that whoever was meant owns nothing.
     key = land.owner_key(id)
+    if not land.is_good_id(id) and not owns_land(state, key) { fail land.bad_id("owner") }
+
     rows = state.parcels.all_with_key(it => it.owner, key)
     Page.of(rows.page(search.from, search.limit, (number, parcel) => {
       if parcel.retired_by is not none { return none }
@@ -85,6 +88,14 @@ fn list(_: SignedIn<Text>, request: Request, search: Search) -> Page<ParcelSumma
       })
     }))
   })
+}
+
+fn owns_land(state: State, key: Str) -> Bool {
+  for row in state.parcels.all_with_key(it => it.owner, key) {
+    if state.is_current(row.key()) { return true }
+  }
+
+  false
 }
 
 fn show(_: SignedIn<Text>, request: Request, number: ParcelNumber) -> ParcelView {
