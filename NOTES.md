@@ -111,7 +111,7 @@
   submitted. If someone who isn't among its `givers` would now lose land by it, answers are refused,
   and `blocked` is `owner_loses_land` unless entries block it too. That lasts until it's withdrawn or
   the id is corrected back. That holds even if the old id is among its `givers`. A giver who no longer
-  owns any of the land doesn't block it.
+  owns any of the land isn't refused as a stranger.
 - `owner_corrected` comes after every other reason for `blocked`. It goes listing by listing, so an
   owner who's corrected on just one of a merger's parcels blocks it.
 - For an operation that an earlier release left pending, a correction counts as made while it waited

@@ -216,7 +216,8 @@ pending, and nothing below keeps their shares apart there.
   - the old parcels agree on each must-match field;
   - each new parcel has the area and the owners that the operation lists.
 - A burden only ends by a release, and a field that has entries keeps its behaviors.
-- A must-match field that's newly defined, or given a new meaning, has `every_piece` or `ask`.
+- A must-match field that's newly defined, or given a new meaning, has `every_piece` or `ask`. What
+  counts as a new meaning is only tested.
 - No parcel or entry is removed. An entry only changes by ending. A parcel only changes by being
   retired, or by getting other owners through a transfer or a correction while it's current.
 - No transfer or correction is removed or rewritten, and the owners that a parcel had when it was
