@@ -338,3 +338,46 @@ test "whatever fails, a correction is saved whole or not at all, and a retry doe
     expect owners_of(office, "A") == "{ana}=1/3 {luis}=4/6" and chain_of(office, "A").size == 2
   })
 }
+
+test "entries come first in `blocked`, but a loss of land comes first for an answer" {
+  with_office(office => {
+    office.define_usual_fields()
+    office.define("address", definition(text, "ask", "ask"))
+    for number in ["A", "B"] { register(office, number, "300", mistyped) }
+    _ = office.record("A", "address", "Av. Sol 100")
+    pending = merge(office, "A B", plot("M", "600", mistyped))
+    district = office.record("A", "district", "Junín")
+    expect correct(office, "A", mistyped, luis).status() == 201
+
+    shown = reread(office, pending)
+    expect shown.text_at("blocked.error") == "must_match"
+    expect shown.text_at("blocked.field") == "district"
+    refused = office.answer(pending, [`{"values":{"M":null}}`])
+    expect blame(refused) == "409 owner_loses_land {luis}"
+
+    expect office.cancel(district).status() == 200
+    expect reread(office, pending).json_at("blocked") == refused.body
+  })
+}
+
+test "a corrected name is refused before anything that's wrong with the answers" {
+  with_office(office => {
+    office.define_usual_fields()
+    register(office, "A", "300", ana)
+    _ = office.record("A", "well", "North well")
+    pending = divide(office, "A", [plot("B", "100", ana), plot("C", "200", ana)])
+    path = "/operations/{pending.text_at("id")}/answers"
+    for (name, refusals) in [
+      ("Ana Rojas", ["409 owner_corrected", "409 owner_corrected", "409 owner_corrected"]),
+      (
+        pending.text_at("results.0.owners.0.name")[..],
+        ["409 unanswered", "409 unknown_question", "400 bad_answer"],
+      ),
+    ] {
+      expect correct(office, "A", ana, new_name: name).status() == 201
+      expect refusal(office.answer(pending, [])) == refusals[0]
+      expect refusal(office.registrar.post(path, `{"answers":{"x":{"piece":"B"}}}`)) == refusals[1]
+      expect refusal(office.answer(pending, [`{"piece":"Z"}`])) == refusals[2]
+    }
+  })
+}

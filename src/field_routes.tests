@@ -46,3 +46,33 @@ test "however a must-match field is defined, two districts' pieces are never joi
     expect refusal(office.merge(["J2", "T2"], "M", "2")) == "409 must_match"
   })
 }
+
+test "there's room for 500 fields, and behaviors that conflict are refused before that" {
+  set_time_limit(2m)
+  with_office(office => {
+    office.define_usual_fields()
+    address = definition(text, "ask", "ask")
+    for i in office.admin.get("/fields").int_at("items.size")..500 {
+      office.define("address_{i}", address)
+    }
+
+    expect refusal(office.admin.put("/fields/new", address)) == "409 too_many_fields"
+    expect refusal(office.admin.put("/fields/new", definition(text, "drop", "must_match")))
+      == "400 behaviors_conflict"
+    expect office.admin.put("/fields/well", address).status() == 200
+
+    expect office.admin.delete("/fields/well").status() == 204
+    expect office.admin.put("/fields/new", address).status() == 201
+  })
+}
+
+test "a used Idempotency-Key is refused after behaviors that no release has allowed" {
+  with_office(office => {
+    admin = office.admin.with_header("idempotency-key", "k")
+    expect admin.put("/fields/a", definition(text, "ask", "ask")).status() == 201
+    expect refusal(admin.put("/fields/b", definition(text, "by_area", "sum")))
+      == "400 behaviors_conflict"
+    expect refusal(admin.put("/fields/b", definition(text, "drop", "must_match")))
+      == "409 key_reused"
+  })
+}

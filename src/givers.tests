@@ -91,3 +91,19 @@ test "land is written exactly, unless that takes too many digits" {
   fine = Fraction(1, u64.max_value()).add(Fraction(1, u64.max_value() - 1))
   expect "{square_meters(Fraction(250, 1).add(fine))}" == "just over 2.50"
 }
+
+test "a merger is refused for its area, then its entries, then a stranger, and then a loss" {
+  with_office(office => {
+    office.define_usual_fields()
+    for number in ["A", "B"] { register(office, number, "300", ana) }
+    _ = office.record("A", "district", "Junín")
+    evas = plot("M", "600", eva)
+    expect refusal(merge(office, "A B", plot("M", "601", eva), "99")) == "409 areas_dont_add_up"
+    expect refusal(merge(office, "A B", evas, "99")) == "409 must_match"
+
+    _ = office.record("B", "district", "Junín")
+    expect blame(merge(office, "A B", evas, "99")) == "409 not_an_owner 99"
+    expect blame(merge(office, "A B", evas)) == "409 owner_loses_land {ana}"
+    expect merge(office, "A B", evas, ana).status() == 201
+  })
+}

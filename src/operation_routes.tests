@@ -186,3 +186,22 @@ test "each new parcel has the owners that were submitted for it" {
     expect owners_of(office, "M") == ["3, Heir 3, 3/4", "1, Heir 1, 1/4"]
   })
 }
+
+test "operations are listed by their status, and a completed one has moved the well on" {
+  with_office(office => {
+    office.define_usual_fields()
+    _ = office.register("A", "300")
+    well = office.record("A", "well", "North well")
+    pieces = [("B", "100"), ("C", "200")]
+    first = office.withdraw(office.divide("A", pieces)).text_at("id")
+    second = office.answer(office.divide("A", pieces), [`{"piece":"C"}`]).text_at("id")
+
+    expect column(office.notary.get("/operations?status=withdrawn"), "items", "id") == [first]
+    expect column(office.notary.get("/operations?status=completed"), "items", "id") == [second]
+    expect office.notary.get("/operations?status=pending").int_at("items.size") == 0
+    expect office.notary.get("/operations?status=done").status() == 400
+
+    expect refusal(office.cancel(well)) == "409 not_in_force"
+    expect column(office.notary.get("/entries/{well}/copies"), "items", "parcel") == ["C"]
+  })
+}
