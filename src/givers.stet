@@ -27,6 +27,10 @@ pub fn check(state: State, operation: Operation) {
 
 // An id can be corrected while an operation is pending, but its new parcels and its givers keep the
 // old one. One from before there were givers is completed whoever loses by it.
+//
+// `was_last_corrected` is also true of a correction from before the operation was submitted, and
+// then the check just passes again. So this doesn't use outdated.stet's count of the corrections
+// since, which for an old operation goes by the clock, and could miss one.
 pub fn check_again(state: State, operation: Operation) {
   claim if succeeds and operation.givers is not none {
     only_givers_lose(state, operation)

@@ -5,6 +5,7 @@ import server/http { Request, Response, SignedIn }
 import server/saved_state { Tx }
 import server/verbs { Verbs }
 import ./access { Registrar }
+import ./blocking
 import ./entries { EntryView }
 import ./fields { Label }
 import ./land { NewParcel, ParcelNumber }
@@ -65,8 +66,8 @@ fn view(state: State, id: Str) -> OperationView {
     entries: question.entries.map(entry_id => entries.view(state, entry_id)),
   })
 
-  obstacle = if status == :pending { operations.obstacle(state, operation) } else { none }
-  blocked = obstacle.map(reason => Blocked.of(reason))
+  reason = if status == :pending { blocking.reason(state, operation) } else { none }
+  blocked = reason.map(e => Blocked.of(e))
   OperationView {
     id,
     kind,

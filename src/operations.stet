@@ -5,9 +5,9 @@
 // has to be, so the plan is made in the change that completes it.
 import error
 import server/saved_state { Tx }
+import ./blocking
 import ./givers
 import ./land { NewParcel, SquareMeters }
-import ./outdated
 import ./plan { Draft }
 import ./promises
 import ./questions { Answers }
@@ -35,19 +35,8 @@ pub fn submit(edit state: State, edit tx: Tx, operation: Operation) -> Text {
 
 pub fn answer(edit state: State, edit tx: Tx, id: Str, answers: Answers) {
   operation = pending(state, id)
-  givers.check_again(state, operation)
-  if outdated.obstacle(state, operation) is some(reason) {
-    fail plan.obstacle(state, operation) else reason
-  }
-
+  blocking.check_corrections(state, operation)
   complete(edit state, edit tx, id, operation, answers)
-}
-
-// Says why no answers could complete a pending operation now, or returns none if some could.
-pub fn obstacle(state: State, operation: Operation) -> error.Error? {
-  if plan.obstacle(state, operation) is some(reason) { return reason }
-  givers.check_again(state, operation) catch e { return e }
-  outdated.obstacle(state, operation)
 }
 
 pub fn withdraw(edit state: State, tx: Tx, id: Str) {

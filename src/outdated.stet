@@ -1,13 +1,59 @@
 // A pending operation's new parcels keep the ids and names that were submitted, so completing it
 // could undo a correction that was made while it waited.
+//
+// A correction from before it was submitted mustn't block it, so this has to know just which came
+// later, and goes by the operation's `revision_counts`. `givers.check_again` only has to know that
+// one may have, and says why it asks in another way.
 import error
 import ./land { Owner }
 import ./records { Operation }
 import ./state { State }
 import ./titles { Step }
 
-// Returns the error for the first owner of a new parcel who's listed as they no longer are.
-pub fn obstacle(state: State, operation: Operation) -> error.Error? {
+// Fails for the first owner of a new parcel who's listed as they no longer are.
+pub fn check(state: State, operation: Operation) {
+  former = former_owners(state, operation)
+  for new in operation.results {
+    if new.owners.first_where(owner => former.has(owner)) is some(owner) {
+      corrected = error.conflict(
+        "this owner has been corrected since the operation was submitted",
+        code: "owner_corrected",
+      )
+      fail error.with_field(corrected, owner.id)
+    }
+  }
+}
+
+// How the old parcels' owners have been listed while the operation waited, and no longer are.
+data Former {
+  keys: Set<Text> = Set(),              // These are outdated with any name.
+  listings: Set<(Text, Text)> = Set(),  // Each is a key and a name, and only the two together are.
+}
+
+fn Former.has(self, owner: Owner) -> Bool {
+  @keys.has(owner.key()) or @listings.has((owner.key(), owner.name))
+}
+
+// One owner: when the operation was submitted, before one of their corrections, and now.
+fn Former.add(edit self, submitted: Owner, was: Owner, now: Owner) {
+  (submitted_key, earlier_key, key) = (submitted.key(), was.key(), now.key())
+  is_corrected_back = submitted_key == key and submitted.name == now.name
+  if is_corrected_back { return }
+
+  if submitted_key != key { @keys.add(submitted_key) }
+
+  // An id from between two corrections may be a spare one that's really a buyer's. So it only
+  // counts with this owner's name, as that was then or is now.
+  if earlier_key != key {
+    @listings.add((earlier_key, was.name))
+    @listings.add((earlier_key, now.name))
+  }
+
+  // An earlier name is outdated even under the right id.
+  if was.name != now.name { @listings.add((key, was.name)) }
+}
+
+fn former_owners(state: State, operation: Operation) -> Former {
   var former = Former {}
   for i, parcel in operation.sources {
     (seen, last) = (last_step_seen(state, operation, i), state.revision_count(parcel))
@@ -22,36 +68,7 @@ pub fn obstacle(state: State, operation: Operation) -> error.Error? {
     }
   }
 
-  for new in operation.results {
-    if new.owners.first_where(owner => former.has(owner)) is some(owner) {
-      corrected = error.conflict(
-        "this owner has been corrected since the operation was submitted",
-        code: "owner_corrected",
-      )
-      return error.with_field(corrected, owner.id)
-    }
-  }
-
-  none
-}
-
-// The keys that owners had when it was submitted and no longer have, and the names that they've had
-// with each key. A key from between two corrections may be a spare one that's really someone
-// else's, so it only counts together with a name.
-data Former { keys: Set<Text> = Set(), names: Set<(Text, Text)> = Set() }
-
-// One owner: when the operation was submitted, before one of their corrections, and now.
-fn Former.add(edit self, submitted: Owner, was: Owner, now: Owner) {
-  present = (now.key(), now.name)
-  if (submitted.key(), submitted.name) == present { return }
-  if submitted.key() != now.key() { @keys.add(submitted.key()) }
-  for pair in [(was.key(), was.name), (now.key(), was.name), (was.key(), now.name)] {
-    if pair != present { @names.add(pair) }
-  }
-}
-
-fn Former.has(self, owner: Owner) -> Bool {
-  @keys.has(owner.key()) or @names.has((owner.key(), owner.name))
+  former
 }
 
 // The place of the owner that this step corrected, and what they were before it.

@@ -50,15 +50,9 @@ pub fn questions_to_ask(
   asked
 }
 
-// Says why a pending operation's entries now leave no answers that could complete it, or returns
-// none if some could.
-pub fn obstacle(state: State, operation: Operation) -> error.Error? {
-  asked = questions_to_ask(state, operation) catch e { return e }
-  if asked.is_empty() {
-    _ = drafts(state, operation, Answers()) catch e { return e }
-  }
-
-  none
+// Fails if a pending operation's entries now leave no answers that could complete it.
+pub fn check_completable(state: State, operation: Operation) {
+  if questions_to_ask(state, operation).is_empty() { _ = drafts(state, operation, Answers()) }
 }
 
 // Tries the answers that would write the fewest entries, and fails if they can't be made to fit in

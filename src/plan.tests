@@ -51,7 +51,8 @@ fn refusal(
 
 // Returns the code that a pending operation is blocked with, or "" if it isn't.
 fn blocked(state: State, operation: Operation) -> Text {
-  obstacle(state, operation).map(e => Text(e.code)) else ""
+  check_completable(state, operation) catch e { return e.code }
+  ""
 }
 
 test "a division is only asked about if some answers would write at most 10,000 entries" {

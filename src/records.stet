@@ -105,6 +105,7 @@ pub data Operation {
   closed: Act? = none,  // who completed it or withdrew it
   // The ids of those who may lose land by it, as they were sent. Earlier releases didn't ask.
   givers: List<Label>? = none,
-  // How many revisions each of `sources` had when it began to wait. Earlier releases didn't say.
+  // How many revisions each of `sources` had when it began to wait, so that outdated.stet can tell
+  // which corrections came later. Earlier releases didn't say.
   revision_counts: List<Int>? = none,
 }

@@ -228,6 +228,7 @@ pub fn State.revision_count(self, number: Str) -> Int {
 }
 
 // A held parcel isn't transferred, so unless this is true it has the owners that its operation saw.
+// If it's true, the correction may still be older than the operation.
 pub fn State.was_last_corrected(self, number: Str) -> Bool {
   @revisions.read((number, @revision_count(number)), last => last.cause is :correction(_)) == true
 }
