@@ -2,6 +2,7 @@
 import json
 import tasks
 import server/scenarios { Reply, TestClient, anonymous, start }
+import ./deeds { plot }
 import ./office {
   Office, column, definition, hire, log_in, money, new_member, refusal, with_server,
 }
@@ -27,7 +28,7 @@ fn try_to(admin: TestClient, action: Str, name: Str) -> Reply {
 }
 
 fn try_register(member: TestClient) -> Reply {
-  Office { admin: member, registrar: member, notary: member }.register("A", "1")
+  Office { admin: member, registrar: member, notary: member }.try_register(plot("A", "1"))
 }
 
 test "whoever runs the server can replace an administrator" {

@@ -3,8 +3,8 @@ import json
 import tasks
 import server/scenarios { Reply, kill, start }
 import ./deeds {
-  ana, blame, chain_of, correct, correction, divide, eva, holdings_of, luis, merge, owners_of, plot,
-  register, shares, transfer,
+  ana, blame, chain_of, correct, correction, eva, holdings_of, luis, owner, owners_of, plot,
+  plot_of, shares, transfer,
 }
 import ./office { Office, column, definition, refusal, text, with_office }
 
@@ -17,8 +17,8 @@ const first_owners = `[{"id":"40123456","name":"Ana Quispe","share":"1/3"},{"id"
 fn with_parcel_a(scene: fn(Office)) {
   with_office(office => {
     office.define_usual_fields()
-    body = "\{\"number\":\"A\",\"area\":300,\"owners\":{first_owners},\"document\":\"Title\"}"
-    expect office.registrar.post("/parcels", body).status() == 201
+    owners = [owner(ana, "1/3", "Ana Quispe"), owner(mistyped, "4/6", "Luis Mamami")]
+    office.register(plot_of("A", "300", owners))
     scene(office)
   })
 }
@@ -45,7 +45,7 @@ test "a name is corrected, and the share, the mortgage and the registration stay
 
 test "searches and transfers go by a corrected id, and other parcels keep the old one" {
   with_parcel_a(office => {
-    register(office, "E", "1", mistyped)
+    office.register(plot("E", "1", mistyped))
     item = correct(office, "A", mistyped, new_id: luis)
     expect item.status() == 201
     expect item.json_at("now") == `{"id":"40654321","name":"Luis Mamami"}`
@@ -90,9 +90,9 @@ test "a correction takes its turn in the chain of each descendant" {
     earlier = chain_of(office, "A")
     item = correct(office, "A", mistyped, luis, "Luis Mamani")
     halves = plot("B", "100", "{ana}=1/2 {eva}=1/2")
-    expect blame(divide(office, "A", [halves, plot("C", "200", mistyped)]))
+    expect blame(office.divide("A", [halves, plot("C", "200", mistyped)]))
       == "409 owner_loses_land {luis}"
-    expect divide(office, "A", [halves, plot("C", "200", luis)]).status() == 201
+    expect office.divide("A", [halves, plot("C", "200", luis)]).status() == 201
 
     title = office.notary.get("/parcels/C/title")
     expect column(title, "items", "kind") == ["division", "correction", "transfer", "registration"]
@@ -121,8 +121,8 @@ fn pending_division(
   name: Str = "Luis Mamani",
 ) -> Reply {
   _ = office.record("A", "well", "North well")
-  piece = plot("C", "200", heir).replace("Name {heir}", name)
-  pending = divide(office, "A", [plot("B", "100", ana), piece], givers)
+  piece = plot_of("C", "200", [owner(heir, name: name)])
+  pending = office.divide("A", [plot("B", "100", ana), piece], givers)
   expect pending.status() == 202
   pending
 }
@@ -160,7 +160,7 @@ test "a pending division doesn't give a corrected owner's land to the mistyped i
 
     if each(true, false) {
       expect office.withdraw(pending).json_at("blocked") == "null"
-      expect divide(office, "A", [plot("B", "100", ana), plot("C", "200", luis)]).status() == 202
+      expect office.divide("A", [plot("B", "100", ana), plot("C", "200", luis)]).status() == 202
     } else {
       expect correct(office, "A", luis, mistyped).status() == 201
       expect reread(office, pending).body == pending.body
@@ -182,9 +182,9 @@ test "a pending division that already has the right id isn't blocked by its corr
 test "a pending merger is blocked by a correction on any of its parcels" {
   with_parcel_a(office => {
     office.define("address", definition(text, "ask", "ask"))
-    register(office, "E", "100", mistyped)
+    office.register(plot("E", "100", mistyped))
     _ = office.record("A", "address", "Av. Sol 100")
-    pending = merge(office, "A E", plot("D", "400", "{ana}=1/4 {mistyped}=3/4"))
+    pending = office.merge(["A", "E"], plot("D", "400", "{ana}=1/4 {mistyped}=3/4"))
     expect correct(office, each("A", "E"), mistyped, luis).status() == 201
     expect reread(office, pending).text_at("blocked.error") == "owner_loses_land"
     expect blame(office.answer(pending, [`{"values":{"D":null}}`])) == "409 owner_loses_land {luis}"
@@ -203,9 +203,9 @@ fn blocked_by(office: Office, pending: Reply) -> Text {
 test "a pending division doesn't put Luis's piece under Ana's id once they're swapped" {
   with_office(office => {
     office.define_usual_fields()
-    register(office, "A", "300", "2=1/2 1=1/2")
+    office.register(plot("A", "300", "2=1/2 1=1/2"))
     _ = office.record("A", "well", "North well")
-    pending = divide(office, "A", [plot("B", "150", eva), plot("C", "150", "1")], givers: "2")
+    pending = office.divide("A", [plot("B", "150", eva), plot("C", "150", "1")], givers: "2")
     for (was, now) in [("2", "9"), ("1", "2"), ("9", "1")] {
       expect correct(office, "A", was, now).status() == 201
     }
@@ -217,8 +217,8 @@ test "a pending division doesn't put Luis's piece under Ana's id once they're sw
     expect holdings_of(office, "2") == "A=1/2"
 
     expect office.withdraw(pending).status() == 200
-    luis_piece = plot("C", "150", "2").replace("Name 2", "Name 1")
-    again = divide(office, "A", [plot("B", "150", eva), luis_piece], givers: "1")
+    luis_piece = plot_of("C", "150", [owner("2", name: "Name 1")])
+    again = office.divide("A", [plot("B", "150", eva), luis_piece], givers: "1")
     expect again.json_at("blocked") == "null" and office.answer(again, well_to_b).status() == 200
     expect holdings_of(office, "2") == "C=1/1"
   })
@@ -256,9 +256,9 @@ test "a name isn't brought back under a corrected id, or from between two correc
 test "a spare id that was used for a swap doesn't block a sale to its real holder" {
   with_office(office => {
     office.define_usual_fields()
-    register(office, "A", "300", "2=1/2 1=1/2")
+    office.register(plot("A", "300", "2=1/2 1=1/2"))
     _ = office.record("A", "well", "North well")
-    pending = divide(office, "A", [plot("B", "150", eva), plot("C", "150", "9")], givers: "1 2")
+    pending = office.divide("A", [plot("B", "150", eva), plot("C", "150", "9")], givers: "1 2")
     for (was, now) in [("2", "9"), ("1", "2"), ("9", "1")] { _ = correct(office, "A", was, now) }
 
     expect office.answer(pending, well_to_b).status() == 200
@@ -268,9 +268,9 @@ test "a spare id that was used for a swap doesn't block a sale to its real holde
 test "entries that block a merger come before a corrected name" {
   with_parcel_a(office => {
     office.define("address", definition(text, "ask", "ask"))
-    register(office, "E", "100", ana)
+    office.register(plot("E", "100"))
     _ = office.record("A", "address", "Av. Sol 100")
-    pending = merge(office, "A E", plot("D", "400", "{ana}=1/2 {mistyped}=1/2"))
+    pending = office.merge(["A", "E"], plot("D", "400", "{ana}=1/2 {mistyped}=1/2"))
     _ = correct(office, "E", ana, new_name: "Ana Quispe")
     district = office.record("A", "district", "Junín")
     for reason in ["409 must_match district", "409 owner_corrected {ana}"] {
@@ -310,7 +310,7 @@ test "when a corrected name races with an answer, it's never undone" {
 
 test "when two owners are given one id at once, only one gets it, and a sale isn't lost" {
   with_parcel_a(office => {
-    register(office, "E", "1", "1=1/4 2=1/4 3=1/2")
+    office.register(plot("E", "1", "1=1/4 2=1/4 3=1/2"))
     statuses = simulate(only: [], () => tasks.map_index(3, i => match i {
       2 => transfer(office, "E", "3=1/2", "4=1/2").status()
       else => correct(office, "E", "{i + 1}", "9").status()
@@ -343,9 +343,9 @@ test "entries come first in `blocked`, but a loss of land comes first for an ans
   with_office(office => {
     office.define_usual_fields()
     office.define("address", definition(text, "ask", "ask"))
-    for number in ["A", "B"] { register(office, number, "300", mistyped) }
+    for number in ["A", "B"] { office.register(plot(number, "300", mistyped)) }
     _ = office.record("A", "address", "Av. Sol 100")
-    pending = merge(office, "A B", plot("M", "600", mistyped))
+    pending = office.merge(["A", "B"], plot("M", "600", mistyped))
     district = office.record("A", "district", "Junín")
     expect correct(office, "A", mistyped, luis).status() == 201
 
@@ -363,9 +363,9 @@ test "entries come first in `blocked`, but a loss of land comes first for an ans
 test "a corrected name is refused before anything that's wrong with the answers" {
   with_office(office => {
     office.define_usual_fields()
-    register(office, "A", "300", ana)
+    office.register(plot("A", "300"))
     _ = office.record("A", "well", "North well")
-    pending = divide(office, "A", [plot("B", "100", ana), plot("C", "200", ana)])
+    pending = office.divide("A", [plot("B", "100", ana), plot("C", "200", ana)])
     path = "/operations/{pending.text_at("id")}/answers"
     for (name, refusals) in [
       ("Ana Rojas", ["409 owner_corrected", "409 owner_corrected", "409 owner_corrected"]),

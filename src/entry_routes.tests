@@ -1,4 +1,5 @@
 import server/scenarios
+import ./deeds { plot }
 import ./office { Office, column, definition, money, refusal, text, with_office }
 
 with scenarios
@@ -6,7 +7,7 @@ with scenarios
 test "a new value replaces the old one, which stays in the parcel's history" {
   with_office(office => {
     office.define_usual_fields()
-    _ = office.register("A", "100")
+    office.register(plot("A", "100"))
     first = office.record("A", "value", "1000")
     _ = office.record("A", "value", "1200.5")
 
@@ -19,7 +20,7 @@ test "a new value replaces the old one, which stays in the parcel's history" {
 test "a second mortgage doesn't replace the first" {
   with_office(office => {
     office.define_usual_fields()
-    _ = office.register("A", "100")
+    office.register(plot("A", "100"))
     for bank in ["Agrobanco", "Caja Cusco"] { _ = office.record("A", "mortgage", bank) }
     expect office.values("A", "mortgage") == ["Agrobanco", "Caja Cusco"]
   })
@@ -28,7 +29,7 @@ test "a second mortgage doesn't replace the first" {
 test "an entry needs a parcel, a field, and a value that the field can hold" {
   with_office(office => {
     office.define_usual_fields()
-    _ = office.register("A", "100")
+    office.register(plot("A", "100"))
     expect office.try_record("B", "value", "1").status() == 404
     expect refusal(office.try_record("A", "color", "red")) == "400 unknown_field"
     expect refusal(office.try_record("A", "value", "1.001")) == "400 bad_value"
@@ -42,7 +43,7 @@ test "a field that's in use can only be relabeled, or given more choices" {
     expect office.admin.delete("/fields/zone").status() == 204
     expect office.admin.delete("/fields/zone").status() == 404
     expect office.admin.put("/fields/zone", zone).status() == 201
-    _ = office.register("A", "100")
+    office.register(plot("A", "100"))
     _ = office.record("A", "zone", "rural")
 
     expect refusal(office.admin.delete("/fields/zone")) == "409 field_in_use"
@@ -62,10 +63,10 @@ test "a field that's in use can only be relabeled, or given more choices" {
 // Returns the id of a mortgage on A, which has since been divided into B, D and E.
 fn mortgage_and_divide(office: Office) -> Text {
   office.define_usual_fields()
-  _ = office.register("A", "3")
+  office.register(plot("A", "3"))
   loan = office.record("A", "mortgage", "Agrobanco")
-  expect office.divide("A", [("B", "1"), ("C", "2")]).status() == 201
-  expect office.divide("C", [("D", "1"), ("E", "1")]).status() == 201
+  expect office.divide("A", [plot("B", "1"), plot("C", "2")]).status() == 201
+  expect office.divide("C", [plot("D", "1"), plot("E", "1")]).status() == 201
   loan
 }
 
@@ -83,8 +84,8 @@ test "a burden that's released from one parcel stays on the others" {
     expect refusal(office.release(on_b, "this_parcel")) == "409 not_in_force"
 
     // B's own pieces are free of it, but not a parcel that takes in land which still has it.
-    _ = office.divide("B", [("F", "0.5"), ("G", "0.5")])
-    _ = office.merge(["G", "D"], "M", "1.5")
+    _ = office.divide("B", [plot("F", "0.5"), plot("G", "0.5")])
+    _ = office.merge(["G", "D"], plot("M", "1.5"))
     expect reach(office, loan) == ["E", "M"]
   })
 }

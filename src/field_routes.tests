@@ -1,4 +1,5 @@
 import server/scenarios
+import ./deeds { plot }
 import ./fields { OnSplit }
 import ./office { definition, money, refusal, text, with_office }
 
@@ -14,7 +15,7 @@ test "a must-match field can't be dropped on a split, or go to just one piece" {
     office.define("district", definition(text, each("every_piece", "ask"), "must_match"))
     expect refusal(office.admin.put("/fields/district", losing)) == "400 behaviors_conflict"
 
-    _ = office.register("A", "300")
+    office.register(plot("A", "300"))
     _ = office.record("A", "district", "Junín")
     expect refusal(office.admin.put("/fields/district", losing)) == "400 behaviors_conflict"
   })
@@ -30,9 +31,9 @@ test "however a must-match field is defined, two districts' pieces are never joi
     }
 
     for (number, district) in [("J", "1.00"), ("T", "2.00")] {
-      _ = office.register(number, "2")
+      office.register(plot(number, "2"))
       _ = office.record(number, "district", district)
-      division = office.divide(number, [("{number}1", "1"), ("{number}2", "1")])
+      division = office.divide(number, [plot("{number}1", "1"), plot("{number}2", "1")])
       if division.status() == 202 {
         kept = "\{\"values\":\{\"{number}1\":\"{district}\",\"{number}2\":\"{district}\"}}"
         expect office.answer(division, [kept]).status() == 200
@@ -43,7 +44,7 @@ test "however a must-match field is defined, two districts' pieces are never joi
       }
     }
 
-    expect refusal(office.merge(["J2", "T2"], "M", "2")) == "409 must_match"
+    expect refusal(office.merge(["J2", "T2"], plot("M", "2"))) == "409 must_match"
   })
 }
 

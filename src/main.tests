@@ -3,10 +3,9 @@ import tasks
 import server/access_test { Customer }
 import server/request_search
 import server/scenarios { Reply, TestClient, anonymous, kill, start }
-import ./deeds
+import ./deeds { ana, division, eva, luis, merger, plot }
 import ./office {
-  Office, definition, division, hire, log_in, merger, money, new_member, refusal, text, with_office,
-  with_server,
+  Office, definition, hire, log_in, money, new_member, refusal, text, with_office, with_server,
 }
 
 test "an administrator defines a field, and it survives a crash" with scenarios {
@@ -69,12 +68,12 @@ test "a member replaces the password that the administrator chose" with scenario
 // `simulate` runs each of these many times. With `only: []`, just the order of the tasks changes.
 test "when registrars race for one parcel, only one of them gets it" with scenarios {
   with_office(office => {
-    for number in ["A", "Z"] { _ = office.register(number, "2") }
+    for number in ["A", "Z"] { office.register(plot(number, "2")) }
     registrars = [office.registrar, hire(office.admin, "raul", "registrar"), office.registrar]
     calls: List<(Text, Text)> = [
-      ("/divisions", division("A", [("B", "1"), ("C", "1")])),
-      ("/divisions", division("A", [("D", "1"), ("E", "1")])),
-      ("/mergers", merger(["A", "Z"], "M", "4")),
+      ("/divisions", division("A", [plot("B", "1"), plot("C", "1")])),
+      ("/divisions", division("A", [plot("D", "1"), plot("E", "1")])),
+      ("/mergers", merger(["A", "Z"], plot("M", "4"))),
     ]
 
     statuses = simulate(
@@ -88,9 +87,9 @@ test "when registrars race for one parcel, only one of them gets it" with scenar
 test "a mortgage that races with a division is either refused or on every piece" with scenarios {
   with_office(office => {
     office.define_usual_fields()
-    _ = office.register("A", "2")
+    office.register(plot("A", "2"))
     _ = office.record("A", "well", "North well")
-    pending = office.divide("A", [("B", "1"), ("C", "1")])
+    pending = office.divide("A", [plot("B", "1"), plot("C", "1")])
     statuses = simulate(only: [], () => tasks.map_index(2, i => {
       reply = if i == 0 {
         office.try_record("A", "mortgage", "Agrobanco")
@@ -110,7 +109,7 @@ test "a mortgage that races with a division is either refused or on every piece"
 
 fn divide_once(registrar: TestClient) -> Reply {
   registrar.with_header("idempotency-key", "k")
-    .post("/divisions", division("A", [("B", "1"), ("C", "3")]))
+    .post("/divisions", division("A", [plot("B", "1"), plot("C", "3")]))
 }
 
 // This tries a crash, a power loss, a full disk and a failed sync at each write in turn.
@@ -118,7 +117,7 @@ test "whatever fails, a division is saved whole or not at all, and a retry finis
     with scenarios {
   with_office(office => {
     office.define_usual_fields()
-    _ = office.register("A", "4")
+    office.register(plot("A", "4"))
     _ = office.record("A", "value", "100")
     _ = office.record("A", "mortgage", "Agrobanco")
     reply = simulate(() => divide_once(office.registrar))
@@ -151,9 +150,9 @@ fn leave_work_open(office: Office, prefix: Str) {
   // the merger is completed at once, and the division waits.
   _ = office.withdraw(merger_whose_question_has_gone(office, "{prefix}-W"))
   whole = "{prefix}-D"
-  _ = office.register(whole, "2")
+  office.register(plot(whole, "2"))
   _ = office.record(whole, "well", "A well")
-  _ = office.withdraw(office.divide(whole, [("{whole}1", "1"), ("{whole}2", "1")]))
+  _ = office.withdraw(office.divide(whole, [plot("{whole}1", "1"), plot("{whole}2", "1")]))
 
   // This id comes from a list, so when it's sent again it's that of the next merger that's waiting.
   oldest = office.registrar.get("/operations?status=pending").text_at("items.0.id")
@@ -162,11 +161,11 @@ fn leave_work_open(office: Office, prefix: Str) {
 
 fn merger_whose_question_has_gone(office: Office, into: Str) -> Reply {
   (one, other) = ("{into}1", "{into}2")
-  for number in [one, other] { _ = office.register(number, "1") }
+  for number in [one, other] { office.register(plot(number, "1")) }
   _ = office.record(one, "value", "3")
   _ = office.record(other, "mortgage", "A bank")
   address = office.record(one, "address", "Av. Sol 100")
-  pending = office.merge([one, other], into, "2")
+  pending = office.merge([one, other], plot(into, "2"))
   expect pending.status() == 202 and office.cancel(address).status() == 200
   pending
 }
@@ -186,27 +185,27 @@ fn set_up_customer(name: Str) -> Customer {
   for action in ["disable", "enable", "disable"] { _ = admin.post("/members/{spare}/{action}", "") }
 
   numbers = List.filled_by(10, i => "{name.upper_ascii()}-{i}")
-  _ = office.register(numbers[0], "2")
+  office.register(plot(numbers[0], "2"))
   _ = office.record(numbers[0], "value", "3")
   _ = office.record(numbers[0], "well", "{name}'s well")
   _ = office.cancel(office.record(numbers[0], "district", "Calca"))
   _ = office.record(numbers[0], "mortgage", "{name}'s bank")
   _ = office.release(office.record(numbers[0], "mortgage", "{name}'s old bank"), "everywhere")
-  pieces = [(numbers[1][..], "1"), (numbers[2][..], "1")]
+  pieces = [plot(numbers[1], "1"), plot(numbers[2], "1")]
   _ = office.withdraw(office.divide(numbers[0], pieces))
   _ = office.answer(office.divide(numbers[0], pieces), ["\{\"piece\":\"{numbers[1]}\"}"])
-  _ = office.merge([numbers[1], numbers[2]], numbers[3], "2")
-  _ = office.divide(numbers[3], [(numbers[4], "1"), (numbers[5], "1")])
-  _ = office.register(numbers[6], "2")
-  _ = deeds.transfer(office, numbers[6], "{deeds.ana}=1/4", "{deeds.luis}=1/8 {deeds.eva}=1/8")
-  _ = deeds.transfer(office, numbers[6], "{deeds.ana}=1/9 {deeds.eva}=1/9", "{deeds.luis}=2/9")
-  _ = deeds.correct(office, numbers[6], deeds.eva, new_id: "70.000.001")
-  _ = deeds.correct(office, numbers[6], deeds.ana, new_name: "Ana Quispe Rojas")
-  _ = deeds.correct(office, numbers[6], deeds.luis, "40654312", "Luis Mamani")
-  halves = [7, 8].map(i => deeds.plot(numbers[i], "0.5", deeds.eva))
-  _ = deeds.divide(office, numbers[4], halves, deeds.ana)
-  both = deeds.plot(numbers[9], "2", deeds.luis)
-  _ = deeds.merge(office, "{numbers[5]} {numbers[7]} {numbers[8]}", both, "{deeds.ana} {deeds.eva}")
+  _ = office.merge([numbers[1], numbers[2]], plot(numbers[3], "2"))
+  _ = office.divide(numbers[3], [plot(numbers[4], "1"), plot(numbers[5], "1")])
+  office.register(plot(numbers[6], "2"))
+  _ = deeds.transfer(office, numbers[6], "{ana}=1/4", "{luis}=1/8 {eva}=1/8")
+  _ = deeds.transfer(office, numbers[6], "{ana}=1/9 {eva}=1/9", "{luis}=2/9")
+  _ = deeds.correct(office, numbers[6], eva, new_id: "70.000.001")
+  _ = deeds.correct(office, numbers[6], ana, new_name: "Ana Quispe Rojas")
+  _ = deeds.correct(office, numbers[6], luis, "40654312", "Luis Mamani")
+  halves = [7, 8].map(i => plot(numbers[i], "0.5", eva))
+  _ = office.divide(numbers[4], halves, ana)
+  both = plot(numbers[9], "2", luis)
+  _ = office.merge([numbers[5], numbers[7], numbers[8]], both, "{ana} {eva}")
   leave_work_open(office, name.upper_ascii())
 
   Customer {

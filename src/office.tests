@@ -1,6 +1,7 @@
 // Helpers for the tests that run the real server on a simulated network, disk and clock.
 import json
 import server/scenarios { Reply, TestClient, anonymous, as_user }
+import ./deeds { Plot }
 import ./main
 
 pub fn with_server(scene: fn()) {
@@ -54,16 +55,6 @@ pub fn with_office(scene: fn(Office)) {
   })
 }
 
-// The members of a JSON object for a parcel that has one owner.
-fn parcel_members(number: Str, area: Str) -> Text {
-  owners = `[{"id":"40123456","name":"Ana Quispe","share":"1"}]`
-  "\"number\":\"{number}\",\"area\":{area},\"owners\":{owners}"
-}
-
-pub fn Office.register(self, number: Str, area: Str) -> Reply {
-  @registrar.post("/parcels", "\{{parcel_members(number, area)},\"document\":\"Title\"}")
-}
-
 pub fn Office.define(self, key: Str, body: Str) {
   expect @admin.put("/fields/{key}", body).status() == 201
 }
@@ -75,6 +66,12 @@ pub fn Office.define_usual_fields(self) {
   @define("well", definition(text, "one_piece", "keep_all"))
   @define("district", definition(text, "every_piece", "must_match"))
 }
+
+pub fn Office.try_register(self, new: Plot) -> Reply {
+  @registrar.post("/parcels", deeds.registration(new))
+}
+
+pub fn Office.register(self, new: Plot) { expect @try_register(new).status() == 201 }
 
 pub fn Office.try_record(self, number: Str, field: Str, value: Str) -> Reply {
   body = json.object().put("field", field).put("value", value).put("document", "Deed of {field}")
@@ -103,23 +100,12 @@ pub fn Office.values(self, number: Str, field: Str, member: Str = "value") -> Li
   found
 }
 
-// Each piece is a number and an area.
-pub fn division(number: Str, pieces: [(Str, Str)]) -> Text {
-  listed = pieces.map(((piece, area)) => "\{{parcel_members(piece, area)}}").join(",")
-  "\{\"parcel\":\"{number}\",\"pieces\":[{listed}],\"document\":\"Deed of division\"}"
+pub fn Office.divide(self, number: Str, pieces: [Plot], givers: Str = "") -> Reply {
+  @registrar.post("/divisions", deeds.division(number, pieces, givers))
 }
 
-pub fn Office.divide(self, number: Str, pieces: [(Str, Str)]) -> Reply {
-  @registrar.post("/divisions", division(number, pieces))
-}
-
-pub fn merger(numbers: [Str], into: Str, area: Str) -> Text {
-  listed = numbers.map(number => json.quote(number)).join(",")
-  "\{\"parcels\":[{listed}],\"into\":\{{parcel_members(into, area)}},\"document\":\"Deed of merger\"}"
-}
-
-pub fn Office.merge(self, numbers: [Str], into: Str, area: Str) -> Reply {
-  @registrar.post("/mergers", merger(numbers, into, area))
+pub fn Office.merge(self, numbers: [Str], into: Plot, givers: Str = "") -> Reply {
+  @registrar.post("/mergers", deeds.merger(numbers, into, givers))
 }
 
 // The answers are JSON, in the order of the operation's questions.

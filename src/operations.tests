@@ -1,6 +1,7 @@
 // Takes generated histories through the server, and through the plain model in model.tests.
 import json { Json }
 import server/scenarios { Reply }
+import ./deeds
 import ./model { Column, Note, Outcome, Plot, money_text }
 import ./office { Office, column, definition, money, refusal, text, with_office }
 
@@ -40,6 +41,8 @@ fn Model.new_plot(edit self, area: Int) -> Plot {
   Plot { number: "P{@numbers_used}", area }
 }
 
+fn as_sent(plot: Plot) -> deeds.Plot { deeds.plot(plot.number, "{plot.area}") }
+
 fn Model.at(self, pick: Int) -> Int { pick % @plots.size }
 
 fn Model.holder_of(self, number: Str) -> Text? {
@@ -50,7 +53,7 @@ fn Model.take_step(edit self, office: Office, step: Step) {
   match step {
     :register(district) => {
       plot = @new_plot(1000)
-      expect office.register(plot.number, "1000").status() == 201
+      office.register(as_sent(plot))
       @plots.insert(0, plot)
       @record(office, 0, :district, Int(district))
     }
@@ -99,9 +102,7 @@ fn Model.divide(edit self, office: Office, at: Int, weights: [Int], timing: Timi
   if whole.area < weights.sum() { return }
   var results = weights.map(weight => @new_plot(whole.area * weight / weights.sum()))
   results[0].area += whole.area - results.sum(piece => piece.area)
-  areas = results.map(piece => "{piece.area}")
-  pieces = List.filled_by(results.size, i => (results[i].number[..], areas[i][..]))
-  reply = office.divide(whole.number, pieces)
+  reply = office.divide(whole.number, results.map(piece => as_sent(piece)))
   @follow(office, Deal { sources: [whole.number], results }, reply, timing)
 }
 
@@ -109,7 +110,7 @@ fn Model.merge(edit self, office: Office, first: Int, count: Int, timing: Timing
   if count < 2 { return }
   parts = List.filled_by(count, i => copy @plots[@at(first + i)])
   into = @new_plot(parts.sum(part => part.area))
-  reply = office.merge(parts.map(part => part.number[..]), into.number, "{into.area}")
+  reply = office.merge(parts.map(part => part.number[..]), as_sent(into))
   @follow(office, Deal { sources: parts.map(part => part.number), results: [into] }, reply, timing)
 }
 

@@ -126,7 +126,7 @@ fn Model.take_step(edit self, office: Office, step: Step) {
   match step {
     :register(one, other) => {
       var plot = @new_plot([(one, 10), (other, 20)])
-      deeds.register(office, plot.number, "30", plot.owners())
+      office.register(deeds.plot(plot.number, "30", plot.owners()))
       plot.add_item("registration", [])
       @plots.insert(0, plot)
     }
@@ -273,9 +273,9 @@ fn Model.operate(
 
   plots = results.map(new => deeds.plot(new.number, "{new.area()}", new.owners()))
   reply = if sources is [whole] {
-    deeds.divide(office, whole.number, plots, ids.join(" "))
+    office.divide(whole.number, plots, ids.join(" "))
   } else {
-    deeds.merge(office, sources.map(part => part.number).join(" "), plots[0], ids.join(" "))
+    office.merge(sources.map(part => part.number[..]), plots[0], ids.join(" "))
   }
 
   if sources.any(source => @is_held(source)) {

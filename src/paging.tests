@@ -1,4 +1,5 @@
 import server/scenarios
+import ./deeds { plot }
 import ./office { column, with_office }
 
 with scenarios
@@ -6,9 +7,9 @@ with scenarios
 test "a chain of title and a trace start again from a cursor that they don't know" {
   with_office(office => {
     office.define_usual_fields()
-    _ = office.register("A", "300")
+    office.register(plot("A", "300"))
     _ = office.record("A", "mortgage", "Agrobanco")
-    _ = office.divide("A", [("B", "100"), ("C", "200")])
+    _ = office.divide("A", [plot("B", "100"), plot("C", "200")])
     for path in ["/parcels/B/title", "/entries/{office.values("B", "mortgage", "id")[0]}/trace"] {
       first = office.notary.get("{path}?limit=1")
       expect column(first, "items", "parcel") == ["B"]

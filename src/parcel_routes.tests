@@ -1,13 +1,13 @@
 import server/scenarios
-import ./deeds { ana, blame, holdings_of, shares }
+import ./deeds { Plot, ana, blame, holdings_of, owner, plot, plot_of, registration, shares }
 import ./office { refusal, with_office }
 
 with scenarios
 
 test "a registrar registers a parcel once, and a notary reads it" {
   with_office(office => {
-    expect office.register("P-1", "1200.50").status() == 201
-    expect refusal(office.register("P-1", "7")) == "409 number_taken"
+    expect office.try_register(plot("P-1", "1200.50")).status() == 201
+    expect refusal(office.try_register(plot("P-1", "7"))) == "409 number_taken"
 
     parcel = office.notary.get("/parcels/P-1")
     expect parcel.json_at("area") == "1200.50"
@@ -21,30 +21,29 @@ test "a registrar registers a parcel once, and a notary reads it" {
 test "a bad number or area is refused" {
   with_office(office => {
     for area in ["0", "-1", "1.005", "10000000000000"] {
-      expect office.register("P-1", area).status() == 400
+      expect office.try_register(plot("P-1", area)).status() == 400
     }
 
-    for number in ["", "p-1", "P/1"] { expect office.register(number, "1").status() == 400 }
+    for number in ["", "p-1", "P/1"] {
+      expect office.try_register(plot(number, "1")).status() == 400
+    }
   })
-}
-
-fn owned_by(owners: [(Str, Str)]) -> Text {
-  listed = owners.map(((id, share)) => "\{\"id\":\"{id}\",\"name\":\"Heir\",\"share\":\"{share}\"}")
-  "\{\"number\":\"P-1\",\"area\":9,\"document\":\"Will\",\"owners\":[{listed.join(",")}]}"
 }
 
 test "the owners' shares have to make one whole" {
   with_office(office => {
-    short = owned_by([("1", "1/3"), ("2", "1/3")])
-    expect refusal(office.registrar.post("/parcels", short)) == "400 shares_dont_add_up"
-    twice = owned_by([("1", "1/2"), ("1", "1/2")])
-    expect refusal(office.registrar.post("/parcels", twice)) == "400 repeated_owner"
+    expect refusal(office.try_register(plot("P-1", "9", "1=1/3 2=1/3"))) == "400 shares_dont_add_up"
+    expect refusal(office.try_register(plot("P-1", "9", "1=1/2 1=1/2"))) == "400 repeated_owner"
 
-    whole = owned_by([("1", "1/3"), ("2", "2/3")])
+    whole = registration(plot("P-1", "9", "1=1/3 2=2/3"))
     expect office.notary.post("/parcels", whole).status() == 403
     expect office.admin.post("/parcels", whole).status() == 403
     expect office.registrar.post("/parcels", whole).status() == 201
   })
+}
+
+fn in_halves(one: Str, other: Str) -> Plot {
+  plot_of("P-1", "9", [owner(one, "1/2"), owner(other, "1/2")])
 }
 
 test "an owner doesn't get a second share under another spelling of their id" {
@@ -55,35 +54,33 @@ test "an owner doesn't get a second share under another spelling of their id" {
       ("40123456", "40123456\u{200b}", "bad_request", "owners[1].id"),
       ("CE-001234", "ce-001234", "repeated_owner", "owners"),
     ] {
-      twice = owned_by([(one, "1/2"), (other, "1/2")])
-      reply = office.registrar.post("/parcels", twice)
+      reply = office.try_register(in_halves(one, other))
       expect reply.status() == 400 and refusal(reply) == "400 {code}"
       expect reply.text_at("field") == field
     }
 
-    different = owned_by([("CE-001234", "1/2"), ("001234", "1/2")])
-    expect office.registrar.post("/parcels", different).text_at("owners.0.id") == "CE-001234"
+    expect office.try_register(in_halves("CE-001234", "001234")).text_at("owners.0.id")
+      == "CE-001234"
   })
 }
 
 test "an id is one owner's however it's punctuated, and its leading zeros count" {
   with_office(office => {
     for (one, other) in [("40123456", "40.123.456"), ("ce-001 234", "CE001234")] {
-      reply = office.registrar.post("/parcels", owned_by([(one, "1/2"), (other, "1/2")]))
+      reply = office.try_register(in_halves(one, other))
       expect reply.status() == 400 and refusal(reply) == "400 repeated_owner"
     }
 
-    halves: List<(Str, Str)> = [("04012345", "1/2"), ("4012345", "1/2")]
-    owners = each(halves, [("40.123.456", "1")])
-    expect office.registrar.post("/parcels", owned_by(owners)).status() == 201
-    expect office.notary.get("/parcels/P-1").text_at("owners.0.id") == owners[0].0
+    new = each(in_halves("04012345", "4012345"), plot("P-1", "9", "40.123.456"))
+    office.register(new)
+    expect office.notary.get("/parcels/P-1").text_at("owners.0.id") == new.owners[0].id
   })
 }
 
 test "a search by owner finds just their parcels, in any spelling, a page at a time" {
   with_office(office => {
     for (number, owners) in [("A", "ce-1=2/4 9=1/2"), ("B", "ce-10"), ("C", "9=2/3 C.E.1=1/3")] {
-      deeds.register(office, number, "1", owners)
+      office.register(plot(number, "1", owners))
     }
 
     expect holdings_of(office, "CE 1") == "A=2/4 C=1/3"
@@ -100,7 +97,7 @@ test "a search by owner finds just their parcels, in any spelling, a page at a t
 
 test "a search for a malformed id doesn't say that its owner has nothing" {
   with_office(office => {
-    deeds.register(office, "A", "300", ana)
+    office.register(plot("A", "300"))
     for id in ["{ana}\u{200b}", "{ana}\n", "40,123,456", "", "ce/1", "Ñ", " ", "-", "\u{0}"] {
       reply = office.notary.get("/parcels?owner={id.percent_encode()}")
       expect reply.status() == 400 and blame(reply) == "400 bad_request owner"
@@ -116,7 +113,7 @@ test "whatever is pasted into an id, only a well-formed one is said to own nothi
 ) {
   set_time_limit(2m)
   with_office(office => {
-    deeds.register(office, "A", "300", ana)
+    office.register(plot("A", "300"))
     for stray in pasted {
       var id = Text(ana)
       id.insert(at % (id.size + 1), "{stray}")

@@ -1,5 +1,6 @@
 import json
 import server/scenarios { Reply }
+import ./deeds { plot }
 import ./office { Office, column, definition, money, refusal, text, with_office }
 
 with scenarios
@@ -7,9 +8,9 @@ with scenarios
 // Parcel A has a well, and is being divided into B and C.
 fn divide_with_well(office: Office) -> Reply {
   office.define_usual_fields()
-  _ = office.register("A", "2")
+  office.register(plot("A", "2"))
   _ = office.record("A", "well", "North well")
-  office.divide("A", [("B", "1"), ("C", "1")])
+  office.divide("A", [plot("B", "1"), plot("C", "1")])
 }
 
 test "a division waits until the registrar says which piece gets the well" {
@@ -38,13 +39,13 @@ test "a pending division holds its parcel and its numbers until it's withdrawn" 
   with_office(office => {
     pending = divide_with_well(office)
     expect office.notary.get("/parcels/A").text_at("held_by") == pending.text_at("id")
-    expect refusal(office.divide("A", [("D", "1"), ("E", "1")])) == "409 held"
-    expect refusal(office.register("B", "5")) == "409 number_taken"
+    expect refusal(office.divide("A", [plot("D", "1"), plot("E", "1")])) == "409 held"
+    expect refusal(office.try_register(plot("B", "5"))) == "409 number_taken"
 
     expect office.withdraw(pending).text_at("status") == "withdrawn"
     expect refusal(office.answer(pending, [`{"piece":"C"}`])) == "409 not_pending"
     expect refusal(office.withdraw(pending)) == "409 not_pending"
-    expect office.divide("A", [("B", "1"), ("C", "1")]).status() == 202
+    expect office.divide("A", [plot("B", "1"), plot("C", "1")]).status() == 202
   })
 }
 
@@ -60,9 +61,9 @@ test "a mortgage that's recorded while a division waits still reaches every piec
 test "stated parts have to add up to the amount as it is now" {
   with_office(office => {
     office.define("tax", definition(money, "stated_parts", "sum"))
-    _ = office.register("A", "2")
+    office.register(plot("A", "2"))
     _ = office.record("A", "tax", "10")
-    outdated = office.divide("A", [("B", "1"), ("C", "1")])
+    outdated = office.divide("A", [plot("B", "1"), plot("C", "1")])
     _ = office.record("A", "tax", "12")
     expect refusal(office.answer(outdated, [`{"values":{"B":"4","C":"6"}}`]))
       == "409 unknown_question"
@@ -86,9 +87,9 @@ test "stated parts have to add up to the amount as it is now" {
 test "a registrar gives each piece a value of its own, or none" {
   with_office(office => {
     office.define("address", definition(text, "ask", "ask"))
-    _ = office.register("A", "2")
+    office.register(plot("A", "2"))
     _ = office.record("A", "address", "Av. Sol 100")
-    pending = office.divide("A", [("B", "1"), ("C", "1")])
+    pending = office.divide("A", [plot("B", "1"), plot("C", "1")])
     expect office.answer(pending, [`{"values":{"B":"Av. Sol 102","C":null}}`]).status() == 200
     expect office.values("B", "address") == ["Av. Sol 102"]
       and office.values("C", "address").is_empty()
@@ -103,9 +104,9 @@ test "a division takes just the answers that fit its question, and saves what th
     office.define("tax", definition(money, on_split, if on_split == "ask" { "ask" } else { "sum" }))
     for n, given in possible_answers() {
       (whole, left, right) = ("A{n}", "B{n}", "C{n}")
-      _ = office.register(whole, "2")
+      office.register(plot(whole, "2"))
       _ = office.record(whole, "tax", "3")
-      pending = office.divide(whole, [(left, "1"), (right, "1")])
+      pending = office.divide(whole, [plot(left, "1"), plot(right, "1")])
       reply = office.answer(pending, [json.encode(numbered(given, n))])
       if outcome_of(on_split, given) is some(parts) {
         expect reply.status() == 200
@@ -167,12 +168,12 @@ fn merge_with_addresses(office: Office) -> Reply {
   office.define_usual_fields()
   office.define("address", definition(text, "ask", "ask"))
   for number in ["A", "B"] {
-    _ = office.register(number, "1")
+    office.register(plot(number, "1"))
     _ = office.record(number, "district", "Calca")
     _ = office.record(number, "address", "Lot {number}")
   }
 
-  office.merge(["A", "B"], "M", "2")
+  office.merge(["A", "B"], plot("M", "2"))
 }
 
 test "a merger asks for a value where the parcels differ" {
@@ -192,7 +193,7 @@ test "parcels that come to disagree while a merger waits aren't joined" {
 
     // Nor is a question asked that couldn't help.
     _ = office.withdraw(pending)
-    expect refusal(office.merge(["A", "B"], "M", "2")) == "409 must_match"
+    expect refusal(office.merge(["A", "B"], plot("M", "2"))) == "409 must_match"
   })
 }
 
@@ -209,13 +210,13 @@ test "a merger whose question has gone is completed by no answers" {
 test "a division that would write too many entries is refused before anything is asked" {
   with_office(office => {
     office.define_usual_fields()
-    _ = office.register("A", "500")
+    office.register(plot("A", "500"))
     _ = office.record("A", "value", "1000")
     _ = office.record("A", "well", "North well")
     for _ in 0..20 { _ = office.record("A", "mortgage", "Agrobanco") }
 
     numbers = List.filled_by(500, i => "A-{i}")
-    expect refusal(office.divide("A", numbers.map(number => (number[..], "1"))))
+    expect refusal(office.divide("A", numbers.map(number => plot(number, "1"))))
       == "409 too_many_entries"
     expect office.notary.get("/parcels/A").json_at("held_by") == "null"
   })
@@ -240,7 +241,7 @@ test "a merger says that it's blocked for as long as its parcels disagree" {
 
     if each(false, true) {
       expect office.withdraw(pending).json_at("blocked") == "null"
-      expect office.merge(["A", "B"], "M", "2").body == blocked.json_at("blocked")
+      expect office.merge(["A", "B"], plot("M", "2")).body == blocked.json_at("blocked")
     } else {
       _ = office.record("B", "district", "Calca")
       expect read_again(office, pending).json_at("blocked") == "null"
@@ -254,10 +255,10 @@ test "a division says that it's blocked while it would write too much, even with
   set_time_limit(2m)
   with_office(office => {
     office.define_usual_fields()
-    _ = office.register("A", "500")
+    office.register(plot("A", "500"))
     well = office.record("A", "well", "North well")
     numbers = List.filled_by(500, i => "A-{i}")
-    pieces = numbers.map(number => (number[..], "1"))
+    pieces = numbers.map(number => plot(number, "1"))
     pending = office.divide("A", pieces)
     for _ in 0..19 { _ = office.record("A", "mortgage", "Agrobanco") }
     expect read_again(office, pending).json_at("blocked") == "null"
@@ -283,9 +284,9 @@ test "a division is only asked about if its answers fit in one request" {
   set_time_limit(2m)
   with_office(office => {
     office.define("sign", definition(text, "ask", "keep_all"))
-    _ = office.register("A", "500")
+    office.register(plot("A", "500"))
     numbers = List.filled_by(500, i => i.zero_pad(40))
-    pieces = numbers.map(number => (number[..], "1"))
+    pieces = numbers.map(number => plot(number, "1"))
 
     // An answer has to name every piece, which takes 24 KB.
     signs = List.filled_by(84, _ => office.record("A", "sign", "For sale"))
@@ -308,10 +309,10 @@ test "a division isn't blocked if only its shortest answers fit in a request" {
   with_office(office => {
     office.define_usual_fields()
     office.define("sign", definition(text, "ask", "keep_all"))
-    _ = office.register("A", "500")
+    office.register(plot("A", "500"))
     numbers = List.filled_by(499, i => i.zero_pad(40)) + ["B"]
     for _ in 0..83 { _ = office.record("A", "sign", "For sale") }
-    pending = office.divide("A", numbers.map(number => (number[..], "1")))
+    pending = office.divide("A", numbers.map(number => plot(number, "1")))
 
     // These would overfill the request if they went to any piece but B.
     for _ in 0..140 { _ = office.record("A", "well", "A well") }

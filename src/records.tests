@@ -1,8 +1,8 @@
 // Which documents the routes accept.
 import json
 import server/scenarios { Reply }
-import ./deeds
-import ./office { Office, division, merger, refusal, with_office }
+import ./deeds { correction, division, merger, plot, registration, sale }
+import ./office { Office, refusal, with_office }
 
 with scenarios
 
@@ -21,7 +21,7 @@ fn is_refused(reply: Reply) -> Bool {
 test "a mortgage isn't released, nor a parcel divided, on a document that says nothing" {
   with_office(office => {
     office.define_usual_fields()
-    _ = office.register("A", "2")
+    office.register(plot("A", "2"))
     path = "/entries/{office.record("A", "mortgage", "Agrobanco")}/release"
     release = `{"scope":"this_parcel","document":""}`
     for document in ["\u{3164}", "\u{0}", "\u{2800}", "."] {
@@ -30,7 +30,9 @@ test "a mortgage isn't released, nor a parcel divided, on a document that says n
     }
 
     expect cite(office, path, release, "Escritura Nº 7").status() == 200
-    expect is_refused(cite(office, "/divisions", division("A", [("B", "1"), ("C", "1")]), "—"))
+    expect is_refused(
+      cite(office, "/divisions", division("A", [plot("B", "1"), plot("C", "1")]), "—")
+    )
     expect office.notary.get("/parcels").int_at("items.size") == 1
     expect office.notary.get("/operations").int_at("items.size") == 0
   })
@@ -73,18 +75,17 @@ test "each route takes a document just if it has a letter or a digit" (
     + (after.map(at => marks[at]) else "")
   with_office(office => {
     office.define_usual_fields()
-    for number in ["A", "B", "C"] { _ = office.register(number, "2") }
+    for number in ["A", "B", "C"] { office.register(plot(number, "2")) }
     (well, loan) = (office.record("A", "well", "A well"), office.record("A", "mortgage", "A bank"))
-    owners = `"owners":[{"id":"1","name":"Ana","share":"1"}]`
     calls: List<(Text, Text, Int)> = [
-      ("/parcels", "\{\"number\":\"D\",\"area\":1,{owners},", 201),
+      ("/parcels", registration(plot("D", "1", "1")), 201),
       ("/parcels/A/entries", `{"field":"value","value":"1",`, 201),
       ("/entries/{well}/cancel", "\{", 200),
       ("/entries/{loan}/release", `{"scope":"everywhere",`, 200),
-      ("/parcels/D/transfers", deeds.sale("1", "2"), 201),
-      ("/parcels/D/corrections", deeds.correction("2", "3"), 201),
-      ("/divisions", division("A", [("E", "1"), ("F", "1")]), 201),
-      ("/mergers", merger(["B", "C"], "M", "4"), 201),
+      ("/parcels/D/transfers", sale("1", "2"), 201),
+      ("/parcels/D/corrections", correction("2", "3"), 201),
+      ("/divisions", division("A", [plot("E", "1"), plot("F", "1")]), 201),
+      ("/mergers", merger(["B", "C"], plot("M", "4")), 201),
     ]
 
     for (path, body, status) in calls {

@@ -1,8 +1,7 @@
 import tasks
 import server/scenarios
 import ./deeds {
-  ana, blame, divide, eva, holdings_of, luis, owners_of, plot, register, register_a, sale, shares,
-  transfer,
+  ana, ana_and_luis, blame, eva, holdings_of, luis, owners_of, plot, sale, shares, transfer,
 }
 import ./office { Office, column, refusal, with_office }
 
@@ -13,7 +12,7 @@ const luis_sells = `{"from":[{"id":"40.654.321","share":"1/2"}],"to":[{"id":"700
 test "a sale changes the owners, and leaves the mortgage in force" {
   with_office(office => {
     office.define_usual_fields()
-    register_a(office)
+    office.register(plot("A", "300", ana_and_luis))
     loan = office.record("A", "mortgage", "Agrobanco")
     for member in [office.notary, office.admin] {
       expect member.post("/parcels/A/transfers", luis_sells).status() == 403
@@ -36,7 +35,7 @@ test "a sale changes the owners, and leaves the mortgage in force" {
 
 test "a transfer that's refused changes nothing, and heirs share what's left" {
   with_office(office => {
-    register_a(office)
+    office.register(plot("A", "300", ana_and_luis))
     _ = office.registrar.post("/parcels/A/transfers", luis_sells)
     before = office.notary.get("/parcels/A").body
     expect blame(transfer(office, "A", "{luis}=1/5", "{eva}=1/5")) == "409 share_too_large {luis}"
@@ -59,15 +58,15 @@ test "a transfer that's refused changes nothing, and heirs share what's left" {
 test "a parcel isn't transferred while it's held, or once it's retired" {
   with_office(office => {
     office.define_usual_fields()
-    register_a(office)
+    office.register(plot("A", "300", ana_and_luis))
     _ = office.record("A", "well", "North well")
-    pending = divide(office, "A", [plot("B", "100", ana), plot("C", "200", luis)])
+    pending = office.divide("A", [plot("B", "100", ana), plot("C", "200", luis)])
     expect blame(transfer(office, "A", "{luis}=2/3", "{eva}=2/3")) == "409 held A"
     expect transfer(office, "C", luis, eva).status() == 404
 
     expect office.withdraw(pending).status() == 200
     expect transfer(office, "A", "{luis}=2/3", "{eva}=2/3").status() == 201
-    again = divide(office, "A", [plot("B", "100", ana), plot("C", "200", eva)])
+    again = office.divide("A", [plot("B", "100", ana), plot("C", "200", eva)])
     expect office.answer(again, [`{"piece":"B"}`]).status() == 200
     expect blame(transfer(office, "A", "{eva}=2/3", "{luis}=2/3")) == "409 retired A"
     expect holdings_of(office, ana) == "B=1/1" and holdings_of(office, eva) == "C=1/1"
@@ -76,7 +75,7 @@ test "a parcel isn't transferred while it's held, or once it's retired" {
 
 test "a share isn't rounded to fit" {
   with_office(office => {
-    register(office, "Q", "1", ana)
+    office.register(plot("Q", "1"))
     expect transfer(office, "Q", "{ana}=1/4294967311", "{eva}=1/4294967311").status() == 201
     expect refusal(transfer(office, "Q", "{ana}=1/4294967357", "{luis}=1/4294967357"))
       == "409 share_too_fine"
@@ -89,7 +88,7 @@ fn crowd(series: Str, count: Int) -> Text {
 
 test "a parcel has at most 500 owners, and a transfer's lists as many" {
   with_office(office => {
-    register(office, "R", "1", crowd("R", 500))
+    office.register(plot("R", "1", crowd("R", 500)))
     expect refusal(transfer(office, "R", "R0=1/1000", "N=1/1000")) == "409 too_many_owners"
     expect blame(transfer(office, "R", crowd("R", 501), "N")) == "400 bad_request from"
     expect blame(transfer(office, "R", "R0", crowd("N", 501))) == "400 bad_request to"
@@ -101,13 +100,13 @@ test "a parcel has at most 500 owners, and a transfer's lists as many" {
 test "when a share is sold twice at once, and its parcel divided, only one deed has it" {
   with_office(office => {
     office.define_usual_fields()
-    register_a(office)
+    office.register(plot("A", "300", ana_and_luis))
     if each(false, true) { _ = office.record("A", "well", "North well") }
     accepted = simulate(only: [], () => tasks.map_index(3, i => {
       reply = match i {
         0 => transfer(office, "A", "{luis}=1/2", "{eva}=1/2")
         1 => transfer(office, "A", "{luis}=1/2", "H1=1/2")
-        else => divide(office, "A", [plot("B", "100", ana), plot("C", "200", luis)], luis)
+        else => office.divide("A", [plot("B", "100", ana), plot("C", "200", luis)], luis)
       }
 
       expect reply.status() is 201 | 202 | 409
@@ -124,7 +123,7 @@ test "when a share is sold twice at once, and its parcel divided, only one deed 
 // This tries a crash, a power loss, a full disk and a failed sync at each write in turn.
 test "whatever fails, a transfer is saved whole or not at all, and a retry doesn't repeat it" {
   with_office(office => {
-    register_a(office)
+    office.register(plot("A", "300", ana_and_luis))
     registrar = office.registrar.with_header("idempotency-key", "k")
     body = sale("{luis}=1/6", "{eva}=1/6")
     reply = simulate(() => registrar.post("/parcels/A/transfers", body))

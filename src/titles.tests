@@ -1,5 +1,5 @@
 import server/scenarios { Reply, kill, start }
-import ./deeds { ana, chain_of, divide, eva, luis, merge, plot, register, shares }
+import ./deeds { ana, chain_of, eva, luis, plot, shares }
 import ./office { Office, with_office }
 
 with scenarios
@@ -15,11 +15,11 @@ fn members_of(item: Str) -> Text { json.decode<Map<Text, json.RawJson>>(item).ke
 
 test "a notary traces a joined parcel's owners back to the registration" {
   with_office(office => {
-    register(office, "P", "300", ana)
+    office.register(plot("P", "300"))
     sale = deeds.transfer(office, "P", ana, luis)
-    division = divide(office, "P", [plot("B", "100", luis), plot("C", "200", luis)])
+    division = office.divide("P", [plot("B", "100", luis), plot("C", "200", luis)])
     _ = deeds.transfer(office, "C", luis, eva)
-    merger = merge(office, "B C", plot("D", "300", "{luis}=1/3 {eva}=2/3"), "70.000.001")
+    merger = office.merge(["B", "C"], plot("D", "300", "{luis}=1/3 {eva}=2/3"), "70.000.001")
 
     title = office.notary.get("/parcels/D/title")
     expect outline(title) == [
@@ -55,7 +55,7 @@ test "a notary traces a joined parcel's owners back to the registration" {
 
 test "a transfer between two pages neither repeats nor skips an item" {
   with_office(office => {
-    register(office, "P", "1", "0")
+    office.register(plot("P", "1", "0"))
     for i in 0..11 { _ = deeds.transfer(office, "P", "{i}", "{i + 1}") }
     first = office.notary.get("/parcels/P/title?limit=10")
     expect deeds.transfer(office, "P", "11", "12").status() == 201
@@ -67,10 +67,10 @@ test "a transfer between two pages neither repeats nor skips an item" {
 
 test "a chain has each item once, however many paths lead to it" {
   with_office(office => {
-    _ = office.register("P0", "2")
+    office.register(plot("P0", "2"))
     for i in 0..40 {
-      _ = office.divide("P{i}", [("L{i}", "1"), ("R{i}", "1")])
-      _ = office.merge(["L{i}", "R{i}"], "P{i + 1}", "2")
+      _ = office.divide("P{i}", [plot("L{i}", "1"), plot("R{i}", "1")])
+      _ = office.merge(["L{i}", "R{i}"], plot("P{i + 1}", "2"))
     }
 
     items = chain_of(office, "P40", limit: 50)

@@ -1,4 +1,5 @@
 import server/scenarios
+import ./deeds { plot }
 import ./office { column, with_office }
 
 with scenarios
@@ -7,12 +8,12 @@ test "a notary traces a sum back to each assessment in it" {
   with_office(office => {
     office.define_usual_fields()
     for number in ["A", "Z"] {
-      _ = office.register(number, "4")
+      office.register(plot(number, "4"))
       _ = office.record(number, "value", "100")
     }
 
-    _ = office.divide("A", [("B", "1"), ("C", "3")])
-    merger = office.merge(["B", "Z"], "M", "5")
+    _ = office.divide("A", [plot("B", "1"), plot("C", "3")])
+    merger = office.merge(["B", "Z"], plot("M", "5"))
     id = office.values("M", "value", "id")[0]
 
     steps = office.notary.get("/entries/{id}/trace")
@@ -33,11 +34,11 @@ test "a notary traces a sum back to each assessment in it" {
 test "a trace shows each entry once, however many paths lead to it" {
   with_office(office => {
     office.define_usual_fields()
-    _ = office.register("P0", "2")
+    office.register(plot("P0", "2"))
     loan = office.record("P0", "mortgage", "Agrobanco")
     for i in 0..40 {
-      _ = office.divide("P{i}", [("L{i}", "1"), ("R{i}", "1")])
-      _ = office.merge(["L{i}", "R{i}"], "P{i + 1}", "2")
+      _ = office.divide("P{i}", [plot("L{i}", "1"), plot("R{i}", "1")])
+      _ = office.merge(["L{i}", "R{i}"], plot("P{i + 1}", "2"))
     }
 
     id = office.values("P40", "mortgage", "id")[0]

@@ -1,8 +1,7 @@
 // Takes generated corrections, before a division or a merger and while it waits, through the server
 // and through a plain model. Ids and names are few, so that they're often swapped or put back.
-import json
 import server/scenarios { kill, move_clock, start }
-import ./deeds { blame }
+import ./deeds { Plot, blame, owner, plot_of }
 import ./office { Office, definition, text, with_office }
 
 type Person = Int where 0 <= it <= 3
@@ -24,23 +23,17 @@ fn parcel_at(place: Int) -> Str {
   if place < 2 { "A" } else { "E" }
 }
 
-fn owner_json(id: Str, name: Int, share: Str) -> Text {
-  json.object().put("id", id).put("name", "Name {name}").put("share", share).finish()
-}
-
 // A seller has nearly all of it, so that whoever is on a new parcel gains land.
-fn register(office: Office, place: Int) {
-  small = registered[place..place + 2].map(one => owner_json("ce{one.person}", one.name, "1/100"))
-  owners = (small + [owner_json("seller", 0, "98/100")]).join(",")
-  body =
-    "\{\"number\":\"{parcel_at(place)}\",\"area\":100,\"owners\":[{owners}],\"document\":\"T\"}"
-  expect office.registrar.post("/parcels", body).status() == 201
+fn old_parcel(place: Int) -> Plot {
+  small =
+    registered[place..place + 2].map(one => owner("ce{one.person}", "1/100", "Name {one.name}"))
+  plot_of(parcel_at(place), "100", small + [owner("seller", "98/100", "Name 0")])
 }
 
 // Its ids aren't spelled as the old parcels' are.
-fn new_parcel(number: Str, area: Int, listings: [Listing]) -> Text {
-  owners = listings.map(one => owner_json("CE-{one.person}", one.name, "1/{listings.size}"))
-  "\{\"number\":\"{number}\",\"area\":{area},\"owners\":[{owners.join(",")}]}"
+fn new_parcel(number: Str, area: Str, listings: [Listing]) -> Plot {
+  share = "1/{listings.size}"
+  plot_of(number, area, listings.map(one => owner("CE-{one.person}", share, "Name {one.name}")))
 }
 
 fn once_each(listings: [Listing]) -> List<Listing> {
@@ -112,7 +105,7 @@ test "a pending operation is blocked just while it would undo a correction" (
   set_time_limit(5m)
   with_office(office => {
     office.define("address", definition(text, "ask", "ask"))
-    for place in [0, 2] { register(office, place) }
+    for place in [0, 2] { office.register(old_parcel(place)) }
     _ = office.record("A", "address", "Av. Sol 100")
     var owners = copy registered[..if is_merger { 4 } else { 2 }]
     for fix in earlier { correct(office, edit owners, fix) }
@@ -121,9 +114,9 @@ test "a pending operation is blocked just while it would undo a correction" (
     (left, right) = (once_each(wanted[..2]), once_each(wanted[2..]))
     listed = if is_merger { once_each(wanted) } else { left + right }
     pending = if is_merger {
-      deeds.merge(office, "A E", new_parcel("D", 200, listed), givers)
+      office.merge(["A", "E"], new_parcel("D", "200", listed), givers)
     } else {
-      deeds.divide(office, "A", [new_parcel("B", 50, left), new_parcel("C", 50, right)], givers)
+      office.divide("A", [new_parcel("B", "50", left), new_parcel("C", "50", right)], givers)
     }
 
     answer = if is_merger { `{"values":{"D":null}}` } else { `{"values":{"B":null,"C":null}}` }
