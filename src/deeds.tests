@@ -3,8 +3,6 @@
 //
 // People are written as words, as in "40123456=1/3 H1=2/3". A share that's left out is the whole.
 import json { Json, RawJson }
-import server/scenarios { Reply }
-import ./office { Office, column }
 
 pub const ana = "40123456"
 pub const luis = "40654321"
@@ -71,10 +69,6 @@ pub fn sale(from: Str, to: Str) -> Text {
   json.encode(Sale { from: givers, to: owners_in(to), document: "Deed of sale" })
 }
 
-pub fn transfer(office: Office, number: Str, from: Str, to: Str) -> Reply {
-  office.registrar.post("/parcels/{number}/transfers", sale(from, to))
-}
-
 // A value that's none is left out.
 pub fn correction(owner_id: Str, new_id: Str? = none, new_name: Str? = none) -> Text {
   var body = json.object().put("owner", owner_id)
@@ -82,43 +76,3 @@ pub fn correction(owner_id: Str, new_id: Str? = none, new_name: Str? = none) -> 
   if new_name is some(name) { body = body.put("new_name", name) }
   body.put("document", "Deed of correction").finish()
 }
-
-pub fn correct(
-  office: Office,
-  number: Str,
-  owner_id: Str,
-  new_id: Str? = none,
-  new_name: Str? = none,
-) -> Reply {
-  office.registrar.post("/parcels/{number}/corrections", correction(owner_id, new_id, new_name))
-}
-
-// The list at this path in a reply.
-pub fn shares(reply: Reply, list: Str, named_by: Str = "id") -> Text {
-  (names, parts) = (column(reply, list, named_by), column(reply, list, "share"))
-  List.filled_by(names.size, i => "{names[i]}={parts[i]}").join(" ")
-}
-
-pub fn owners_of(office: Office, number: Str) -> Text {
-  shares(office.notary.get("/parcels/{number}"), "owners")
-}
-
-// The parcels that a search for this id finds, as in "A=1/2 B=1/1".
-pub fn holdings_of(office: Office, id: Str) -> Text {
-  shares(office.notary.get("/parcels?limit=200&owner={id.percent_encode()}"), "items", "number")
-}
-
-// Each item of a chain of title as JSON, from all of its pages.
-pub fn chain_of(office: Office, number: Str, limit: Int = 200) -> List<Text> {
-  var items = List<Text>(), from = ""
-  loop {
-    page = office.notary.get("/parcels/{number}/title?limit={limit}&from={from}")
-    expect page.int_at("items.size") <= limit
-    items.append(List.filled_by(page.int_at("items.size"), i => page.json_at("items.{i}")))
-    if page.json_at("next") == "null" { return items }
-    from = page.text_at("next")
-  }
-}
-
-// The status, the code and the field of an error, as in "409 not_an_owner 99".
-pub fn blame(reply: Reply) -> Text { "{office.refusal(reply)} {reply.text_at("field")}" }

@@ -1,6 +1,6 @@
 import server/scenarios
-import ./deeds { ana, ana_and_luis, blame, eva, luis, owners_of, plot, transfer }
-import ./office { refusal, with_office }
+import ./deeds { ana, ana_and_luis, eva, luis, plot }
+import ./office { blame, refusal, with_office }
 
 with scenarios
 
@@ -32,7 +32,7 @@ test "an unequal partition has to name whoever loses by it" {
 
     done = office.divide("A", pieces, "40.654.321")
     expect done.status() == 201 and done.json_at("givers") == `["40.654.321"]`
-    expect office.notary.get("/operations/{done.text_at("id")}").body == done.body
+    expect office.read_again(done).body == done.body
   })
 }
 
@@ -44,7 +44,7 @@ test "a merger is judged by who owns its parcels now" {
     expect blame(office.merge(["B", "C"], plot("D", "300", "{ana}=1/2 {luis}=1/2")))
       == "409 owner_loses_land {luis}"
 
-    expect transfer(office, "C", luis, eva).status() == 201
+    expect office.transfer("C", luis, eva).status() == 201
     as_before = plot("D", "300", "{ana}=1/3 {luis}=2/3")
     expect blame(office.merge(["B", "C"], as_before)) == "409 owner_loses_land {eva}"
     expect blame(office.merge(["B", "C"], as_before, luis)) == "409 not_an_owner {luis}"
@@ -53,7 +53,7 @@ test "a merger is judged by who owns its parcels now" {
     // A giver needn't lose anything.
     expect office.merge(["B", "C"], plot("D", "300", "{ana}=1/3 {eva}=2/3"), each("", ana)).status()
       == 201
-    expect owners_of(office, "D") == "{ana}=1/3 {eva}=2/3"
+    expect office.owners_of("D") == "{ana}=1/3 {eva}=2/3"
   })
 }
 

@@ -197,11 +197,11 @@ fn set_up_customer(name: Str) -> Customer {
   _ = office.merge([numbers[1], numbers[2]], plot(numbers[3], "2"))
   _ = office.divide(numbers[3], [plot(numbers[4], "1"), plot(numbers[5], "1")])
   office.register(plot(numbers[6], "2"))
-  _ = deeds.transfer(office, numbers[6], "{ana}=1/4", "{luis}=1/8 {eva}=1/8")
-  _ = deeds.transfer(office, numbers[6], "{ana}=1/9 {eva}=1/9", "{luis}=2/9")
-  _ = deeds.correct(office, numbers[6], eva, new_id: "70.000.001")
-  _ = deeds.correct(office, numbers[6], ana, new_name: "Ana Quispe Rojas")
-  _ = deeds.correct(office, numbers[6], luis, "40654312", "Luis Mamani")
+  _ = office.transfer(numbers[6], "{ana}=1/4", "{luis}=1/8 {eva}=1/8")
+  _ = office.transfer(numbers[6], "{ana}=1/9 {eva}=1/9", "{luis}=2/9")
+  _ = office.correct(numbers[6], eva, new_id: "70.000.001")
+  _ = office.correct(numbers[6], ana, new_name: "Ana Quispe Rojas")
+  _ = office.correct(numbers[6], luis, "40654312", "Luis Mamani")
   halves = [7, 8].map(i => plot(numbers[i], "0.5", eva))
   _ = office.divide(numbers[4], halves, ana)
   both = plot(numbers[9], "2", luis)

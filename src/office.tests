@@ -1,4 +1,5 @@
-// Helpers for the tests that run the real server on a simulated network, disk and clock.
+// Helpers for the tests that run the real server on a simulated network, disk and clock. An Office
+// sends each request, and deeds.tests writes the bodies that list owners.
 import json
 import server/scenarios { Reply, TestClient, anonymous, as_user }
 import ./deeds { Plot }
@@ -30,9 +31,6 @@ pub fn hire(admin: TestClient, name: Str, role: Str) -> TestClient {
   log_in(name)
 }
 
-// The status and the code of an error, as in "409 retired".
-pub fn refusal(reply: Reply) -> Text { "{reply.status()} {reply.text_at("error")}" }
-
 pub const money = `{"type":"amount","places":2}`
 pub const text = `{"type":"text"}`
 
@@ -54,6 +52,8 @@ pub fn with_office(scene: fn(Office)) {
     })
   })
 }
+
+// ## Changing the register
 
 pub fn Office.define(self, key: Str, body: Str) {
   expect @admin.put("/fields/{key}", body).status() == 201
@@ -81,23 +81,6 @@ pub fn Office.try_record(self, number: Str, field: Str, value: Str) -> Reply {
 // Returns the new entry's id.
 pub fn Office.record(self, number: Str, field: Str, value: Str) -> Text {
   @try_record(number, field, value).text_at("id")
-}
-
-// One member of each item in a reply's list.
-pub fn column(reply: Reply, list: Str, member: Str) -> List<Text> {
-  List.filled_by(reply.int_at("{list}.size"), i => reply.text_at("{list}.{i}.{member}"))
-}
-
-// One member of each of a parcel's open entries in a field.
-pub fn Office.values(self, number: Str, field: Str, member: Str = "value") -> List<Text> {
-  parcel = @notary.get("/parcels/{number}")
-  (keys, members) = (column(parcel, "entries", "field"), column(parcel, "entries", member))
-  var found = List<Text>()
-  for i, key in keys {
-    if key == field { found.push(members[i]) }
-  }
-
-  found
 }
 
 pub fn Office.divide(self, number: Str, pieces: [Plot], givers: Str = "") -> Reply {
@@ -128,4 +111,77 @@ pub fn Office.release(self, id: Str, scope: Str) -> Reply {
 
 pub fn Office.cancel(self, id: Str) -> Reply {
   @registrar.post("/entries/{id}/cancel", `{"document":"Inspection"}`)
+}
+
+pub fn Office.transfer(self, number: Str, from: Str, to: Str) -> Reply {
+  @registrar.post("/parcels/{number}/transfers", deeds.sale(from, to))
+}
+
+pub fn Office.correct(
+  self,
+  number: Str,
+  owner: Str,
+  new_id: Str? = none,
+  new_name: Str? = none,
+) -> Reply {
+  @registrar.post("/parcels/{number}/corrections", deeds.correction(owner, new_id, new_name))
+}
+
+// ## Reading the register
+
+pub fn Office.read_again(self, operation: Reply) -> Reply {
+  @notary.get("/operations/{operation.text_at("id")}")
+}
+
+// One member of each of a parcel's open entries in a field.
+pub fn Office.values(self, number: Str, field: Str, member: Str = "value") -> List<Text> {
+  parcel = @notary.get("/parcels/{number}")
+  (keys, members) = (column(parcel, "entries", "field"), column(parcel, "entries", member))
+  var found = List<Text>()
+  for i, key in keys {
+    if key == field { found.push(members[i]) }
+  }
+
+  found
+}
+
+// As in "40123456=1/3 H1=2/3".
+pub fn Office.owners_of(self, number: Str) -> Text {
+  shares(@notary.get("/parcels/{number}"), "owners")
+}
+
+// The parcels that a search for this id finds, as in "A=1/2 B=1/1".
+pub fn Office.holdings_of(self, id: Str) -> Text {
+  shares(@notary.get("/parcels?limit=200&owner={id.percent_encode()}"), "items", "number")
+}
+
+// Each item of a chain of title as JSON, from all of its pages.
+pub fn Office.chain_of(self, number: Str, limit: Int = 200) -> List<Text> {
+  var items = List<Text>(), from = ""
+  loop {
+    page = @notary.get("/parcels/{number}/title?limit={limit}&from={from}")
+    expect page.int_at("items.size") <= limit
+    items.append(List.filled_by(page.int_at("items.size"), i => page.json_at("items.{i}")))
+    if page.json_at("next") == "null" { return items }
+    from = page.text_at("next")
+  }
+}
+
+// ## Reading a reply
+
+// The status and the code of an error, as in "409 retired".
+pub fn refusal(reply: Reply) -> Text { "{reply.status()} {reply.text_at("error")}" }
+
+// The same with its field, as in "409 not_an_owner 99".
+pub fn blame(reply: Reply) -> Text { "{refusal(reply)} {reply.text_at("field")}" }
+
+// One member of each item in a reply's list.
+pub fn column(reply: Reply, list: Str, member: Str) -> List<Text> {
+  List.filled_by(reply.int_at("{list}.size"), i => reply.text_at("{list}.{i}.{member}"))
+}
+
+// The list at this path, with each item's share, as in "40123456=1/3 H1=2/3".
+pub fn shares(reply: Reply, list: Str, named_by: Str = "id") -> Text {
+  (names, parts) = (column(reply, list, named_by), column(reply, list, "share"))
+  List.filled_by(names.size, i => "{names[i]}={parts[i]}").join(" ")
 }

@@ -110,16 +110,6 @@ test "a merger is refused if its sum wouldn't fit" {
   })
 }
 
-fn owners_of(office: Office, number: Str) -> List<Text> {
-  parcel = office.notary.get("/parcels/{number}")
-  (ids, names, shares) = (
-    column(parcel, "owners", "id"),
-    column(parcel, "owners", "name"),
-    column(parcel, "owners", "share"),
-  )
-  List.filled_by(ids.size, i => "{ids[i]}, {names[i]}, {shares[i]}")
-}
-
 test "the shares of every piece, and of a joined parcel, have to make one whole" {
   with_office(office => {
     for number in ["A", "B", "C"] { office.register(plot(number, "2")) }
@@ -166,10 +156,15 @@ test "each new parcel has the owners that were submitted for it" {
     expect office.answer(pending, [`{"piece":"B"}`]).status() == 200
     expect office.merge(["B", "C"], plot("M", "3", "3=3/4 1=1/4"), givers: "2").status() == 201
 
-    expect owners_of(office, "A") == ["40123456, Name 40123456, 1/1"]
-    expect owners_of(office, "B") == ["1, Name 1, 1/3", "2, Name 2, 2/3"]
-    expect owners_of(office, "C") == ["3, Name 3, 1/1"]
-    expect owners_of(office, "M") == ["3, Name 3, 3/4", "1, Name 1, 1/4"]
+    for (number, owners, names) in [
+      ("A", "{ana}=1/1", "Name {ana}"),
+      ("B", "1=1/3 2=2/3", "Name 1, Name 2"),
+      ("C", "3=1/1", "Name 3"),
+      ("M", "3=3/4 1=1/4", "Name 3, Name 1"),
+    ] {
+      expect office.owners_of(number) == owners
+      expect column(office.notary.get("/parcels/{number}"), "owners", "name").join(", ") == names
+    }
   })
 }
 

@@ -3,8 +3,8 @@
 // fractions, and it calls none of the server's code.
 import json { Json }
 import server/scenarios { Reply, kill, move_clock, start }
-import ./deeds { blame, chain_of, holdings_of, owners_of, shares }
-import ./office { Office, definition, refusal, text, with_office }
+import ./deeds
+import ./office { Office, blame, definition, refusal, shares, text, with_office }
 
 type Pick = Int where 0 <= it <= 5
 type Person = Int where 0 <= it <= 3
@@ -166,7 +166,7 @@ fn Model.take_step(edit self, office: Office, step: Step) {
     }
     :answer => if @pending.pop() is some(deal) {
       answer = "\{\"values\":\{{deal.results.map(new => "\"{new.number}\":null").join(",")}}}"
-      asked = office.notary.get("/operations/{deal.reply.text_at("id")}")
+      asked = office.read_again(deal.reply)
       reply = office.answer(asked, List.filled(asked.int_at("questions.size"), answer[..]))
       if deal.refusal() is some(expected) {
         expect blame(reply) == expected
@@ -195,12 +195,7 @@ fn Model.transfer(edit self, office: Office, at: Int, from: [(Int, Int)], to: [(
   if (from + to).any(part => part.1 > area) { return }
   parties = (from + to).map(((person, land)) => Stake { person, land, id: @id(person) })
   listed = parties.map(party => "{party.id}={party.land}/{area}")
-  reply = deeds.transfer(
-    office,
-    plot.number,
-    listed[..from.size].join(" "),
-    listed[from.size..].join(" "),
-  )
+  reply = office.transfer(plot.number, listed[..from.size].join(" "), listed[from.size..].join(" "))
 
   if Set.of(parties.map(party => party.person)).size < parties.size {
     expect refusal(reply) == "400 repeated_owner"
@@ -233,7 +228,7 @@ fn Model.correct(edit self, office: Office, at: Int, which: Int, new_person: Per
   person = new_person else was.person
   id = if new_person is none { was.id } else { @id(person) }
   new_id: Str? = if new_person is none { none } else { id }
-  reply = deeds.correct(office, plot.number, @id(was.person), new_id, "A new name")
+  reply = office.correct(plot.number, @id(was.person), new_id, "A new name")
   if person != was.person and land_in([plot], person) > 0 {
     expect blame(reply) == "409 repeated_owner {id}"
     return
@@ -312,11 +307,11 @@ fn Model.compare(edit self, office: Office) {
       "{plot.number}={(try plot.stakes.first_where(stake => stake.person == person)).share}"
     })
 
-    expect holdings_of(office, @id(person)) == held.join(" ")
+    expect office.holdings_of(@id(person)) == held.join(" ")
   }
 
   for plot in @plots + @retired {
-    expect owners_of(office, plot.number) == plot.owners()
+    expect office.owners_of(plot.number) == plot.owners()
     items = title_of(office, plot.number)
     expect items[0] == plot.latest and items.sorted() == plot.title.keys().sorted()
     for at, item in items {
@@ -331,7 +326,7 @@ data Item is Json { kind: Text, parcel: Text, owners: List<Listed> }
 // Each item is written as `Plot.add_item` writes it.
 fn title_of(office: Office, number: Str) -> List<Text> {
   var counts = Map<Text, Int>()
-  oldest_first = chain_of(office, number, limit: 4).reversed().map(body => {
+  oldest_first = office.chain_of(number, limit: 4).reversed().map(body => {
     item = json.decode<Item>(body)
     counts.increment(item.parcel)
     owners = item.owners.map(owner => "{owner.id}={owner.share}").join(" ")

@@ -1,6 +1,6 @@
 import server/scenarios
-import ./deeds { Plot, ana, blame, holdings_of, owner, plot, plot_of, registration, shares }
-import ./office { refusal, with_office }
+import ./deeds { Plot, ana, owner, plot, plot_of, registration }
+import ./office { blame, refusal, shares, with_office }
 
 with scenarios
 
@@ -83,7 +83,7 @@ test "a search by owner finds just their parcels, in any spelling, a page at a t
       office.register(plot(number, "1", owners))
     }
 
-    expect holdings_of(office, "CE 1") == "A=2/4 C=1/3"
+    expect office.holdings_of("CE 1") == "A=2/4 C=1/3"
     first = office.admin.get("/parcels?owner=ce1&limit=1")
     second = office.registrar.get("/parcels?owner=ce1&limit=1&from={first.text_at("next")}")
     expect shares(first, "items", "number") == "A=2/4"
@@ -91,7 +91,7 @@ test "a search by owner finds just their parcels, in any spelling, a page at a t
       == `{"items":[{"number":"C","area":1.00,"is_current":true,"share":"1/3"}],"next":null}`
     expect not office.notary.get("/parcels?from=").contains("share")
 
-    for id in ["ce", "0ce1", "1".repeat(30_000)] { expect holdings_of(office, id) == "" }
+    for id in ["ce", "0ce1", "1".repeat(30_000)] { expect office.holdings_of(id) == "" }
   })
 }
 
@@ -103,7 +103,7 @@ test "a search for a malformed id doesn't say that its owner has nothing" {
       expect reply.status() == 400 and blame(reply) == "400 bad_request owner"
     }
 
-    expect holdings_of(office, "40.123.456") == "A=1/1" and holdings_of(office, "99") == ""
+    expect office.holdings_of("40.123.456") == "A=1/1" and office.holdings_of("99") == ""
   })
 }
 

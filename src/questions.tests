@@ -68,7 +68,7 @@ test "stated parts have to add up to the amount as it is now" {
     expect refusal(office.answer(outdated, [`{"values":{"B":"4","C":"6"}}`]))
       == "409 unknown_question"
 
-    pending = office.notary.get("/operations/{outdated.text_at("id")}")
+    pending = office.read_again(outdated)
     for bad in [
       `{"values":{"B":"4","C":"6"}}`,
       `{"values":{"B":"12"}}`,
@@ -222,17 +222,13 @@ test "a division that would write too many entries is refused before anything is
   })
 }
 
-fn read_again(office: Office, operation: Reply) -> Reply {
-  office.notary.get("/operations/{operation.text_at("id")}")
-}
-
 test "a merger says that it's blocked for as long as its parcels disagree" {
   with_office(office => {
     pending = merge_with_addresses(office)
     expect pending.status() == 202 and pending.json_at("blocked") == "null"
 
     _ = office.record("B", "district", "Tarma")
-    blocked = read_again(office, pending)
+    blocked = office.read_again(pending)
     expect blocked.text_at("status") == "pending"
     expect blocked.json_at("questions") == pending.json_at("questions")
     expect blocked.text_at("blocked.error") == "must_match"
@@ -244,7 +240,7 @@ test "a merger says that it's blocked for as long as its parcels disagree" {
       expect office.merge(["A", "B"], plot("M", "2")).body == blocked.json_at("blocked")
     } else {
       _ = office.record("B", "district", "Calca")
-      expect read_again(office, pending).json_at("blocked") == "null"
+      expect office.read_again(pending).json_at("blocked") == "null"
       done = office.answer(pending, [`{"values":{"M":"Lot M"}}`])
       expect done.text_at("status") == "completed" and done.json_at("blocked") == "null"
     }
@@ -261,17 +257,17 @@ test "a division says that it's blocked while it would write too much, even with
     pieces = numbers.map(number => plot(number, "1"))
     pending = office.divide("A", pieces)
     for _ in 0..19 { _ = office.record("A", "mortgage", "Agrobanco") }
-    expect read_again(office, pending).json_at("blocked") == "null"
+    expect office.read_again(pending).json_at("blocked") == "null"
 
     _ = office.record("A", "mortgage", "Agrobanco")
-    expect read_again(office, pending).text_at("blocked.error") == "too_many_entries"
+    expect office.read_again(pending).text_at("blocked.error") == "too_many_entries"
 
     _ = office.cancel(well)
-    unasked = read_again(office, pending)
+    unasked = office.read_again(pending)
     expect unasked.int_at("questions.size") == 0 and unasked.json_at("blocked") == "null"
 
     last = office.record("A", "mortgage", "Agrobanco")
-    blocked = read_again(office, pending)
+    blocked = office.read_again(pending)
     expect blocked.text_at("blocked.error") == "too_many_entries"
     expect office.answer(pending, []).body == blocked.json_at("blocked")
 
@@ -297,7 +293,7 @@ test "a division is only asked about if its answers fit in one request" {
     answer = "\{\"values\":\{{nulls}}}"
     pending = office.divide("A", pieces)
     extra = office.record("A", "sign", "For sale")
-    expect read_again(office, pending).text_at("blocked.error") == "too_many_questions"
+    expect office.read_again(pending).text_at("blocked.error") == "too_many_questions"
 
     _ = office.cancel(extra)
     expect office.answer(pending, List.filled(83, answer[..])).status() == 200
@@ -318,7 +314,7 @@ test "a division isn't blocked if only its shortest answers fit in a request" {
     for _ in 0..140 { _ = office.record("A", "well", "A well") }
     nulls = numbers.map(number => "\"{number}\":null").join(",")
     answer = "\{\"values\":\{{nulls}}}"
-    shown = read_again(office, pending)
+    shown = office.read_again(pending)
     answers = List.filled(83, answer[..]) + List.filled(140, `{"piece":"B"}`)
     expect office.answer(shown, answers).status() == 200
     expect shown.json_at("blocked") == "null"

@@ -1,9 +1,7 @@
 import tasks
 import server/scenarios
-import ./deeds {
-  ana, ana_and_luis, blame, eva, holdings_of, luis, owners_of, plot, sale, shares, transfer,
-}
-import ./office { Office, column, refusal, with_office }
+import ./deeds { ana, ana_and_luis, eva, luis, plot, sale }
+import ./office { Office, blame, column, refusal, shares, with_office }
 
 with scenarios
 
@@ -38,20 +36,20 @@ test "a transfer that's refused changes nothing, and heirs share what's left" {
     office.register(plot("A", "300", ana_and_luis))
     _ = office.registrar.post("/parcels/A/transfers", luis_sells)
     before = office.notary.get("/parcels/A").body
-    expect blame(transfer(office, "A", "{luis}=1/5", "{eva}=1/5")) == "409 share_too_large {luis}"
-    expect blame(transfer(office, "A", "99=1/6", "{eva}=1/6")) == "409 not_an_owner 99"
-    expect refusal(transfer(office, "A", "{luis}=1/6", "{eva}=1/7")) == "400 shares_dont_add_up"
-    expect refusal(transfer(office, "A", "{luis}=1/6", "40.654.321=1/6")) == "400 repeated_owner"
-    expect blame(transfer(office, "A", "{luis}=1/6", "40/1=1/6")) == "400 bad_request to[0].id"
-    expect blame(transfer(office, "A", "", "{eva}=1/6")) == "400 bad_request from"
-    expect blame(transfer(office, "A", "{luis}=1/6", "")) == "400 bad_request to"
-    expect transfer(office, "X", "{luis}=1/6", "{eva}=1/6").status() == 404
+    expect blame(office.transfer("A", "{luis}=1/5", "{eva}=1/5")) == "409 share_too_large {luis}"
+    expect blame(office.transfer("A", "99=1/6", "{eva}=1/6")) == "409 not_an_owner 99"
+    expect refusal(office.transfer("A", "{luis}=1/6", "{eva}=1/7")) == "400 shares_dont_add_up"
+    expect refusal(office.transfer("A", "{luis}=1/6", "40.654.321=1/6")) == "400 repeated_owner"
+    expect blame(office.transfer("A", "{luis}=1/6", "40/1=1/6")) == "400 bad_request to[0].id"
+    expect blame(office.transfer("A", "", "{eva}=1/6")) == "400 bad_request from"
+    expect blame(office.transfer("A", "{luis}=1/6", "")) == "400 bad_request to"
+    expect office.transfer("X", "{luis}=1/6", "{eva}=1/6").status() == 404
     expect office.notary.get("/parcels/A").body == before
 
-    inherited = transfer(office, "A", "{luis}=1/6", "H1=2/24 H2=2/24")
+    inherited = office.transfer("A", "{luis}=1/6", "H1=2/24 H2=2/24")
     expect shares(inherited, "to") == "H1=2/24 H2=2/24"
-    expect owners_of(office, "A") == "{ana}=1/2 {eva}=1/3 H1=1/12 H2=1/12"
-    expect holdings_of(office, luis) == "" and holdings_of(office, "40.123.456") == "A=1/2"
+    expect office.owners_of("A") == "{ana}=1/2 {eva}=1/3 H1=1/12 H2=1/12"
+    expect office.holdings_of(luis) == "" and office.holdings_of("40.123.456") == "A=1/2"
   })
 }
 
@@ -61,23 +59,23 @@ test "a parcel isn't transferred while it's held, or once it's retired" {
     office.register(plot("A", "300", ana_and_luis))
     _ = office.record("A", "well", "North well")
     pending = office.divide("A", [plot("B", "100", ana), plot("C", "200", luis)])
-    expect blame(transfer(office, "A", "{luis}=2/3", "{eva}=2/3")) == "409 held A"
-    expect transfer(office, "C", luis, eva).status() == 404
+    expect blame(office.transfer("A", "{luis}=2/3", "{eva}=2/3")) == "409 held A"
+    expect office.transfer("C", luis, eva).status() == 404
 
     expect office.withdraw(pending).status() == 200
-    expect transfer(office, "A", "{luis}=2/3", "{eva}=2/3").status() == 201
+    expect office.transfer("A", "{luis}=2/3", "{eva}=2/3").status() == 201
     again = office.divide("A", [plot("B", "100", ana), plot("C", "200", eva)])
     expect office.answer(again, [`{"piece":"B"}`]).status() == 200
-    expect blame(transfer(office, "A", "{eva}=2/3", "{luis}=2/3")) == "409 retired A"
-    expect holdings_of(office, ana) == "B=1/1" and holdings_of(office, eva) == "C=1/1"
+    expect blame(office.transfer("A", "{eva}=2/3", "{luis}=2/3")) == "409 retired A"
+    expect office.holdings_of(ana) == "B=1/1" and office.holdings_of(eva) == "C=1/1"
   })
 }
 
 test "a share isn't rounded to fit" {
   with_office(office => {
     office.register(plot("Q", "1"))
-    expect transfer(office, "Q", "{ana}=1/4294967311", "{eva}=1/4294967311").status() == 201
-    expect refusal(transfer(office, "Q", "{ana}=1/4294967357", "{luis}=1/4294967357"))
+    expect office.transfer("Q", "{ana}=1/4294967311", "{eva}=1/4294967311").status() == 201
+    expect refusal(office.transfer("Q", "{ana}=1/4294967357", "{luis}=1/4294967357"))
       == "409 share_too_fine"
   })
 }
@@ -89,10 +87,10 @@ fn crowd(series: Str, count: Int) -> Text {
 test "a parcel has at most 500 owners, and a transfer's lists as many" {
   with_office(office => {
     office.register(plot("R", "1", crowd("R", 500)))
-    expect refusal(transfer(office, "R", "R0=1/1000", "N=1/1000")) == "409 too_many_owners"
-    expect blame(transfer(office, "R", crowd("R", 501), "N")) == "400 bad_request from"
-    expect blame(transfer(office, "R", "R0", crowd("N", 501))) == "400 bad_request to"
-    expect transfer(office, "R", "R0=1/500", "N=1/500").int_at("owners.size") == 500
+    expect refusal(office.transfer("R", "R0=1/1000", "N=1/1000")) == "409 too_many_owners"
+    expect blame(office.transfer("R", crowd("R", 501), "N")) == "400 bad_request from"
+    expect blame(office.transfer("R", "R0", crowd("N", 501))) == "400 bad_request to"
+    expect office.transfer("R", "R0=1/500", "N=1/500").int_at("owners.size") == 500
   })
 }
 
@@ -104,8 +102,8 @@ test "when a share is sold twice at once, and its parcel divided, only one deed 
     if each(false, true) { _ = office.record("A", "well", "North well") }
     accepted = simulate(only: [], () => tasks.map_index(3, i => {
       reply = match i {
-        0 => transfer(office, "A", "{luis}=1/2", "{eva}=1/2")
-        1 => transfer(office, "A", "{luis}=1/2", "H1=1/2")
+        0 => office.transfer("A", "{luis}=1/2", "{eva}=1/2")
+        1 => office.transfer("A", "{luis}=1/2", "H1=1/2")
         else => office.divide("A", [plot("B", "100", ana), plot("C", "200", luis)], luis)
       }
 
@@ -115,7 +113,7 @@ test "when a share is sold twice at once, and its parcel divided, only one deed 
 
     expect accepted.count(it => it) == 1
     buyer = if accepted[0] { eva } else { "H1" }
-    expect owners_of(office, "A")
+    expect office.owners_of("A")
       == if accepted[2] { "{ana}=1/3 {luis}=2/3" } else { "{ana}=1/3 {luis}=1/6 {buyer}=1/2" }
   })
 }
@@ -128,12 +126,12 @@ test "whatever fails, a transfer is saved whole or not at all, and a retry doesn
     body = sale("{luis}=1/6", "{eva}=1/6")
     reply = simulate(() => registrar.post("/parcels/A/transfers", body))
 
-    is_sold = holdings_of(office, eva) != ""
+    is_sold = office.holdings_of(eva) != ""
     if reply.end is :status(201) { expect is_sold }
-    expect deeds.chain_of(office, "A").size == if is_sold { 2 } else { 1 }
+    expect office.chain_of("A").size == if is_sold { 2 } else { 1 }
 
     expect registrar.post("/parcels/A/transfers", body).status() == 201
-    expect owners_of(office, "A") == "{ana}=1/3 {luis}=1/2 {eva}=1/6"
-    expect deeds.chain_of(office, "A").size == 2
+    expect office.owners_of("A") == "{ana}=1/3 {luis}=1/2 {eva}=1/6"
+    expect office.chain_of("A").size == 2
   })
 }

@@ -1,6 +1,6 @@
 import server/scenarios { Reply, kill, start }
-import ./deeds { ana, chain_of, eva, luis, plot, shares }
-import ./office { Office, with_office }
+import ./deeds { ana, eva, luis, plot }
+import ./office { Office, shares, with_office }
 
 with scenarios
 
@@ -16,9 +16,9 @@ fn members_of(item: Str) -> Text { json.decode<Map<Text, json.RawJson>>(item).ke
 test "a notary traces a joined parcel's owners back to the registration" {
   with_office(office => {
     office.register(plot("P", "300"))
-    sale = deeds.transfer(office, "P", ana, luis)
+    sale = office.transfer("P", ana, luis)
     division = office.divide("P", [plot("B", "100", luis), plot("C", "200", luis)])
-    _ = deeds.transfer(office, "C", luis, eva)
+    _ = office.transfer("C", luis, eva)
     merger = office.merge(["B", "C"], plot("D", "300", "{luis}=1/3 {eva}=2/3"), "70.000.001")
 
     title = office.notary.get("/parcels/D/title")
@@ -36,19 +36,18 @@ test "a notary traces a joined parcel's owners back to the registration" {
     expect title.json_at("items.0.act") == office.notary.get("/parcels/D").json_at("created")
     expect title.json_at("items.2.givers") == "[]"
 
-    items = chain_of(office, "D")
+    items = office.chain_of("D")
     expect items[4] == sale.body
     expect members_of(items[0]) == "kind parcel act owners operation givers"
     expect members_of(items[4]) == "kind parcel act owners from to"
     expect members_of(items[5]) == "kind parcel act owners"
-    expect chain_of(office, "D", limit: 1) == items
-    expect chain_of(office, "B") == items[3..]
+    expect office.chain_of("D", limit: 1) == items
+    expect office.chain_of("B") == items[3..]
 
     kill()
     start([])
-    expect chain_of(office, "D") == items
-    expect shares(office.notary.get("/operations/{division.text_at("id")}"), "results.1.owners")
-      == "{luis}=1/1"
+    expect office.chain_of("D") == items
+    expect shares(office.read_again(division), "results.1.owners") == "{luis}=1/1"
     expect office.notary.get("/parcels/X/title").status() == 404
   })
 }
@@ -56,9 +55,9 @@ test "a notary traces a joined parcel's owners back to the registration" {
 test "a transfer between two pages neither repeats nor skips an item" {
   with_office(office => {
     office.register(plot("P", "1", "0"))
-    for i in 0..11 { _ = deeds.transfer(office, "P", "{i}", "{i + 1}") }
+    for i in 0..11 { _ = office.transfer("P", "{i}", "{i + 1}") }
     first = office.notary.get("/parcels/P/title?limit=10")
-    expect deeds.transfer(office, "P", "11", "12").status() == 201
+    expect office.transfer("P", "11", "12").status() == 201
     second = office.notary.get("/parcels/P/title?from={first.text_at("next")}")
     expect outline(first) == List.filled_by(10, i => "transfer P {11 - i}=1/1")
     expect outline(second) == ["transfer P 1=1/1", "registration P 0=1/1"]
@@ -73,7 +72,7 @@ test "a chain has each item once, however many paths lead to it" {
       _ = office.merge(["L{i}", "R{i}"], plot("P{i + 1}", "2"))
     }
 
-    items = chain_of(office, "P40", limit: 50)
+    items = office.chain_of("P40", limit: 50)
     expect items.size == 121 and Set.of(items).size == 121
   })
 }

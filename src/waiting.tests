@@ -1,8 +1,8 @@
 // Takes generated corrections, before a division or a merger and while it waits, through the server
 // and through a plain model. Ids and names are few, so that they're often swapped or put back.
 import server/scenarios { kill, move_clock, start }
-import ./deeds { Plot, blame, owner, plot_of }
-import ./office { Office, definition, text, with_office }
+import ./deeds { Plot, owner, plot_of }
+import ./office { Office, blame, definition, text, with_office }
 
 type Person = Int where 0 <= it <= 3
 type Name = Int where 0 <= it <= 2
@@ -40,7 +40,7 @@ fn once_each(listings: [Listing]) -> List<Listing> {
   listings.group_by(one => one.person).map((_, theirs) => theirs[0])
 }
 
-fn correct(office: Office, edit owners: List<Listing>, fix: Fix) {
+fn apply(office: Office, edit owners: List<Listing>, fix: Fix) {
   if fix.is_clock_set_back {
     kill()
     move_clock(-1m)
@@ -51,8 +51,7 @@ fn correct(office: Office, edit owners: List<Listing>, fix: Fix) {
   was = owners[place]
   now = Listing { person: fix.person else was.person, name: fix.name else was.name }
   if now.person == owners[place ^ 1].person { return }
-  reply =
-    deeds.correct(office, parcel_at(place), "ce{was.person}", "c.e{now.person}", "Name {now.name}")
+  reply = office.correct(parcel_at(place), "ce{was.person}", "c.e{now.person}", "Name {now.name}")
   expect reply.status() == 201
   owners[place] = now
 }
@@ -108,7 +107,7 @@ test "a pending operation is blocked just while it would undo a correction" (
     for place in [0, 2] { office.register(old_parcel(place)) }
     _ = office.record("A", "address", "Av. Sol 100")
     var owners = copy registered[..if is_merger { 4 } else { 2 }]
-    for fix in earlier { correct(office, edit owners, fix) }
+    for fix in earlier { apply(office, edit owners, fix) }
 
     givers = Set.of(["seller"] + owners.map(one => "ce{one.person}")).keys().join(" ")
     (left, right) = (once_each(wanted[..2]), once_each(wanted[2..]))
@@ -122,9 +121,9 @@ test "a pending operation is blocked just while it would undo a correction" (
     answer = if is_merger { `{"values":{"D":null}}` } else { `{"values":{"B":null,"C":null}}` }
     var history: List<List<Listing>> = [owners]
     for fix in later {
-      correct(office, edit owners, fix)
+      apply(office, edit owners, fix)
       history.push(owners)
-      blocked = office.notary.get("/operations/{pending.text_at("id")}").json_at("blocked")
+      blocked = office.read_again(pending).json_at("blocked")
       if refusal_for(history, listed) is some(expected) {
         refused = office.answer(pending, [answer])
         expect blocked == refused.body and blame(refused) == expected
