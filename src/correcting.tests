@@ -1,3 +1,4 @@
+// Which listing a correction changes, with no server. title_routes.tests sends corrections to one.
 import ./rows
 
 fn label(text: Str) -> Label { Label.of(text) else panic("that isn't blank") }

@@ -6,6 +6,7 @@ import json { Json, RawJson }
 
 pub const ana = "40123456"
 pub const luis = "40654321"
+pub const mistyped = "40654312"  // Luis's id, with a slip
 pub const eva = "70000001"
 pub const ana_and_luis = "40123456=1/3 40654321=2/3"
 

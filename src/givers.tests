@@ -1,5 +1,5 @@
 import server/scenarios
-import ./deeds { ana, ana_and_luis, eva, luis, plot }
+import ./deeds { ana, ana_and_luis, eva, luis, mistyped, plot }
 import ./office { blame, refusal, with_office }
 
 with scenarios
@@ -7,9 +7,9 @@ with scenarios
 test "a mistyped id doesn't give an owner's land to a stranger" {
   with_office(office => {
     office.register(plot("A", "300", ana_and_luis))
-    mistyped = office.divide("A", [plot("B", "100", ana), plot("C", "200", "40654312")])
-    expect blame(mistyped) == "409 owner_loses_land {luis}"
-    expect mistyped.text_at("message").contains("200.00 m² before, but 0.00 m² after")
+    refused = office.divide("A", [plot("B", "100", ana), plot("C", "200", mistyped)])
+    expect blame(refused) == "409 owner_loses_land {luis}"
+    expect refused.text_at("message").contains("200.00 m² before, but 0.00 m² after")
     expect office.notary.get("/operations").int_at("items.size") == 0
   })
 }

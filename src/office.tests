@@ -2,7 +2,7 @@
 // sends each request, and deeds.tests writes the bodies that list owners.
 import json
 import server/scenarios { Reply, TestClient, anonymous, as_user }
-import ./deeds { Plot }
+import ./deeds { Plot, ana, mistyped }
 import ./main
 
 pub fn with_server(scene: fn()) {
@@ -50,6 +50,16 @@ pub fn with_office(scene: fn(Office)) {
       registrar: hire(admin, "rosa", "registrar"),
       notary: hire(admin, "nico", "notary"),
     })
+  })
+}
+
+// It has the usual fields, and a parcel A of 300 m² on which Luis's id and name both have a slip.
+pub fn with_mistyped_owner(scene: fn(Office)) {
+  with_office(office => {
+    office.define_usual_fields()
+    owners = [deeds.owner(ana, "1/3", "Ana Quispe"), deeds.owner(mistyped, "4/6", "Luis Mamami")]
+    office.register(deeds.plot_of("A", "300", owners))
+    scene(office)
   })
 }
 

@@ -1,112 +1,14 @@
-// Corrections of an owner's id or name, through the server.
-import json
+// What corrections do to a pending operation, and the order of the reasons that block it.
+// questions.tests and plan.tests block one by its entries, and outdated.tests generates
+// corrections.
 import tasks
 import server/scenarios { Reply, kill, start }
-import ./deeds { ana, correction, eva, luis, owner, plot, plot_of }
-import ./office { Office, blame, column, definition, refusal, shares, text, with_office }
+import ./deeds { ana, eva, luis, mistyped, owner, plot, plot_of }
+import ./office {
+  Office, blame, column, definition, refusal, text, with_mistyped_owner, with_office,
+}
 
 with scenarios
-
-const mistyped = "40654312"
-const first_owners = `[{"id":"40123456","name":"Ana Quispe","share":"1/3"},{"id":"40654312","name":"Luis Mamami","share":"4/6"}]`
-
-// Luis's id and his name both have a slip.
-fn with_parcel_a(scene: fn(Office)) {
-  with_office(office => {
-    office.define_usual_fields()
-    owners = [owner(ana, "1/3", "Ana Quispe"), owner(mistyped, "4/6", "Luis Mamami")]
-    office.register(plot_of("A", "300", owners))
-    scene(office)
-  })
-}
-
-test "a name is corrected, and the share, the mortgage and the registration stay" {
-  with_parcel_a(office => {
-    _ = office.record("A", "mortgage", "Agrobanco")
-    (before, registration) = (office.notary.get("/parcels/A"), office.chain_of("A"))
-    item = office.correct("A", "40.654.312", new_name: "Luis Mamani")
-    expect item.status() == 201
-    expect json.decode<Map<Text, json.RawJson>>(item.body).keys().join(" ")
-      == "kind parcel act owners was now"
-    expect item.text_at("kind") == "correction" and item.text_at("parcel") == "A"
-    expect item.text_at("act.by") == "rosa" and item.text_at("act.document") == "Deed of correction"
-    expect item.json_at("was") == `{"id":"40654312","name":"Luis Mamami"}`
-    expect item.json_at("now") == `{"id":"40654312","name":"Luis Mamani"}`
-    expect item.json_at("owners") == first_owners.replace("Mamami", "Mamani")
-
-    expect office.notary.get("/parcels/A").body == before.body.replace("Mamami", "Mamani")
-    expect office.chain_of("A") == [item.body, registration[0]]
-    expect registration[0].contains(first_owners)
-  })
-}
-
-test "searches and transfers go by a corrected id, and other parcels keep the old one" {
-  with_parcel_a(office => {
-    office.register(plot("E", "1", mistyped))
-    item = office.correct("A", mistyped, new_id: luis)
-    expect item.status() == 201
-    expect item.json_at("now") == `{"id":"40654321","name":"Luis Mamami"}`
-    expect office.holdings_of("40.654.321") == "A=4/6" and office.holdings_of(mistyped) == "E=1/1"
-    expect blame(office.transfer("A", "{mistyped}=1/6", "{eva}=1/6"))
-      == "409 not_an_owner {mistyped}"
-    expect office.transfer("A", "{luis}=1/6", "{eva}=1/6").status() == 201
-  })
-}
-
-test "a correction that's refused changes nothing" {
-  with_parcel_a(office => {
-    (before, chain) = (office.notary.get("/parcels/A").body, office.chain_of("A"))
-    expect blame(office.correct("A", "99", luis)) == "409 not_an_owner 99"
-    expect refusal(office.correct("A", mistyped)) == "400 bad_request"
-    expect blame(office.correct("A", mistyped, "40/654")) == "400 bad_request new_id"
-    expect blame(office.correct("A", mistyped, luis, " ")) == "400 bad_request new_name"
-    expect blame(office.correct("A", mistyped, "40.123.456")) == "409 repeated_owner 40.123.456"
-    expect office.correct("X", mistyped, luis).status() == 404
-
-    (path, good) = ("/parcels/A/corrections", correction(mistyped, luis))
-    expect blame(office.registrar.post(path, good.replace("Deed of correction", "—")))
-      == "400 bad_request document"
-    expect office.registrar.post(path, good.replace("\"{luis}\"", "null")).status() == 400
-    for member in [office.notary, office.admin] { expect member.post(path, good).status() == 403 }
-
-    expect office.notary.get("/parcels/A").body == before and office.chain_of("A") == chain
-  })
-}
-
-test "a correction is recorded even if nothing differs" {
-  with_parcel_a(office => {
-    item = office.correct("A", ana, ana, "Ana Quispe")
-    expect item.json_at("was") == item.json_at("now") and item.json_at("owners") == first_owners
-    expect office.chain_of("A")[0] == item.body
-  })
-}
-
-test "a correction takes its turn in the chain of each descendant" {
-  with_parcel_a(office => {
-    sale = office.transfer("A", "{ana}=1/6", "{eva}=1/6")
-    earlier = office.chain_of("A")
-    item = office.correct("A", mistyped, luis, "Luis Mamani")
-    halves = plot("B", "100", "{ana}=1/2 {eva}=1/2")
-    expect blame(office.divide("A", [halves, plot("C", "200", mistyped)]))
-      == "409 owner_loses_land {luis}"
-    expect office.divide("A", [halves, plot("C", "200", luis)]).status() == 201
-
-    title = office.notary.get("/parcels/C/title")
-    expect column(title, "items", "kind") == ["division", "correction", "transfer", "registration"]
-    expect shares(title, "items.1.owners") == "{ana}=1/6 {luis}=4/6 {eva}=1/6"
-    expect shares(title, "items.2.owners") == "{ana}=1/6 {mistyped}=4/6 {eva}=1/6"
-    expect title.json_at("items.3.owners") == first_owners
-
-    items = office.chain_of("C")
-    expect items[1] == item.body and items[2] == sale.body and items[2..] == earlier
-    expect office.chain_of("B")[1..] == items[1..] and office.chain_of("C", limit: 1) == items
-
-    kill()
-    start([])
-    expect office.chain_of("C") == items
-    expect blame(office.correct("A", luis, new_name: "Luis")) == "409 retired A"
-  })
-}
 
 const well_to_b: List<Str> = [`{"piece":"B"}`]
 
@@ -125,7 +27,7 @@ fn pending_division(
 }
 
 test "a held parcel is corrected, and its operation stays as it was" {
-  with_parcel_a(office => {
+  with_mistyped_owner(office => {
     pending = pending_division(office, mistyped)
     respelled: Str? = each(none, some("40.654.312"))
     expect office.correct("A", mistyped, respelled, "Luis Mamani").status() == 201
@@ -140,7 +42,7 @@ test "a held parcel is corrected, and its operation stays as it was" {
 }
 
 test "a pending division doesn't give a corrected owner's land to the mistyped id" {
-  with_parcel_a(office => {
+  with_mistyped_owner(office => {
     pending = pending_division(office, mistyped, givers: each("", mistyped))
     expect office.correct("A", mistyped, luis).status() == 201
     expect office.correct("A", ana, new_name: "Ana Quispe Rojas").status() == 201
@@ -163,7 +65,7 @@ test "a pending division doesn't give a corrected owner's land to the mistyped i
 }
 
 test "a pending division that already has the right id isn't blocked by its correction" {
-  with_parcel_a(office => {
+  with_mistyped_owner(office => {
     pending = pending_division(office, luis, givers: mistyped)
     expect office.correct("A", mistyped, luis).status() == 201
     expect office.read_again(pending).body == pending.body
@@ -173,7 +75,7 @@ test "a pending division that already has the right id isn't blocked by its corr
 }
 
 test "a pending merger is blocked by a correction on any of its parcels" {
-  with_parcel_a(office => {
+  with_mistyped_owner(office => {
     office.define("address", definition(text, "ask", "ask"))
     office.register(plot("E", "100", mistyped))
     _ = office.record("A", "address", "Av. Sol 100")
@@ -218,7 +120,7 @@ test "a pending division doesn't put Luis's piece under Ana's id once they're sw
 }
 
 test "a pending division doesn't bring back a misspelled name" {
-  with_parcel_a(office => {
+  with_mistyped_owner(office => {
     pending = pending_division(office, "40.654.312", name: "Luis Mamami")
     _ = office.correct("A", mistyped, new_name: "Luis Mamani")
     expect blocked_by(office, pending) == "409 owner_corrected 40.654.312"
@@ -234,7 +136,7 @@ test "a pending division doesn't bring back a misspelled name" {
 }
 
 test "a name isn't brought back under a corrected id, or from between two corrections" {
-  with_parcel_a(office => {
+  with_mistyped_owner(office => {
     name = each("Luis Mamami", "Luis Mamani")
     pending = pending_division(office, luis, givers: mistyped, name)
     _ = office.correct("A", mistyped, luis, "Luis Mamani")
@@ -259,7 +161,7 @@ test "a spare id that was used for a swap doesn't block a sale to its real holde
 }
 
 test "entries that block a merger come before a corrected name" {
-  with_parcel_a(office => {
+  with_mistyped_owner(office => {
     office.define("address", definition(text, "ask", "ask"))
     office.register(plot("E", "100"))
     _ = office.record("A", "address", "Av. Sol 100")
@@ -277,7 +179,7 @@ test "entries that block a merger come before a corrected name" {
 
 // `simulate` runs each of these many times. With `only: []`, just the order of the tasks changes.
 test "when a correction races with an answer, only one of them is saved" {
-  with_parcel_a(office => {
+  with_mistyped_owner(office => {
     pending = pending_division(office, mistyped)
     statuses = simulate(only: [], () => tasks.map_index(2, i => match i {
       0 => office.correct("A", mistyped, luis).status()
@@ -291,7 +193,7 @@ test "when a correction races with an answer, only one of them is saved" {
 }
 
 test "when a corrected name races with an answer, it's never undone" {
-  with_parcel_a(office => {
+  with_mistyped_owner(office => {
     pending = pending_division(office, mistyped, name: "Luis Mamami")
     statuses = simulate(only: [], () => tasks.map_index(2, i => match i {
       0 => office.correct("A", mistyped, new_name: "Luis Mamani").status()
@@ -299,37 +201,6 @@ test "when a corrected name races with an answer, it's never undone" {
     }))
 
     expect statuses == [201, 409] or statuses == [409, 200]
-  })
-}
-
-test "when two owners are given one id at once, only one gets it, and a sale isn't lost" {
-  with_parcel_a(office => {
-    office.register(plot("E", "1", "1=1/4 2=1/4 3=1/2"))
-    statuses = simulate(only: [], () => tasks.map_index(3, i => match i {
-      2 => office.transfer("E", "3=1/2", "4=1/2").status()
-      else => office.correct("E", "{i + 1}", "9").status()
-    }))
-
-    expect statuses == [201, 409, 201] or statuses == [409, 201, 201]
-    expect office.owners_of("E")
-      == if statuses[0] == 201 { "9=1/4 2=1/4 4=1/2" } else { "1=1/4 9=1/4 4=1/2" }
-    expect office.chain_of("E").size == 3
-  })
-}
-
-// This tries a crash, a power loss, a full disk and a failed sync at each write in turn.
-test "whatever fails, a correction is saved whole or not at all, and a retry doesn't repeat it" {
-  with_parcel_a(office => {
-    registrar = office.registrar.with_header("idempotency-key", "k")
-    body = correction(mistyped, luis)
-    reply = simulate(() => registrar.post("/parcels/A/corrections", body))
-
-    is_saved = office.holdings_of(luis) != ""
-    if reply.end is :status(201) { expect is_saved }
-    expect office.chain_of("A").size == if is_saved { 2 } else { 1 }
-
-    expect registrar.post("/parcels/A/corrections", body).status() == 201
-    expect office.owners_of("A") == "{ana}=1/3 {luis}=4/6" and office.chain_of("A").size == 2
   })
 }
 
