@@ -1,7 +1,8 @@
 // What the scripts here share. Each runs in an empty folder, with the built server's path in
 // PROGRAM and its address in URL.
 import exec
-import json { Json }
+import io
+import json { Json, RawJson }
 import settings
 import web
 
@@ -32,6 +33,25 @@ pub data Merger is Json {
   document: Text,
 }
 
+// These have just the members of a reply that some script reads.
+pub data Act is Json { document: Text }
+pub data Entry is Json { id: Text, field: Text, value: Text }
+pub data Parcel is Json { owners: List<Owner>, created: Act, held_by: Text?, entries: List<Entry> }
+pub data Question is Json { id: Text }
+
+pub data Operation is Json {
+  id: Text,
+  status: Text,
+  givers: RawJson,
+  questions: List<Question>,
+  blocked: RawJson,
+}
+
+pub type Answer = piece(Text) | values(Map<Text, Text?>)
+pub Answer is Json
+
+data Answered is Json { answers: Map<Text, Answer> }
+
 const password = "a long password"
 
 pub fn check(holds: Bool, what: Literal) {
@@ -53,6 +73,22 @@ pub fn start() -> exec.Child {
   :started(server) = exec.start(program, options) else panic("the server didn't start")
   if Exec.stream(server, :output)?.next() is none { panic("the server didn't start") }
   server
+}
+
+// Starts the server on data that an earlier release saved.
+pub fn start_on(journal: [u8]) -> exec.Child {
+  io.make_folders("data")
+  io.save("data/state.0", journal)
+  start()
+}
+
+pub fn kill_and_restart(take server: exec.Child) -> exec.Child {
+  _ = exec.stop(server, :kill, 0s)
+  start()
+}
+
+pub fn stop(take server: exec.Child) {
+  check(exec.stop(server, :term, 10s) is :exited(0), "the server didn't stop cleanly")
 }
 
 pub fn log_in(name: Str) -> web.Client {
@@ -79,4 +115,37 @@ pub fn outcome(api: web.Client, method: Literal, path: Url, body: Str? = none) -
   if response.ok() { return "{response.status}" }
   Refusal { error, field } = json.decode<Refusal>(response.body)
   "{response.status} {error} {field}".trim()
+}
+
+pub fn read_parcel(api: web.Client, number: Str) -> Parcel {
+  api.get_json<Parcel>("/parcels/{number}")
+}
+
+pub fn read_operation(api: web.Client, id: Str) -> Operation {
+  api.get_json<Operation>("/operations/{id}")
+}
+
+pub fn pending_on(api: web.Client, number: Str) -> Operation {
+  read_operation(api, read_parcel(api, number).held_by else panic("the parcel isn't held"))
+}
+
+// The path and the body that give one answer to all of an operation's questions.
+fn answering(pending: Operation, answer: Answer) -> (Url, Text) {
+  answers = Map.of(pending.questions, question => (question.id, answer))
+  ("/operations/{pending.id}/answers", json.encode(Answered { answers }))
+}
+
+// Returns the `outcome`.
+pub fn try_answer(api: web.Client, pending: Operation, answer: Answer) -> Text {
+  (path, body) = answering(pending, answer)
+  outcome(api, "POST", path, body)
+}
+
+pub fn complete(api: web.Client, pending: Operation, answer: Answer) -> Operation {
+  check(pending.status == "pending", "nothing was asked")
+  check(read_operation(api, pending.id).blocked.text() == "null", "the operation is blocked")
+  (path, body) = answering(pending, answer)
+  done = api.post_json<Operation>(path, body)
+  check(done.status == "completed", "the operation wasn't completed")
+  done
 }

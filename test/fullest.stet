@@ -1,21 +1,15 @@
 // An operation, a transfer or a correction that's within the limits in NOTES.md can be completed,
 // even if it's at all of them at once. So the server's own limits, on a change's size, memory and
 // time, never get in its way.
-import exec
 import json { Json }
 import tasks
 import web
 import ./client {
-  Correction, Division, Giver, Merger, NewEntry, NewParcel, Owner, Registration, Transfer, check,
-  add_registrar, define, log_in, start,
+  Answer, Correction, Division, Giver, Merger, NewEntry, NewParcel, Operation, Owner, Registration,
+  Transfer, add_registrar, check, complete, define, kill_and_restart, log_in, read_operation,
+  read_parcel, start, stop,
 }
 
-data Question is Json { id: Text }
-data Operation is Json { id: Text, status: Text, questions: List<Question>, blocked: json.RawJson }
-data Entry is Json { id: Text }
-data Parcel is Json { entries: List<Entry> }
-data Answer is Json { values: Map<Text, Text?> }
-data Answered is Json { answers: Map<Text, Answer> }
 data Item is Json { kind: Text }
 data Chain is Json { items: List<Item>, next: Text? }
 
@@ -56,18 +50,11 @@ fn correct(api: web.Client, parcel: Str, owner: Str, new_id: Text, initial: Str 
 }
 
 fn is_blocked(api: web.Client, pending: Operation, code: Str) -> Bool {
-  api.get_json<Operation>("/operations/{pending.id}").blocked.text().contains(code)
+  read_operation(api, pending.id).blocked.text().contains(code)
 }
 
-// Answers every question with `value` for each new parcel.
-fn complete(api: web.Client, pending: Operation, results: [NewParcel], value: Text?) {
-  if pending.status != "pending" { panic("nothing was asked") }
-  shown = api.get_json<Operation>("/operations/{pending.id}")
-  if shown.blocked.text() != "null" { panic("the operation is blocked") }
-  answer = Answer { values: Map.of(results, new => (new.number, value)) }
-  answers = Answered { answers: Map.of(pending.questions, question => (question.id, answer)) }
-  done = api.post_json<Operation>("/operations/{pending.id}/answers", json.encode(answers))
-  if done.status != "completed" { panic("the operation wasn't completed") }
+fn on_each(results: [NewParcel], value: Text?) -> Answer {
+  :values(Map.of(results, new => (new.number, value)))
 }
 
 // It writes 10,000 entries, and its pieces' owners fill a request.
@@ -91,7 +78,7 @@ fn divide(api: web.Client) {
   }
 
   pending = api.post_json<Operation>("/divisions", json.encode(division))
-  complete(api, pending, pieces, longest_text(1))
+  _ = complete(api, pending, on_each(pieces, longest_text(1)))
 }
 
 // It reads 10,000 entries, leaves 1,000, and rewrites each parcel that it retires, owners and all.
@@ -118,7 +105,7 @@ fn merge(api: web.Client) {
 
   // And each corrected parcel's owners have to be compared with those that it had.
   for parcel in parcels { correct(api, parcel, owner, owner, initial: "n") }
-  complete(api, pending, [into], none)
+  _ = complete(api, pending, on_each([into], none))
 }
 
 // Each pair of them has 1/250 between them, over a denominator of its own that's near the largest.
@@ -171,13 +158,11 @@ fn main() {
   correct(api, number("N", 0), finest_owners(sale_count)[owner_count - 1].id, "9".repeat(200))
 
   // What was saved can be read back.
-  _ = exec.stop(server, :kill, 0s)
-  server = start()
-  if api.get_json<Parcel>("/parcels/{number("N", 0)}").entries.size != 1_000 {
-    panic("the joined parcel has the wrong entries")
-  }
+  server = kill_and_restart(server)
+  joined = read_parcel(api, number("N", 0))
+  check(joined.entries.size == 1_000, "the joined parcel has the wrong entries")
 
   item_count = parcel_count + 1 + sale_count + correction_count
   check(count_title_items(api) == item_count, "the chain has the wrong items")
-  if exec.stop(server, :term, 10s) is not :exited(0) { panic("the server didn't stop cleanly") }
+  stop(server)
 }

@@ -1,15 +1,12 @@
 // Takes the largest division, merger and release through the built server, and then kills it.
-import exec
 import json { Json }
 import web
 import ./client {
-  Division, Merger, NewEntry, NewParcel, Owner, Registration, add_registrar, define, log_in, start,
+  Division, Entry, Merger, NewEntry, NewParcel, Operation, Owner, Registration, add_registrar,
+  check, define, kill_and_restart, log_in, outcome, read_parcel, start, stop,
 }
 
-data Entry is Json { id: Text, field: Text, value: Text }
 data Entries is Json { items: List<Entry> }
-data Parcel is Json { entries: List<Entry> }
-data Operation is Json { status: Text }
 data Released is Json { parcels: List<Text> }
 
 const document = "Deed"
@@ -64,7 +61,7 @@ fn main() {
     document,
   }))
 
-  if division.status != "completed" { panic("the division wasn't completed") }
+  check(division.status == "completed", "the division wasn't completed")
 
   into = NewParcel { number: "M", area, owners: owners(500) }
   _ = api.post_json<Operation>("/mergers", json.encode(Merger {
@@ -88,25 +85,19 @@ fn main() {
     document,
   }
 
-  refused = api.send("/divisions", web.Request { method: "POST", body: :json(json.encode(again)) })
-  if refused is not :response(web.Response { status: 409, .. }) {
-    panic("a division of over 10,000 entries wasn't refused")
-  }
+  refused = outcome(api, "POST", "/divisions", json.encode(again))
+  check(refused == "409 too_many_entries", "a division of over 10,000 entries wasn't refused")
 
-  _ = exec.stop(server, :kill, 0s)
-  server = start()
-  merged = api.get_json<Parcel>("/parcels/M").entries
-  if merged.size != mortgage_count + 2 { panic("the merged parcel has the wrong entries") }
+  server = kill_and_restart(server)
+  merged = read_parcel(api, "M").entries
+  check(merged.size == mortgage_count + 2, "the merged parcel has the wrong entries")
   sum = merged.first_where(entry => entry.field == "value") else panic("the value is lost")
-  if sum.value != largest_value { panic("the value has changed") }
-  if api.get_json<Entries>("/entries/{sum.id}/origins").items != [value] {
-    panic("the value's origin is lost")
-  }
+  check(sum.value == largest_value, "the value has changed")
+  origins = api.get_json<Entries>("/entries/{sum.id}/origins").items
+  check(origins == [value], "the value's origin is lost")
 
   release = `{"scope":"everywhere","document":"Release"}`
-  if api.post_json<Released>("/entries/{mortgages[0].id}/release", release).parcels != ["M"] {
-    panic("the mortgage wasn't released")
-  }
-
-  if exec.stop(server, :term, 10s) is not :exited(0) { panic("the server didn't stop cleanly") }
+  freed = api.post_json<Released>("/entries/{mortgages[0].id}/release", release).parcels
+  check(freed == ["M"], "the mortgage wasn't released")
+  stop(server)
 }

@@ -3,11 +3,12 @@
 // X is owned in halves by "40123456" and "40.123.456", Y by "40/123", and W, of 4 m², by "7" 1/4,
 // "8" 1/2 and "7." 1/4. Luis's K was divided into K1 and Eva's K2, which were joined into his Z.
 // Z has a well, and a pending division that gives it all to Eva.
-import exec
-import io
 import json { Json, RawJson }
 import web
-import ./client { Division, Giver, NewParcel, Owner, Transfer, check, log_in, outcome, start }
+import ./client {
+  Division, Giver, NewParcel, Owner, Transfer, check, complete, log_in, outcome, pending_on,
+  start_on, stop,
+}
 
 const journal: [u8] = embed "old_owners/state.0"
 const eva = "70000001"
@@ -16,11 +17,6 @@ data Item is Json { kind: Text, parcel: Text, owners: List<Owner>, givers: RawJs
 data Chain is Json { items: List<Item> }
 data Holding is Json { number: Text, share: Text }
 data Holdings is Json { items: List<Holding> }
-data Parcel is Json { held_by: Text? }
-data Question is Json { id: Text }
-data Operation is Json { questions: List<Question>, givers: RawJson, blocked: RawJson }
-data Answer is Json { piece: Text }
-data Answered is Json { answers: Map<Text, Answer> }
 
 fn chain(api: web.Client, number: Str) -> List<Text> {
   api.get_json<Chain>("/parcels/{number}/title").items.map(item => {
@@ -58,29 +54,23 @@ fn sell(api: web.Client) {
   check(is_refused(api, "40/123"), "Y hasn't been given away")
 }
 
-// Returns the status of a division of W between its two owners.
-fn partition(api: web.Client, sevens_area: Int) -> u16 {
+// Returns the outcome of a division of W between its two owners.
+fn partition(api: web.Client, sevens_area: Int) -> Text {
   pieces = [("7", sevens_area), ("8", 4 - sevens_area)].map(((id, area)) => {
     NewParcel { number: "W{id}", area, owners: [Owner { id, name: "Owner", share: "1" }] }
   })
 
-  body = json.encode(Division { parcel: "W", pieces, document: "Deed" })
-  sent = api.send("/divisions", web.Request { method: "POST", body: :json(body) })
-  :response(response) = sent else panic("the server didn't respond")
-  response.status
+  outcome(api, "POST", "/divisions", json.encode(Division {
+    parcel: "W",
+    pieces,
+    document: "Deed",
+  }))
 }
 
-fn complete(api: web.Client) {
-  id = api.get_json<Parcel>("/parcels/Z").held_by else panic("Z isn't held")
-  pending = api.get_json<Operation>("/operations/{id}")
+fn complete_without_givers(api: web.Client) {
+  pending = pending_on(api, "Z")
   check(pending.givers.text() == "null", "the division has givers")
-  check(pending.blocked.text() == "null", "the division is blocked")
-
-  answers = Answered {
-    answers: Map.of(pending.questions, asked => (asked.id, Answer { piece: "Z1" })),
-  }
-
-  done = api.post_json<Operation>("/operations/{id}/answers", json.encode(answers))
+  done = complete(api, pending, :piece("Z1"))
   check(done.givers.text() == "null", "the division has gained givers")
   check(
     chain(api, "Z1") == [
@@ -95,13 +85,12 @@ fn complete(api: web.Client) {
 }
 
 fn main() {
-  io.make_folders("data")
-  io.save("data/state.0", journal)
-  var server = start()
+  server = start_on(journal)
   api = log_in("rosa")
   sell(api)
-  check(partition(api, 1) == 409 and partition(api, 2) == 201, "W's two listings aren't added up")
-  complete(api)
+  check(partition(api, 1) == "409 owner_loses_land 7", "W's two listings aren't added up")
+  check(partition(api, 2) == "201", "W isn't divided fairly")
+  complete_without_givers(api)
   check(holdings(api, eva) == ["X=3/4", "Y=1/1", "Z1=1/1", "Z2=1/1"], "Eva has the wrong parcels")
-  check(exec.stop(server, :term, 10s) is :exited(0), "the server didn't stop cleanly")
+  stop(server)
 }

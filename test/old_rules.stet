@@ -6,42 +6,22 @@
 //
 // There are two must-match fields. The choice `district` is dropped on a split, and is Junín on
 // Ana's J, of 300 m². The text `zone` goes to one piece, and has no entries.
-import exec
-import io
-import json { Json }
+import json
 import web
 import ./client {
-  Correction, Division, Giver, NewParcel, Owner, Transfer, check, log_in, outcome, start,
+  Correction, Division, Giver, NewParcel, Owner, Transfer, check, complete, log_in, outcome,
+  pending_on, read_parcel, start_on, stop, try_answer,
 }
 
 const journal: [u8] = embed "old_rules/state.0"
 const ana = "40123456"
-
-data Parcel is Json { held_by: Text?, entries: List<json.RawJson> }
-data Question is Json { id: Text }
-data Operation is Json { id: Text, questions: List<Question>, blocked: json.RawJson }
-data Answer is Json { piece: Text }
-data Answered is Json { answers: Map<Text, Answer> }
-
-fn pending_on(api: web.Client, number: Str) -> Operation {
-  id = api.get_json<Parcel>("/parcels/{number}").held_by else panic("the parcel isn't held")
-  api.get_json<Operation>("/operations/{id}")
-}
-
-// Gives the well to the first piece.
-fn answer(api: web.Client, number: Str) -> Text {
-  pending = pending_on(api, number)
-  answers = Map.of(pending.questions, asked => (asked.id, Answer { piece: "{number}1" }))
-  outcome(api, "POST", "/operations/{pending.id}/answers", json.encode(Answered { answers }))
-}
 
 fn complete_despite_punctuation(api: web.Client) {
   to = Owner { id: "70000001", name: "Eva", share: "1/2" }
   from = Giver { id: ana, share: "1/2" }
   sale = json.encode(Transfer { from: [from], to: [to], document: "Deed" })
   check(outcome(api, "POST", "/parcels/V/transfers", sale) == "409 held V", "V isn't held")
-  check(pending_on(api, "V").blocked.text() == "null", "V's division is blocked")
-  check(answer(api, "V") == "200", "V's division isn't completed")
+  _ = complete(api, pending_on(api, "V"), :piece("V1"))
   check(outcome(api, "POST", "/parcels/V/transfers", sale) == "409 retired V", "V isn't retired")
 }
 
@@ -60,12 +40,13 @@ fn search_past_retired_parcel(api: web.Client) {
 }
 
 fn go_by_recorded_times(api: web.Client) {
-  check(answer(api, "P") == "200", "an earlier correction blocks P's division")
-  check(answer(api, "Q") == "409 owner_corrected 40654312", "Q's correction is undone")
+  _ = complete(api, pending_on(api, "P"), :piece("P1"))
+  refusal = try_answer(api, pending_on(api, "Q"), :piece("Q1"))
+  check(refusal == "409 owner_corrected 40654312", "Q's correction is undone")
 
   back = Correction { owner: "40654312", new_id: none, new_name: "Luis Mamami", document: "Deed" }
   _ = api.post("/parcels/Q/corrections", :json(json.encode(back)))
-  check(answer(api, "Q") == "200", "Q's division is still blocked")
+  _ = complete(api, pending_on(api, "Q"), :piece("Q1"))
 }
 
 fn redefine(admin: web.Client, key: Str, kind: Str, on_split: Str) -> Text {
@@ -91,18 +72,16 @@ fn keep_saved_fields(admin: web.Client, api: web.Client) {
   division = json.encode(Division { parcel: "J", pieces, document: "Deed" })
   check(outcome(api, "POST", "/divisions", division) == "201", "J isn't divided")
   for piece in pieces {
-    check(api.get_json<Parcel>("/parcels/{piece.number}").entries.is_empty(), "it isn't dropped")
+    check(read_parcel(api, piece.number).entries.is_empty(), "it isn't dropped")
   }
 }
 
 fn main() {
-  io.make_folders("data")
-  io.save("data/state.0", journal)
-  var server = start()
+  server = start_on(journal)
   api = log_in("rosa")
   complete_despite_punctuation(api)
   search_past_retired_parcel(api)
   go_by_recorded_times(api)
   keep_saved_fields(log_in("admin"), api)
-  check(exec.stop(server, :term, 10s) is :exited(0), "the server didn't stop cleanly")
+  stop(server)
 }

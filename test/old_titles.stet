@@ -3,13 +3,11 @@
 // V and W are each owned by "-" (Juan Rojas) 1/4, "..." (María Soto) 1/4 and Ana 1/2. X is owned in
 // halves by "40123456" and "40.123.456". Z is "40654312"'s, and has a well and a pending division
 // from before there were givers, into two pieces of his. Ana's T has been transferred twice.
-import exec
-import io
 import json { Json, RawJson }
 import web
 import ./client {
   Correction, Division, Giver, Merger, NewEntry, NewParcel, Owner, Registration, Transfer, check,
-  log_in, outcome, start,
+  kill_and_restart, log_in, outcome, pending_on, read_parcel, start_on, stop, try_answer,
 }
 
 const journal: [u8] = embed "old_titles/state.0"
@@ -24,11 +22,6 @@ const items_of_t: List<Text> = [
 ]
 
 data Chain is Json { items: List<RawJson> }
-data Parcel is Json { owners: List<Owner>, held_by: Text? }
-data Question is Json { id: Text }
-data Operation is Json { questions: List<Question>, blocked: RawJson }
-data Answer is Json { piece: Text }
-data Answered is Json { answers: Map<Text, Answer> }
 
 fn chain(api: web.Client, number: Str) -> List<Text> {
   api.get_json<Chain>("/parcels/{number}/title").items.map(item => Text(item.text()))
@@ -41,17 +34,20 @@ fn ana_gives_eva(api: web.Client, number: Str, share: Str) {
 }
 
 fn owners(api: web.Client, number: Str) -> Text {
-  listed = api.get_json<Parcel>("/parcels/{number}").owners
+  listed = read_parcel(api, number).owners
   listed.map(owner => "{owner.id} {owner.name} {owner.share}").join(", ")
 }
 
-// Returns the status.
-fn correct(api: web.Client, number: Str, owner: Str, new_id: Text?, new_name: Text? = none) -> u16 {
+// Returns the outcome.
+fn correct(
+  api: web.Client,
+  number: Str,
+  owner: Str,
+  new_id: Text?,
+  new_name: Text? = none,
+) -> Text {
   body = json.encode(Correction { owner, new_id, new_name, document: "Deed" })
-  request = web.Request { method: "POST", body: :json(body) }
-  :response(response) =
-    api.send("/parcels/{number}/corrections", request) else panic("the server didn't respond")
-  response.status
+  outcome(api, "POST", "/parcels/{number}/corrections", body)
 }
 
 fn wholly_anas(number: Str, area: Int) -> NewParcel {
@@ -96,7 +92,7 @@ fn keep_marias_land(api: web.Client) {
 }
 
 fn tell_owners_apart(api: web.Client) {
-  check(correct(api, "W", "...", "22222222") == 201, "María isn't corrected")
+  check(correct(api, "W", "...", "22222222") == "201", "María isn't corrected")
   was = `"was":{"id":"...","name":"María Soto"}`
   check(chain(api, "W")[0].contains(was), "the correction isn't recorded as María's")
   others = "- Juan Rojas 1/4, 22222222 María Soto 1/4"
@@ -106,7 +102,7 @@ fn tell_owners_apart(api: web.Client) {
 
   // Another spelling finds the first of those listings that's left.
   for id in ["1", "2"] {
-    check(correct(api, "V", "--", id) == 201, "V isn't corrected")
+    check(correct(api, "V", "--", id) == "201", "V isn't corrected")
   }
 
   check(
@@ -116,14 +112,17 @@ fn tell_owners_apart(api: web.Client) {
 }
 
 fn correct_each_listing(api: web.Client) {
-  check(correct(api, "X", ana, "40.123.456") == 409, "X has one spelling twice")
-  check(correct(api, "X", "40.123.456", none, "Ana Rojas") == 201, "X isn't corrected")
+  check(
+    correct(api, "X", ana, "40.123.456") == "409 repeated_owner 40.123.456",
+    "X has one spelling twice",
+  )
+  check(correct(api, "X", "40.123.456", none, "Ana Rojas") == "201", "X isn't corrected")
   check(
     owners(api, "X") == "{ana} Ana Quispe 1/2, 40.123.456 Ana Rojas 1/2",
     "X's second listing isn't the one that's corrected",
   )
 
-  check(correct(api, "X", "40-123-456", none, "Ana Soto") == 201, "X isn't corrected again")
+  check(correct(api, "X", "40-123-456", none, "Ana Soto") == "201", "X isn't corrected again")
   check(
     owners(api, "X") == "{ana} Ana Soto 1/2, 40.123.456 Ana Rojas 1/2",
     "X's first listing isn't the one that's corrected",
@@ -135,34 +134,29 @@ fn correct_each_listing(api: web.Client) {
 
 // It has no givers, so no loss of land blocks it.
 fn keep_corrected_id(api: web.Client) {
-  check(correct(api, "Z", "40654312", "40654321") == 201, "Z isn't corrected")
-  id = api.get_json<Parcel>("/parcels/Z").held_by else panic("Z isn't held")
-  pending = api.get_json<Operation>("/operations/{id}")
+  check(correct(api, "Z", "40654312", "40654321") == "201", "Z isn't corrected")
+  pending = pending_on(api, "Z")
   check(pending.blocked.text().contains(`"owner_corrected"`), "the division isn't blocked")
 
-  answers = Map.of(pending.questions, asked => (asked.id, Answer { piece: "Z1" }))
-  answered = outcome(api, "POST", "/operations/{id}/answers", json.encode(Answered { answers }))
+  answered = try_answer(api, pending, :piece("Z1"))
   check(answered == "409 owner_corrected 40654312", "the answer isn't refused")
   found = api.get_json<RawJson>("/parcels?owner=40654321")
   check(found.text().contains(`"number":"Z"`), "Z isn't found under the corrected id")
-  check(outcome(api, "POST", "/operations/{id}/withdraw") == "200", "it isn't withdrawn")
+  check(outcome(api, "POST", "/operations/{pending.id}/withdraw") == "200", "it isn't withdrawn")
 }
 
 fn main() {
-  io.make_folders("data")
-  io.save("data/state.0", journal)
-  var server = start()
+  var server = start_on(journal)
   api = log_in("rosa")
   check(chain(api, "T") == items_of_t, "T's chain has changed")
   ana_gives_eva(api, "T", "1/4")
-  check(correct(api, "T", "40654312", "40654321") == 201, "T isn't corrected")
+  check(correct(api, "T", "40654312", "40654321") == "201", "T isn't corrected")
   keep_marias_land(api)
   tell_owners_apart(api)
   correct_each_listing(api)
   keep_corrected_id(api)
 
-  _ = exec.stop(server, :kill, 0s)
-  server = start()
+  server = kill_and_restart(server)
   check(chain(api, "T")[2..] == items_of_t, "T's earlier items have changed")
-  check(exec.stop(server, :term, 10s) is :exited(0), "the server didn't stop cleanly")
+  stop(server)
 }
