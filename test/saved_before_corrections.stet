@@ -10,7 +10,7 @@ import ./client {
   kill_and_restart, log_in, outcome, pending_on, read_parcel, start_on, stop, try_answer,
 }
 
-const journal: [u8] = embed "old_titles/state.0"
+const journal: [u8] = embed "saved_before_corrections/state.0"
 const ana = "40123456"
 const eva = "70000001"
 

@@ -1,4 +1,6 @@
-// Opens old_titles.stet's journal, as it was continued by a release that refused less.
+// Opens saved_before_corrections.stet's journal, as it was continued by a release that didn't yet
+// refuse unidentified owners, an operation that undoes a correction, or a field that loses its
+// match.
 //
 // V, which lists Juan as "-" and María as "...", has a well and a pending division into two pieces
 // of Ana's, with the giver "-". P and Q each have a well and a pending division into two pieces of
@@ -13,7 +15,7 @@ import ./client {
   pending_on, read_parcel, start_on, stop, try_answer,
 }
 
-const journal: [u8] = embed "old_rules/state.0"
+const journal: [u8] = embed "saved_before_owner_and_field_checks/state.0"
 const ana = "40123456"
 
 fn complete_despite_punctuation(api: web.Client) {

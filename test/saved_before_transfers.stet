@@ -10,7 +10,7 @@ import ./client {
   start_on, stop,
 }
 
-const journal: [u8] = embed "old_owners/state.0"
+const journal: [u8] = embed "saved_before_transfers/state.0"
 const eva = "70000001"
 
 data Item is Json { kind: Text, parcel: Text, owners: List<Owner>, givers: RawJson? }

@@ -11,7 +11,7 @@ import ./client {
   read_parcel, start_on, stop,
 }
 
-const journal: [u8] = embed "old_data/state.0"
+const journal: [u8] = embed "saved_before_id_checks/state.0"
 
 data Member is Json { id: Text, name: Text, role: Text }
 data Members is Json { items: List<Member> }

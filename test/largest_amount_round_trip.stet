@@ -1,4 +1,6 @@
-// Takes the largest division, merger and release through the built server, and then kills it.
+// Shares the largest amount out among 500 pieces, with as many mortgages as an operation allows,
+// and joins them again. After a kill, the amount and its origin are intact, and a mortgage is
+// released. A division with one mortgage more is refused.
 import json { Json }
 import web
 import ./client {
