@@ -1,7 +1,9 @@
 // Works out who owns a parcel after a transfer. It changes nothing.
 import error
 import ./fractions { Fraction, Slices }
-import ./land { Giver, Owner, Owners, Share, all_fit, fits, owner_key, slices_held, slices_in }
+import ./land { Giver, Owner, Owners, owner_key }
+import ./share_claims { all_fit, fits, slices_held, slices_in }
+import ./shares { Share }
 
 // Checks what can be told from the request alone.
 pub fn check_parties(from: [Giver], to: [Owner]) {
@@ -10,8 +12,8 @@ pub fn check_parties(from: [Giver], to: [Owner]) {
   land.check_listed_once(givers, "from")
   land.check_listed_once(givers + to.map(receiver => receiver.id), "to")
 
-  given = land.total(from.map(giver => giver.share))
-  if given.compare(land.total(to.map(receiver => receiver.share))) != 0 {
+  given = Share.total(from.map(giver => giver.share))
+  if given.compare(Share.total(to.map(receiver => receiver.share))) != 0 {
     unequal = error.bad_request(
       "the shares must add up to exactly those that are given",
       code: "shares_dont_add_up",

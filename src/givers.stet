@@ -2,8 +2,9 @@
 import error { Sentence }
 import ./fields { Label }
 import ./fractions { Fraction, Slices }
-import ./land { Area, NewParcel, Owner, SquareMeters, all_fit, owner_key }
+import ./land { Area, NewParcel, Owner, SquareMeters, owner_key }
 import ./records { Operation }
+import ./share_claims { all_fit, slices_in }
 import ./state { State }
 
 // All that one person owns of some parcels, in hundredths of a square meter. `id` is the first
@@ -167,7 +168,7 @@ spec fn fits_results(slices: Slices, results: [NewParcel]) -> Bool {
 
 spec fn land_on(slices: Slices, area: Area, owners: [Owner], key: Text) -> Int {
   owners.sum(owner => if owner.key() == key {
-    land.slices_in(slices, owner.share) * area.units
+    slices_in(slices, owner.share) * area.units
   } else {
     0
   })

@@ -1,10 +1,10 @@
 // What a registrar says about a parcel: its number, its area, and its owners' shares.
-import big { Nat }
 import error
 import json { Json }
 import unicode
 import ./fields { Label }
-import ./fractions { Fraction, Slices }
+import ./fractions { Fraction }
+import ./shares { Share, adds_up_to_one }
 
 // Lower case is ruled out so that one parcel can't be registered under two spellings.
 pub type ParcelNumber = Text
@@ -15,52 +15,6 @@ pub type SquareMeters = Decimal(2)
 
 // This has room for all of Peru, in the 15 digits that any JSON reader keeps.
 pub type Area = SquareMeters where 0.01 <= it <= 9_999_999_999_999.99
-
-// A fraction, since three heirs' shares can't be written as decimals.
-pub type Share { numerator: u64, denominator: u64 } where 1 <= numerator <= denominator
-
-pub Share is Equal
-
-pub Share is Shown {
-  fn text(self) -> Text { "{@numerator}/{@denominator}" }
-}
-
-pub Share is FromText {
-  misfit = "must be a fraction that is over 0 and at most 1, such as 1/3"
-
-  fn read(text: Str) -> Share? {
-    (top, bottom) = text.cut('/')
-    (numerator, denominator) = (try top.to_u64(), try (bottom else "1").to_u64())
-    if 1 <= numerator <= denominator { Share { numerator, denominator } } else { none }
-  }
-}
-
-pub fn Share.fraction(self) -> Fraction {
-  claim every slices: Slices {
-    if fits(slices, self) { slices.make(result, slices_in(slices, self)) }
-  }
-
-  Fraction(@numerator, @denominator)
-}
-
-// `part` is over 0 and at most 1. This returns none if it's too fine to be a Share.
-pub fn Share.in_lowest_terms(part: Fraction) -> Share? {
-  claim if result is some(share) {
-    every slices: Slices {
-      if slices.fit(part) and fits(slices, share) { slices_in(slices, share) == slices.of(part) }
-    }
-  }
-
-  lowest = part.in_lowest_terms()
-  Share { numerator: try lowest.numerator.to_u64(), denominator: try lowest.denominator.to_u64() }
-}
-
-pub fn total(shares: [Share]) -> Fraction {
-  var sum = Fraction.zero()
-  for share in shares { sum = sum.add(share.fraction()) }
-
-  sum
-}
 
 // `id` is the number of an identity document, such as a DNI or a RUC. One that was saved by an
 // earlier release may be any Label.
@@ -107,7 +61,7 @@ fn is_punctuation(id: Str) -> Bool {
 // One whom an earlier release listed twice holds the sum.
 pub fn share_of(owners: [Owner], key: Str) -> Fraction {
   shares = owners.filter_map(owner => if owner.key() == key { some(owner.share) } else { none })
-  if shares is [only] { only.fraction() } else { total(shares).in_lowest_terms() }
+  if shares is [only] { only.fraction() } else { Share.total(shares).in_lowest_terms() }
 }
 
 pub const max_owners = 500
@@ -121,56 +75,6 @@ pub data Giver is Json { id: Label, share: Share }
 pub type Givers = List<Giver> where 1 <= it.size <= max_owners
 
 pub data NewParcel is Json { number: ParcelNumber, area: Area, owners: Owners }
-
-// For claims, which count a parcel's shares in equal slices.
-pub spec fn fits(slices: Slices, share: Share) -> Bool {
-  slices.count > 0 and slices.count % share.denominator == 0
-}
-
-pub spec fn slices_in(slices: Slices, share: Share) -> Int {
-  slices.count / share.denominator * share.numerator
-}
-
-pub spec fn all_fit(slices: Slices, owners: [Owner]) -> Bool {
-  every owner in owners { fits(slices, owner.share) }
-}
-
-// All that one person holds, under any spelling of their id.
-pub spec fn slices_held(slices: Slices, owners: [Owner], key: Text) -> Int {
-  owners.sum(owner => if owner.key() == key { slices_in(slices, owner.share) } else { 0 })
-}
-
-spec fn suit(slices: Slices, shares: [Share]) -> Bool {
-  slices.count > 0 and every share in shares { slices.count % share.denominator == 0 }
-}
-
-spec fn owned(slices: Slices, shares: [Share]) -> Int {
-  shares.sum(share => slices.count / share.denominator * share.numerator)
-}
-
-pub fn adds_up_to_one(shares: [Share]) -> Bool {
-  // Cut so that each share is a whole number of slices, the shares take up just all of them.
-  claim every slices: Slices {
-    if suit(slices, shares) { result == (owned(slices, shares) == slices.count) }
-  }
-
-  var numerator = Nat.zero(), denominator = Nat.from_u64(1)
-  for at, share in shares {
-    invariant denominator.value() > 0
-    invariant every slices: Slices {
-      if suit(slices, shares) {
-        numerator.value() * slices.count == owned(slices, shares[..at]) * denominator.value()
-      }
-    }
-
-    (top, bottom) = (Nat.from_u64(share.numerator), Nat.from_u64(share.denominator))
-    numerator = numerator.mul(bottom).add(top.mul(denominator))
-    denominator = denominator.mul(bottom)
-  }
-
-  proof numerator.equals_by_value(denominator)
-  numerator == denominator
-}
 
 // `path` is where the owners are in the request.
 pub fn check_owners(owners: [Owner], path: Str) {

@@ -1,32 +1,5 @@
 import ./rows
 
-fn is_whole(shares: [Str]) -> Bool {
-  adds_up_to_one(shares.map(text => Share.read(text) else panic("a test's shares are fractions")))
-}
-
-expect is_whole(["1"])
-expect is_whole(["1/3", "1/3", "1/3"])
-expect is_whole(["1/2", "1/3", "2/12"])
-expect not is_whole(["3333/10000", "3333/10000", "3333/10000"])
-expect not is_whole(["1/2", "1/2", "1/18446744073709551615"])
-expect is_whole(["18446744073709551614/18446744073709551615", "1/18446744073709551615"])
-
-test "a share is a fraction that's over 0 and at most 1" {
-  expect Share.read(
-    each("", "0", "0/3", "4/3", "2", "1/0", "0/0", "-1/2", "1/", "/2", "0.5", "1/2/3")
-  ) is none
-}
-
-test "parts of one denominator are whole just when they add up to it" (
-  parts: List<u8>,
-  is_off: Bool,
-) {
-  sizes = parts.map(part => Int(part) + 1) + [1]
-  whole = sizes.sum() + if is_off { 1 } else { 0 }
-  shares = sizes.map(size => Share { numerator: u64(size), denominator: u64(whole) })
-  expect adds_up_to_one(shares) == not is_off
-}
-
 // An id is written from one of these, so two are one owner's just when they're from the same one.
 const people: List<Text> = ["az9", "az0", "0az9", "a", "z", "9", "0", "00"]
 const punctuation: List<Text> = ["", " ", ".", "-", " -.."]
@@ -67,7 +40,7 @@ fn refusal_of(ids: [Text]) -> Text {
   owners = ids.map(id => Owner {
     id: Label.of(id) else panic("a test's ids aren't blank"),
     name: "Heir",
-    share: Share { numerator: 1, denominator: u64(ids.size) },
+    share: Share.read("1/{ids.size}") else panic("that's a share"),
   })
 
   check_owners(owners, "owners") catch e { return "{e.status} {error.field_of(e)} {e.code}" }

@@ -2,8 +2,9 @@
 import server/saved_state
 import ./access { Role }
 import ./fields { Field, Label }
-import ./land { Area, NewParcel, Owner, ParcelNumber, Share }
+import ./land { Area, NewParcel, Owner, ParcelNumber }
 import ./records { Act, Entry, Operation, OperationKind, Parcel }
+import ./shares { Share }
 import ./state { State }
 
 // Returns the name of the rule that refuses this edit, or "" if none does.

@@ -6,6 +6,7 @@ import server/saved_state { Tx }
 import ./access { Role }
 import ./land
 import ./records { Entry, Parcel }
+import ./shares { adds_up_to_one }
 import ./state { State }
 
 pub fn guard_fields(before: State, after: State, edit tx: Tx) {
@@ -58,7 +59,7 @@ pub fn guard_parcels(before: State, after: State, edit tx: Tx) {
     parcel => parcel.owners,
     owners => {
       Set.of(owners.map(owner => owner.id)).size == owners.size
-        and land.adds_up_to_one(owners.map(owner => owner.share))
+        and adds_up_to_one(owners.map(owner => owner.share))
     },
   )
 

@@ -2,8 +2,9 @@
 // here calls conveying.stet, correcting.stet or givers.stet, so that one bug can't be in both.
 import server/saved_state { Tx }
 import ./fractions { Fraction }
-import ./land { Owner, Share, owner_key }
+import ./land { Owner, owner_key }
 import ./records { Correction, Operation, Transfer }
+import ./shares { Share }
 import ./state { State }
 
 // state_rules.stet sees to it that a parcel's owners only change with its next revision.
