@@ -1,16 +1,18 @@
 // Works out who owns a parcel after a transfer. It changes nothing.
 import error
 import ./fractions { Fraction, Slices }
-import ./land { Giver, Owner, Owners, owner_key }
+import ./owner_checks
+import ./owner_ids { owner_key }
+import ./owners { Giver, Owner, Owners, max_owners }
 import ./share_claims { all_fit, fits, slices_held, slices_in }
 import ./shares { Share }
 
 // Checks what can be told from the request alone.
 pub fn check_parties(from: [Giver], to: [Owner]) {
-  land.check_ids(to, "to")
+  owner_checks.check_ids_well_formed(to, "to")
   givers = from.map(giver => giver.id)
-  land.check_listed_once(givers, "from")
-  land.check_listed_once(givers + to.map(receiver => receiver.id), "to")
+  owner_checks.check_listed_once(givers, "from")
+  owner_checks.check_listed_once(givers + to.map(receiver => receiver.id), "to")
 
   given = Share.total(from.map(giver => giver.share))
   if given.compare(Share.total(to.map(receiver => receiver.share))) != 0 {
@@ -60,11 +62,8 @@ pub fn owners_after(owners: [Owner], from: [Giver], to: [Owner]) -> Owners {
   }
 
   holdings.retain((_, holding) => not holding.share.is_zero())
-  if holdings.size > land.max_owners {
-    fail error.conflict(
-      "a parcel can have at most {land.max_owners} owners",
-      code: "too_many_owners",
-    )
+  if holdings.size > max_owners {
+    fail error.conflict("a parcel can have at most {max_owners} owners", code: "too_many_owners")
   }
 
   owners_of(holdings)
@@ -111,7 +110,7 @@ fn credit(edit holdings: Holdings, listing: Owner, is_change: Bool) {
 }
 
 fn debit(edit holdings: Holdings, giver: Giver) {
-  edit holding = holdings.get(owner_key(giver.id)) else fail land.not_an_owner(giver.id)
+  edit holding = holdings.get(owner_key(giver.id)) else fail owner_checks.not_an_owner(giver.id)
   holding.share = holding.share.checked_sub(giver.share.fraction()) else fail error.with_field(
     error.conflict("this giver holds less than that", code: "share_too_large"),
     giver.id,

@@ -1,7 +1,9 @@
 // Works out a parcel's owners after a correction of one's id or name. It changes nothing.
 import error
 import ./fields { Label }
-import ./land { Identity, Owner, Owners, owner_key }
+import ./owner_checks
+import ./owner_ids { is_well_formed, owner_key }
+import ./owners { Identity, Owner, Owners }
 import ./promises
 import ./records { Correction }
 
@@ -11,7 +13,7 @@ pub data Wanted { owner: Label, new_id: Label?, new_name: Label? }
 // Checks what can be told from the request alone.
 pub fn check(wanted: Wanted) {
   if wanted.new_id is some(id) {
-    land.check_id(id, "new_id")
+    if not is_well_formed(id) { fail owner_checks.malformed_id("new_id") }
   } else if wanted.new_name is none {
     fail error.bad_request("a correction needs a new_id, a new_name or both")
   }

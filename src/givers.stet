@@ -2,7 +2,10 @@
 import error { Sentence }
 import ./fields { Label }
 import ./fractions { Fraction, Slices }
-import ./land { Area, NewParcel, Owner, SquareMeters, owner_key }
+import ./land { Area, NewParcel, SquareMeters }
+import ./owner_checks
+import ./owner_ids { owner_key }
+import ./owners { Owner }
 import ./records { Operation }
 import ./share_claims { all_fit, slices_in }
 import ./state { State }
@@ -20,7 +23,7 @@ pub fn check(state: State, operation: Operation) {
   givers = operation.givers else panic("a new operation lists its givers")
   before = old_estates(state, operation)
   if givers.first_where(id => not before.has(owner_key(id))) is some(stranger) {
-    fail land.not_an_owner(stranger)
+    fail owner_checks.not_an_owner(stranger)
   }
 
   check_losses(before, new_estates(operation.results), givers)

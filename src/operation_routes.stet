@@ -10,6 +10,7 @@ import ./entries { EntryView }
 import ./fields { Label }
 import ./land { NewParcel, ParcelNumber }
 import ./operations
+import ./owner_checks
 import ./paging { Page, PageSize }
 import ./plan
 import ./questions { Answers }
@@ -98,8 +99,11 @@ data Division is Json {
 }
 
 fn divide(registrar: Registrar, request: Request, body: Division) -> Response {
-  for i, piece in body.pieces { land.check_owners(piece.owners, "pieces[{i}].owners") }
-  land.check_listed_once(body.givers, "givers")
+  for i, piece in body.pieces {
+    owner_checks.check_new_owners(piece.owners, "pieces[{i}].owners")
+  }
+
+  owner_checks.check_listed_once(body.givers, "givers")
   database.write(request, registrar.caller, (state, tx) => {
     operation = Operation {
       kind: :division,
@@ -123,8 +127,8 @@ data Merger is Json {
 }
 
 fn merge(registrar: Registrar, request: Request, body: Merger) -> Response {
-  land.check_owners(body.into.owners, "into.owners")
-  land.check_listed_once(body.givers, "givers")
+  owner_checks.check_new_owners(body.into.owners, "into.owners")
+  owner_checks.check_listed_once(body.givers, "givers")
   database.write(request, registrar.caller, (state, tx) => {
     operation = Operation {
       kind: :merger,

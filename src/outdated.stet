@@ -5,7 +5,7 @@
 // later, and goes by the operation's `revision_counts`. `givers.check_again` only has to know that
 // one may have, and says why it asks in another way.
 import error
-import ./land { Owner }
+import ./owners { Owner }
 import ./records { Operation }
 import ./state { State }
 import ./titles { Step }

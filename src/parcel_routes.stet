@@ -5,7 +5,10 @@ import server/http { Request, Response, SignedIn }
 import server/verbs { Verbs }
 import ./access { Registrar }
 import ./entries { EntryView }
-import ./land { Area, Owner, Owners, ParcelNumber }
+import ./land { Area, ParcelNumber }
+import ./owner_checks
+import ./owner_ids { is_well_formed, owner_key }
+import ./owners { Owner, Owners, share_of }
 import ./paging { Page, PageSize }
 import ./records { Act, Document, Parcel }
 import ./state { database, State }
@@ -54,7 +57,7 @@ fn view(state: State, number: Str) -> ParcelView {
 data Registration is Json { number: ParcelNumber, area: Area, owners: Owners, document: Document }
 
 fn register(registrar: Registrar, request: Request, body: Registration) -> Response {
-  land.check_owners(body.owners, "owners")
+  owner_checks.check_new_owners(body.owners, "owners")
   database.write(request, registrar.caller, (state, tx) => {
     state.check_number_is_free(body.number)
     parcel = Parcel { area: body.area, owners: body.owners, created: Act(tx, body.document) }
@@ -76,16 +79,15 @@ fn list(_: SignedIn<Text>, request: Request, search: Search) -> Page<ParcelSumma
     )
 
     // An empty list would pass for proof that whoever was meant owns nothing.
-    key = land.owner_key(id)
-    if not land.is_good_id(id) and not owns_land(state, key) { fail land.bad_id("owner") }
+    key = owner_key(id)
+    if not is_well_formed(id) and not owns_land(state, key) {
+      fail owner_checks.malformed_id("owner")
+    }
 
     rows = state.parcels.all_with_key(it => it.owner, key)
     Page.of(rows.page(search.from, search.limit, (number, parcel) => {
       if parcel.retired_by is not none { return none }
-      some(ParcelSummary {
-        ..summary(number, parcel),
-        share: "{land.share_of(parcel.owners, key)}",
-      })
+      some(ParcelSummary { ..summary(number, parcel), share: "{share_of(parcel.owners, key)}" })
     }))
   })
 }

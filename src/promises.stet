@@ -1,6 +1,7 @@
 // The words in which claims state the spec's promises. None of this runs. It speaks of a table's
 // rows and not of its indexes, so an entry that the code failed to look up still counts.
-import ./land { NewParcel, Owner, Owners }
+import ./land { NewParcel }
+import ./owners { Owner, Owners }
 import ./plan { Draft }
 import ./records { Correction, Entry, Operation, Parcel }
 import ./state { State }

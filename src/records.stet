@@ -3,7 +3,8 @@ import json { Json }
 import server/saved_state { Tx }
 import server/store
 import ./fields { Label }
-import ./land { Area, Givers, Identity, NewParcel, Owners }
+import ./land { Area, NewParcel }
+import ./owners { Givers, Identity, Owners }
 import ./values { Value }
 
 // What a registrar may cite.

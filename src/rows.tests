@@ -2,7 +2,8 @@
 import server/saved_state
 import ./access { Role }
 import ./fields { Field, Label }
-import ./land { Area, NewParcel, Owner, ParcelNumber }
+import ./land { Area, NewParcel, ParcelNumber }
+import ./owners { Giver, Owner }
 import ./records { Act, Entry, Operation, OperationKind, Parcel }
 import ./shares { Share }
 import ./state { State }
@@ -29,9 +30,7 @@ pub fn owner(id: Label, share: Str) -> Owner {
   Owner { id, name: "Ana", share: Share.read(share) else panic("that's a share") }
 }
 
-pub fn giver(id: Label, share: Str) -> land.Giver {
-  land.Giver { id, share: owner(id, share).share }
-}
+pub fn giver(id: Label, share: Str) -> Giver { Giver { id, share: owner(id, share).share } }
 
 pub fn parcel_of(area: Area) -> Parcel { Parcel { area, owners: [owner("1", "1")], created: deed } }
 

@@ -1,7 +1,7 @@
 // The words in which claims speak of shares. They count a parcel in equal slices, so that each
 // share that fits is a whole number of them. None of this runs.
 import ./fractions { Slices }
-import ./land { Owner }
+import ./owners { Owner }
 import ./shares { Share }
 
 pub spec fn fits(slices: Slices, share: Share) -> Bool {

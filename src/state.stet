@@ -4,8 +4,8 @@ import error
 import server/saved_state { Tx }
 import server/store
 import ./fields { Field }
-import ./land
 import ./operation_rules
+import ./owners { punctuation_ids_are_distinct }
 import ./promises { amount_on, is_open_on, units_of }
 import ./records { Entry, Operation, Parcel, Revision }
 import ./state_rules
@@ -139,7 +139,7 @@ pub fn State.check_not_held(self, number: Str) {
 }
 
 pub fn State.check_owners_identified(self, number: Str) {
-  if @parcels.read(number, parcel => land.are_identified(parcel.owners)) == false {
+  if @parcels.read(number, parcel => punctuation_ids_are_distinct(parcel.owners)) == false {
     unidentified = error.conflict(
       "this parcel lists ids that are only punctuation, so correct those first",
       code: "owners_unidentified",

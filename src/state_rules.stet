@@ -4,7 +4,7 @@
 // entry comes from, and title_rules.stet those for who may lose land.
 import server/saved_state { Tx }
 import ./access { Role }
-import ./land
+import ./owners { ids_are_well_formed_and_distinct }
 import ./records { Entry, Parcel }
 import ./shares { adds_up_to_one }
 import ./state { State }
@@ -71,13 +71,15 @@ pub fn guard_parcels(before: State, after: State, edit tx: Tx) {
 pub fn guard_submitted_owners(before: State, after: State, edit tx: Tx) {
   on_parcels = after.parcels.all_changes(before.parcels, (_, old_parcel, new_parcel) => {
     parcel = new_parcel else return true
-    old_parcel is not none or parcel.made_by is not none or land.are_told_apart(parcel.owners)
+    old_parcel is not none
+      or parcel.made_by is not none
+      or ids_are_well_formed_and_distinct(parcel.owners)
   })
 
   on_operations = after.operations.all_new_values(
     before.operations,
     operation => operation.results,
-    results => results.all(new => land.are_told_apart(new.owners)),
+    results => results.all(new => ids_are_well_formed_and_distinct(new.owners)),
   )
 
   tx.guard_rule("nobody is submitted as two owners", on_parcels and on_operations)

@@ -3,6 +3,8 @@
 import ./fields { Field }
 import ./records { Ending }
 import ./rows { broken_rule, deed, loan, mortgage, mortgaged, owner, parcel_of }
+import ./land
+import ./owners { Owners }
 
 test "only an administrator defines fields" {
   expect broken_rule(State {}, :administrator, state => state.fields.put("mortgage", mortgage))
@@ -34,7 +36,7 @@ test "a parcel is never rewritten" {
   expect broken_rule(before, :registrar, state => state.parcels.put("A", sold)) == rule
 }
 
-fn rule_against_owners(owners: land.Owners) -> Text {
+fn rule_against_owners(owners: Owners) -> Text {
   broken_rule(State {}, :registrar, state => state.parcels.put("A", Parcel {
     ..parcel_of(1),
     owners,
@@ -50,7 +52,7 @@ test "each owner has one share, and the shares add up to one" {
 
 test "nobody is submitted as two owners" {
   rule = "nobody is submitted as two owners"
-  owners: land.Owners = [owner("ce-1", "1/3"), owner(each("C.E 1", "ce-1\u{200b}", "-"), "2/3")]
+  owners: Owners = [owner("ce-1", "1/3"), owner(each("C.E 1", "ce-1\u{200b}", "-"), "2/3")]
   expect rule_against_owners(owners) == rule
 
   results = [land.NewParcel { number: "B", area: 10, owners }]

@@ -7,7 +7,8 @@ import ./access { Registrar }
 import ./conveying
 import ./correcting
 import ./fields { Label }
-import ./land { Givers, Owners, ParcelNumber }
+import ./land { ParcelNumber }
+import ./owners { Givers, Owners }
 import ./paging { Page, Wanted }
 import ./records { Act, Document }
 import ./state { database, State }

@@ -2,7 +2,8 @@
 // here calls conveying.stet, correcting.stet or givers.stet, so that one bug can't be in both.
 import server/saved_state { Tx }
 import ./fractions { Fraction }
-import ./land { Owner, owner_key }
+import ./owner_ids { owner_key }
+import ./owners { Owner, punctuation_ids_are_distinct }
 import ./records { Correction, Operation, Transfer }
 import ./shares { Share }
 import ./state { State }
@@ -107,7 +108,7 @@ pub fn guard_operations(before: State, after: State, edit tx: Tx) {
 pub fn are_owners_identified(before: State, after: State) -> Bool {
   in_transfers = after.revisions.all_changes(before.revisions, (_, _, new_revision) => {
     revision = new_revision else return true
-    revision.cause is :correction(_) or land.are_identified(revision.owners_before)
+    revision.cause is :correction(_) or punctuation_ids_are_distinct(revision.owners_before)
   })
 
   in_operations = after.operations.all_changes(
@@ -115,7 +116,7 @@ pub fn are_owners_identified(before: State, after: State) -> Bool {
     (_, old_operation, new_operation) => {
       operation = new_operation else return true
       old_operation is not none or operation.sources.all(number => {
-        before.parcels.read(number, parcel => land.are_identified(parcel.owners)) != false
+        before.parcels.read(number, parcel => punctuation_ids_are_distinct(parcel.owners)) != false
       })
     },
   )

@@ -1,6 +1,7 @@
 // Each test spoils a fair deed in one way, and expects the rule against that.
 import ./fields { Label }
-import ./land { Identity, NewParcel, Owners }
+import ./land { NewParcel }
+import ./owners { Identity, Owners }
 import ./records { Parcel, Revision }
 import ./rows { broken_rule, deed, giver, owner, parcel_of }
 

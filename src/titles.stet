@@ -5,7 +5,7 @@ import json { Json }
 import ./conveying
 import ./correcting
 import ./fields { Label }
-import ./land { Giver, Givers, Identity, Owner, Owners }
+import ./owners { Giver, Givers, Identity, Owner, Owners }
 import ./promises
 import ./records { Act, Cause, Correction, Parcel, Revision, Transfer }
 import ./state { State }

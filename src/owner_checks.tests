@@ -1,4 +1,4 @@
-import ./rows
+import ./shares { Share }
 
 // An id is written from one of these, so two are one owner's just when they're from the same one.
 const people: List<Text> = ["az9", "az0", "0az9", "a", "z", "9", "0", "00"]
@@ -43,7 +43,7 @@ fn refusal_of(ids: [Text]) -> Text {
     share: Share.read("1/{ids.size}") else panic("that's a share"),
   })
 
-  check_owners(owners, "owners") catch e { return "{e.status} {error.field_of(e)} {e.code}" }
+  check_new_owners(owners, "owners") catch e { return "{e.status} {error.field_of(e)} {e.code}" }
   ""
 }
 
@@ -59,19 +59,4 @@ test "an id is refused for any other character, wherever it is" (spelling: Spell
     id.insert(at % (id.size + 1), stray)
     expect refusal_of(["1", id]).starts_with("400 owners[1].id")
   }
-}
-
-test "owners are unidentified just if two ids with no letter or digit would count as one" {
-  (one, other, expected): (Label, Label, Bool) = each(
-    ("-", "...", false),
-    (". -", "--", false),
-    ("?", "?.", false),
-    ("—", "-—-", false),
-    ("-", "2", true),
-    ("-", "?", true),
-    ("40/1", "4.0/1", true),
-    ("Ñ", "Ñ.", true),
-    ("٧", "٧.", true),
-  )
-  expect are_identified([one, "1", other].map(id => rows.owner(id, "1/3"))) == expected
 }
