@@ -1,5 +1,6 @@
 // A land registry whose custom parcel fields know what to do when land is split or joined.
-// NOTES.md lists what must always hold, and state_rules.stet checks that at every change.
+// NOTES.md lists what must always hold. `State.rules` in state.stet leads to the rules that are
+// checked at every change, and README.md says which are proved and which are only tested.
 
 import cores
 import settings

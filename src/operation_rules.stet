@@ -1,5 +1,5 @@
-// The spec's promises about divisions and mergers, checked on the rows that a change is about to
-// save. Nothing here calls the code that worked those rows out, so that one bug can't be in both.
+// The store's rules about divisions and mergers, and the land and entries that they hand on.
+// Nothing here calls the code that worked those out, so that one bug can't be in both.
 import server/saved_state { Tx }
 import ./access { Role }
 import ./fields { Field, OnMerge, OnSplit }
@@ -8,6 +8,17 @@ import ./state { State }
 import ./values { Value }
 
 pub fn guard(before: State, after: State, edit tx: Tx) {
+  guard_record(before, after, edit tx)
+  guard_completions(before, after, edit tx)
+
+  kept_land = tx.keeps_rule(
+    "the current parcels add up to the land that was registered",
+    after.parcels.total_change(before.parcels, parcel => parcel.land_gained()) == 0,
+  )
+  proved require kept_land
+}
+
+fn guard_record(before: State, after: State, edit tx: Tx) {
   is_registrar = tx.role == Role.registrar.rank
   by_registrar = after.operations.all_changes(before.operations, (_, _, _) => is_registrar)
   tx.guard_rule("only a registrar changes operations", by_registrar)
@@ -21,7 +32,9 @@ pub fn guard(before: State, after: State, edit tx: Tx) {
   )
 
   tx.guard_rule("an operation is closed once, and never rewritten", only_closes)
+}
 
+fn guard_completions(before: State, after: State, edit tx: Tx) {
   var completed = Map<Text, Operation>()
   _ = after.operations.all_changes(before.operations, (id, _, new_operation) => {
     if new_operation is some(operation) and operation.status == :completed {

@@ -41,6 +41,7 @@ pub data Parcel {
   revision_count: Int = 0,
 }
 
+// The count was saved under this name when a transfer was the only kind of revision.
 pub Parcel is store.Row { revision_count as "transfer_count" }
 
 // What a parcel adds to the land that's current, less what it added to the land that was

@@ -3,8 +3,8 @@ import server/saved_state
 import ./access { Role }
 import ./fields { Field, Label }
 import ./land { Area, NewParcel, ParcelNumber }
-import ./owners { Giver, Owner }
-import ./records { Act, Entry, Operation, OperationKind, Parcel }
+import ./owners { Giver, Owner, Owners }
+import ./records { Act, Entry, Operation, OperationKind, Parcel, Revision, Transfer }
 import ./shares { Share }
 import ./state { State }
 
@@ -71,5 +71,33 @@ pub fn replace_parcels(edit state: State, sources: [Text], made: [(ParcelNumber,
     submitted: deed,
     status: :completed,
     givers: some([]),
+  })
+}
+
+// Owner 1 has a third of parcel A, and owner 2 the rest.
+pub fn with_parcel_a() -> State {
+  var state = State {}
+  state.parcels.put("A", Parcel { ..parcel_of(3), owners: [owner("1", "1/3"), owner("2", "2/3")] })
+  state
+}
+
+// Owner 2 gives a third to owner 3.
+pub fn sell(edit state: State) {
+  parcel = state.parcels.get("A") else panic("A is registered")
+  (from, to) = (giver("2.", "1/3"), owner("3", "1/3"))
+  state.revisions.put(("A", 1), Revision {
+    cause: :transfer(Transfer { from: [from], to: [to] }),
+    act: deed,
+    owners_before: parcel.owners,
+  })
+
+  owners: Owners = [owner("1", "1/3"), owner("2", "1/3"), to]
+  state.parcels.put("A", Parcel { ..parcel, owners, revision_count: 1 })
+}
+
+pub fn rule_against_sale(spoil: fn(edit State)) -> Text {
+  broken_rule(with_parcel_a(), :registrar, state => {
+    sell(edit state)
+    spoil(edit state)
   })
 }

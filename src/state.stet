@@ -3,13 +3,15 @@
 import error
 import server/saved_state { Tx }
 import server/store
+import ./entry_rules
+import ./field_rules
 import ./fields { Field }
 import ./operation_rules
+import ./owner_rules
 import ./owners { punctuation_ids_are_distinct }
+import ./parcel_rules
 import ./promises { amount_on, is_open_on, units_of }
 import ./records { Entry, Operation, Parcel, Revision }
-import ./state_rules
-import ./title_rules
 import ./trace_rules
 
 // `owner` has each owner's key. A retired parcel stays in it, since taking out the 250,000 keys of
@@ -66,6 +68,7 @@ pub type State {
   pub revisions: store.Table<(Text, Int), Revision> = store.Table(),
 }
 
+// Revisions were all transfers until there were corrections, and saved data still has that name.
 pub State is store.Tables { revisions as "transfers" }
 
 pub const database = saved_state.Database<State>.new()
@@ -73,43 +76,24 @@ pub const database = saved_state.Database<State>.new()
 pub State is saved_state.Stored {
   keeps_members = true
 
+  // What every change has to obey, whichever route made it. One that breaks a rule saves nothing,
+  // and the log names the first that it broke. Routes refuse bad requests themselves, so that's a
+  // bug.
   fn rules(before: State, after: State, edit tx: Tx) {
     // A new table won't compile until it's listed here.
     State { fields: _, parcels: _, entries: _, operations: _, revisions: _ } = after
-    state_rules.guard_fields(before, after, edit tx)
-    state_rules.guard_parcels(before, after, edit tx)
-    state_rules.guard_entries(before, after, edit tx)
-    state_rules.guard_releases(before, after, edit tx)
+
+    // These are checked as the server runs, and each file has all of the rules on its subject. One
+    // that's written with `keeps_rule` is also proved for every route.
+    field_rules.guard(before, after, edit tx)
+    parcel_rules.guard(before, after, edit tx)
     operation_rules.guard(before, after, edit tx)
     trace_rules.guard(before, after, edit tx)
-    state_rules.guard_single_values(before, after, edit tx)
-    state_rules.guard_submitted_owners(before, after, edit tx)
-    title_rules.guard_revisions(before, after, edit tx)
-    title_rules.guard_transfers(before, after, edit tx)
-    title_rules.guard_corrections(before, after, edit tx)
-    title_rules.guard_operations(before, after, edit tx)
+    entry_rules.guard(before, after, edit tx)
+    owner_rules.guard(before, after, edit tx)
 
-    // These three are also proved for every route, including any that's added later.
-    kept_matches = tx.keeps_rule(
-      "a new must-match field reaches every piece, or is asked about",
-      state_rules.new_matches_outlast_splits(before, after),
-    )
-    proved require kept_matches
-
-    kept_owners = tx.keeps_rule(
-      "no new transfer or operation takes two unidentified owners for one",
-      title_rules.are_owners_identified(before, after),
-    )
-    proved require kept_owners
-
-    is_land_conserved =
-      after.parcels.total_change(before.parcels, parcel => parcel.land_gained()) == 0
-    kept_land =
-      tx.keeps_rule("the current parcels add up to the land that was registered", is_land_conserved)
-    proved require kept_land
-
-    // So are these, which the rules above also check as the server runs.
-    // Only a test that breaks a rule on purpose skips the proof.
+    // These never run, and are proved for every route, including any that's added later. Only a
+    // test that breaks a rule on purpose skips the proof.
     if not tx.skips_proof {
       proved require promises.land_only_changes_fairly(before, after)
       proved require promises.parcels_are_kept(before, after)

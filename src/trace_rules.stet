@@ -1,10 +1,21 @@
-// What makes a trace true, checked on each entry that a change adds. An entry is never rewritten,
-// so what it says of its sources stays true from then on.
+// The store's rules that make a trace true, checked on each entry that a change adds. An entry is
+// never rewritten, so what it says of its sources stays true from then on.
 import server/saved_state { Tx }
 import ./records { Entry }
 import ./state { State }
 
 pub fn guard(before: State, after: State, edit tx: Tx) {
+  // Each source was saved by an earlier change, so a trace can't go round in a circle.
+  is_traceable = after.entries.all_new_values(
+    before.entries,
+    entry => (entry.how, entry.from),
+    ((how, from)) => {
+      (how == :recorded) == from.is_empty() and from.all(id => before.entries.has(id))
+    },
+  )
+
+  tx.guard_rule("an entry is either recorded or comes from earlier ones", is_traceable)
+
   turnover = Turnover(before, after)
   has_own_sources = all_added(before, after, (_, entry) => {
     entry.from.all(

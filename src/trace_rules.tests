@@ -1,7 +1,7 @@
 // Each test spoils one entry of a fair division or merger, and expects the rule against that.
 import ./fields { AmountKind, Field }
 import ./records { Ending, Parcel }
-import ./rows { broken_rule, deed, loan, mortgage, parcel_of, replace_parcels }
+import ./rows { broken_rule, deed, loan, mortgage, mortgaged, parcel_of, replace_parcels }
 
 fn recorded(id: Str, parcel: Str, field: Str) -> Entry {
   Entry { ..loan, parcel, field, value: :amount(1), original: id }
@@ -61,6 +61,14 @@ const wrong_result = "an entry is a copy of its sources, their sum, or an origin
 
 test "a fair merger breaks no rule" {
   expect rule_against("well", _ => {}) == ""
+}
+
+test "an entry is either recorded or comes from earlier ones" {
+  for from in [List<Text>(), ["copy"]] {
+    orphan = Entry { ..loan, how: :carried, from }
+    expect broken_rule(mortgaged(), :registrar, state => state.entries.put("copy", orphan))
+      == "an entry is either recorded or comes from earlier ones"
+  }
 }
 
 test "a source is in the same field, and in force on a parcel of the same operation" {

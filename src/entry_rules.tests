@@ -1,87 +1,8 @@
 // These tests break each rule on purpose. The routes never do, so nothing else would notice if a
 // rule were weakened or removed.
 import ./fields { Field }
-import ./records { Ending }
-import ./rows { broken_rule, deed, loan, mortgage, mortgaged, owner, parcel_of }
-import ./land
-import ./owners { Owners }
-
-test "only an administrator defines fields" {
-  expect broken_rule(State {}, :administrator, state => state.fields.put("mortgage", mortgage))
-    == ""
-  expect broken_rule(
-    State {},
-    each(:notary, :registrar),
-    state => state.fields.put("mortgage", mortgage),
-  ) == "only an administrator defines fields"
-}
-
-test "only a registrar changes parcels" {
-  expect broken_rule(State {}, :registrar, state => state.parcels.put("A", parcel_of(1))) == ""
-  expect broken_rule(
-    State {},
-    each(:notary, :administrator),
-    state => state.parcels.put("A", parcel_of(1)),
-  ) == "only a registrar changes parcels"
-}
-
-test "a parcel is never rewritten" {
-  var before = State {}
-  before.parcels.put("A", parcel_of(1))
-  rule = "a parcel is never rewritten"
-  expect broken_rule(before, :registrar, state => state.parcels.put("A", parcel_of(2))) == rule
-  expect broken_rule(before, :registrar, state => state.parcels.remove("A")) == rule
-
-  sold = Parcel { ..parcel_of(1), owners: [owner("2", "1")], revision_count: each(0, 1) }
-  expect broken_rule(before, :registrar, state => state.parcels.put("A", sold)) == rule
-}
-
-fn rule_against_owners(owners: Owners) -> Text {
-  broken_rule(State {}, :registrar, state => state.parcels.put("A", Parcel {
-    ..parcel_of(1),
-    owners,
-  }))
-}
-
-test "each owner has one share, and the shares add up to one" {
-  rule = "each owner has one share, and the shares add up to one"
-  expect rule_against_owners([owner("1", "1/3"), owner("2", "2/3")]) == ""
-  expect rule_against_owners([owner("1", "1/3"), owner("2", each("1/3", "1"))]) == rule
-  expect rule_against_owners([owner("1", "1/3"), owner("1", "2/3")]) == rule
-}
-
-test "nobody is submitted as two owners" {
-  rule = "nobody is submitted as two owners"
-  owners: Owners = [owner("ce-1", "1/3"), owner(each("C.E 1", "ce-1\u{200b}", "-"), "2/3")]
-  expect rule_against_owners(owners) == rule
-
-  results = [land.NewParcel { number: "B", area: 10, owners }]
-  pending = records.Operation { kind: :division, sources: ["A"], results, submitted: deed }
-  expect broken_rule(mortgaged(), :registrar, state => state.operations.put("op", pending)) == rule
-}
-
-test "a field that's in use keeps its meaning" {
-  rule = "a field that's in use keeps its meaning"
-  unmarked = Field { ..mortgage, follows_land: false }
-  expect broken_rule(mortgaged(), :administrator, state => state.fields.put("mortgage", unmarked))
-    == rule
-  expect broken_rule(mortgaged(), :administrator, state => state.fields.remove("mortgage")) == rule
-}
-
-test "a new must-match field reaches every piece, or is asked about" {
-  rule = "a new must-match field reaches every piece, or is asked about"
-  on_split = each(fields.OnSplit.every_piece, :ask, :one_piece, :drop)
-  expected = if on_split is :one_piece | :drop { rule } else { "" }
-  district = Field { ..mortgage, on_split, on_merge: :must_match, follows_land: false }
-  var before = State {}
-  before.fields.put("unused", mortgage)
-  key = each("new", "unused")
-  expect broken_rule(before, :administrator, state => state.fields.put(key, district)) == expected
-
-  before.fields.put(key, district)
-  relabeled = Field { ..district, label: "District" }
-  expect broken_rule(before, :administrator, state => state.fields.put(key, relabeled)) == ""
-}
+import ./records { Ending, Parcel }
+import ./rows { broken_rule, deed, loan, mortgage, mortgaged, parcel_of }
 
 test "only a registrar changes entries" {
   second = Entry { ..loan, original: "second" }
@@ -107,7 +28,8 @@ test "an entry can end, but is never rewritten" {
 test "entries are only written on current parcels" {
   var before = mortgaged()
   before.parcels.put("A", Parcel { ..parcel_of(10), retired_by: "division" })
-  expect broken_rule(before, :registrar, state => state.entries.put("late", loan))
+  late = Entry { ..loan, original: "late" }
+  expect broken_rule(before, :registrar, state => state.entries.put("late", late))
     == "entries are only written on current parcels"
 }
 
@@ -116,14 +38,6 @@ test "a burden only ends by a release" {
   ended = Entry { ..loan, ending: Ending { reason, act: deed } }
   expect broken_rule(mortgaged(), :registrar, state => state.entries.put("loan", ended))
     == if reason == :released { "" } else { "a burden only ends by a release" }
-}
-
-test "an entry is either recorded or comes from earlier ones" {
-  for from in [List<Text>(), ["copy"]] {
-    orphan = Entry { ..loan, how: :carried, from }
-    expect broken_rule(mortgaged(), :registrar, state => state.entries.put("copy", orphan))
-      == "an entry is either recorded or comes from earlier ones"
-  }
 }
 
 test "a parcel has one entry in a field, unless the field keeps all" {

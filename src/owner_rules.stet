@@ -1,30 +1,63 @@
-// What keeps an owner's land theirs, checked on the rows that a change is about to save. Nothing
-// here calls conveying.stet, correcting.stet or givers.stet, so that one bug can't be in both.
+// The store's rules about who owns a parcel, and what keeps their land theirs. Nothing here calls
+// conveying.stet, correcting.stet or givers.stet, so that one bug can't be in both.
 import server/saved_state { Tx }
 import ./fractions { Fraction }
 import ./owner_ids { owner_key }
-import ./owners { Owner, punctuation_ids_are_distinct }
+import ./owners { Owner, ids_are_well_formed_and_distinct, punctuation_ids_are_distinct }
 import ./records { Correction, Operation, Transfer }
-import ./shares { Share }
+import ./shares { Share, adds_up_to_one }
 import ./state { State }
 
-// state_rules.stet sees to it that a parcel's owners only change with its next revision.
-pub fn guard_revisions(before: State, after: State, edit tx: Tx) {
-  only_adds = after.revisions.all_old_rows(before.revisions, _ => false)
-  tx.guard_rule("a revision is never rewritten", only_adds)
+// parcel_rules.stet sees to it that a parcel's owners only change with its next revision.
+pub fn guard(before: State, after: State, edit tx: Tx) {
+  guard_shares(before, after, edit tx)
+  guard_submitted_owners(before, after, edit tx)
+  guard_transfers(before, after, edit tx)
+  guard_corrections(before, after, edit tx)
+  guard_losses(before, after, edit tx)
 
-  are_counted = after.revisions.all_changes(before.revisions, ((number, at), _, _) => {
-    before.parcels.read(number, parcel => parcel.revision_count + 1) == at
-      and after.parcels.read(number, parcel => parcel.revision_count) == at
-  })
-    and after.parcels.all_changes(before.parcels, (_, old_parcel, new_parcel) => {
-      old_parcel is not none or new_parcel?.revision_count == 0
-    })
-
-  tx.guard_rule("a parcel counts just its own revisions", are_counted)
+  kept_owners = tx.keeps_rule(
+    "no new transfer or operation takes two unidentified owners for one",
+    are_owners_identified(before, after),
+  )
+  proved require kept_owners
 }
 
-pub fn guard_transfers(before: State, after: State, edit tx: Tx) {
+fn guard_shares(before: State, after: State, edit tx: Tx) {
+  // This compares ids exactly, unlike `guard_submitted_owners`, so that it doesn't stop an
+  // operation that an earlier release accepted.
+  is_wholly_owned = after.parcels.all_new_values(
+    before.parcels,
+    parcel => parcel.owners,
+    owners => {
+      Set.of(owners.map(owner => owner.id)).size == owners.size
+        and adds_up_to_one(owners.map(owner => owner.share))
+    },
+  )
+
+  tx.guard_rule("each owner has one share, and the shares add up to one", is_wholly_owned)
+}
+
+// A parcel that an operation makes has the owners that were submitted with it, so it's the new
+// operation that's checked.
+fn guard_submitted_owners(before: State, after: State, edit tx: Tx) {
+  on_parcels = after.parcels.all_changes(before.parcels, (_, old_parcel, new_parcel) => {
+    parcel = new_parcel else return true
+    old_parcel is not none
+      or parcel.made_by is not none
+      or ids_are_well_formed_and_distinct(parcel.owners)
+  })
+
+  on_operations = after.operations.all_new_values(
+    before.operations,
+    operation => operation.results,
+    results => results.all(new => ids_are_well_formed_and_distinct(new.owners)),
+  )
+
+  tx.guard_rule("nobody is submitted as two owners", on_parcels and on_operations)
+}
+
+fn guard_transfers(before: State, after: State, edit tx: Tx) {
   // A pending operation was judged by the owners that its parcels had when it was submitted.
   are_free = after.revisions.all_changes(before.revisions, ((number, _), _, new_revision) => {
     new_revision?.cause is some(:correction(_)) or after.held_by(number) is none
@@ -53,7 +86,7 @@ fn is_balanced(transfer: Transfer, owners_before: [Owner], owners_after: [Owner]
   came.size == went.size and came.all((key, sum) => went.get(key)?.compare(sum) == 0)
 }
 
-pub fn guard_corrections(before: State, after: State, edit tx: Tx) {
+fn guard_corrections(before: State, after: State, edit tx: Tx) {
   are_narrow = after.revisions.all_changes(before.revisions, ((number, _), _, new_revision) => {
     revision = new_revision else return true
     :correction(correction) = revision.cause else return true
@@ -83,7 +116,7 @@ fn is_as_recorded(correction: Correction, owners_before: [Owner], owners_after: 
 }
 
 // One that was pending under an earlier release isn't new, so it can still be completed.
-pub fn guard_operations(before: State, after: State, edit tx: Tx) {
+fn guard_losses(before: State, after: State, edit tx: Tx) {
   robs_nobody = after.operations.all_changes(
     before.operations,
     (_, old_operation, new_operation) => {
@@ -104,8 +137,25 @@ pub fn guard_operations(before: State, after: State, edit tx: Tx) {
   tx.guard_rule("no corrected id loses land by an operation unless it's named", heeds_corrections)
 }
 
+fn names_each_loser(state: State, operation: Operation) -> Bool {
+  givers = Set.of((operation.givers else return false).map(id => owner_key(id)))
+  var had = Tally(), has = Tally()
+  for number in operation.sources {
+    parcel = state.parcels.get(number) else return false
+    for owner in parcel.owners {
+      if not givers.has(owner.key()) { add(edit had, owner.id, owner.share, parcel.area.units) }
+    }
+  }
+
+  for new in operation.results {
+    for owner in new.owners { add(edit has, owner.id, owner.share, new.area.units) }
+  }
+
+  had.all((key, sum) => has.get(key) is some(left) and left.compare(sum) >= 0)
+}
+
 // The rules above add up listings by key, so they'd miss land that passed between two such owners.
-pub fn are_owners_identified(before: State, after: State) -> Bool {
+fn are_owners_identified(before: State, after: State) -> Bool {
   in_transfers = after.revisions.all_changes(before.revisions, (_, _, new_revision) => {
     revision = new_revision else return true
     revision.cause is :correction(_) or punctuation_ids_are_distinct(revision.owners_before)
@@ -122,23 +172,6 @@ pub fn are_owners_identified(before: State, after: State) -> Bool {
   )
 
   in_transfers and in_operations
-}
-
-fn names_each_loser(state: State, operation: Operation) -> Bool {
-  givers = Set.of((operation.givers else return false).map(id => owner_key(id)))
-  var had = Tally(), has = Tally()
-  for number in operation.sources {
-    parcel = state.parcels.get(number) else return false
-    for owner in parcel.owners {
-      if not givers.has(owner.key()) { add(edit had, owner.id, owner.share, parcel.area.units) }
-    }
-  }
-
-  for new in operation.results {
-    for owner in new.owners { add(edit has, owner.id, owner.share, new.area.units) }
-  }
-
-  had.all((key, sum) => has.get(key) is some(left) and left.compare(sum) >= 0)
 }
 
 // By owner's key.

@@ -3,76 +3,32 @@ import ./fields { Label }
 import ./land { NewParcel }
 import ./owners { Identity, Owners }
 import ./records { Parcel, Revision }
-import ./rows { broken_rule, deed, giver, owner, parcel_of }
-
-fn with_parcel_a() -> State {
-  var state = State {}
-  state.parcels.put("A", Parcel { ..parcel_of(3), owners: [owner("1", "1/3"), owner("2", "2/3")] })
-  state
+import ./rows {
+  broken_rule, deed, mortgaged, owner, parcel_of, rule_against_sale, sell, with_parcel_a,
 }
 
-// Owner 2 gives a third to owner 3.
-fn sell(edit state: State) {
-  parcel = state.parcels.get("A") else panic("A is registered")
-  (from, to) = (giver("2.", "1/3"), owner("3", "1/3"))
-  state.revisions.put(("A", 1), Revision {
-    cause: :transfer(Transfer { from: [from], to: [to] }),
-    act: deed,
-    owners_before: parcel.owners,
-  })
-
-  owners: Owners = [owner("1", "1/3"), owner("2", "1/3"), to]
-  state.parcels.put("A", Parcel { ..parcel, owners, revision_count: 1 })
+fn rule_against_owners(owners: Owners) -> Text {
+  broken_rule(State {}, :registrar, state => state.parcels.put("A", Parcel {
+    ..parcel_of(1),
+    owners,
+  }))
 }
 
-fn rule_against_sale(spoil: fn(edit State)) -> Text {
-  broken_rule(with_parcel_a(), :registrar, state => {
-    sell(edit state)
-    spoil(edit state)
-  })
+test "each owner has one share, and the shares add up to one" {
+  rule = "each owner has one share, and the shares add up to one"
+  expect rule_against_owners([owner("1", "1/3"), owner("2", "2/3")]) == ""
+  expect rule_against_owners([owner("1", "1/3"), owner("2", each("1/3", "1"))]) == rule
+  expect rule_against_owners([owner("1", "1/3"), owner("1", "2/3")]) == rule
 }
 
-test "only a registrar transfers land" {
-  expect rule_against_sale(_ => {}) == ""
-  expect broken_rule(with_parcel_a(), each(:notary, :administrator), state => sell(edit state))
-    == "only a registrar changes parcels"
-}
+test "nobody is submitted as two owners" {
+  rule = "nobody is submitted as two owners"
+  owners: Owners = [owner("ce-1", "1/3"), owner(each("C.E 1", "ce-1\u{200b}", "-"), "2/3")]
+  expect rule_against_owners(owners) == rule
 
-test "a transfer keeps the owners that it replaced, and changes nothing else of its parcel" {
-  rule = "a parcel is never rewritten"
-  expect rule_against_sale(state => {
-    _ = state.revisions.update(("A", 1), transfer => { transfer.owners_before.reverse() })
-  }) == rule
-
-  expect rule_against_sale(state => {
-    _ = state.parcels.update("A", parcel => { parcel.created.document = "Another" })
-  }) == rule
-
-  var retired = with_parcel_a()
-  _ = retired.parcels.update("A", parcel => { parcel.retired_by = "op" })
-  expect broken_rule(retired, :registrar, state => sell(edit state)) == rule
-}
-
-test "a transfer is never rewritten" {
-  rule = "a revision is never rewritten"
-  var sold = with_parcel_a()
-  sell(edit sold)
-  expect broken_rule(sold, :registrar, state => state.revisions.remove(("A", 1))) == rule
-  expect broken_rule(sold, :registrar, state => {
-    _ = state.revisions.update(("A", 1), transfer => { transfer.act.by = "raul" })
-  }) == rule
-}
-
-test "a parcel counts just its own revisions" {
-  rule = "a parcel counts just its own revisions"
-  key = each(("A", 0), ("A", 2), ("B", 1))
-  expect rule_against_sale(state => {
-    state.revisions.put(key, state.revisions.get(("A", 1)) else panic("it was just added"))
-  }) == rule
-
-  expect rule_against_sale(state => {
-    state.parcels.put("B", Parcel { ..parcel_of(1), revision_count: 1 })
-  }) == rule
+  results = [NewParcel { number: "B", area: 10, owners }]
+  pending = Operation { kind: :division, sources: ["A"], results, submitted: deed }
+  expect broken_rule(mortgaged(), :registrar, state => state.operations.put("op", pending)) == rule
 }
 
 test "a transfer moves just the shares that it lists" {
