@@ -2,6 +2,7 @@
 // sources.
 import server/saved_state { Tx }
 import ./access { Role }
+import ./changes
 import ./records { Entry }
 import ./state { State }
 
@@ -45,12 +46,10 @@ fn guard_record(before: State, after: State, edit tx: Tx) {
 // one.
 fn guard_releases(before: State, after: State, edit tx: Tx) {
   var originals = List<Text>()
-  _ = after.entries.all_changes(before.entries, (_, _, new_entry) => {
+  changes.for_each(before.entries, after.entries, (_, _, new_entry) => {
     if new_entry is some(entry) and entry.ending?.reason == :released {
       originals.push(entry.original)
     }
-
-    true
   })
 
   original = originals.first() else return

@@ -2,6 +2,7 @@
 // Nothing here calls the code that worked those out, so that one bug can't be in both.
 import server/saved_state { Tx }
 import ./access { Role }
+import ./changes
 import ./fields { Field, OnMerge, OnSplit }
 import ./records { Entry, Operation }
 import ./state { State }
@@ -36,12 +37,10 @@ fn guard_record(before: State, after: State, edit tx: Tx) {
 
 fn guard_completions(before: State, after: State, edit tx: Tx) {
   var completed = Map<Text, Operation>()
-  _ = after.operations.all_changes(before.operations, (id, _, new_operation) => {
+  changes.for_each(before.operations, after.operations, (id, _, new_operation) => {
     if new_operation is some(operation) and operation.status == :completed {
       completed[id] = operation
     }
-
-    true
   })
 
   is_accounted_for = after.parcels.all_changes(before.parcels, (number, old_parcel, new_parcel) => {

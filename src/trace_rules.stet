@@ -1,6 +1,7 @@
 // The store's rules that make a trace true, checked on each entry that a change adds. An entry is
 // never rewritten, so what it says of its sources stays true from then on.
 import server/saved_state { Tx }
+import ./changes
 import ./records { Entry }
 import ./state { State }
 
@@ -47,15 +48,13 @@ data Turnover { retired: Map<Text, Text> = Map(), made: Map<Text, Text> = Map() 
 
 fn Turnover.new(before: State, after: State) -> Turnover {
   var turnover = Turnover {}
-  _ = after.parcels.all_changes(before.parcels, (number, old_parcel, new_parcel) => {
-    parcel = new_parcel else return true
+  changes.for_each(before.parcels, after.parcels, (number, old_parcel, new_parcel) => {
+    parcel = new_parcel else return
     if parcel.retired_by is some(id) {
       turnover.retired[number] = id
     } else if old_parcel is none and parcel.made_by is some(id) {
       turnover.made[number] = id
     }
-
-    true
   })
 
   turnover
