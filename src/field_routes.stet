@@ -23,6 +23,17 @@ data Definition is Json {
   follows_land: Bool = false,
 }
 
+// No Field can have the behaviors that this refuses, so that takes no look at the register. Losing
+// a match is refused later, since a field that an earlier release saved may go on doing that.
+fn Definition.field(self) -> Field {
+  Definition { label, kind, on_split, on_merge, follows_land } = self
+  if fields.conflict(kind, on_split, on_merge, follows_land) is some(reason) {
+    fail behaviors_conflict(reason)
+  }
+
+  Field { label, kind, on_split, on_merge, follows_land }
+}
+
 data FieldView is Json {
   key: Text,
   label: Text,
@@ -44,36 +55,32 @@ fn list(_: SignedIn<Text>, request: Request, wanted: Wanted) -> Page<FieldView> 
 }
 
 fn define(admin: Staff<Text>, request: Request, key: FieldKey, body: Definition) -> Response {
-  Definition { label, kind, on_split, on_merge, follows_land } = body
-  if fields.conflict(kind, on_split, on_merge, follows_land) is some(reason) {
-    fail error.bad_request("{reason}", code: "behaviors_conflict")
-  }
-
-  field = Field { label, kind, on_split, on_merge, follows_land }
+  field = body.field()
   database.write(request, admin, (state, _) => {
-    if field.loses_match() and not is_already_so(state, key, field) {
-      fail error.bad_request(
-        "a must-match field needs on_split every_piece or ask",
-        code: "behaviors_conflict",
-      )
-    }
+    keeps_meaning = state.fields.read(key, saved => saved.may_become(field)) == true
+    if not keeps_meaning { check_new_meaning(state, key, field) }
 
     is_new = not state.fields.has(key)
     if is_new and state.fields.size() >= max_fields {
       fail error.conflict("there can be at most {max_fields} fields", code: "too_many_fields")
     }
 
-    if state.is_field_in_use(key) and not state.field(key).may_become(field) { fail in_use() }
     state.fields.put(key, field)
     http.json_of(if is_new { 201 } else { 200 }, view(key, field))
   })
 }
 
-// A saved field that loses its match may be relabeled, or given more choices. If it has entries,
-// anything else is refused as it is for any field that's in use.
-fn is_already_so(state: State, key: Str, field: Field) -> Bool {
-  saved = state.fields.get(key) else return false
-  saved.loses_match() and (saved.may_become(field) or state.is_field_in_use(key))
+// For a field that's new, or that's more than relabeled or given more choices.
+fn check_new_meaning(state: State, key: Str, field: Field) {
+  is_in_use = state.is_field_in_use(key)
+
+  // One that already loses its match isn't told to choose other behaviors, when it can't have any.
+  if is_in_use and state.field(key).loses_match() { fail in_use() }
+  if field.loses_match() {
+    fail behaviors_conflict("a must-match field needs on_split every_piece or ask")
+  }
+
+  if is_in_use { fail in_use() }
 }
 
 fn remove(admin: Staff<Text>, request: Request, key: FieldKey) -> Response {
@@ -83,6 +90,10 @@ fn remove(admin: Staff<Text>, request: Request, key: FieldKey) -> Response {
     state.fields.remove(key)
     http.empty(204)
   })
+}
+
+fn behaviors_conflict(reason: Literal) -> error.Error {
+  error.bad_request("{reason}", code: "behaviors_conflict")
 }
 
 fn in_use() -> error.Error {

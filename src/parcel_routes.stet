@@ -9,7 +9,7 @@ import ./land { Area, ParcelNumber }
 import ./owner_checks
 import ./owner_ids { is_well_formed, owner_key }
 import ./owners { Owner, Owners, share_of }
-import ./paging { Page, PageSize }
+import ./paging { Page, PageSize, Wanted }
 import ./records { Act, Document, Parcel }
 import ./state { database, State }
 
@@ -72,24 +72,30 @@ data Search { owner: Text?, from: Text = "", limit: PageSize = 50 }
 Search is http.Query { null_is_none = false }
 
 fn list(_: SignedIn<Text>, request: Request, search: Search) -> Page<ParcelSummary> {
-  database.read(request, state => {
-    id = search.owner else return Page.of(
-      state.parcels.all()
-        .page(search.from, search.limit, (number, parcel) => summary(number, parcel))
-    )
-
-    // An empty list would pass for proof that whoever was meant owns nothing.
-    key = owner_key(id)
-    if not is_well_formed(id) and not owns_land(state, key) {
-      fail owner_checks.malformed_id("owner")
-    }
-
-    rows = state.parcels.all_with_key(it => it.owner, key)
-    Page.of(rows.page(search.from, search.limit, (number, parcel) => {
-      if parcel.retired_by is not none { return none }
-      some(ParcelSummary { ..summary(number, parcel), share: "{share_of(parcel.owners, key)}" })
-    }))
+  wanted = Wanted { from: search.from, limit: search.limit }
+  database.read(request, state => match search.owner {
+    some(id) => parcels_owned_by(state, id, wanted)
+    none => all_parcels(state, wanted)
   })
+}
+
+fn all_parcels(state: State, wanted: Wanted) -> Page<ParcelSummary> {
+  rows = state.parcels.all()
+  Page.of(rows.page(wanted.from, wanted.limit, (number, parcel) => summary(number, parcel)))
+}
+
+fn parcels_owned_by(state: State, id: Str, wanted: Wanted) -> Page<ParcelSummary> {
+  // An empty list would pass for proof that whoever was meant owns nothing.
+  key = owner_key(id)
+  if not is_well_formed(id) and not owns_land(state, key) {
+    fail owner_checks.malformed_id("owner")
+  }
+
+  rows = state.parcels.all_with_key(it => it.owner, key)
+  Page.of(rows.page(wanted.from, wanted.limit, (number, parcel) => {
+    if parcel.retired_by is not none { return none }
+    some(ParcelSummary { ..summary(number, parcel), share: "{share_of(parcel.owners, key)}" })
+  }))
 }
 
 fn owns_land(state: State, key: Str) -> Bool {
