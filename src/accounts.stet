@@ -6,7 +6,7 @@ import server/http { Anyone, NoLimit, Request, Response, SignedIn, Staff }
 import server/members
 import server/verbs { Verbs }
 import ./access { Role }
-import ./paging { Page, Wanted }
+import ./paging { Page, PageRequest }
 import ./state { database }
 
 pub fn add_routes(edit router: http.Router<Text>) {
@@ -63,7 +63,7 @@ fn view(member: members.Member) -> MemberView {
   }
 }
 
-fn list(_: Staff<Text>, wanted: Wanted) -> Page<MemberView> {
+fn list(_: Staff<Text>, wanted: PageRequest) -> Page<MemberView> {
   page = database.members().list(wanted.from, wanted.limit)
   Page { items: page.items.map(member => view(member)), next: page.next }
 }

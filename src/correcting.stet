@@ -8,10 +8,10 @@ import ./promises
 import ./records { Correction }
 
 // `owner` is the id that the parcel has now, in any spelling. A value that's none is kept.
-pub data Wanted { owner: Label, new_id: Label?, new_name: Label? }
+pub data CorrectionRequest { owner: Label, new_id: Label?, new_name: Label? }
 
 // Checks what can be told from the request alone.
-pub fn check(wanted: Wanted) {
+pub fn check(wanted: CorrectionRequest) {
   if wanted.new_id is some(id) {
     if not is_well_formed(id) { fail owner_checks.malformed_id("new_id") }
   } else if wanted.new_name is none {
@@ -19,7 +19,7 @@ pub fn check(wanted: Wanted) {
   }
 }
 
-pub fn correct(owners: Owners, wanted: Wanted) -> (Owners, Correction) {
+pub fn correct(owners: Owners, wanted: CorrectionRequest) -> (Owners, Correction) {
   // One listing changes, and it gets the values that were sent.
   claim if succeeds {
     any at in 0..owners.size {

@@ -11,7 +11,7 @@ fn outcome(owners: Str, owner: Label, new_id: Label? = none, new_name: Label? = 
     Owner { ..rows.owner(label(id), share else panic("it has a share")), name: label(name) }
   })
 
-  wanted = Wanted { owner, new_id, new_name }
+  wanted = CorrectionRequest { owner, new_id, new_name }
   (after, _) = {
     check(wanted)
     correct(listed, wanted)

@@ -7,7 +7,7 @@ import ./access { Registrar }
 import ./entries { EntryView, Scope }
 import ./fields { FieldKey }
 import ./land { ParcelNumber }
-import ./paging { Page, Wanted }
+import ./paging { Page, PageRequest }
 import ./records { Act, Document }
 import ./state { database }
 
@@ -58,7 +58,7 @@ fn history(
   _: SignedIn<Text>,
   request: Request,
   number: ParcelNumber,
-  wanted: Wanted,
+  wanted: PageRequest,
 ) -> Page<EntryView> {
   database.read(request, state => {
     if not state.parcels.has(number) { fail error.not_found() }
@@ -75,7 +75,7 @@ fn show(_: SignedIn<Text>, request: Request, id: Str) -> EntryView {
 }
 
 // Lists where an entry is in force today, such as every parcel that a mortgage has reached.
-fn copies(_: SignedIn<Text>, request: Request, id: Str, wanted: Wanted) -> Page<EntryView> {
+fn copies(_: SignedIn<Text>, request: Request, id: Str, wanted: PageRequest) -> Page<EntryView> {
   database.read(request, state => {
     rows =
       state.entries.all_with_key(it => it.open_copies, error.found(state.entries.get(id)).original)

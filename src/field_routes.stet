@@ -4,7 +4,7 @@ import json { Json }
 import server/http { Request, Response, SignedIn, Staff }
 import server/verbs { Verbs }
 import ./fields { Field, FieldKey, Kind, Label, OnMerge, OnSplit }
-import ./paging { Page, Wanted }
+import ./paging { Page, PageRequest }
 import ./state { database, State }
 
 const max_fields = 500
@@ -48,7 +48,7 @@ fn view(key: Str, field: Field) -> FieldView {
   FieldView { key, label, kind, on_split, on_merge, follows_land }
 }
 
-fn list(_: SignedIn<Text>, request: Request, wanted: Wanted) -> Page<FieldView> {
+fn list(_: SignedIn<Text>, request: Request, wanted: PageRequest) -> Page<FieldView> {
   database.read(request, state => {
     Page.of(state.fields.all().page(wanted.from, wanted.limit, (key, field) => view(key, field)))
   })

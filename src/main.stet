@@ -19,7 +19,7 @@ import ./parcel_routes
 import ./questions
 import ./state { database }
 import ./title_routes
-import ./tracing
+import ./trace_routes
 
 // A merger rewrites each parcel that it retires, and the 500 largest come to about 110 MB.
 const store_options = saved_state.Options { max_change_bytes: 128 << 20 }
@@ -37,7 +37,7 @@ fn add_routes(edit router: http.Router<Text>) {
     operation_routes.add_routes(edit group)
   })
 
-  tracing.add_routes(edit router)
+  trace_routes.add_routes(edit router)
   router.health("/healthz", () => true)
 }
 

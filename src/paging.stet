@@ -6,7 +6,7 @@ import server/store
 pub type PageSize = Int where 1 <= it <= 200
 
 // `from` is the `next` of the page before.
-pub data Wanted is http.Query { from: Text = "", limit: PageSize = 50 }
+pub data PageRequest is http.Query { from: Text = "", limit: PageSize = 50 }
 
 pub data Page<T: Owned> { items: List<T>, next: Text? }
 pub Page<T: Json + Owned> is Json { writes_null = true }

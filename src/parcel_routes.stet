@@ -9,7 +9,7 @@ import ./land { Area, ParcelNumber }
 import ./owner_checks
 import ./owner_ids { is_well_formed, owner_key }
 import ./owners { Owner, Owners, share_of }
-import ./paging { Page, PageSize, Wanted }
+import ./paging { Page, PageSize, PageRequest }
 import ./records { Act, Document, Parcel }
 import ./state { database, State }
 
@@ -72,19 +72,19 @@ data Search { owner: Text?, from: Text = "", limit: PageSize = 50 }
 Search is http.Query { null_is_none = false }
 
 fn list(_: SignedIn<Text>, request: Request, search: Search) -> Page<ParcelSummary> {
-  wanted = Wanted { from: search.from, limit: search.limit }
+  wanted = PageRequest { from: search.from, limit: search.limit }
   database.read(request, state => match search.owner {
     some(id) => parcels_owned_by(state, id, wanted)
     none => all_parcels(state, wanted)
   })
 }
 
-fn all_parcels(state: State, wanted: Wanted) -> Page<ParcelSummary> {
+fn all_parcels(state: State, wanted: PageRequest) -> Page<ParcelSummary> {
   rows = state.parcels.all()
   Page.of(rows.page(wanted.from, wanted.limit, (number, parcel) => summary(number, parcel)))
 }
 
-fn parcels_owned_by(state: State, id: Str, wanted: Wanted) -> Page<ParcelSummary> {
+fn parcels_owned_by(state: State, id: Str, wanted: PageRequest) -> Page<ParcelSummary> {
   // An empty list would pass for proof that whoever was meant owns nothing.
   key = owner_key(id)
   if not is_well_formed(id) and not owns_land(state, key) {

@@ -9,7 +9,7 @@ import ./correcting
 import ./fields { Label }
 import ./land { ParcelNumber }
 import ./owners { Givers, Owners }
-import ./paging { Page, Wanted }
+import ./paging { Page, PageRequest }
 import ./records { Act, Document }
 import ./state { database, State }
 import ./titles { Item, Step }
@@ -46,7 +46,12 @@ fn correct(
   number: ParcelNumber,
   body: NewCorrection,
 ) -> Response {
-  wanted = correcting.Wanted { owner: body.owner, new_id: body.new_id, new_name: body.new_name }
+  wanted = correcting.CorrectionRequest {
+    owner: body.owner,
+    new_id: body.new_id,
+    new_name: body.new_name,
+  }
+
   correcting.check(wanted)
   database.write(request, registrar.caller, (state, tx) => {
     step = titles.correct(edit state, number, wanted, Act(tx, body.document))
@@ -54,14 +59,19 @@ fn correct(
   })
 }
 
-fn title(_: SignedIn<Text>, request: Request, number: ParcelNumber, wanted: Wanted) -> Page<Item> {
+fn title(
+  _: SignedIn<Text>,
+  request: Request,
+  number: ParcelNumber,
+  wanted: PageRequest,
+) -> Page<Item> {
   database.read(request, state => page(state, titles.chain(state, number), wanted))
 }
 
 // A chain only grows at its front, so the last step on a page does for a cursor.
 fn cursor(step: Step) -> Text { "{step.parcel}.{step.at}" }
 
-fn page(state: State, steps: [Step], wanted: Wanted) -> Page<Item> {
+fn page(state: State, steps: [Step], wanted: PageRequest) -> Page<Item> {
   last = steps.find_where(step => cursor(step) == wanted.from)
   rest = if last is some(at) { steps[at + 1..] } else { steps }
   var items = List<Item>(), size = 0

@@ -21,7 +21,12 @@ pub fn transfer(edit state: State, number: Str, from: Givers, to: Owners, act: A
   revise(edit state, number, owners, :transfer(Transfer { from, to }), act)
 }
 
-pub fn correct(edit state: State, number: Str, wanted: correcting.Wanted, act: Act) -> Step {
+pub fn correct(
+  edit state: State,
+  number: Str,
+  wanted: correcting.CorrectionRequest,
+  act: Act,
+) -> Step {
   (owners, correction) = correcting.correct(state.current_parcel(number).owners, wanted)
   revise(edit state, number, owners, :correction(correction), act)
 }

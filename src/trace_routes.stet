@@ -3,7 +3,7 @@ import error
 import server/http { Request, SignedIn }
 import server/verbs { Verbs }
 import ./entries { EntryView }
-import ./paging { Page, Wanted }
+import ./paging { Page, PageRequest }
 import ./state { database, State }
 
 pub fn add_routes(edit router: http.Router<Text>) {
@@ -11,12 +11,17 @@ pub fn add_routes(edit router: http.Router<Text>) {
   router.read("GET /entries/:id/origins", origins)
 }
 
-fn trace_back(_: SignedIn<Text>, request: Request, id: Str, wanted: Wanted) -> Page<EntryView> {
+fn trace_back(
+  _: SignedIn<Text>,
+  request: Request,
+  id: Str,
+  wanted: PageRequest,
+) -> Page<EntryView> {
   database.read(request, state => page(state, lineage(state, id), wanted))
 }
 
 // The entries in the trace that a registrar recorded. A sum has one for each of its parts.
-fn origins(_: SignedIn<Text>, request: Request, id: Str, wanted: Wanted) -> Page<EntryView> {
+fn origins(_: SignedIn<Text>, request: Request, id: Str, wanted: PageRequest) -> Page<EntryView> {
   database.read(request, state => {
     page(state, lineage(state, id).filter(each_id => state.entry(each_id).how == :recorded), wanted)
   })
@@ -39,7 +44,7 @@ fn lineage(state: State, id: Str) -> List<Text> {
 }
 
 // An entry's lineage never changes, so the last id on a page does for a cursor.
-fn page(state: State, ids: [Text], wanted: Wanted) -> Page<EntryView> {
+fn page(state: State, ids: [Text], wanted: PageRequest) -> Page<EntryView> {
   rest = if ids.find(wanted.from) is some(last) { ids[last + 1..] } else { ids }
   shown = rest.first_items(wanted.limit)
   next: Text? = if shown.size < rest.size { shown[shown.size - 1] } else { none }
