@@ -72,8 +72,7 @@ fn title(
 fn cursor(step: Step) -> Text { "{step.parcel}.{step.at}" }
 
 fn page(state: State, steps: [Step], wanted: PageRequest) -> Page<Item> {
-  last = steps.find_where(step => cursor(step) == wanted.from)
-  rest = if last is some(at) { steps[at + 1..] } else { steps }
+  rest = paging.after_cursor(steps, step => cursor(step) == wanted.from)
   var items = List<Item>(), size = 0
   for step in rest.first_items(wanted.limit) {
     item = titles.view(state, step)
@@ -82,6 +81,5 @@ fn page(state: State, steps: [Step], wanted: PageRequest) -> Page<Item> {
     if size >= max_page_bytes { break }
   }
 
-  next: Text? = if items.size < rest.size { cursor(rest[items.size - 1]) } else { none }
-  Page { items, next }
+  Page.of_first(rest, items, cursor)
 }

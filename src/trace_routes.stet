@@ -45,8 +45,6 @@ fn lineage(state: State, id: Str) -> List<Text> {
 
 // An entry's lineage never changes, so the last id on a page does for a cursor.
 fn page(state: State, ids: [Text], wanted: PageRequest) -> Page<EntryView> {
-  rest = if ids.find(wanted.from) is some(last) { ids[last + 1..] } else { ids }
-  shown = rest.first_items(wanted.limit)
-  next: Text? = if shown.size < rest.size { shown[shown.size - 1] } else { none }
-  Page { items: shown.map(id => entries.view(state, id)), next }
+  rest = paging.after_cursor(ids, id => id == wanted.from)
+  Page.of_first(rest, rest.first_items(wanted.limit).map(id => entries.view(state, id)), id => id)
 }
