@@ -75,8 +75,7 @@ There's no open question about the spec.
 - All of its questions are answered in one request. If they've all gone, empty `answers` complete it.
 - It uses its parcels' entries as they are when it's completed, and an answer about an entry that has
   since changed is refused. A merger that would have to read too many entries shows no questions.
-- `blocked` is null once an operation is closed. Until then it's the first of these that applies, and
-  answers are refused for as long as any does:
+- `blocked` is null once an operation is closed. Until then it's the first of these that applies:
   1. The error that its parcels' entries would get it if it were submitted now, for a limit or a
      must-match field.
   2. `owner_loses_land`, even if the id from before the correction is among its `givers`. A giver who
@@ -104,36 +103,11 @@ There's no open question about the spec.
 - A chain of title doesn't sort separate branches by date. A page of very large items ends before its
   `limit`.
 
-### Data from earlier releases
-
-- A document or an id that's already saved stays, even if it would now be refused. Its parcel can
-  be read, divided and joined, and its pending operation completed or withdrawn.
-- A giver's id and a correction's `owner` needn't be well formed, though a receiver's does. So an owner
-  whose id is malformed has to be a giver when their parcel is divided or joined.
-- Someone who's listed twice on a parcel holds the sum, which a search shows in lowest terms. Its next
-  transfer joins those listings in the first one's place, even if they take no part in it.
-- A correction finds the listing that's spelled exactly as its `owner`, or if there's none, that
-  person's first. A `new_id` is refused if it's spelled just like another listing of the same person.
-- A parcel is `owners_unidentified` if two of its ids have no letter or digit, in any alphabet, and
-  would count as one owner's, as "-" and "..." would, or "?" and "?.". "-" and "?" are two owners.
-  That's refused after `retired` and `held`, and before any other 409 about owners.
-- In a search, an empty `owner` is a malformed id, and counts as a spelling of the old ids that are
-  only spaces, dots and hyphens.
-- An operation that was submitted before there were givers shows `givers` null, and can be completed
-  whoever loses land by it.
-- For an operation that an earlier release left pending, a correction counts as made while it waited
-  if its time, or that of one before it since the parcel's last transfer, isn't before the operation's.
-- While a must-match field with `drop` or `one_piece` has no entries, it can be removed or given
-  behaviors that go together. Any other new meaning is `behaviors_conflict`.
-- Administrators who were saved before they were ranked are each other's equals, and every later one
-  outranks them.
-
 ### Members
 
 - An administrator chooses a member's first password, so the member should change it. There's no
   reset.
-- Only starting the server with a new `ADMIN_NAME` adds an administrator. Starting it with an old one
-  changes nobody's standing, and enables nobody.
+- Only starting the server with a new `ADMIN_NAME` adds an administrator. An old name enables nobody.
 - An administrator who disables or enables themselves, or one who was added later, gets 403
   `outranked`.
 

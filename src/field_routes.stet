@@ -23,8 +23,8 @@ data Definition is Json {
   follows_land: Bool = false,
 }
 
-// No Field can have the behaviors that this refuses, so that takes no look at the register. Losing
-// a match is refused later, since a field that an earlier release saved may go on doing that.
+// This refuses the behaviors that no Field can have, whatever is saved. Losing a match has to wait
+// for `check_new_meaning`, since a field that an earlier release saved may go on doing that.
 fn Definition.field(self) -> Field {
   Definition { label, kind, on_split, on_merge, follows_land } = self
   if fields.conflict(kind, on_split, on_merge, follows_land) is some(reason) {
@@ -74,7 +74,7 @@ fn define(admin: Staff<Text>, request: Request, key: FieldKey, body: Definition)
 fn check_new_meaning(state: State, key: Str, field: Field) {
   is_in_use = state.is_field_in_use(key)
 
-  // One that already loses its match isn't told to choose other behaviors, when it can't have any.
+  // An old field that loses its match can't be mended once it's in use, so that's said first.
   if is_in_use and state.field(key).loses_match() { fail in_use() }
   if field.loses_match() {
     fail behaviors_conflict("a must-match field needs on_split every_piece or ask")
