@@ -24,7 +24,7 @@ data Definition is Json {
 }
 
 // This refuses the behaviors that no Field can have, whatever is saved. Losing a match has to wait
-// for `check_new_meaning`, since a field that an earlier release saved may go on doing that.
+// for `check_meaning`, since a field that an earlier release saved may go on doing that.
 fn Definition.field(self) -> Field {
   Definition { label, kind, on_split, on_merge, follows_land } = self
   if fields.conflict(kind, on_split, on_merge, follows_land) is some(reason) {
@@ -57,8 +57,7 @@ fn list(_: SignedIn<Text>, request: Request, wanted: PageRequest) -> Page<FieldV
 fn define(admin: Staff<Text>, request: Request, key: FieldKey, body: Definition) -> Response {
   field = body.field()
   database.write(request, admin, (state, _) => {
-    keeps_meaning = state.fields.read(key, saved => saved.may_become(field)) == true
-    if not keeps_meaning { check_new_meaning(state, key, field) }
+    check_meaning(state, key, field)
 
     is_new = not state.fields.has(key)
     if is_new and state.fields.size() >= max_fields {
@@ -70,17 +69,20 @@ fn define(admin: Staff<Text>, request: Request, key: FieldKey, body: Definition)
   })
 }
 
-// For a field that's new, or that's more than relabeled or given more choices.
-fn check_new_meaning(state: State, key: Str, field: Field) {
+// A field that's in use can only be relabeled or given more choices. So can one that's to lose its
+// match, which therefore has to be one that an earlier release saved.
+fn check_meaning(state: State, key: Str, field: Field) {
   is_in_use = state.is_field_in_use(key)
+  if not is_in_use and not field.loses_match() { return }
+  if state.fields.read(key, saved => saved.may_become(field)) == true { return }
 
-  // An old field that loses its match can't be mended once it's in use, so that's said first.
-  if is_in_use and state.field(key).loses_match() { fail in_use() }
-  if field.loses_match() {
+  // If both are in the way, the behaviors are blamed, unless the saved field has that fault too.
+  is_past_mending = is_in_use and state.field(key).loses_match()
+  if field.loses_match() and not is_past_mending {
     fail behaviors_conflict("a must-match field needs on_split every_piece or ask")
   }
 
-  if is_in_use { fail in_use() }
+  fail in_use()
 }
 
 fn remove(admin: Staff<Text>, request: Request, key: FieldKey) -> Response {
