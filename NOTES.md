@@ -83,8 +83,8 @@ There's no open question about the spec.
   3. `owner_corrected`, which goes listing by listing, so an owner who's corrected on just one of a
      merger's parcels blocks it.
 
-  An answer is refused for the same reason, except that `owner_loses_land` comes first. What's wrong
-  with the answers themselves is only reported if no correction blocks the operation.
+  The reply to an answer puts `owner_loses_land` before the entries. What's wrong with the answers
+  themselves is only reported if no correction blocks the operation.
 
 ### Owners
 
@@ -107,9 +107,10 @@ There's no open question about the spec.
 
 - An administrator chooses a member's first password, so the member should change it. There's no
   reset.
-- Only starting the server with a new `ADMIN_NAME` adds an administrator. An old name enables nobody.
+- Only starting the server with a new `ADMIN_NAME` adds an administrator. Starting it with an old one
+  changes nobody's standing, and enables nobody.
 - An administrator who disables or enables themselves, or one who was added later, gets 403
-  `outranked`.
+  `outranked`. Disabling one doesn't disable the members whom they added.
 
 ### Limits
 

@@ -147,7 +147,7 @@ each with an `id` and a `name`.
 | 409 `share_too_fine` | A transfer would leave a denominator over 18446744073709551615 |
 | 409 `held` | The parcel has a pending operation, so it can't be transferred, divided or joined |
 | 409 `retired` | The parcel has been divided or joined |
-| 409 `owners_unidentified` | The parcel in `field` lists two or more ids that are only punctuation |
+| 409 `owners_unidentified` | The parcel in `field` lists old punctuation-only ids that count as one |
 | 409 `owner_loses_land` | The owner in `field` would lose land, and isn't among the `givers` |
 | 409 `owner_corrected` | A pending operation lists the owner in `field` as they were before a correction |
 
